@@ -1,0 +1,26 @@
+import server/scenarios { anonymous }
+import ./desk { add_account, admin, with_server, with_token }
+
+with scenarios
+
+test "only the admin adds accounts" {
+  with_server(() => {
+    body = `{"name":"eve","role":"manager"}`
+    for role in ["manager", "coordinator", "observer"] {
+      expect add_account(role, role).post("/accounts", body).status() == 403
+    }
+
+    expect anonymous().post("/accounts", body).status() == 401
+    expect with_token("eve", "a token that was never issued").post("/accounts", body).status()
+      == 401
+    expect admin().post("/accounts", body).status() == 201
+  })
+}
+
+test "an account has a name and one of the three roles" {
+  with_server(() => {
+    expect admin().post("/accounts", `{"name":"eve","role":"admin"}`).status() == 400
+    expect admin().post("/accounts", `{"name":"eve"}`).status() == 400
+    expect admin().post("/accounts", `{"name":" ","role":"observer"}`).status() == 400
+  })
+}
