@@ -1,15 +1,29 @@
 // The admin adds accounts, and hands out their tokens.
 import error
 import json { Json }
+import sql { Row }
 import server/auth
-import server/db { Tx }
+import server/db { Page, Tx }
 import server/http { Staff }
 import server/row
 import server/verbs { Verbs }
 import ./access { Role }
-import ./fields { Name }
+import ./fields { Name, Paging }
 
-pub fn add_routes(edit router: http.Router<Text>) { router.change("POST /accounts", add_account) }
+pub fn add_routes(edit router: http.Router<Text>) {
+  router.read("GET /accounts", list_accounts)
+  router.change("POST /accounts", add_account)
+  router.change("DELETE /accounts/:id/token", revoke_token)
+
+  // A token is never stored, so a retry can't be sent the same one. It gets a new one.
+  router.change("POST /accounts/:id/token", replace_token, key: :ignored)
+}
+
+data Account is Json, Row { id: Int, name: Text, role: Role }
+
+fn list_accounts(admin: Staff<Text>, paging: Paging) -> Page<Account> {
+  db.page<Account>(access.accounts_for(admin), "id", paging.page())
+}
 
 data NewAccount is Json { name: Name, role: Role }
 
@@ -25,4 +39,17 @@ fn add_account(admin: Staff<Text>, edit tx: Tx, new: NewAccount) -> http.Respons
     values ({new.name}, {new.role}, {token.hash}) returning id
     """))
   http.json(201, json.object().put("id", id).finish()).with_token("token", token)
+}
+
+// The account's last token stops working.
+fn replace_token(admin: Staff<Text>, edit tx: Tx, id: Int) -> http.Response {
+  token = auth.new_token()
+  tx.must_change(
+    "update {access.accounts_for(admin)} set token_hash = {token.hash} where id = {id}"
+  )
+  http.json_with_token(201, "token", token)
+}
+
+fn revoke_token(admin: Staff<Text>, edit tx: Tx, id: Int) {
+  tx.must_change("update {access.accounts_for(admin)} set token_hash = null where id = {id}")
 }

@@ -24,3 +24,19 @@ test "an account has a name and one of the three roles" {
     expect admin().post("/accounts", `{"name":" ","role":"observer"}`).status() == 400
   })
 }
+
+// A known caller who isn't the admin gets 403 here, and an unknown one gets 401.
+test "a token stops working once it's replaced or revoked" {
+  with_server(() => {
+    first = add_account("ann", "coordinator")
+    id = admin().get("/accounts").int_at("items.0.id")
+    expect first.post("/accounts/{id}/token", "").status() == 403
+
+    second = with_token("ann", admin().post("/accounts/{id}/token", "").text_at("token"))
+    expect first.get("/accounts").status() == 401 and second.get("/accounts").status() == 403
+
+    expect admin().delete("/accounts/{id}/token").status() == 204
+    expect second.get("/accounts").status() == 401
+    expect admin().delete("/accounts/999/token").status() == 404
+  })
+}
