@@ -1,0 +1,146 @@
+// Decides whether a shelter can take a whole household, and how many of its members sleep in each
+// room. It only counts, and knows nothing of the database.
+import json { Json }
+import sql { Row }
+
+pub type Count = Int where 0 <= it <= 1_000_000_000
+
+type SquareMeters = Decimal(2)
+pub type Area = SquareMeters where 0.01 <= it <= 1_000_000
+
+pub type Toilets = Int where 0 <= it <= 10_000
+pub type PeoplePerToilet = Int where 1 <= it <= 10_000
+
+// What a manager sets for a whole shelter.
+pub data Limits is Json, Row {
+  area_per_person: Area,
+  toilets: Toilets,
+  people_per_toilet: PeoplePerToilet,
+}
+
+// A room as it is now. `occupants` counts holds and confirmed places together.
+pub data Room is Row {
+  id: Int,
+  floor_area: Area,
+  occupants: Count,
+  free_accessible: Count,
+  free_standard: Count,
+}
+
+pub data Shelter { limits: Limits, rooms: List<Room> }
+
+// How many of a household's members need each kind of bed.
+pub data Need is Row { accessible: Count, standard: Count }
+
+pub type Refusal = accessible_beds | standard_beds | floor_space | toilets
+pub Refusal is Json
+
+// How many more people a room can take: in accessible beds, in standard ones, and in all. The last
+// can be less than the sum of the others, since both kinds use the same floor.
+pub data Space { accessible: Size, standard: Size, people: Size }
+
+pub fn Room.space(self, area_per_person: Area) -> Space {
+  floor = max(@floor_area.units / area_per_person.units - @occupants, 0)
+  Space {
+    accessible: min(@free_accessible, floor),
+    standard: min(@free_standard, floor),
+    people: min(@free_accessible + @free_standard, floor),
+  }
+}
+
+fn space_in(rooms: [Room], area_per_person: Area) -> Space {
+  Space {
+    accessible: rooms.sum(room => room.space(area_per_person).accessible),
+    standard: rooms.sum(room => room.space(area_per_person).standard),
+    people: rooms.sum(room => room.space(area_per_person).people),
+  }
+}
+
+fn Space.can_take(self, need: Need) -> Bool {
+  need.accessible <= @accessible
+    and need.standard <= @standard
+    and need.accessible + need.standard <= @people
+}
+
+pub fn Shelter.occupants(self) -> Int { @rooms.sum(room => room.occupants) }
+
+fn Shelter.toilet_places(self) -> Int { @limits.toilets * @limits.people_per_toilet - @occupants() }
+
+// Returns the first limit that keeps the household out, or none if the shelter can take it.
+pub fn Shelter.refusal(self, need: Need) -> Refusal? {
+  // A reason is true. For floor space, `refuses_only_what_cannot_fit` says that.
+  spec has_accessible = need.accessible <= @rooms.sum(room => room.free_accessible)
+  spec has_standard = need.standard <= @rooms.sum(room => room.free_standard)
+  claim (result is some(:accessible_beds)) == not has_accessible
+  claim (result is some(:standard_beds)) == (has_accessible and not has_standard)
+  claim if result is some(:toilets) { not has_toilets_for(self, need) }
+
+  if need.accessible > @rooms.sum(room => room.free_accessible) { return :accessible_beds }
+  if need.standard > @rooms.sum(room => room.free_standard) { return :standard_beds }
+  if not space_in(@rooms, @limits.area_per_person).can_take(need) { return :floor_space }
+  if need.accessible + need.standard > @toilet_places() { return :toilets }
+  none
+}
+
+// ## What the claims mean by a placement
+// These are written from SPEC.md, and share nothing with the code above.
+
+// The members of a household who sleep in one room.
+pub data Share { room: Room, accessible: Count, standard: Count }
+
+spec fn fits_its_room(share: Share, area_per_person: Area) -> Bool {
+  arriving = share.accessible + share.standard
+  has_floor =
+    (share.room.occupants + arriving) * area_per_person.units <= share.room.floor_area.units
+  share.accessible <= share.room.free_accessible
+    and share.standard <= share.room.free_standard
+    and (arriving == 0 or has_floor)
+}
+
+// Everyone has a bed of the kind that they need, and no room is short of beds or floor.
+spec fn gives_everyone_a_bed(shares: [Share], need: Need, area_per_person: Area) -> Bool {
+  shares.sum(share => share.accessible) == need.accessible
+    and shares.sum(share => share.standard) == need.standard
+    and every share in shares { fits_its_room(share, area_per_person) }
+}
+
+spec fn has_toilets_for(shelter: Shelter, need: Need) -> Bool {
+  people = shelter.rooms.sum(room => room.occupants) + need.accessible + need.standard
+  people <= shelter.limits.toilets * shelter.limits.people_per_toilet
+}
+
+// If there's any way at all to share a household among the rooms, only the toilets can keep it out.
+pub proof fn refuses_only_what_cannot_fit(shelter: Shelter, need: Need, shares: [Share]) {
+  require shares.map(share => share.room) == shelter.rooms
+  require gives_everyone_a_bed(shares, need, shelter.limits.area_per_person)
+  claim if shelter.refusal(need) returns refusal {
+    refusal == if has_toilets_for(shelter, need) { none } else { some(:toilets) }
+  }
+
+  area = shelter.limits.area_per_person
+  prove every share in shares { is_within(share, share.room.space(area)) } by {
+    fits_its_space(share, area)
+  }
+
+  sum_le(shares, share => share.accessible, share => share.room.free_accessible)
+  sum_le(shares, share => share.standard, share => share.room.free_standard)
+  sum_le(shares, share => share.accessible, share => share.room.space(area).accessible)
+  sum_le(shares, share => share.standard, share => share.room.space(area).standard)
+  sum_le(shares, share => share.accessible + share.standard, share => share.room.space(area).people)
+  prove need.accessible <= shelter.rooms.sum(room => room.free_accessible)
+  prove need.standard <= shelter.rooms.sum(room => room.free_standard)
+  prove need.accessible <= shelter.rooms.sum(room => room.space(area).accessible)
+  prove need.standard <= shelter.rooms.sum(room => room.space(area).standard)
+  prove need.accessible + need.standard <= shelter.rooms.sum(room => room.space(area).people)
+}
+
+spec fn is_within(share: Share, space: Space) -> Bool {
+  share.accessible <= space.accessible
+    and share.standard <= space.standard
+    and share.accessible + share.standard <= space.people
+}
+
+// A room's Space allows exactly the shares that fit it.
+proof fn fits_its_space(share: Share, area_per_person: Area) {
+  claim fits_its_room(share, area_per_person) == is_within(share, share.room.space(area_per_person))
+}
