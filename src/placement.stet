@@ -82,11 +82,96 @@ pub fn Shelter.refusal(self, need: Need) -> Refusal? {
   none
 }
 
+// ## Sharing a household among the rooms
+
+// The members of a household who sleep in one room, who may be none.
+pub data Share { room: Room, accessible: Count, standard: Count }
+
+pub fn Share.is_empty(self) -> Bool { @accessible == 0 and @standard == 0 }
+
+pub type Decision = placed(List<Share>) | refused(Refusal)
+
+pub fn Shelter.place(self, need: Need) -> Decision {
+  claim match result {
+    :refused(reason) => @refusal(need) == some(reason)
+    :placed(shares) => gives_everyone_a_bed(shares, need, @limits.area_per_person)
+      and has_toilets_for(self, need)
+      // Each room has one share, so none is filled twice.
+      and is_permutation(shares.map(share => share.room), @rooms)
+  }
+
+  if @refusal(need) is some(reason) { return :refused(reason) }
+  area = @limits.area_per_person
+  :placed(fill(@rooms.sorted_by(room => room.preference(need, area)), need, area))
+}
+
+// Lower is better. A room that takes the whole household comes first, and the smallest of those, to
+// keep large rooms for large households. Otherwise the largest comes first, to use few rooms. A
+// household that needs no accessible bed avoids the floor that those beds depend on.
+fn Room.preference(self, need: Need, area_per_person: Area) -> (Bool, Bool, Int, Int) {
+  space = @space(area_per_person)
+  is_split = not space.can_take(need)
+  may_block_access = need.accessible == 0 and space.people < space.accessible + space.standard
+  (is_split, may_block_access, if is_split { -space.people } else { space.people }, @id)
+}
+
+// Puts as many people as possible in each room in turn.
+fn fill(rooms: [Room], need: Need, area: Area) -> List<Share> {
+  proved require need.accessible <= rooms.sum(room => room.space(area).accessible)
+  proved require need.standard <= rooms.sum(room => room.space(area).standard)
+  proved require need.accessible + need.standard <= rooms.sum(room => room.space(area).people)
+  claim gives_everyone_a_bed(result, need, area)
+  claim result.map(share => share.room) == rooms
+
+  var shares = List<Share>(), waiting = need
+  var later_standard = rooms.sum(room => room.space(area).standard)
+  for at, room in rooms {
+    invariant later_standard == rooms[at..].sum(later => later.space(area).standard)
+    invariant waiting.accessible <= rooms[at..].sum(later => later.space(area).accessible)
+    invariant waiting.standard <= later_standard
+    invariant waiting.accessible + waiting.standard
+      <= rooms[at..].sum(later => later.space(area).people)
+    invariant shares.sum(share => share.accessible) + waiting.accessible == need.accessible
+    invariant shares.sum(share => share.standard) + waiting.standard == need.standard
+    invariant every share in shares { fits_its_room(share, area) }
+    invariant shares.map(share => share.room) == rooms[..at]
+
+    space = room.space(area)
+    later_standard -= space.standard
+
+    // Accessible beds are given first, but they leave floor for anyone that no later room can take.
+    must_stay = max(waiting.standard - later_standard, 0)
+    accessible = min(waiting.accessible, min(space.accessible, space.people - must_stay))
+    standard = min(waiting.standard, min(space.standard, space.people - accessible))
+    share = Share { room, accessible, standard }
+    proof fits_its_space(share, area)
+    proof sum_le(
+      rooms[at + 1..],
+      later => later.space(area).standard,
+      later => later.space(area).people,
+    )
+    proof sum_le(
+      rooms[at + 1..],
+      later => later.space(area).accessible,
+      later => later.space(area).people,
+    )
+    proof sum_le(
+      rooms[at + 1..],
+      later => later.space(area).people,
+      later => later.space(area).accessible + later.space(area).standard,
+    )
+    shares.push(share)
+    waiting = Need {
+      accessible: waiting.accessible - accessible,
+      standard: waiting.standard - standard,
+    }
+  }
+
+  shares
+}
+
 // ## What the claims mean by a placement
 // These are written from SPEC.md, and share nothing with the code above.
-
-// The members of a household who sleep in one room.
-pub data Share { room: Room, accessible: Count, standard: Count }
 
 spec fn fits_its_room(share: Share, area_per_person: Area) -> Bool {
   arriving = share.accessible + share.standard
