@@ -1,12 +1,15 @@
 // Who is calling, and which rows they may reach. A statement takes each table from one of these
 // functions, and those that allow a write ask for the caller whose job it is.
 
+import error
 import json { Json }
 import keys
 import sql { Row }
 import server/auth
-import server/http { Staff }
+import server/http { SignedIn, Staff }
+import server/row_ids
 import server/tables
+import server/verbs
 
 // ## Callers
 
@@ -34,7 +37,24 @@ pub fn sign_in(request: http.SignInRequest, admin_token: keys.Key) -> auth.SignI
   })
 }
 
+pub check Manager {}
+
+pub Manager is verbs.Caller<Text> {
+  checks = ["manager"]
+
+  fn admit(take by: SignedIn<Text>, _given: (), edit _tx: verbs.NoDatabase) -> Manager {
+    require_role(by.role, :manager)
+    Manager {}
+  }
+}
+
+fn require_role(callers_role: Int, needed: Role) {
+  if callers_role != Int(needed) { fail error.forbidden("only a {needed} may do that") }
+}
+
 // ## Tables
+// Anyone who is signed in may read all but the accounts. A line for `row_ids.Table` allows an `Id`,
+// which a change needs in order to reply with a row's text.
 
 pub type Accounts {}
 
@@ -46,3 +66,14 @@ Accounts is tables.OfMember {
 pub fn accounts_for(admin: Staff<Text>) -> sql.Writable<Accounts, sql.Everyone> {
   Accounts.whole().for_staff(admin)
 }
+
+pub type Exercises {}
+Exercises is tables.Shared { name = "exercise" }
+
+pub Exercises is row_ids.Table {
+  Key = Int
+  fn column() -> row_ids.Column { Exercises.whole().ids_in("id") }
+}
+
+pub fn exercises() -> sql.Rows<Exercises> { Exercises.rows().read_only() }
+pub fn exercises_for(_: Manager) -> sql.Writable<Exercises, sql.Everyone> { Exercises.rows() }

@@ -21,5 +21,14 @@ pub Migrations is db.Schema {
           token_hash bytea unique)
         """,
     ),
+    db.step(
+      "create_exercise",
+      """
+        create table exercise (
+          id bigserial primary key,
+          name text not null,
+          hold_seconds integer not null check (hold_seconds > 0))
+        """,
+    ),
   ]
 }
