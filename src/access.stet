@@ -77,3 +77,31 @@ pub Exercises is row_ids.Table {
 
 pub fn exercises() -> sql.Rows<Exercises> { Exercises.rows().read_only() }
 pub fn exercises_for(_: Manager) -> sql.Writable<Exercises, sql.Everyone> { Exercises.rows() }
+
+pub type Shelters {}
+Shelters is tables.Shared { name = "shelter" }
+
+pub Shelters is row_ids.Table {
+  Key = Int
+  fn column() -> row_ids.Column { Shelters.whole().ids_in("id") }
+}
+
+pub fn shelters() -> sql.Rows<Shelters> { Shelters.rows().read_only() }
+pub fn shelters_for(_: Manager) -> sql.Writable<Shelters, sql.Everyone> { Shelters.rows() }
+
+pub type Rooms {}
+Rooms is tables.Shared { name = "room" }
+
+pub Rooms is row_ids.Table {
+  Key = Int
+  fn column() -> row_ids.Column { Rooms.whole().ids_in("id") }
+}
+
+pub fn rooms() -> sql.Rows<Rooms> { Rooms.rows().read_only() }
+pub fn rooms_for(_: Manager) -> sql.Writable<Rooms, sql.Everyone> { Rooms.rows() }
+
+pub type Beds {}
+Beds is tables.Shared { name = "bed" }
+
+pub fn beds() -> sql.Rows<Beds> { Beds.rows().read_only() }
+pub fn beds_for(_: Manager) -> sql.Writable<Beds, sql.Everyone> { Beds.rows() }

@@ -30,5 +30,28 @@ pub Migrations is db.Schema {
           hold_seconds integer not null check (hold_seconds > 0))
         """,
     ),
+    db.step(
+      "create_shelter",
+      """
+        create table shelter (
+          id bigserial primary key,
+          name text not null unique,
+          area_per_person numeric(9, 2) not null check (area_per_person > 0),
+          toilets integer not null check (toilets >= 0),
+          people_per_toilet integer not null check (people_per_toilet > 0));
+        create table room (
+          id bigserial primary key,
+          shelter_id bigint not null references shelter,
+          name text not null,
+          floor_area numeric(9, 2) not null check (floor_area > 0),
+          unique (shelter_id, name));
+        create table bed (
+          id bigserial primary key,
+          room_id bigint not null references room,
+          number integer not null,
+          is_accessible boolean not null,
+          unique (room_id, number))
+        """,
+    ),
   ]
 }

@@ -12,10 +12,14 @@ import ./access { Role }
 import ./accounts
 import ./database
 import ./exercises
+import ./rooms
+import ./shelters
 
 fn add_routes(edit router: http.Router<Text>) {
   accounts.add_routes(edit router)
   exercises.add_routes(edit router)
+  shelters.add_routes(edit router)
+  rooms.add_routes(edit router)
   router.health("/healthz", () => true)
 }
 

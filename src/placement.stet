@@ -5,7 +5,7 @@ import sql { Row }
 
 pub type Count = Int where 0 <= it <= 1_000_000_000
 
-type SquareMeters = Decimal(2)
+pub type SquareMeters = Decimal(2)
 pub type Area = SquareMeters where 0.01 <= it <= 1_000_000
 
 pub type Toilets = Int where 0 <= it <= 10_000

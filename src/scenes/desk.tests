@@ -6,6 +6,7 @@ import server/scenarios { TestClient, as_user }
 import server/test_db
 import ../database
 import ../main
+import ../placement { Area, Limits, Toilets }
 
 const admin_token: Str = "the admin's token for tests"
 
@@ -39,4 +40,28 @@ pub fn with_desk(scene: fn(Desk)) {
 pub fn add_exercise(manager: TestClient, name: Str) -> Int {
   body = json.object().put("name", name).put("hold_seconds", 600).finish()
   manager.post("/exercises", body).int_at("id")
+}
+
+// Each person needs 3.5 square meters, and a toilet serves five.
+pub fn Desk.add_shelter(self, name: Str, toilets: Toilets = 10) -> Int {
+  limits = Limits { area_per_person: 3.5, toilets, people_per_toilet: 5 }
+  body = json.object().put("name", name).put("limits", limits).finish()
+  @manager.post("/shelters", body).int_at("id")
+}
+
+pub fn Desk.add_room(
+  self,
+  shelter: Int,
+  name: Str,
+  area: Area,
+  accessible: Int,
+  standard: Int,
+) -> Int {
+  body = json.object()
+    .put("name", name)
+    .put("floor_area", area)
+    .put("accessible_beds", accessible)
+    .put("standard_beds", standard)
+    .finish()
+  @manager.post("/shelters/{shelter}/rooms", body).int_at("id")
 }

@@ -1,0 +1,41 @@
+// Managers set up shelters, which every exercise shares.
+import error
+import json { Json }
+import sql { Row }
+import server/db { Page, Tx }
+import server/http { Created, SignedIn }
+import server/row_ids { Id }
+import server/verbs { Verbs }
+import ./access { Manager, Shelters }
+import ./fields { Name, Paging }
+import ./placement { Limits }
+
+pub fn add_routes(edit router: http.Router<Text>) {
+  router.read("GET /shelters", list_shelters)
+  router.query("GET /shelters/:id", show_shelter)
+  router.change("POST /shelters", add_shelter)
+}
+
+pub data Shelter is Json, Row { id: Id<Shelters>, name: Text, limits: Limits }
+
+pub fn find(edit tx: Tx, id: Int) -> Shelter {
+  tx.find<Shelter>(access.shelters(), id) else fail error.not_found("there's no such shelter")
+}
+
+fn list_shelters(_: SignedIn<Text>, paging: Paging) -> Page<Shelter> {
+  db.page<Shelter>(access.shelters(), "id", paging.page())
+}
+
+fn show_shelter(_: SignedIn<Text>, edit tx: Tx, id: Int) -> Shelter { find(edit tx, id) }
+
+data ShelterFields is Json { name: Name, limits: Limits }
+
+fn add_shelter(manager: Manager, edit tx: Tx, new: ShelterFields) -> Created<Shelter> {
+  added = tx.execute_one<Shelter>("""
+    insert into {access.shelters_for(manager)} (name, area_per_person, toilets, people_per_toilet)
+    values ({new.name}, {new.limits.area_per_person}, {new.limits.toilets},
+      {new.limits.people_per_toilet})
+    on conflict (name) do nothing returning *
+    """)
+  Created(added else fail error.conflict("another shelter has that name", code: "name_taken"))
+}
