@@ -48,6 +48,17 @@ pub Manager is verbs.Caller<Text> {
   }
 }
 
+pub check Coordinator {}
+
+pub Coordinator is verbs.Caller<Text> {
+  checks = ["coordinator"]
+
+  fn admit(take by: SignedIn<Text>, _given: (), edit _tx: verbs.NoDatabase) -> Coordinator {
+    require_role(by.role, :coordinator)
+    Coordinator {}
+  }
+}
+
 fn require_role(callers_role: Int, needed: Role) {
   if callers_role != Int(needed) { fail error.forbidden("only a {needed} may do that") }
 }
@@ -105,3 +116,28 @@ Beds is tables.Shared { name = "bed" }
 
 pub fn beds() -> sql.Rows<Beds> { Beds.rows().read_only() }
 pub fn beds_for(_: Manager) -> sql.Writable<Beds, sql.Everyone> { Beds.rows() }
+
+pub type Households {}
+Households is tables.Shared { name = "household" }
+
+pub Households is row_ids.Table {
+  Key = Int
+  fn column() -> row_ids.Column { Households.whole().ids_in("id") }
+}
+
+pub fn households() -> sql.Rows<Households> { Households.rows().read_only() }
+
+pub fn households_for(_: Coordinator) -> sql.Writable<Households, sql.Everyone> {
+  Households.rows()
+}
+
+pub type Members {}
+Members is tables.Shared { name = "member" }
+
+pub Members is row_ids.Table {
+  Key = Int
+  fn column() -> row_ids.Column { Members.whole().ids_in("id") }
+}
+
+pub fn members() -> sql.Rows<Members> { Members.rows().read_only() }
+pub fn members_for(_: Coordinator) -> sql.Writable<Members, sql.Everyone> { Members.rows() }

@@ -53,5 +53,22 @@ pub Migrations is db.Schema {
           unique (room_id, number))
         """,
     ),
+    db.step(
+      "create_household",
+      """
+        create table household (
+          id bigserial primary key,
+          exercise_id bigint not null references exercise,
+          reference text not null,
+          unique (exercise_id, reference));
+        create index on household (exercise_id, id);
+        create table member (
+          id bigserial primary key,
+          household_id bigint not null references household,
+          name text not null,
+          needs_accessible_bed boolean not null);
+        create index on member (household_id)
+        """,
+    ),
   ]
 }

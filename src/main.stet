@@ -12,6 +12,7 @@ import ./access { Role }
 import ./accounts
 import ./database
 import ./exercises
+import ./households
 import ./rooms
 import ./shelters
 
@@ -20,6 +21,7 @@ fn add_routes(edit router: http.Router<Text>) {
   exercises.add_routes(edit router)
   shelters.add_routes(edit router)
   rooms.add_routes(edit router)
+  households.add_routes(edit router)
   router.health("/healthz", () => true)
 }
 
@@ -33,7 +35,8 @@ fn main() {
     fail config.invalid("ADMIN_TOKEN", "it's under 16 bytes, so it could be guessed")
   }
 
-  http_config = http.Config { max_body: 65_536, staff_role: Int(Role.admin) }
+  // The largest household fits, even if every character of its names is escaped.
+  http_config = http.Config { max_body: 256 << 10, staff_role: Int(Role.admin) }
 
   // Check the settings first, since a migration can't be undone.
   http_config.validate(host)

@@ -1,6 +1,6 @@
 // Helpers for scenes, which run the real server beside an empty database, on a simulated network
 // and clock.
-import json
+import json { Json }
 import server/db { Schema }
 import server/scenarios { TestClient, as_user }
 import server/test_db
@@ -64,4 +64,20 @@ pub fn Desk.add_room(
     .put("standard_beds", standard)
     .finish()
   @manager.post("/shelters/{shelter}/rooms", body).int_at("id")
+}
+
+data Member is Json { name: Text, needs_accessible_bed: Bool }
+
+// Those who need an accessible bed come last, so that the order of the beds doesn't match by luck.
+pub fn household_json(reference: Str, accessible: Size, standard: Size) -> Text {
+  members = List.filled_by(standard + accessible, at => {
+    Member { name: "{reference} {at + 1}", needs_accessible_bed: at >= standard }
+  })
+
+  json.object().put("reference", reference).put("members", members).finish()
+}
+
+pub fn Desk.add_household(self, reference: Str, accessible: Size, standard: Size) -> Int {
+  body = household_json(reference, accessible, standard)
+  @coordinator.post("/exercises/{@exercise}/households", body).int_at("id")
 }

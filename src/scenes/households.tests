@@ -1,0 +1,43 @@
+import server/scenarios
+import ./desk { add_exercise, household_json, with_desk }
+
+with scenarios
+
+test "a coordinator records a household, and an observer can find it" {
+  with_desk(desk => {
+    _ = desk.add_household("Abbott", accessible: 0, standard: 1)
+    id = desk.add_household("Baker", accessible: 1, standard: 1)
+
+    listed = desk.observer.get("/exercises/{desk.exercise}/households?reference=Baker")
+    expect listed.int_at("items.size") == 1 and listed.int_at("items.0.id") == id
+    expect desk.observer.get("/households/{id}").json_at("members")
+      == `[{"id":2,"name":"Baker 1","needs_accessible_bed":false},`
+        + `{"id":3,"name":"Baker 2","needs_accessible_bed":true}]`
+  })
+}
+
+test "a reference is used once in each exercise" {
+  with_desk(desk => {
+    _ = desk.add_household("Abbott", accessible: 0, standard: 1)
+    twin = household_json("Abbott", accessible: 0, standard: 2)
+    expect desk.coordinator.post("/exercises/{desk.exercise}/households", twin).text_at("code")
+      == "reference_taken"
+
+    fire = add_exercise(desk.manager, "Fire")
+    expect desk.coordinator.post("/exercises/{fire}/households", twin).status() == 201
+    expect desk.observer.get("/exercises/{fire}/households").int_at("items.size") == 1
+    expect desk.coordinator.post("/exercises/999/households", twin).status() == 404
+  })
+}
+
+test "a household has 1 to 200 members, and each one's need is stated" {
+  with_desk(desk => {
+    path = "/exercises/{desk.exercise}/households"
+    for (size, status) in [(0, 400), (201, 400), (200, 201)] {
+      expect desk.coordinator.post(path, household_json("Abbott", 0, size)).status() == status
+    }
+
+    unstated = `{"reference":"Baker","members":[{"name":"Bo"}]}`
+    expect desk.coordinator.post(path, unstated).status() == 400
+  })
+}
