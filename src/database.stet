@@ -1,5 +1,6 @@
 // The tables, and the rules that the database keeps whichever route or copy of the server writes.
 import server/db
+import server/db_rules
 import server/idempotency_sql
 
 pub type Migrations {}
@@ -68,6 +69,89 @@ pub Migrations is db.Schema {
           name text not null,
           needs_accessible_bed boolean not null);
         create index on member (household_id)
+        """,
+    ),
+    // A reservation is live while it's held or confirmed, and only then has places. A place repeats
+    // columns of the rows that it names, so that foreign keys can make them agree: the bed is in
+    // the reservation's shelter, the member is of its household, and the bed is of the member's
+    // kind.
+    db.step(
+      "create_reservation",
+      """
+        create table reservation (
+          id bigserial primary key,
+          household_id bigint not null references household,
+          shelter_id bigint not null references shelter,
+          status text not null check (status in ('held', 'confirmed', 'expired', 'released')),
+          held_at timestamptz not null,
+          expires_at timestamptz not null,
+          confirmed_at timestamptz,
+          constraint confirmed_in_time check (confirmed_at < expires_at),
+          constraint confirmation_has_a_time check (status <> 'confirmed' or confirmed_at is not null),
+          unique (household_id, shelter_id, id));
+        create unique index placed_once on reservation (household_id)
+          where status in ('held', 'confirmed');
+        create index on reservation (shelter_id, id);
+        create index on reservation (shelter_id, expires_at) where status = 'held';
+
+        alter table room add unique (shelter_id, id);
+        alter table bed add unique (room_id, is_accessible, id);
+        alter table member add unique (household_id, needs_accessible_bed, id);
+        create table place (
+          bed_id bigint constraint one_to_a_bed primary key,
+          member_id bigint not null constraint one_bed_each unique,
+          reservation_id bigint not null,
+          household_id bigint not null,
+          shelter_id bigint not null,
+          room_id bigint not null,
+          is_accessible boolean not null,
+          constraint place_of_reservation foreign key (household_id, shelter_id, reservation_id)
+            references reservation (household_id, shelter_id, id),
+          constraint place_in_shelter foreign key (shelter_id, room_id)
+            references room (shelter_id, id),
+          constraint place_fits_bed foreign key (room_id, is_accessible, bed_id)
+            references bed (room_id, is_accessible, id),
+          constraint place_fits_member foreign key (household_id, is_accessible, member_id)
+            references member (household_id, needs_accessible_bed, id));
+        create index on place (reservation_id);
+        create index on place (shelter_id);
+        create index on place (room_id)
+        """,
+    ),
+    db_rules.always(
+      "within_floor_space",
+      "room",
+      """
+        floor_area >= (select count(*) from place where place.room_id = room.id)
+          * (select area_per_person from shelter where shelter.id = room.shelter_id)
+        """,
+      message: "a room would have too little floor space for the people who have places in it",
+    ),
+    db_rules.always(
+      "within_toilets",
+      "shelter",
+      """
+        toilets::bigint * people_per_toilet
+          >= (select count(*) from place where place.shelter_id = shelter.id)
+        """,
+      message: "the shelter would have too few toilets for the people who have places in it",
+    ),
+    db_rules.always(
+      "placed_whole_or_not_at_all",
+      "reservation",
+      """
+        (select count(*) from place where place.reservation_id = reservation.id)
+          = case when status in ('held', 'confirmed')
+            then (select count(*) from member where member.household_id = reservation.household_id)
+            else 0 end
+        """,
+    ),
+    db_rules.on_update(
+      "reservation_only_moves_on",
+      "reservation",
+      """
+        new.expires_at = old.expires_at
+          and (old.status = 'held' or (old.status = 'confirmed' and new.status = 'released'))
         """,
     ),
   ]

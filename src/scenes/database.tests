@@ -1,0 +1,122 @@
+// The database refuses these writes by itself, so they're sent around the routes.
+import sql
+import server/db
+import server/scenarios
+import server/test_db
+import ./desk { with_server }
+
+with scenarios
+
+// Shelter 1 has toilets for three. Its room 1 has floor for two, with the accessible bed 1 and the
+// standard beds 2 to 4, and its room 2 has plenty of floor, with beds 5 to 7. Shelter 2 has bed 8.
+// Household 1 holds beds 1 and 2. Household 2 is members 3 and 4, and household 3 is member 5.
+const starting_rows: List<Sql> = [
+  "insert into exercise values (1, 'Flood', 600)",
+  "insert into shelter values (1, 'School', 3.5, 1, 3), (2, 'Church', 3.5, 1, 9)",
+  "insert into room values (1, 1, 'Office', 7), (2, 1, 'Gym', 99), (3, 2, 'Nave', 99)",
+  """
+    insert into bed values (1, 1, 1, true), (2, 1, 2, false), (3, 1, 3, false), (4, 1, 4, false),
+      (5, 2, 1, false), (6, 2, 2, false), (7, 2, 3, true), (8, 3, 1, false)
+    """,
+  "insert into household values (1, 1, 'Abbott'), (2, 1, 'Baker'), (3, 1, 'Cruz')",
+  """
+    insert into member values (1, 1, 'a', true), (2, 1, 'b', false), (3, 2, 'c', false),
+      (4, 2, 'd', false), (5, 3, 'e', false)
+    """,
+  "insert into reservation values (1, 1, 1, 'held', now(), now() + interval '10 minutes')",
+  "insert into place values (1, 1, 1, 1, 1, 1, true), (2, 2, 1, 1, 1, 1, false)",
+]
+
+// Sends the statements in one transaction, and returns why it was refused, if it was.
+fn refusal_of(statements: [Sql]) -> Text? {
+  with db.Pool = db.new_pool(), db.Db = test_db.of_scene() {
+    db.transaction(tx => {
+      for statement in statements { tx.execute(db.unchecked(copy statement)) }
+    }) catch e {
+      return e.operator_message()
+    }
+  }
+
+  none
+}
+
+fn expect_refused(rule: Str, statements: [Sql]) {
+  why = refusal_of(statements) else "it was accepted"
+  expect why.contains(rule)
+}
+
+fn with_rows(scene: fn()) {
+  with_server(() => {
+    expect refusal_of(starting_rows) is none
+    scene()
+  })
+}
+
+fn hold(household: Int) -> Sql {
+  "insert into reservation values (2, {household}, 1, 'held', now(), now() + interval '1 hour')"
+}
+
+fn place(household: Int, member: Int, room: Int, bed: Int, is_accessible: Bool = false) -> Sql {
+  "insert into place values ({bed}, {member}, 2, {household}, 1, {room}, {is_accessible})"
+}
+
+test "the database keeps a shelter within its beds, floor and toilets" {
+  with_rows(() => {
+    expect_refused("one_to_a_bed", [hold(3), place(3, member: 5, room: 1, bed: 2)])
+    expect_refused("floor space", [hold(3), place(3, member: 5, room: 1, bed: 3)])
+    expect_refused("toilets", [
+      hold(2),
+      place(2, member: 3, room: 2, bed: 5),
+      place(2, member: 4, room: 2, bed: 6),
+    ])
+    expect refusal_of([hold(3), place(3, member: 5, room: 2, bed: 5)]) is none
+  })
+}
+
+test "the database keeps a household whole, in one shelter" {
+  with_rows(() => {
+    expect_refused("placed_whole", [hold(2), place(2, member: 3, room: 2, bed: 5)])
+    expect_refused("placed_whole", ["delete from place where member_id = 2"])
+    expect_refused("placed_whole", ["insert into member values (6, 1, 'f', false)"])
+    expect_refused("placed_whole", ["update reservation set status = 'expired'"])
+    expect_refused("placed_once", [hold(1)])
+    expect_refused("place_in_shelter", [hold(3), place(3, member: 5, room: 3, bed: 8)])
+    expect_refused("place_fits_member", [hold(3), place(3, member: 4, room: 2, bed: 5)])
+  })
+}
+
+test "the database keeps an accessible bed for those who need one" {
+  with_rows(() => {
+    expect_refused("place_fits_bed", [hold(3), place(3, member: 5, room: 2, bed: 7)])
+    expect_refused("place_fits_member", [
+      hold(3),
+      place(3, member: 5, room: 2, bed: 7, is_accessible: true),
+    ])
+    expect_refused("place_fits_member", ["update member set needs_accessible_bed = false"])
+  })
+}
+
+test "the database lets nothing extend or revive a hold" {
+  with_rows(() => {
+    expect_refused("in_time", [
+      "update reservation set status = 'confirmed', confirmed_at = expires_at",
+    ])
+    expect_refused("has_a_time", ["update reservation set status = 'confirmed'"])
+    expect_refused("moves_on", [
+      "update reservation set expires_at = expires_at + interval '1 hour'",
+    ])
+
+    expect refusal_of(["update reservation set status = 'expired'", "delete from place"]) is none
+    expect_refused("moves_on", [
+      "update reservation set status = 'confirmed', confirmed_at = held_at",
+      "insert into place values (1, 1, 1, 1, 1, 1, true), (2, 2, 1, 1, 1, 1, false)",
+    ])
+  })
+}
+
+test "the database doesn't let a confirmed place expire" {
+  with_rows(() => {
+    expect refusal_of(["update reservation set status = 'confirmed', confirmed_at = now()"]) is none
+    expect_refused("moves_on", ["update reservation set status = 'expired'", "delete from place"])
+  })
+}
