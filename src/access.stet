@@ -141,3 +141,18 @@ pub Members is row_ids.Table {
 
 pub fn members() -> sql.Rows<Members> { Members.rows().read_only() }
 pub fn members_for(_: Coordinator) -> sql.Writable<Members, sql.Everyone> { Members.rows() }
+
+pub type Reservations {}
+Reservations is tables.Shared { name = "reservation" }
+
+pub fn reservations() -> sql.Rows<Reservations> { Reservations.rows().read_only() }
+
+pub fn reservations_for(_: Coordinator) -> sql.Writable<Reservations, sql.Everyone> {
+  Reservations.rows()
+}
+
+pub type Places {}
+Places is tables.Shared { name = "place" }
+
+pub fn places() -> sql.Rows<Places> { Places.rows().read_only() }
+pub fn places_for(_: Coordinator) -> sql.Writable<Places, sql.Everyone> { Places.rows() }

@@ -9,6 +9,7 @@ import server/verbs { Verbs }
 import ./access { Coordinator, Households, Members }
 import ./exercises
 import ./fields { Name, Paging }
+import ./placement { Need }
 
 pub fn add_routes(edit router: http.Router<Text>) {
   router.query("GET /exercises/:id/households", list_households)
@@ -23,6 +24,11 @@ pub data Household is Json {
   exercise_id: Int,
   reference: Text,
   members: List<Member>,
+}
+
+pub fn Household.need(self) -> Need {
+  accessible = @members.count(member => member.needs_accessible_bed)
+  Need { accessible, standard: @members.size - accessible }
 }
 
 data Heading is Json, Row { id: Id<Households>, exercise_id: Int, reference: Text }

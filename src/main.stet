@@ -12,7 +12,9 @@ import ./access { Role }
 import ./accounts
 import ./database
 import ./exercises
+import ./holds
 import ./households
+import ./reservations
 import ./rooms
 import ./shelters
 
@@ -22,6 +24,8 @@ fn add_routes(edit router: http.Router<Text>) {
   shelters.add_routes(edit router)
   rooms.add_routes(edit router)
   households.add_routes(edit router)
+  holds.add_routes(edit router)
+  reservations.add_routes(edit router)
   router.health("/healthz", () => true)
 }
 

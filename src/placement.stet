@@ -30,9 +30,14 @@ pub data Room is Row {
 pub data Shelter { limits: Limits, rooms: List<Room> }
 
 // How many of a household's members need each kind of bed.
-pub data Need is Row { accessible: Count, standard: Count }
+pub data Need { accessible: Count, standard: Count }
 
-pub type Refusal = accessible_beds | standard_beds | floor_space | toilets
+pub type Refusal =
+  | too_few_accessible_beds
+  | too_few_standard_beds
+  | too_little_floor_space
+  | too_few_toilets
+
 pub Refusal is Json
 
 // How many more people a room can take: in accessible beds, in standard ones, and in all. The last
@@ -71,14 +76,14 @@ pub fn Shelter.refusal(self, need: Need) -> Refusal? {
   // A reason is true. For floor space, `refuses_only_what_cannot_fit` says that.
   spec has_accessible = need.accessible <= @rooms.sum(room => room.free_accessible)
   spec has_standard = need.standard <= @rooms.sum(room => room.free_standard)
-  claim (result is some(:accessible_beds)) == not has_accessible
-  claim (result is some(:standard_beds)) == (has_accessible and not has_standard)
-  claim if result is some(:toilets) { not has_toilets_for(self, need) }
+  claim (result is some(:too_few_accessible_beds)) == not has_accessible
+  claim (result is some(:too_few_standard_beds)) == (has_accessible and not has_standard)
+  claim if result is some(:too_few_toilets) { not has_toilets_for(self, need) }
 
-  if need.accessible > @rooms.sum(room => room.free_accessible) { return :accessible_beds }
-  if need.standard > @rooms.sum(room => room.free_standard) { return :standard_beds }
-  if not space_in(@rooms, @limits.area_per_person).can_take(need) { return :floor_space }
-  if need.accessible + need.standard > @toilet_places() { return :toilets }
+  if need.accessible > @rooms.sum(room => room.free_accessible) { return :too_few_accessible_beds }
+  if need.standard > @rooms.sum(room => room.free_standard) { return :too_few_standard_beds }
+  if not space_in(@rooms, @limits.area_per_person).can_take(need) { return :too_little_floor_space }
+  if need.accessible + need.standard > @toilet_places() { return :too_few_toilets }
   none
 }
 
@@ -199,7 +204,7 @@ pub proof fn refuses_only_what_cannot_fit(shelter: Shelter, need: Need, shares: 
   require shares.map(share => share.room) == shelter.rooms
   require gives_everyone_a_bed(shares, need, shelter.limits.area_per_person)
   claim if shelter.refusal(need) returns refusal {
-    refusal == if has_toilets_for(shelter, need) { none } else { some(:toilets) }
+    refusal == if has_toilets_for(shelter, need) { none } else { some(:too_few_toilets) }
   }
 
   area = shelter.limits.area_per_person

@@ -13,26 +13,26 @@ fn room(
 fn needing(accessible: Count, standard: Count) -> Need { Need { accessible, standard } }
 
 test "a shelter with no rooms takes nobody" {
-  expect Shelter { limits: roomy, rooms: [] }.refusal(needing(0, 1)) == :standard_beds
+  expect Shelter { limits: roomy, rooms: [] }.refusal(needing(0, 1)) == :too_few_standard_beds
 }
 
 test "neither kind of bed stands in for the other" {
   shelter = Shelter { limits: roomy, rooms: [room(1, 100, accessible: 2, standard: 2)] }
   expect shelter.refusal(needing(2, 2)) is none
-  expect shelter.refusal(needing(3, 0)) == :accessible_beds
-  expect shelter.refusal(needing(0, 3)) == :standard_beds
+  expect shelter.refusal(needing(3, 0)) == :too_few_accessible_beds
+  expect shelter.refusal(needing(0, 3)) == :too_few_standard_beds
 }
 
 test "floor space is exact to a hundredth of a square meter" {
   expect Shelter { limits: roomy, rooms: [room(1, 10.5, 0, 9)] }.refusal(needing(0, 3)) is none
   expect Shelter { limits: roomy, rooms: [room(1, 10.49, 0, 9)] }.refusal(needing(0, 3))
-    == :floor_space
+    == :too_little_floor_space
 }
 
 test "spare floor in one room is no use to another" {
   shelter = Shelter { limits: roomy, rooms: [room(1, 6, 0, 5), room(2, 500, 0, 1)] }
   expect shelter.refusal(needing(0, 2)) is none
-  expect shelter.refusal(needing(0, 3)) == :floor_space
+  expect shelter.refusal(needing(0, 3)) == :too_little_floor_space
 }
 
 test "toilets count the people in every room" {
@@ -42,7 +42,7 @@ test "toilets count the people in every room" {
   }
 
   expect shelter.refusal(needing(0, 2)) is none
-  expect shelter.refusal(needing(0, 3)) == :toilets
+  expect shelter.refusal(needing(0, 3)) == :too_few_toilets
 }
 
 // Returns the room, and the people of each kind, for each room that's used.

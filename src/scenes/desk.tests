@@ -2,7 +2,7 @@
 // and clock.
 import json { Json }
 import server/db { Schema }
-import server/scenarios { TestClient, as_user }
+import server/scenarios { Reply, TestClient, as_user }
 import server/test_db
 import ../database
 import ../main
@@ -80,4 +80,25 @@ pub fn household_json(reference: Str, accessible: Size, standard: Size) -> Text 
 pub fn Desk.add_household(self, reference: Str, accessible: Size, standard: Size) -> Int {
   body = household_json(reference, accessible, standard)
   @coordinator.post("/exercises/{@exercise}/households", body).int_at("id")
+}
+
+// A shelter with one room, in which only the beds are short.
+pub fn Desk.add_hall(self, name: Str, accessible: Int, standard: Int) -> Int {
+  shelter = @add_shelter(name)
+  _ = @add_room(shelter, "Hall", 1000, accessible, standard)
+  shelter
+}
+
+pub fn hold(client: TestClient, household: Int, shelter: Int) -> Reply {
+  body = json.object().put("household_id", household).put("shelter_id", shelter).finish()
+  client.post("/reservations", body)
+}
+
+pub fn Desk.hold(self, household: Int, shelter: Int) -> Reply {
+  hold(@coordinator, household, shelter)
+}
+
+// A reservation's status, or the code of a refusal.
+pub fn outcome(reply: Reply) -> Text {
+  if reply.status() == 409 { reply.text_at("code") } else { reply.text_at("status") }
 }

@@ -1,0 +1,99 @@
+// Coordinators hold places for households. Each route is one serializable transaction, so what it
+// read to be free is still free when it commits.
+import error
+import json { Json }
+import sql { Row }
+import server/db { Tx }
+import server/http { Created }
+import server/row
+import server/row_ids { Id }
+import server/verbs { Verbs }
+import ./access { Coordinator, Members }
+import ./exercises
+import ./households { Household }
+import ./placement { Share }
+import ./reservations { Reservation, WithPlaces }
+import ./shelters
+import ./vacancies { FreeBed }
+
+pub fn add_routes(edit router: http.Router<Text>) {
+  // A repeat shows the reservation as it is by then, so it never calls an expired hold live.
+  router.change_then("POST /reservations", hold, show_hold)
+}
+
+data NewHold is Json { household_id: Int, shelter_id: Int }
+
+// Returns the new reservation's id.
+fn hold(coordinator: Coordinator, edit tx: Tx, new: NewHold) -> http.Noted<db.NoNote, Int> {
+  household = households.find(edit tx, new.household_id)
+  shelter = shelters.find(edit tx, new.shelter_id)
+  exercise = exercises.find(edit tx, household.exercise_id)
+  if reservations.live_one_of(edit tx, new.household_id) is some(other) {
+    fail error.conflict("the household already has reservation {other.id}", code: "already_placed")
+  }
+
+  shares = match vacancies.of_shelter(edit tx, shelter).place(household.need()) {
+    :placed(shares) => shares
+    :refused(reason) =>
+      fail error.conflict("the shelter can't take the whole household", code: "{reason}")
+  }
+
+  reservation = row.required(tx.execute_one<Reservation>("""
+    insert into {access.reservations_for(coordinator)}
+      (household_id, shelter_id, status, held_at, expires_at)
+    values ({household.id}, {shelter.id}, 'held', now(),
+      now() + {Duration.from_seconds(exercise.hold_seconds)})
+    returning *
+    """))
+  places = choose_beds(edit tx, reservation, household, shares)
+  _ = tx.insert_all(access.places_for(coordinator), places)
+  http.Noted { note: (), reply: reservation.id }
+}
+
+fn show_hold(_: Coordinator, edit tx: Tx, id: Int) -> Created<WithPlaces>? {
+  Created(reservations.with_places(edit tx, id))
+}
+
+data PlaceRow is Row {
+  bed_id: Int,
+  member_id: Id<Members>,
+  reservation_id: Int,
+  household_id: Int,
+  shelter_id: Int,
+  room_id: Int,
+  is_accessible: Bool,
+}
+
+// Gives each member a free bed of their kind, in the rooms that `shares` names.
+fn choose_beds(
+  edit tx: Tx,
+  reservation: Reservation,
+  household: Household,
+  shares: [Share],
+) -> List<PlaceRow> {
+  var places = List<PlaceRow>()
+  for is_accessible in [true, false] {
+    var beds = List<FreeBed>()
+    for share in shares {
+      wanted = if is_accessible { share.accessible } else { share.standard }
+      beds.append(vacancies.free_beds(edit tx, share.room.id, is_accessible, wanted))
+    }
+
+    for at, member in household.members.filter(
+      member => member.needs_accessible_bed == is_accessible
+    ) {
+      bed = beds.get(at) else panic("the shares count a free bed for each member")
+      places.push(PlaceRow {
+        bed_id: bed.id,
+        member_id: member.id,
+        reservation_id: reservation.id,
+        household_id: reservation.household_id,
+        shelter_id: reservation.shelter_id,
+        room_id: bed.room_id,
+        is_accessible,
+      })
+    }
+  }
+
+  places
+}

@@ -1,0 +1,65 @@
+// Shows reservations. holds.stet makes them.
+import error
+import format
+import json { Json }
+import sql { Row }
+import server/db { Tx }
+import server/http { SignedIn }
+import server/verbs { Verbs }
+import ./access
+
+pub fn add_routes(edit router: http.Router<Text>) {
+  router.query("GET /reservations/:id", show_reservation)
+}
+
+pub type Status = held | confirmed | expired | released
+pub Status is Json
+pub Status is Row
+
+pub data Reservation is Json, Row {
+  id: Int,
+  household_id: Int,
+  shelter_id: Int,
+  status: Status,
+  held_at: Moment,
+  expires_at: Moment,
+  confirmed_at: Moment?,
+}
+
+pub data Place is Json, Row {
+  member_id: Int,
+  room_id: Int,
+  bed_id: Int,
+  bed_number: Int,
+  is_accessible: Bool,
+}
+
+pub data WithPlaces is Json { reservation: format.Flat<Reservation>, places: List<Place> }
+
+pub fn find(edit tx: Tx, id: Int) -> Reservation {
+  tx.find<Reservation>(access.reservations(), id)
+    else fail error.not_found("there's no such reservation")
+}
+
+// A household has at most one reservation that's held or confirmed.
+pub fn live_one_of(edit tx: Tx, household_id: Int) -> Reservation? {
+  tx.one<Reservation>("""
+    select * from {access.reservations()}
+    where household_id = {household_id} and status in ('held', 'confirmed')
+    """)
+}
+
+pub fn with_places(edit tx: Tx, id: Int) -> WithPlaces {
+  reservation = find(edit tx, id)
+  places = tx.all<Place>("""
+    select place.member_id, place.room_id, place.bed_id, bed.number as bed_number,
+      place.is_accessible
+    from {access.places()} join {access.beds()} on bed.id = place.bed_id
+    where place.reservation_id = {id} order by place.member_id
+    """)
+  WithPlaces { reservation: format.Flat(reservation), places }
+}
+
+fn show_reservation(_: SignedIn<Text>, edit tx: Tx, id: Int) -> WithPlaces {
+  with_places(edit tx, id)
+}

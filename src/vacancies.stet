@@ -1,0 +1,47 @@
+// Reads what's free in the shelters, given the live reservations of every exercise.
+import sql { Row }
+import server/db { Tx }
+import ./access
+import ./placement
+import ./shelters { Shelter }
+
+data RoomInShelter is Row { shelter_id: Int, room: placement.Room }
+
+fn rooms_now() -> sql.Rows<RoomInShelter> {
+  """
+    select room.shelter_id, room.id, room.floor_area,
+      taken.accessible + taken.standard as occupants,
+      beds.accessible - taken.accessible as free_accessible,
+      beds.standard - taken.standard as free_standard
+    from {access.rooms()},
+      lateral (
+        select count(*) filter (where bed.is_accessible) as accessible,
+          count(*) filter (where not bed.is_accessible) as standard
+        from {access.beds()} where bed.room_id = room.id) beds,
+      lateral (
+        select count(*) filter (where place.is_accessible) as accessible,
+          count(*) filter (where not place.is_accessible) as standard
+        from {access.places()} where place.room_id = room.id) taken
+    """
+}
+
+pub fn of_shelter(edit tx: Tx, shelter: Shelter) -> placement.Shelter {
+  rows = rooms_now().where("shelter_id = {shelter.id}")
+  placement.Shelter {
+    limits: shelter.limits,
+    rooms: tx.all<placement.Room>("select * from {rows}"),
+  }
+}
+
+pub data FreeBed is Row { id: Int, room_id: Int }
+
+// Returns the lowest-numbered of a room's free beds of one kind.
+pub fn free_beds(edit tx: Tx, room_id: Int, is_accessible: Bool, wanted: Int) -> List<FreeBed> {
+  if wanted == 0 { return [] }
+  tx.all<FreeBed>("""
+    select bed.id, bed.room_id from {access.beds()}
+    where bed.room_id = {room_id} and bed.is_accessible = {is_accessible}
+      and not exists (select 1 from {access.places()} where place.bed_id = bed.id)
+    order by bed.id limit {wanted}
+    """)
+}
