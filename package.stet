@@ -7,4 +7,5 @@ limits src/main.stet
 
   // One file says which rows a statement can reach. Plain SQL can reach any (stet doc POSTGRES).
   only src/access may use server/tables
+  only src/endings may use src/access.reservations_to_end, src/access.places_to_free
   nobody may use db.unchecked

@@ -156,3 +156,7 @@ Places is tables.Shared { name = "place" }
 
 pub fn places() -> sql.Rows<Places> { Places.rows().read_only() }
 pub fn places_for(_: Coordinator) -> sql.Writable<Places, sql.Everyone> { Places.rows() }
+
+// Any write may find a hold that has lapsed. package.stet lets only endings.stet call these.
+pub fn reservations_to_end() -> sql.Writable<Reservations, sql.Everyone> { Reservations.rows() }
+pub fn places_to_free() -> sql.Writable<Places, sql.Everyone> { Places.rows() }

@@ -9,6 +9,7 @@ import server/row
 import server/row_ids { Id }
 import server/verbs { Verbs }
 import ./access { Coordinator, Members }
+import ./endings
 import ./exercises
 import ./households { Household }
 import ./placement { Share }
@@ -32,6 +33,8 @@ fn hold(coordinator: Coordinator, edit tx: Tx, new: NewHold) -> http.Noted<db.No
     fail error.conflict("the household already has reservation {other.id}", code: "already_placed")
   }
 
+  endings.expire_lapsed(edit tx, :of_household(new.household_id))
+  endings.expire_lapsed(edit tx, :in_shelter(new.shelter_id))
   shares = match vacancies.of_shelter(edit tx, shelter).place(household.need()) {
     :placed(shares) => shares
     :refused(reason) =>

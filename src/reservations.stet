@@ -7,6 +7,7 @@ import server/db { Tx }
 import server/http { SignedIn }
 import server/verbs { Verbs }
 import ./access
+import ./endings { has_lapsed }
 
 pub fn add_routes(edit router: http.Router<Text>) {
   router.query("GET /reservations/:id", show_reservation)
@@ -36,8 +37,17 @@ pub data Place is Json, Row {
 
 pub data WithPlaces is Json { reservation: format.Flat<Reservation>, places: List<Place> }
 
+// A hold that has lapsed is expired, whether or not that has been recorded yet.
+fn reservations_now() -> sql.Rows<Reservation> {
+  """
+    select id, household_id, shelter_id, held_at, expires_at, confirmed_at,
+      case when {has_lapsed} then 'expired' else status end as status
+    from {access.reservations()}
+    """
+}
+
 pub fn find(edit tx: Tx, id: Int) -> Reservation {
-  tx.find<Reservation>(access.reservations(), id)
+  tx.find<Reservation>(reservations_now(), id)
     else fail error.not_found("there's no such reservation")
 }
 
@@ -45,7 +55,7 @@ pub fn find(edit tx: Tx, id: Int) -> Reservation {
 pub fn live_one_of(edit tx: Tx, household_id: Int) -> Reservation? {
   tx.one<Reservation>("""
     select * from {access.reservations()}
-    where household_id = {household_id} and status in ('held', 'confirmed')
+    where household_id = {household_id} and status in ('held', 'confirmed') and not ({has_lapsed})
     """)
 }
 
@@ -54,7 +64,7 @@ pub fn with_places(edit tx: Tx, id: Int) -> WithPlaces {
   places = tx.all<Place>("""
     select place.member_id, place.room_id, place.bed_id, bed.number as bed_number,
       place.is_accessible
-    from {access.places()} join {access.beds()} on bed.id = place.bed_id
+    from {endings.live_places()} join {access.beds()} on bed.id = place.bed_id
     where place.reservation_id = {id} order by place.member_id
     """)
   WithPlaces { reservation: format.Flat(reservation), places }

@@ -2,6 +2,7 @@
 import sql { Row }
 import server/db { Tx }
 import ./access
+import ./endings
 import ./placement
 import ./shelters { Shelter }
 
@@ -21,7 +22,7 @@ fn rooms_now() -> sql.Rows<RoomInShelter> {
       lateral (
         select count(*) filter (where place.is_accessible) as accessible,
           count(*) filter (where not place.is_accessible) as standard
-        from {access.places()} where place.room_id = room.id) taken
+        from {endings.live_places()} where place.room_id = room.id) taken
     """
 }
 
@@ -35,7 +36,8 @@ pub fn of_shelter(edit tx: Tx, shelter: Shelter) -> placement.Shelter {
 
 pub data FreeBed is Row { id: Int, room_id: Int }
 
-// Returns the lowest-numbered of a room's free beds of one kind.
+// Returns the lowest-numbered of a room's free beds of one kind. A lapsed hold's beds are only
+// among them once its expiry is recorded.
 pub fn free_beds(edit tx: Tx, room_id: Int, is_accessible: Bool, wanted: Int) -> List<FreeBed> {
   if wanted == 0 { return [] }
   tx.all<FreeBed>("""

@@ -1,0 +1,41 @@
+// How a reservation ends, and frees all of its places at once.
+//
+// A hold lapses at its deadline, by the database's clock, with no job to wait for. Its rows stay
+// as they were until a write needs them, so a read has to go by `has_lapsed`. A write calls
+// `expire_lapsed` first, which records the expiry. That conflicts with a confirmation that's under
+// way, so only one of the two can commit.
+import sql { Sql }
+import server/db { Tx }
+import ./access { Places }
+
+pub const has_lapsed: Sql = "reservation.status = 'held' and reservation.expires_at <= now()"
+
+pub fn live_places() -> sql.Rows<Places> {
+  access.places().where("""
+    not exists (
+      select 1 from {access.reservations()} where reservation.id = place.reservation_id and {has_lapsed})
+    """)
+}
+
+// Which reservations to end.
+pub type Scope = of_household(Int) | in_shelter(Int)
+
+fn Scope.condition(self) -> sql.Fragment<Scope> {
+  match self {
+    :of_household(id) => "reservation.household_id = {id}"
+    :in_shelter(id) => "reservation.shelter_id = {id}"
+  }
+}
+
+pub fn expire_lapsed(edit tx: Tx, scope: Scope) {
+  ended = tx.execute_all<Int>("""
+    update {access.reservations_to_end()} set status = 'expired'
+    where {scope.condition()} and {has_lapsed} returning id
+    """)
+  free_places(edit tx, ended)
+}
+
+fn free_places(edit tx: Tx, reservation_ids: [Int]) {
+  if reservation_ids.is_empty() { return }
+  tx.execute("delete from {access.places_to_free()} where reservation_id = any({reservation_ids})")
+}
