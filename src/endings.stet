@@ -18,10 +18,11 @@ pub fn live_places() -> sql.Rows<Places> {
 }
 
 // Which reservations to end.
-pub type Scope = of_household(Int) | in_shelter(Int)
+pub type Scope = only(Int) | of_household(Int) | in_shelter(Int)
 
 fn Scope.condition(self) -> sql.Fragment<Scope> {
   match self {
+    :only(id) => "reservation.id = {id}"
     :of_household(id) => "reservation.household_id = {id}"
     :in_shelter(id) => "reservation.shelter_id = {id}"
   }
@@ -31,6 +32,16 @@ pub fn expire_lapsed(edit tx: Tx, scope: Scope) {
   ended = tx.execute_all<Int>("""
     update {access.reservations_to_end()} set status = 'expired'
     where {scope.condition()} and {has_lapsed} returning id
+    """)
+  free_places(edit tx, ended)
+}
+
+// Ends holds and confirmed places alike. A hold that has already lapsed stays expired.
+pub fn release(edit tx: Tx, scope: Scope) {
+  expire_lapsed(edit tx, scope)
+  ended = tx.execute_all<Int>("""
+    update {access.reservations_to_end()} set status = 'released'
+    where {scope.condition()} and status in ('held', 'confirmed') returning id
     """)
   free_places(edit tx, ended)
 }

@@ -1,10 +1,10 @@
-// Coordinators hold places for households. Each route is one serializable transaction, so what it
-// read to be free is still free when it commits.
+// Coordinators hold places for households, confirm them on arrival, and release them. Each route is
+// one serializable transaction, so what it read to be free is still free when it commits.
 import error
 import json { Json }
 import sql { Row }
 import server/db { Tx }
-import server/http { Created }
+import server/http { Attempt, Created }
 import server/row
 import server/row_ids { Id }
 import server/verbs { Verbs }
@@ -20,7 +20,13 @@ import ./vacancies { FreeBed }
 pub fn add_routes(edit router: http.Router<Text>) {
   // A repeat shows the reservation as it is by then, so it never calls an expired hold live.
   router.change_then("POST /reservations", hold, show_hold)
+
+  // These are safe to repeat as they are, and a stored reply could be out of date.
+  router.change("POST /reservations/:id/confirm", confirm, key: :ignored)
+  router.change("POST /reservations/:id/release", release, key: :ignored)
 }
+
+// ## Holding
 
 data NewHold is Json { household_id: Int, shelter_id: Int }
 
@@ -99,4 +105,29 @@ fn choose_beds(
   }
 
   places
+}
+
+// ## Confirming and releasing
+
+// A refusal is an Attempt so that the expiry is saved. Once a coordinator has been told that it's
+// too late, the hold then stays expired even if the database's clock is set back.
+fn confirm(coordinator: Coordinator, edit tx: Tx, id: Int) -> Attempt<WithPlaces> {
+  endings.expire_lapsed(edit tx, :only(id))
+  match reservations.find(edit tx, id).status {
+    :held => tx.must_change("""
+      update {access.reservations_for(coordinator)} set status = 'confirmed', confirmed_at = now()
+      where id = {id}
+      """)
+    :confirmed => {}
+    :expired => return :refused(error.conflict("the hold has expired", code: "hold_expired"))
+    :released => fail error.conflict("the reservation was released", code: "already_released")
+  }
+
+  :passed(reservations.with_places(edit tx, id))
+}
+
+// For a household that isn't coming, or has left. A reservation that has ended stays as it is.
+fn release(_: Coordinator, edit tx: Tx, id: Int) -> WithPlaces {
+  endings.release(edit tx, :only(id))
+  reservations.with_places(edit tx, id)
 }

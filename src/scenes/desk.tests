@@ -102,3 +102,15 @@ pub fn Desk.hold(self, household: Int, shelter: Int) -> Reply {
 pub fn outcome(reply: Reply) -> Text {
   if reply.status() == 409 { reply.text_at("code") } else { reply.text_at("status") }
 }
+
+pub fn Desk.confirm(self, reservation: Int) -> Reply {
+  @coordinator.post("/reservations/{reservation}/confirm", "")
+}
+
+pub fn Desk.release(self, reservation: Int) -> Reply {
+  @coordinator.post("/reservations/{reservation}/release", "")
+}
+
+pub fn Desk.status_of(self, reservation: Int) -> Text {
+  @observer.get("/reservations/{reservation}").text_at("status")
+}
