@@ -1,0 +1,85 @@
+// Each `simulate` runs many times, with the server's tasks in a different order.
+import tasks
+import server/scenarios { move_clock, wait }
+import server/test_db
+import ./desk { Desk, add_account, hold, outcome, with_desk }
+
+with scenarios
+
+// Three coordinators each try to place a couple, in a shelter that can take five people.
+fn compete(desk: Desk, shelter: Int, reason: Str) {
+  names = ["Abbott", "Baker", "Cruz"]
+  coordinators = names.map(name => add_account(name, "coordinator"))
+  households = names.map(name => desk.add_household(name, accessible: 0, standard: 2))
+
+  outcomes = simulate(only: [], () => {
+    tasks.map_index(3, i => outcome(hold(coordinators[i], households[i], shelter)))
+  })
+
+  expect outcomes.sorted() == ["held", "held", copy reason]
+  expect test_db.rows("select count(*) from place") == [["4"]]
+}
+
+test "coordinators compete for the last beds" {
+  with_desk(desk => compete(desk, desk.add_hall("School", 0, 5), "too_few_standard_beds"))
+}
+
+test "coordinators compete for the last of the floor" {
+  with_desk(desk => {
+    school = desk.add_shelter("School")
+    _ = desk.add_room(school, "Hall", 17.5, accessible: 0, standard: 9)
+    compete(desk, school, "too_little_floor_space")
+  })
+}
+
+test "coordinators compete for the last of the toilets" {
+  with_desk(desk => {
+    school = desk.add_shelter("School", toilets: 1)
+    for name in ["Art", "Gym", "Music"] { _ = desk.add_room(school, name, 99, 0, 2) }
+    compete(desk, school, "too_few_toilets")
+  })
+}
+
+test "two coordinators send one household to different shelters" {
+  with_desk(desk => {
+    shelters = [desk.add_hall("School", 0, 5), desk.add_hall("Church", 0, 5)]
+    abbott = desk.add_household("Abbott", 0, 2)
+
+    outcomes =
+      simulate(only: [], () => tasks.map_index(2, i => outcome(desk.hold(abbott, shelters[i]))))
+    expect outcomes.sorted() == ["already_placed", "held"]
+  })
+}
+
+// In each round, the clock passes the deadline when the confirmation is a little further on its
+// way.
+test "a confirmation at the deadline and a new hold never both get the beds" {
+  with_desk(desk => {
+    var winners = Set<Text>()
+    for round in 0..25 {
+      hall = desk.add_hall("Hall {round}", accessible: 0, standard: 2)
+      rival = desk.add_household("Rival {round}", 0, 2)
+      id = desk.hold(desk.add_household("First {round}", 0, 2), hall).int_at("id")
+      move_clock(590s)
+
+      (confirmation, rivals_hold) = tasks.all(
+        () => outcome(desk.confirm(id)),
+        () => {
+          wait(2ms * round)
+          move_clock(20s)
+          outcome(desk.hold(rival, hall))
+        },
+      )
+      if confirmation == "confirmed" {
+        expect rivals_hold == "too_few_standard_beds" and desk.status_of(id) == "confirmed"
+      } else {
+        expect confirmation == "hold_expired" and rivals_hold == "held"
+        expect desk.status_of(id) == "expired"
+      }
+
+      winners.add(confirmation)
+    }
+
+    expect winners.size == 2  // Otherwise the rounds have missed the moment that matters.
+  })
+}
