@@ -17,6 +17,7 @@ import ./households
 import ./reservations
 import ./rooms
 import ./shelters
+import ./suitability
 
 fn add_routes(edit router: http.Router<Text>) {
   accounts.add_routes(edit router)
@@ -26,6 +27,7 @@ fn add_routes(edit router: http.Router<Text>) {
   households.add_routes(edit router)
   holds.add_routes(edit router)
   reservations.add_routes(edit router)
+  suitability.add_routes(edit router)
   router.health("/healthz", () => true)
 }
 

@@ -71,6 +71,11 @@ pub fn Shelter.occupants(self) -> Int { @rooms.sum(room => room.occupants) }
 
 fn Shelter.toilet_places(self) -> Int { @limits.toilets * @limits.people_per_toilet - @occupants() }
 
+// How many more people the shelter can take, if they need the kinds of bed that it has.
+pub fn Shelter.free_places(self) -> Int {
+  min(space_in(@rooms, @limits.area_per_person).people, @toilet_places())
+}
+
 // Returns the first limit that keeps the household out, or none if the shelter can take it.
 pub fn Shelter.refusal(self, need: Need) -> Refusal? {
   // A reason is true. For floor space, `refuses_only_what_cannot_fit` says that.

@@ -1,12 +1,13 @@
 // Reads what's free in the shelters, given the live reservations of every exercise.
 import sql { Row }
 import server/db { Tx }
-import ./access
+import server/row_ids { Id }
+import ./access { Shelters }
 import ./endings
 import ./placement
 import ./shelters { Shelter }
 
-data RoomInShelter is Row { shelter_id: Int, room: placement.Room }
+data RoomInShelter is Row { shelter_id: Id<Shelters>, room: placement.Room }
 
 fn rooms_now() -> sql.Rows<RoomInShelter> {
   """
@@ -32,6 +33,19 @@ pub fn of_shelter(edit tx: Tx, shelter: Shelter) -> placement.Shelter {
     limits: shelter.limits,
     rooms: tx.all<placement.Room>("select * from {rows}"),
   }
+}
+
+// In order of id.
+pub fn of_every_shelter(edit tx: Tx) -> List<(Shelter, placement.Shelter)> {
+  var rooms = Map<Id<Shelters>, List<placement.Room>>()
+  for found in tx.all<RoomInShelter>("select * from {rooms_now()}") {
+    rooms.get_or_insert(found.shelter_id, []).push(found.room)
+  }
+
+  tx.all<Shelter>("select * from {access.shelters()} order by id").map(shelter => {
+    its_rooms = rooms.swap_remove(shelter.id) else []  // A new shelter has none.
+    (copy shelter, placement.Shelter { limits: shelter.limits, rooms: its_rooms })
+  })
 }
 
 pub data FreeBed is Row { id: Int, room_id: Int }
