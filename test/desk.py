@@ -1,0 +1,85 @@
+"""Helpers for the scripts, which run the built program on an empty database."""
+import contextlib
+import http.client
+import json
+import os
+import secrets
+import subprocess
+import time
+
+ADMIN_TOKEN = secrets.token_hex(16)
+PORT = int(os.environ["PORT"])
+
+
+class Client:
+    def __init__(self, token, port=PORT):
+        self.token, self.port = token, port
+
+    def call(self, method, path, body=None):
+        """Returns the status, and the reply's JSON."""
+        headers = {"authorization": f"Bearer {self.token}", "content-type": "application/json"}
+        with contextlib.closing(http.client.HTTPConnection("127.0.0.1", self.port, timeout=90)) as link:
+            link.request(method, path, None if body is None else json.dumps(body), headers)
+            reply = link.getresponse()
+            return reply.status, json.loads(reply.read() or "null")
+
+    def must(self, method, path, body=None):
+        status, reply = self.call(method, path, body)
+        assert status < 300, (method, path, status, reply)
+        return reply
+
+    def every(self, path):
+        """Returns the items on all of a list's pages."""
+        page = self.must("GET", path)
+        items = page["items"]
+        while "next" in page:
+            page = self.must("GET", f"{path}{'&' if '?' in path else '?'}after={page['next']}")
+            items += page["items"]
+        return items
+
+
+@contextlib.contextmanager
+def server(port=PORT):
+    settings = dict(os.environ, PORT=str(port), ADMIN_TOKEN=ADMIN_TOKEN)
+    with open(f"server-{port}.log", "w+") as log:
+        process = subprocess.Popen([os.environ["PROGRAM"]], env=settings, stdout=log, stderr=log)
+        try:
+            wait_until_up(process, port)
+            yield process
+        except BaseException:
+            log.seek(0)
+            print("".join([line for line in log if "audit:" not in line][-20:]))
+            raise
+        finally:
+            process.terminate()
+            process.wait()
+
+
+def wait_until_up(process, port):
+    deadline = time.monotonic() + 60
+    while True:
+        with contextlib.suppress(ConnectionError):
+            if Client(ADMIN_TOKEN, port).call("GET", "/accounts")[0] == 200:
+                return
+        assert process.poll() is None and time.monotonic() < deadline, "the server didn't start"
+        time.sleep(0.1)
+
+
+def account(role):
+    return Client(Client(ADMIN_TOKEN).must("POST", "/accounts", {"name": role, "role": role})["token"])
+
+
+def add_shelter(manager, name, toilets, people_per_toilet, rooms):
+    """Each room is its floor area, accessible beds and standard beds. A person needs 3.5 m²."""
+    limits = {"area_per_person": 3.5, "toilets": toilets, "people_per_toilet": people_per_toilet}
+    shelter = manager.must("POST", "/shelters", {"name": name, "limits": limits})["id"]
+    for at, (area, accessible, standard) in enumerate(rooms):
+        room = {"name": f"Room {at}", "floor_area": area, "accessible_beds": accessible, "standard_beds": standard}
+        manager.must("POST", f"/shelters/{shelter}/rooms", room)
+    return shelter
+
+
+def add_household(coordinator, exercise, reference, accessible, standard, name="Sam"):
+    members = [{"name": name, "needs_accessible_bed": at < accessible} for at in range(accessible + standard)]
+    body = {"reference": reference, "members": members}
+    return coordinator.must("POST", f"/exercises/{exercise}/households", body)["id"]
