@@ -18,6 +18,7 @@ import ./reservations
 import ./rooms
 import ./shelters
 import ./suitability
+import ./vacancies
 
 fn add_routes(edit router: http.Router<Text>) {
   accounts.add_routes(edit router)
@@ -28,6 +29,7 @@ fn add_routes(edit router: http.Router<Text>) {
   holds.add_routes(edit router)
   reservations.add_routes(edit router)
   suitability.add_routes(edit router)
+  vacancies.add_routes(edit router)
   router.health("/healthz", () => true)
 }
 

@@ -19,7 +19,7 @@ pub data Limits is Json, Row {
 }
 
 // A room as it is now. `occupants` counts holds and confirmed places together.
-pub data Room is Row {
+pub data Room is Json, Row {
   id: Int,
   floor_area: Area,
   occupants: Count,

@@ -3,13 +3,15 @@ import error
 import format
 import json { Json }
 import sql { Row }
-import server/db { Tx }
+import server/db { Page, Tx }
 import server/http { SignedIn }
 import server/verbs { Verbs }
 import ./access
 import ./endings { has_lapsed }
+import ./fields { Paging }
 
 pub fn add_routes(edit router: http.Router<Text>) {
+  router.read("GET /reservations", list_reservations)
   router.query("GET /reservations/:id", show_reservation)
 }
 
@@ -72,4 +74,25 @@ pub fn with_places(edit tx: Tx, id: Int) -> WithPlaces {
 
 fn show_reservation(_: SignedIn<Text>, edit tx: Tx, id: Int) -> WithPlaces {
   with_places(edit tx, id)
+}
+
+data Filter is http.Query {
+  exercise_id: Int? = none,
+  shelter_id: Int? = none,
+  household_id: Int? = none,
+  status: Status? = none,
+}
+
+fn list_reservations(_: SignedIn<Text>, filter: Filter, paging: Paging) -> Page<Reservation> {
+  var rows = reservations_now()
+  if filter.exercise_id is some(id) {
+    rows = rows.where(
+      "household_id in (select household.id from {access.households()} where household.exercise_id = {id})"
+    )
+  }
+
+  if filter.shelter_id is some(id) { rows = rows.where("shelter_id = {id}") }
+  if filter.household_id is some(id) { rows = rows.where("household_id = {id}") }
+  if filter.status is some(status) { rows = rows.where("status = {status}") }
+  db.page<Reservation>(rows, "id", paging.page())
 }

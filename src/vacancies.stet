@@ -1,11 +1,30 @@
 // Reads what's free in the shelters, given the live reservations of every exercise.
+import json { Json }
 import sql { Row }
 import server/db { Tx }
+import server/http { SignedIn }
 import server/row_ids { Id }
+import server/verbs { Verbs }
 import ./access { Shelters }
 import ./endings
 import ./placement
 import ./shelters { Shelter }
+
+pub fn add_routes(edit router: http.Router<Text>) {
+  router.query("GET /shelters/:id/occupancy", show_occupancy)
+}
+
+data Occupancy is Json { occupants: Int, free_places: Int, rooms: List<placement.Room> }
+
+fn show_occupancy(_: SignedIn<Text>, edit tx: Tx, id: Int) -> Occupancy {
+  shelter = shelters.find(edit tx, id)
+  vacancy = of_shelter(edit tx, shelter)
+  Occupancy {
+    occupants: vacancy.occupants(),
+    free_places: vacancy.free_places(),
+    rooms: vacancy.rooms,
+  }
+}
 
 data RoomInShelter is Row { shelter_id: Id<Shelters>, room: placement.Room }
 
@@ -31,7 +50,7 @@ pub fn of_shelter(edit tx: Tx, shelter: Shelter) -> placement.Shelter {
   rows = rooms_now().where("shelter_id = {shelter.id}")
   placement.Shelter {
     limits: shelter.limits,
-    rooms: tx.all<placement.Room>("select * from {rows}"),
+    rooms: tx.all<placement.Room>("select * from {rows} order by id"),
   }
 }
 
