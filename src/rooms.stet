@@ -8,6 +8,7 @@ import server/row
 import server/row_ids { Id }
 import server/verbs { Verbs }
 import ./access { Manager, Rooms }
+import ./endings
 import ./fields { Name, Paging }
 import ./placement { Area }
 import ./shelters
@@ -15,8 +16,10 @@ import ./shelters
 pub fn add_routes(edit router: http.Router<Text>) {
   router.query("GET /shelters/:id/rooms", list_rooms)
   router.change("POST /shelters/:id/rooms", add_room)
+  router.change("PATCH /rooms/:id", change_room)
   router.query("GET /rooms/:id/beds", list_beds)
   router.change("POST /rooms/:id/beds", add_beds)
+  router.change("DELETE /beds/:id", remove_bed)
 }
 
 data Room is Json, Row {
@@ -65,10 +68,34 @@ fn add_room(manager: Manager, edit tx: Tx, id: Int, new: NewRoom) -> Created<Roo
     values ({shelter.id}, {new.name}, {new.floor_area})
     on conflict (shelter_id, name) do nothing returning id
     """)
-    else fail error.conflict("another of the shelter's rooms has that name", code: "name_taken")
+    else fail name_taken()
 
   beds = NewBeds { accessible_beds: new.accessible_beds, standard_beds: new.standard_beds }
   add_beds(manager, edit tx, room_id, beds)
+}
+
+data RoomFields is Json { name: Name, floor_area: Area }
+
+// The database refuses an area that's too small for those who have places.
+fn change_room(manager: Manager, edit tx: Tx, id: Int, patch: http.Patch<RoomFields>) -> Room {
+  room = find(edit tx, id)
+  wanted = patch.applied_to(RoomFields { name: room.name, floor_area: room.floor_area })
+  namesake = tx.one<Int>("""
+    select id from {access.rooms()}
+    where shelter_id = {room.shelter_id} and name = {wanted.name} and id <> {id}
+    """)
+  if namesake is not none { fail name_taken() }
+
+  endings.expire_lapsed(edit tx, :in_shelter(room.shelter_id))
+  tx.must_change("""
+    update {access.rooms_for(manager)} set name = {wanted.name}, floor_area = {wanted.floor_area}
+    where id = {id}
+    """)
+  find(edit tx, id)
+}
+
+fn name_taken() -> error.Error {
+  error.conflict("another of the shelter's rooms has that name", code: "name_taken")
 }
 
 // ## Beds
@@ -95,4 +122,20 @@ fn add_beds(manager: Manager, edit tx: Tx, id: Int, new: NewBeds) -> Created<Roo
 
   _ = tx.insert_all(access.beds_for(manager), beds)
   Created(find(edit tx, id))
+}
+
+fn remove_bed(manager: Manager, edit tx: Tx, id: Int) {
+  shelter_id = tx.one<Int>("""
+    select room.shelter_id from {access.beds()} join {access.rooms()} on room.id = bed.room_id
+    where bed.id = {id}
+    """)
+    else fail error.not_found("there's no such bed")
+
+  endings.expire_lapsed(edit tx, :in_shelter(shelter_id))
+  if tx.one<Int>("select reservation_id from {access.places()} where bed_id = {id}")
+      is some(holder) {
+    fail error.conflict("reservation {holder} has that bed", code: "bed_taken")
+  }
+
+  tx.must_change("delete from {access.beds_for(manager)} where id = {id}")
 }

@@ -7,6 +7,7 @@ import server/http { Created, SignedIn }
 import server/row_ids { Id }
 import server/verbs { Verbs }
 import ./access { Manager, Shelters }
+import ./endings
 import ./fields { Name, Paging }
 import ./placement { Limits }
 
@@ -14,6 +15,7 @@ pub fn add_routes(edit router: http.Router<Text>) {
   router.read("GET /shelters", list_shelters)
   router.query("GET /shelters/:id", show_shelter)
   router.change("POST /shelters", add_shelter)
+  router.change("PATCH /shelters/:id", change_shelter)
 }
 
 pub data Shelter is Json, Row { id: Id<Shelters>, name: Text, limits: Limits }
@@ -37,5 +39,28 @@ fn add_shelter(manager: Manager, edit tx: Tx, new: ShelterFields) -> Created<She
       {new.limits.people_per_toilet})
     on conflict (name) do nothing returning *
     """)
-  Created(added else fail error.conflict("another shelter has that name", code: "name_taken"))
+  Created(added else fail name_taken())
+}
+
+// The database refuses limits that are too low for those who have places.
+fn change_shelter(
+  manager: Manager,
+  edit tx: Tx,
+  id: Int,
+  patch: http.Patch<ShelterFields>,
+) -> Shelter {
+  before = find(edit tx, id)
+  wanted = patch.applied_to(ShelterFields { name: before.name, limits: before.limits })
+  namesake =
+    tx.one<Int>("select id from {access.shelters()} where name = {wanted.name} and id <> {id}")
+  if namesake is not none { fail name_taken() }
+
+  endings.expire_lapsed(edit tx, :in_shelter(id))
+  after = Shelter { id: before.id, name: wanted.name, limits: wanted.limits }
+  tx.save(access.shelters_for(manager), before, after)
+  after
+}
+
+fn name_taken() -> error.Error {
+  error.conflict("another shelter has that name", code: "name_taken")
 }

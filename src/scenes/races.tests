@@ -83,3 +83,17 @@ test "a confirmation at the deadline and a new hold never both get the beds" {
     expect winners.size == 2  // Otherwise the rounds have missed the moment that matters.
   })
 }
+
+test "a manager closes the toilets while a coordinator holds places" {
+  with_desk(desk => {
+    (school, abbott) = (desk.add_hall("School", 0, 5), desk.add_household("Abbott", 0, 2))
+    (change, held) = simulate(
+      only: [],
+      () => tasks.all(
+        () => desk.manager.patch("/shelters/{school}", `{"limits":{"toilets":0}}`).status(),
+        () => outcome(desk.hold(abbott, school)),
+      ),
+    )
+    expect (change, held) == (200, "too_few_toilets") or (change, held) == (409, "held")
+  })
+}
