@@ -154,5 +154,6 @@ pub Migrations is db.Schema {
           and (old.status = 'held' or (old.status = 'confirmed' and new.status = 'released'))
         """,
     ),
+    db.step("end_exercise", "alter table exercise add ended_at timestamptz"),
   ]
 }

@@ -6,7 +6,7 @@
 // way, so only one of the two can commit.
 import sql { Sql }
 import server/db { Tx }
-import ./access { Places }
+import ./access { Places, Reservations }
 
 pub const has_lapsed: Sql = "reservation.status = 'held' and reservation.expires_at <= now()"
 
@@ -18,20 +18,23 @@ pub fn live_places() -> sql.Rows<Places> {
 }
 
 // Which reservations to end.
-pub type Scope = only(Int) | of_household(Int) | in_shelter(Int)
+pub type Scope = only(Int) | of_household(Int) | of_exercise(Int) | in_shelter(Int)
 
-fn Scope.condition(self) -> sql.Fragment<Scope> {
-  match self {
+fn Scope.rows(self) -> sql.Writable<Reservations, sql.Everyone> {
+  access.reservations_to_end().where(match self {
     :only(id) => "reservation.id = {id}"
     :of_household(id) => "reservation.household_id = {id}"
+    :of_exercise(id) => """
+      reservation.household_id in (
+        select household.id from {access.households()} where household.exercise_id = {id})
+      """
     :in_shelter(id) => "reservation.shelter_id = {id}"
-  }
+  })
 }
 
 pub fn expire_lapsed(edit tx: Tx, scope: Scope) {
   ended = tx.execute_all<Int>("""
-    update {access.reservations_to_end()} set status = 'expired'
-    where {scope.condition()} and {has_lapsed} returning id
+    update {scope.rows()} set status = 'expired' where {has_lapsed} returning id
     """)
   free_places(edit tx, ended)
 }
@@ -40,8 +43,7 @@ pub fn expire_lapsed(edit tx: Tx, scope: Scope) {
 pub fn release(edit tx: Tx, scope: Scope) {
   expire_lapsed(edit tx, scope)
   ended = tx.execute_all<Int>("""
-    update {access.reservations_to_end()} set status = 'released'
-    where {scope.condition()} and status in ('held', 'confirmed') returning id
+    update {scope.rows()} set status = 'released' where status in ('held', 'confirmed') returning id
     """)
   free_places(edit tx, ended)
 }

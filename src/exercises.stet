@@ -1,4 +1,4 @@
-// Managers start exercises. Each has its own households, and says how long a hold lasts.
+// Managers start and end exercises. Each has its own households, and says how long a hold lasts.
 import error
 import json { Json }
 import sql { Row }
@@ -8,21 +8,38 @@ import server/row
 import server/row_ids { Id }
 import server/verbs { Verbs }
 import ./access { Exercises, Manager }
+import ./endings
 import ./fields { Name, Paging }
 
 pub fn add_routes(edit router: http.Router<Text>) {
   router.read("GET /exercises", list_exercises)
   router.query("GET /exercises/:id", show_exercise)
   router.change("POST /exercises", add_exercise)
+  router.change("POST /exercises/:id/end", end_exercise)
 }
 
 // Up to 30 days.
 type HoldSeconds = Int where 1 <= it <= 30 * 24 * 3600
 
-pub data Exercise is Json, Row { id: Id<Exercises>, name: Text, hold_seconds: HoldSeconds }
+pub data Exercise is Json, Row {
+  id: Id<Exercises>,
+  name: Text,
+  hold_seconds: HoldSeconds,
+  ended_at: Moment?,
+}
 
 pub fn find(edit tx: Tx, id: Int) -> Exercise {
   tx.find<Exercise>(access.exercises(), id) else fail error.not_found("there's no such exercise")
+}
+
+// Whatever adds to an exercise finds it by this.
+pub fn find_running(edit tx: Tx, id: Int) -> Exercise {
+  exercise = find(edit tx, id)
+  if exercise.ended_at is not none {
+    fail error.conflict("the exercise has ended", code: "exercise_ended")
+  }
+
+  exercise
 }
 
 fn list_exercises(_: SignedIn<Text>, paging: Paging) -> Page<Exercise> {
@@ -38,4 +55,13 @@ fn add_exercise(manager: Manager, edit tx: Tx, new: NewExercise) -> Created<Exer
     insert into {access.exercises_for(manager)} (name, hold_seconds)
     values ({new.name}, {new.hold_seconds}) returning *
     """)))
+}
+
+// Releases all of its reservations, so that the next exercise has the shelters.
+fn end_exercise(manager: Manager, edit tx: Tx, id: Int) -> Exercise {
+  tx.execute("""
+    update {access.exercises_for(manager)} set ended_at = now() where id = {id} and ended_at is null
+    """)
+  endings.release(edit tx, :of_exercise(id))
+  find(edit tx, id)
 }

@@ -34,7 +34,7 @@ data NewHold is Json { household_id: Int, shelter_id: Int }
 fn hold(coordinator: Coordinator, edit tx: Tx, new: NewHold) -> http.Noted<db.NoNote, Int> {
   household = households.find(edit tx, new.household_id)
   shelter = shelters.find(edit tx, new.shelter_id)
-  exercise = exercises.find(edit tx, household.exercise_id)
+  exercise = exercises.find_running(edit tx, household.exercise_id)
   if reservations.live_one_of(edit tx, new.household_id) is some(other) {
     fail error.conflict("the household already has reservation {other.id}", code: "already_placed")
   }

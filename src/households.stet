@@ -70,7 +70,7 @@ fn add_household(
   id: Int,
   new: NewHousehold,
 ) -> Created<Household> {
-  exercise = exercises.find(edit tx, id)
+  exercise = exercises.find_running(edit tx, id)
   household_id = tx.execute_one<Int>("""
     insert into {access.households_for(coordinator)} (exercise_id, reference)
     values ({exercise.id}, {new.reference})

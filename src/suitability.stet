@@ -5,6 +5,7 @@ import server/http { SignedIn }
 import server/row_ids { Id }
 import server/verbs { Verbs }
 import ./access { Shelters }
+import ./exercises
 import ./households
 import ./placement { Refusal }
 import ./reservations
@@ -27,7 +28,10 @@ data Ranking is Json {
 }
 
 fn rank_shelters(_: SignedIn<Text>, edit tx: Tx, id: Int) -> Ranking {
-  need = households.find(edit tx, id).need()
+  household = households.find(edit tx, id)
+  _ = exercises.find_running(edit tx, household.exercise_id)
+
+  need = household.need()
   var suitable = List<Suitable>(), unsuitable = List<Unsuitable>()
   for (shelter, vacancy) in vacancies.of_every_shelter(edit tx) {
     match vacancy.place(need) {

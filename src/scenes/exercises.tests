@@ -1,5 +1,5 @@
-import server/scenarios { anonymous }
-import ./desk { admin, with_desk }
+import server/scenarios { anonymous, move_clock }
+import ./desk { Desk, add_exercise, admin, household_json, outcome, with_desk }
 
 with scenarios
 
@@ -23,6 +23,42 @@ test "a hold lasts from a second to 30 days" {
     for (seconds, status) in [(0, 400), (1, 201), (2_592_000, 201), (2_592_001, 400)] {
       body = "\{\"name\":\"Fire\",\"hold_seconds\":{seconds}}"
       expect desk.manager.post("/exercises", body).status() == status
+    }
+  })
+}
+
+test "ending an exercise frees its places, and leaves other exercises alone" {
+  with_desk(desk => {
+    school = desk.add_hall("School", 0, 9)
+    fire = Desk { ..copy desk, exercise: add_exercise(desk.manager, "Fire") }
+    lapsed = desk.hold(desk.add_household("Abbott", 0, 1), desk.add_hall("Hut", 0, 1)).int_at("id")
+    move_clock(10m)
+    held = desk.hold(desk.add_household("Baker", 0, 2), school).int_at("id")
+    confirmed =
+      desk.confirm(desk.hold(desk.add_household("Cruz", 0, 3), school).int_at("id")).int_at("id")
+    other = fire.hold(fire.add_household("Diaz", 0, 4), school).int_at("id")
+
+    ended = desk.manager.post("/exercises/{desk.exercise}/end", "")
+    expect [lapsed, held, confirmed, other].map(id => desk.status_of(id))
+      == ["expired", "released", "released", "held"]
+    expect desk.observer.get("/shelters/{school}/occupancy").int_at("occupants") == 4
+    expect desk.manager.post("/exercises/{desk.exercise}/end", "").text_at("ended_at")
+      == ended.text_at("ended_at")
+    expect desk.manager.post("/exercises/999/end", "").status() == 404
+  })
+}
+
+test "an exercise that has ended takes no more households or holds" {
+  with_desk(desk => {
+    (school, abbott) = (desk.add_hall("School", 0, 9), desk.add_household("Abbott", 0, 1))
+    _ = desk.manager.post("/exercises/{desk.exercise}/end", "")
+
+    for reply in [
+      desk.hold(abbott, school),
+      desk.coordinator.get("/households/{abbott}/shelters"),
+      desk.coordinator.post("/exercises/{desk.exercise}/households", household_json("Baker", 0, 1)),
+    ] {
+      expect outcome(reply) == "exercise_ended"
     }
   })
 }

@@ -97,3 +97,18 @@ test "a manager closes the toilets while a coordinator holds places" {
     expect (change, held) == (200, "too_few_toilets") or (change, held) == (409, "held")
   })
 }
+
+test "a hold that's made as its exercise ends doesn't outlast it" {
+  with_desk(desk => {
+    (school, abbott) = (desk.add_hall("School", 0, 5), desk.add_household("Abbott", 0, 2))
+    (ending, held) = simulate(
+      only: [],
+      () => tasks.all(
+        () => desk.manager.post("/exercises/{desk.exercise}/end", "").status(),
+        () => desk.hold(abbott, school),
+      ),
+    )
+    expect ending == 200 and (held.status() == 201 or outcome(held) == "exercise_ended")
+    expect test_db.rows("select count(*) from place") == [["0"]]
+  })
+}
