@@ -35,9 +35,7 @@ fn hold(coordinator: Coordinator, edit tx: Tx, new: NewHold) -> http.Noted<db.No
   household = households.find(edit tx, new.household_id)
   shelter = shelters.find(edit tx, new.shelter_id)
   exercise = exercises.find_running(edit tx, household.exercise_id)
-  if reservations.live_one_of(edit tx, new.household_id) is some(other) {
-    fail error.conflict("the household already has reservation {other.id}", code: "already_placed")
-  }
+  reservations.refuse_if_placed(edit tx, new.household_id)
 
   endings.expire_lapsed(edit tx, :of_household(new.household_id))
   endings.expire_lapsed(edit tx, :in_shelter(new.shelter_id))

@@ -7,14 +7,17 @@ import server/http { Created, SignedIn }
 import server/row_ids { Id }
 import server/verbs { Verbs }
 import ./access { Coordinator, Households, Members }
+import ./endings
 import ./exercises
 import ./fields { Name, Paging }
 import ./placement { Need }
+import ./reservations
 
 pub fn add_routes(edit router: http.Router<Text>) {
   router.query("GET /exercises/:id/households", list_households)
   router.query("GET /households/:id", show_household)
   router.change("POST /exercises/:id/households", add_household)
+  router.change("PUT /households/:id/members", replace_members)
 }
 
 pub data Member is Json, Row { id: Id<Members>, name: Text, needs_accessible_bed: Bool }
@@ -80,6 +83,20 @@ fn add_household(
 
   add_members(coordinator, edit tx, household_id, new.members)
   Created(find(edit tx, household_id))
+}
+
+data Correction is Json { members: NewMembers }
+
+// A live reservation has a bed for each of the old members, so it has to be released first.
+fn replace_members(coordinator: Coordinator, edit tx: Tx, id: Int, new: Correction) -> Household {
+  household = find(edit tx, id)
+  _ = exercises.find_running(edit tx, household.exercise_id)
+  reservations.refuse_if_placed(edit tx, id)
+
+  endings.expire_lapsed(edit tx, :of_household(id))
+  tx.execute("delete from {access.members_for(coordinator)} where household_id = {id}")
+  add_members(coordinator, edit tx, id, new.members)
+  find(edit tx, id)
 }
 
 data MemberRow is Row { household_id: Int, name: Text, needs_accessible_bed: Bool }

@@ -61,6 +61,12 @@ pub fn live_one_of(edit tx: Tx, household_id: Int) -> Reservation? {
     """)
 }
 
+pub fn refuse_if_placed(edit tx: Tx, household_id: Int) {
+  if live_one_of(edit tx, household_id) is some(live) {
+    fail error.conflict("the household already has reservation {live.id}", code: "already_placed")
+  }
+}
+
 pub fn with_places(edit tx: Tx, id: Int) -> WithPlaces {
   reservation = find(edit tx, id)
   places = tx.all<Place>("""

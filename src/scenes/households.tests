@@ -1,5 +1,5 @@
-import server/scenarios
-import ./desk { add_exercise, household_json, with_desk }
+import server/scenarios { move_clock }
+import ./desk { add_exercise, household_json, outcome, with_desk }
 
 with scenarios
 
@@ -39,5 +39,24 @@ test "a household has 1 to 200 members, and each one's need is stated" {
 
     unstated = `{"reference":"Baker","members":[{"name":"Bo"}]}`
     expect desk.coordinator.post(path, unstated).status() == 400
+  })
+}
+
+test "a household's members can be corrected, but not while it has places" {
+  with_desk(desk => {
+    (school, abbott) = (desk.add_hall("School", 1, 2), desk.add_household("Abbott", 0, 2))
+    path = "/households/{abbott}/members"
+    correction = `{"members":[{"name":"Ada","needs_accessible_bed":true}]}`
+    _ = desk.hold(abbott, school)
+    expect outcome(desk.coordinator.put(path, correction)) == "already_placed"
+
+    move_clock(10m)
+    expect desk.coordinator.put(path, `{"members":[]}`).status() == 400
+    expect desk.coordinator.put(path, correction).text_at("members.0.name") == "Ada"
+    held = desk.hold(abbott, school)
+    expect held.int_at("places.size") == 1 and held.json_at("places.0.is_accessible") == "true"
+
+    _ = desk.manager.post("/exercises/{desk.exercise}/end", "")
+    expect outcome(desk.coordinator.put(path, correction)) == "exercise_ended"
   })
 }
