@@ -13,11 +13,14 @@ import server/verbs
 
 // ## Callers
 
-// The library knows a role by its number, and takes the last for its `Staff`. That's the admin, who
-// only hands out accounts. The others aren't ranks: a manager can't do a coordinator's job.
-pub type Role = observer | coordinator | manager | admin
+// The library knows a role by its number. These aren't ranks: a manager can't do a coordinator's
+// job.
+pub type Role = observer | coordinator | manager
 pub Role is Json
 pub Role is Row
+
+// The admin only hands out accounts. They're the library's `Staff`, which no account can be.
+pub const admin_role: Int = Role.all.size
 
 data TokenOwner is Row { id: Int, role: Role }
 
@@ -28,7 +31,7 @@ pub fn sign_in(request: http.SignInRequest, admin_token: keys.Key) -> auth.SignI
   }
 
   if proof is not none {
-    return auth.by_proof_lookup(proof, _ => :found("admin", Int(Role.admin)))
+    return auth.by_proof_lookup(proof, _ => :found("admin", admin_role))
   }
 
   auth.by_hash(request.bearer(), hash => {

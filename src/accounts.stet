@@ -1,5 +1,4 @@
 // The admin adds accounts, and hands out their tokens.
-import error
 import json { Json }
 import sql { Row }
 import server/auth
@@ -29,10 +28,6 @@ data NewAccount is Json { name: Name, role: Role }
 
 // The token is shown only in this reply, since only its hash is stored.
 fn add_account(admin: Staff<Text>, edit tx: Tx, new: NewAccount) -> http.Response {
-  if new.role == :admin {
-    fail error.bad_request("role: must be manager, coordinator or observer")
-  }
-
   token = auth.new_token()
   id = row.required(tx.execute_one<Int>("""
     insert into {access.accounts_for(admin)} (name, role, token_hash)

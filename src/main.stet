@@ -8,7 +8,7 @@ import system
 import server/config
 import server/db { Db, Tx }
 import server/http
-import ./access { Role }
+import ./access
 import ./accounts
 import ./database
 import ./exercises
@@ -44,7 +44,7 @@ fn main() {
   }
 
   // The largest household fits, even if every character of its names is escaped.
-  http_config = http.Config { max_body: 256 << 10, staff_role: Int(Role.admin) }
+  http_config = http.Config { max_body: 256 << 10, staff_role: access.admin_role }
 
   // Check the settings first, since a migration can't be undone.
   http_config.validate(host)
