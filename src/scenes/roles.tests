@@ -1,0 +1,47 @@
+// These find the routes by themselves, so they cover any that are added later.
+import server/access_test { Customer }
+import server/request_search
+import server/scenarios
+import ./desk { Desk, add_account, add_exercise, admin, with_server }
+
+with scenarios
+
+const managers_routes: Str = "/exercises /exercises/:id/end /shelters/* /rooms/* /beds/*"
+const coordinators_routes: Str = "/exercises/:id/households /households/* /reservations/*"
+
+// Everyone works at one desk, so a "customer" is just a team with one person in each role.
+fn set_up_team(name: Str) -> Customer {
+  manager = add_account("{name} manager", "manager")
+  coordinator = add_account("{name} coordinator", "coordinator")
+  observer = add_account("{name} observer", "observer")
+  desk = Desk { manager, coordinator, observer, exercise: add_exercise(manager, name) }
+
+  hall = desk.add_shelter("{name} hall", toilets: 4)
+  _ = desk.add_room(hall, "{name} room", 70, accessible: 9, standard: 9)
+  _ = desk.confirm(desk.hold(desk.add_household("{name} arrived", 1, 1), hall).int_at("id"))
+  _ = desk.hold(desk.add_household("{name} coming", 0, 1), hall)
+  waiting = desk.add_household("{name} waiting", 0, 1)
+  _ = desk.release(desk.hold(waiting, hall).int_at("id"))
+
+  Customer {
+    people: [manager, coordinator, observer],
+    staff: [admin()],
+    staff_only: ["/accounts/*"],
+    refused: [
+      (observer, "POST PUT PATCH DELETE /*"),
+      (admin(), "POST PUT PATCH DELETE /* except /accounts/*"),
+      (manager, "POST PUT PATCH DELETE /* except {managers_routes}"),
+      (coordinator, "POST PUT PATCH DELETE /* except {coordinators_routes}"),
+    ],
+  }
+}
+
+test "each role is refused every write that isn't its job" {
+  set_time_limit(5m)
+  access_test.run(with_server, set_up_team, [:shared("/*")])
+}
+
+test "no sequence of requests gets a 500" (seed: request_search.Seed) {
+  set_time_limit(5m)
+  request_search.run(with_server, seed, set_up_team, requests: 300)
+}
