@@ -60,3 +60,14 @@ test "a retry doesn't hold twice, even if a reply is lost" {
     expect test_db.rows("select count(*) from place") == [["2"]]
   })
 }
+
+test "whatever fails during a hold, the household is placed whole or not at all" {
+  set_time_limit(120s)
+  with_desk(desk => {
+    (school, abbott) = (desk.add_hall("School", 1, 9), desk.add_household("Abbott", 1, 2))
+    reply = simulate(() => desk.hold(abbott, school))
+
+    counts = test_db.rows("select (select count(*) from reservation), (select count(*) from place)")
+    expect counts == [["1", "3"]] or (counts == [["0", "0"]] and reply.end is not :status(201))
+  })
+}
