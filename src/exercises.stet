@@ -15,7 +15,11 @@ pub fn add_routes(edit router: http.Router<Text>) {
   router.read("GET /exercises", list_exercises)
   router.query("GET /exercises/:id", show_exercise)
   router.change("POST /exercises", add_exercise)
-  router.change("POST /exercises/:id/end", end_exercise)
+
+  // The database checks its rules for each place that's freed, which takes about 6 s for 100,000.
+  router.with(http.Options { time_limit: 10m }, slow => {
+    slow.change("POST /exercises/:id/end", end_exercise)
+  })
 }
 
 // Up to 30 days.

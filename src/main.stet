@@ -38,6 +38,8 @@ fn main() {
   system.private_file_modes()  // so that this machine's other users can't read what it saves
   host = settings.host("HOST") else "127.0.0.1"
   port = settings.port("PORT") else 8080
+  database_url =
+    settings.postgres("DATABASE_URL") else fail config.invalid("DATABASE_URL", "it isn't set")
   admin_token = Keys.get("ADMIN_TOKEN") else fail config.invalid("ADMIN_TOKEN", "it isn't set")
   if not keys.has_min_size(admin_token, 16) {
     fail config.invalid("ADMIN_TOKEN", "it's under 16 bytes, so it could be guessed")
@@ -51,7 +53,8 @@ fn main() {
 
   // Transactions behave as if they ran one at a time, across all copies of the server. So what a
   // handler has checked is still true when it commits.
-  var opened = db.open_from_settings(db.all_serializable())
+  // Postgres's JIT is off, since it took half a second to compile a ranking that runs in 30 ms.
+  var opened = db.open(database_url.with_setting("jit", "off"), db.all_serializable())
   opened.migrate<database.Migrations>()
 
   // Up to four cores serve requests. They share what's created above, and the database's

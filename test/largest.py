@@ -1,0 +1,69 @@
+#!/usr/bin/env python3
+"""Sends the largest requests that the limits allow, at a desk with many shelters and places.
+
+Pass a number to try that many times the shelters and the households.
+"""
+import contextlib
+import sys
+import time
+
+from desk import account, add_household, add_shelter, server
+
+SCALE = int(sys.argv[1]) if len(sys.argv) > 1 else 1
+LONGEST_NAME = "\U0001F3E0" * 100  # Each of these is sent as 12 bytes.
+
+
+@contextlib.contextmanager
+def timed(what):
+    start = time.monotonic()
+    yield
+    print(f"{time.monotonic() - start:6.2f} s  {what}", flush=True)
+
+
+def hold(household, shelter):
+    return coordinator.must("POST", "/reservations", {"household_id": household, "shelter_id": shelter})
+
+
+with server():
+    manager, coordinator = account("manager"), account("coordinator")
+    exercise = manager.must("POST", "/exercises", {"name": LONGEST_NAME, "hold_seconds": 30 * 24 * 3600})["id"]
+
+    with timed("a shelter at every limit"):
+        arena = add_shelter(manager, LONGEST_NAME, 10_000, 10_000, [(1_000_000, 5_000, 5_000)] * SCALE)
+    with timed("a shelter of 200 single rooms"):
+        cabins = add_shelter(manager, "Cabins", 10, 20, [(3.5, 1, 1)] * 200)
+    with timed(f"{100 * SCALE} shelters of 20 rooms, with 25 beds in each"):
+        for at in range(100 * SCALE):
+            add_shelter(manager, f"School {at}", 25, 20, [(80, 2, 23)] * 20)
+
+    with timed("the largest household"):
+        largest = add_household(coordinator, exercise, LONGEST_NAME, 100, 100, LONGEST_NAME)
+        members = [{"name": LONGEST_NAME, "needs_accessible_bed": at < 40} for at in range(200)]
+        coordinator.must("PUT", f"/households/{largest}/members", {"members": members})
+    with timed(f"{50 * SCALE} holds of 200 people, which fill the largest shelter"):
+        for at in range(50 * SCALE):
+            last = hold(add_household(coordinator, exercise, f"H{at}", 100, 100), arena)
+
+    with timed("ranking every shelter"):
+        ranking = coordinator.must("GET", f"/households/{largest}/shelters")
+    assert len(ranking["suitable"]) == 100 * SCALE + 1 and ranking["suitable"][-1]["rooms"] == 200
+    assert [shelter["shelter_id"] for shelter in ranking["unsuitable"]] == [arena]
+
+    with timed("a hold across 200 rooms"):
+        held = hold(largest, cabins)
+    assert len({place["room_id"] for place in held["places"]}) == 200
+    with timed("confirming it"):
+        coordinator.must("POST", f"/reservations/{held['id']}/confirm")
+    with timed("releasing 200 places"):
+        coordinator.must("POST", f"/reservations/{last['id']}/release")
+    with timed("changing the largest shelter's limits"):
+        manager.must("PATCH", f"/shelters/{arena}", {"limits": {"area_per_person": 0.01}})
+    with timed("listing a room's 10,000 beds"):
+        room = manager.every(f"/shelters/{arena}/rooms")[0]["id"]
+        assert len(manager.every(f"/rooms/{room}/beds")) == 10_000
+    assert manager.must("GET", f"/shelters/{arena}/occupancy")["occupants"] == 10_000 * SCALE - 200
+
+    with timed(f"ending an exercise that has {10_000 * SCALE} places"):
+        manager.must("POST", f"/exercises/{exercise}/end")
+    assert manager.must("GET", f"/shelters/{arena}/occupancy")["occupants"] == 0
+    assert len(manager.every(f"/reservations?exercise_id={exercise}&status=released")) == 50 * SCALE + 1
