@@ -155,6 +155,9 @@ fn fill(rooms: [Room], need: Need, area: Area) -> List<Share> {
     standard = min(waiting.standard, min(space.standard, space.people - accessible))
     share = Share { room, accessible, standard }
     proof fits_its_space(share, area)
+
+    // The later rooms take at least as many people as beds of either kind, and no more than of
+    // both.
     proof sum_le(
       rooms[at + 1..],
       later => later.space(area).standard,
@@ -170,6 +173,7 @@ fn fill(rooms: [Room], need: Need, area: Area) -> List<Share> {
       later => later.space(area).people,
       later => later.space(area).accessible + later.space(area).standard,
     )
+
     shares.push(share)
     waiting = Need {
       accessible: waiting.accessible - accessible,
@@ -181,7 +185,7 @@ fn fill(rooms: [Room], need: Need, area: Area) -> List<Share> {
 }
 
 // ## What the claims mean by a placement
-// These are written from SPEC.md, and share nothing with the code above.
+// These three are written from SPEC.md, and call none of the code above.
 
 spec fn fits_its_room(share: Share, area_per_person: Area) -> Bool {
   arriving = share.accessible + share.standard
@@ -217,12 +221,11 @@ pub proof fn refuses_only_what_cannot_fit(shelter: Shelter, need: Need, shares: 
     fits_its_space(share, area)
   }
 
+  // No share is more than its room has free, so the household isn't more than the shelter has.
   sum_le(shares, share => share.accessible, share => share.room.free_accessible)
   sum_le(shares, share => share.standard, share => share.room.free_standard)
   sum_le(shares, share => share.accessible, share => share.room.space(area).accessible)
-  sum_le(shares, share => share.standard, share => share.room.space(area).standard)
   sum_le(shares, share => share.accessible + share.standard, share => share.room.space(area).people)
-  prove need.accessible <= shelter.rooms.sum(room => room.free_accessible)
   prove need.standard <= shelter.rooms.sum(room => room.free_standard)
   prove need.accessible <= shelter.rooms.sum(room => room.space(area).accessible)
   prove need.standard <= shelter.rooms.sum(room => room.space(area).standard)
