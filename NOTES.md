@@ -22,3 +22,24 @@ SPEC.md leaves these open. Each says what was decided for now.
 5. When a hold expires, all of its places are free at once, and nothing brings it back.
 6. A household that was confirmed in time keeps its places until it's released or its exercise ends.
 7. Only managers set up shelters, only coordinators reserve, and observers change nothing.
+
+## Other rules
+- Everyone who is signed in can read everything but the accounts, including members' names and needs.
+- Only the admin, whose token is a setting, hands out accounts. An account's role never changes.
+- Time is the database's. A hold has expired from the instant of `expires_at`, and can't be extended.
+  A confirmation counts from when its transaction begins, so one that began in time may finish just
+  after a read has shown the hold as expired, but never once anyone else has been given its places.
+- Confirming twice, or releasing a reservation that has ended, changes nothing and isn't an error.
+- A reservation that has ended no longer shows which beds it had.
+- A household can hold again once its reservation has ended. Until then its members can't be
+  changed, and its own places count as taken when shelters are ranked for it.
+- A household gets the smallest room that takes all of it, or else the roomiest ones first. One that
+  needs no accessible bed prefers rooms where it can't use up the floor that such a bed depends on.
+- Nobody is moved to another bed to make space for a later household.
+- An exercise that has ended can be read, but takes no more households, corrections, rankings or holds.
+- A shelter's name, a room's name in its shelter, and a household's reference in its exercise are
+  each unique, compared exactly as they're written.
+- Only a bed can be deleted. To close a shelter that's empty, set its toilets to 0.
+- A name has 1 to 100 characters, a household 1 to 200 members, and a hold lasts from a second to 30
+  days. An area is 0.01 to 1,000,000 m², with at most two decimal places. A shelter has up to 10,000
+  toilets, each for up to 10,000 people. One request adds up to 5,000 beds of each kind.
