@@ -155,5 +155,34 @@ pub Migrations is db.Schema {
         """,
     ),
     db.step("end_exercise", "alter table exercise add ended_at timestamptz"),
+    // These tie a hold to the database's clock, so a route can't choose its dates. `now()` is when
+    // the transaction began.
+    db_rules.on_insert(
+      "hold_starts_now",
+      "reservation",
+      """
+        new.status = 'held' and new.confirmed_at is null and new.held_at = now()
+          and new.expires_at = now() + interval '1 second' * (
+            select exercise.hold_seconds
+            from household join exercise on exercise.id = household.exercise_id
+            where household.id = new.household_id)
+        """,
+    ),
+    // Before its deadline a hold can only be confirmed or released, and from then on only expire.
+    db_rules.on_update(
+      "hold_ends_by_the_clock",
+      "reservation",
+      "old.status <> 'held' or (new.status = 'expired') = (old.expires_at <= now())",
+    ),
+    db_rules.on_update(
+      "reservation_keeps_true_dates",
+      "reservation",
+      """
+        new.held_at = old.held_at and new.confirmed_at is not distinct from
+          case when new.status = 'confirmed' then now() else old.confirmed_at end
+        """,
+    ),
+    // A delete would get around each rule about how a reservation ends.
+    db_rules.on_delete("reservation_is_never_deleted", "reservation", "false"),
   ]
 }

@@ -1,7 +1,7 @@
 // The database refuses these writes by itself, so they're sent around the routes.
 import sql
 import server/db
-import server/scenarios
+import server/scenarios { move_clock }
 import server/test_db
 import ./desk { with_server }
 
@@ -53,7 +53,7 @@ fn with_rows(scene: fn()) {
 }
 
 fn hold(household: Int) -> Sql {
-  "insert into reservation values (2, {household}, 1, 'held', now(), now() + interval '1 hour')"
+  "insert into reservation values (2, {household}, 1, 'held', now(), now() + interval '10 minutes')"
 }
 
 fn place(household: Int, member: Int, room: Int, bed: Int, is_accessible: Bool = false) -> Sql {
@@ -78,10 +78,13 @@ test "the database keeps a household whole, in one shelter" {
     expect_refused("placed_whole", [hold(2), place(2, member: 3, room: 2, bed: 5)])
     expect_refused("placed_whole", ["delete from place where member_id = 2"])
     expect_refused("placed_whole", ["insert into member values (6, 1, 'f', false)"])
-    expect_refused("placed_whole", ["update reservation set status = 'expired'"])
+    expect_refused("placed_whole", ["update reservation set status = 'released'"])
     expect_refused("placed_once", [hold(1)])
     expect_refused("place_in_shelter", [hold(3), place(3, member: 5, room: 3, bed: 8)])
     expect_refused("place_fits_member", [hold(3), place(3, member: 4, room: 2, bed: 5)])
+
+    move_clock(10m)
+    expect_refused("placed_whole", ["update reservation set status = 'expired'"])
   })
 }
 
@@ -106,9 +109,11 @@ test "the database lets nothing extend or revive a hold" {
       "update reservation set expires_at = expires_at + interval '1 hour'",
     ])
 
+    move_clock(10m)
     expect refusal_of(["update reservation set status = 'expired'", "delete from place"]) is none
+    move_clock(-5m)
     expect_refused("moves_on", [
-      "update reservation set status = 'confirmed', confirmed_at = held_at",
+      "update reservation set status = 'confirmed', confirmed_at = now()",
       "insert into place values (1, 1, 1, 1, 1, 1, true), (2, 2, 1, 1, 1, 1, false)",
     ])
   })
@@ -118,5 +123,69 @@ test "the database doesn't let a confirmed place expire" {
   with_rows(() => {
     expect refusal_of(["update reservation set status = 'confirmed', confirmed_at = now()"]) is none
     expect_refused("moves_on", ["update reservation set status = 'expired'", "delete from place"])
+    move_clock(10m)
+    expect_refused("moves_on", ["update reservation set status = 'expired'", "delete from place"])
+    expect_refused("never_deleted", ["delete from place", "delete from reservation"])
+  })
+}
+
+test "the database starts each hold now, for as long as its exercise says" {
+  with_rows(() => {
+    bed = place(3, member: 5, room: 2, bed: 5)
+    wrong: List<Sql> = [
+      "'held', now(), now() + interval '599 seconds', null",
+      "'held', now(), now() + interval '601 seconds', null",
+      "'held', now() - interval '1 second', now() + interval '10 minutes', null",
+      "'held', now(), now() + interval '10 minutes', now()",
+      "'confirmed', now(), now() + interval '10 minutes', now()",
+    ]
+    for values in wrong {
+      expect_refused("starts_now", ["insert into reservation values (2, 3, 1, {values})", copy bed])
+    }
+
+    expect refusal_of([hold(3), bed]) is none
+  })
+}
+
+test "the database doesn't let a hold expire early" {
+  with_rows(() => {
+    expiry: List<Sql> = ["update reservation set status = 'expired'", "delete from place"]
+    expect_refused("by_the_clock", expiry)
+    move_clock(599s)
+    expect_refused("by_the_clock", expiry)
+    move_clock(1s)
+    expect refusal_of(expiry) is none
+  })
+}
+
+test "the database refuses a late confirmation or release, whatever it's dated" {
+  with_rows(() => {
+    move_clock(10m)
+    expect_refused("by_the_clock", [
+      "update reservation set status = 'confirmed', confirmed_at = held_at",
+    ])
+    expect_refused("by_the_clock", [
+      "update reservation set status = 'released'",
+      "delete from place",
+    ])
+  })
+}
+
+test "the database keeps a reservation's dates true" {
+  with_rows(() => {
+    move_clock(599s)
+    expect_refused("true_dates", [
+      "update reservation set status = 'confirmed', confirmed_at = held_at",
+    ])
+    expect_refused("true_dates", ["update reservation set confirmed_at = now()"])
+    expect_refused("true_dates", ["update reservation set held_at = now()"])
+    expect refusal_of(["update reservation set status = 'confirmed', confirmed_at = now()"]) is none
+
+    move_clock(1h)
+    expect_refused("true_dates", [
+      "update reservation set status = 'released', confirmed_at = null",
+      "delete from place",
+    ])
+    expect refusal_of(["update reservation set status = 'released'", "delete from place"]) is none
   })
 }
