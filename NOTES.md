@@ -21,7 +21,8 @@ SPEC.md leaves these open. Each says what was decided for now.
 4. A household is never turned away from a shelter that could take it, and a refusal says why.
 5. When a hold expires, all of its places are free at once, and nothing brings it back.
 6. A household that was confirmed in time keeps its places until it's released or its exercise ends.
-7. Only managers set up shelters, only coordinators reserve, and observers change nothing.
+7. An exercise that has ended stays so, and has no live reservation.
+8. Only managers set up shelters, only coordinators reserve, and observers change nothing.
 
 ## Other rules
 - Everyone who is signed in can read everything but the accounts, including members' names and needs.

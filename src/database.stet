@@ -184,5 +184,21 @@ pub Migrations is db.Schema {
     ),
     // A delete would get around each rule about how a reservation ends.
     db_rules.on_delete("reservation_is_never_deleted", "reservation", "false"),
+    // This is a rule about each reservation and not each exercise, so that a hold doesn't have to
+    // read the rest of its exercise.
+    db_rules.always(
+      "ended_exercise_has_no_live_reservation",
+      "reservation",
+      """
+        status not in ('held', 'confirmed') or not exists (
+          select 1 from household join exercise on exercise.id = household.exercise_id
+          where household.id = reservation.household_id and exercise.ended_at is not null)
+        """,
+    ),
+    db_rules.on_update(
+      "exercise_stays_ended",
+      "exercise",
+      "old.ended_at is null or new.ended_at = old.ended_at",
+    ),
   ]
 }

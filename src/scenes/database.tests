@@ -189,3 +189,21 @@ test "the database keeps a reservation's dates true" {
     expect refusal_of(["update reservation set status = 'released'", "delete from place"]) is none
   })
 }
+
+test "the database leaves no live reservation in an exercise that has ended" {
+  with_rows(() => {
+    end: Sql = "update exercise set ended_at = now() where id = 1"
+    expect_refused("no_live_reservation", [copy end])
+    expect refusal_of(["update reservation set status = 'confirmed', confirmed_at = now()"]) is none
+    expect_refused("no_live_reservation", [copy end])
+    expect_refused("no_live_reservation", [
+      "insert into exercise values (2, 'Fire', 600, now())",
+      "update household set exercise_id = 2 where id = 1",
+    ])
+
+    expect refusal_of([end, "update reservation set status = 'released'", "delete from place"])
+      is none
+    expect_refused("no_live_reservation", [hold(3), place(3, member: 5, room: 2, bed: 5)])
+    expect_refused("stays_ended", ["update exercise set ended_at = null"])
+  })
+}
