@@ -78,7 +78,8 @@ pub fn Shelter.free_places(self) -> Int {
 
 // Returns the first limit that keeps the household out, or none if the shelter can take it.
 pub fn Shelter.refusal(self, need: Need) -> Refusal? {
-  // A reason is true. For floor space, `refuses_only_what_cannot_fit` says that.
+  // A reason is true, and is the first that applies. For floor space,
+  // `refuses_only_what_cannot_fit` and `blames_the_toilets_last` say that.
   spec has_accessible = need.accessible <= @rooms.sum(room => room.free_accessible)
   spec has_standard = need.standard <= @rooms.sum(room => room.free_standard)
   claim (result is some(:too_few_accessible_beds)) == not has_accessible
@@ -230,6 +231,51 @@ pub proof fn refuses_only_what_cannot_fit(shelter: Shelter, need: Need, shares: 
   prove need.accessible <= shelter.rooms.sum(room => room.space(area).accessible)
   prove need.standard <= shelter.rooms.sum(room => room.space(area).standard)
   prove need.accessible + need.standard <= shelter.rooms.sum(room => room.space(area).people)
+}
+
+// The toilets are only blamed if the rooms could take the household. So when the floor is short
+// too, that's the reason. `fill` only supplies the example.
+pub proof fn blames_the_toilets_last(shelter: Shelter, need: Need) {
+  require shelter.refusal(need) is some(:too_few_toilets)
+  claim if fill(shelter.rooms, need, shelter.limits.area_per_person) returns shares {
+    shares.map(share => share.room) == shelter.rooms
+      and gives_everyone_a_bed(shares, need, shelter.limits.area_per_person)
+  }
+}
+
+// No household that's larger than `free_places` fits, however it's shared among the rooms.
+pub proof fn no_more_fit_than_free_places(shelter: Shelter, need: Need, shares: [Share]) {
+  require shares.map(share => share.room) == shelter.rooms
+  require gives_everyone_a_bed(shares, need, shelter.limits.area_per_person)
+  require has_toilets_for(shelter, need)
+  claim if shelter.free_places() returns free { need.accessible + need.standard <= free }
+
+  area = shelter.limits.area_per_person
+  prove every share in shares { is_within(share, share.room.space(area)) } by {
+    fits_its_space(share, area)
+  }
+
+  sum_le(shares, share => share.accessible + share.standard, share => share.room.space(area).people)
+  prove need.accessible + need.standard <= shelter.rooms.sum(room => room.space(area).people)
+}
+
+// A household of any size up to `free_places` is accepted, if it needs the right kinds of bed.
+pub proof fn free_places_can_be_filled(shelter: Shelter, people: Count) {
+  require people <= shelter.free_places()
+  claim any need: Need {
+    need.accessible + need.standard == people and shelter.refusal(need) is none
+  }
+
+  area = shelter.limits.area_per_person
+  accessible = min(people, shelter.rooms.sum(room => room.space(area).accessible))
+  sum_le(shelter.rooms, room => room.space(area).accessible, room => room.free_accessible)
+  sum_le(shelter.rooms, room => room.space(area).standard, room => room.free_standard)
+  sum_le(
+    shelter.rooms,
+    room => room.space(area).people,
+    room => room.space(area).accessible + room.space(area).standard,
+  )
+  prove shelter.refusal(Need { accessible, standard: people - accessible }) is none
 }
 
 spec fn is_within(share: Share, space: Space) -> Bool {

@@ -45,6 +45,12 @@ test "toilets count the people in every room" {
   expect shelter.refusal(needing(0, 3)) == :too_few_toilets
 }
 
+test "when the floor and the toilets are both short, the reason is the floor" {
+  shelter = Shelter { limits: Limits { ..roomy, toilets: 0 }, rooms: [room(1, 3.5, 0, 2)] }
+  expect shelter.refusal(needing(0, 2)) == :too_little_floor_space
+  expect shelter.refusal(needing(0, 1)) == :too_few_toilets
+}
+
 // Returns the room, and the people of each kind, for each room that's used.
 fn rooms_used(rooms: List<Room>, need: Need) -> List<(Int, Int, Int)> {
   :placed(shares) = Shelter { limits: roomy, rooms }.place(need) else panic("it was refused")
