@@ -9,13 +9,13 @@ import server/row
 import server/row_ids { Id }
 import server/verbs { Verbs }
 import ./access { Coordinator, Members }
+import ./allotment { Place }
 import ./endings
 import ./exercises
-import ./households { Household }
-import ./placement { Share }
+import ./households
 import ./reservations { Reservation, WithPlaces }
 import ./shelters
-import ./vacancies { FreeBed }
+import ./vacancies
 
 pub fn add_routes(edit router: http.Router<Text>) {
   // A repeat shows the reservation as it is by then, so it never calls an expired hold live.
@@ -39,8 +39,9 @@ fn hold(coordinator: Coordinator, edit tx: Tx, new: NewHold) -> http.Noted<db.No
 
   endings.expire_lapsed(edit tx, :of_household(new.household_id))
   endings.expire_lapsed(edit tx, :in_shelter(new.shelter_id))
-  shares = match vacancies.of_shelter(edit tx, shelter).place(household.need()) {
-    :placed(shares) => shares
+  vacancy = vacancies.of_shelter(edit tx, shelter)
+  places = match allotment.allot(edit tx, household, vacancy) {
+    :placed(places) => places
     :refused(reason) =>
       fail error.conflict("the shelter can't take the whole household", code: "{reason}")
   }
@@ -52,8 +53,7 @@ fn hold(coordinator: Coordinator, edit tx: Tx, new: NewHold) -> http.Noted<db.No
       now() + {Duration.from_seconds(exercise.hold_seconds)})
     returning *
     """))
-  places = choose_beds(edit tx, reservation, household, shares)
-  _ = tx.insert_all(access.places_for(coordinator), places)
+  _ = tx.insert_all(access.places_for(coordinator), places.map(place => row_of(place, reservation)))
   http.Noted { note: (), reply: reservation.id }
 }
 
@@ -71,38 +71,16 @@ data PlaceRow is Row {
   is_accessible: Bool,
 }
 
-// Gives each member a free bed of their kind, in the rooms that `shares` names.
-fn choose_beds(
-  edit tx: Tx,
-  reservation: Reservation,
-  household: Household,
-  shares: [Share],
-) -> List<PlaceRow> {
-  var places = List<PlaceRow>()
-  for is_accessible in [true, false] {
-    var beds = List<FreeBed>()
-    for share in shares {
-      wanted = if is_accessible { share.accessible } else { share.standard }
-      beds.append(vacancies.free_beds(edit tx, share.room.id, is_accessible, wanted))
-    }
-
-    for at, member in household.members.filter(
-      member => member.needs_accessible_bed == is_accessible
-    ) {
-      bed = beds.get(at) else panic("the shares count a free bed for each member")
-      places.push(PlaceRow {
-        bed_id: bed.id,
-        member_id: member.id,
-        reservation_id: reservation.id,
-        household_id: reservation.household_id,
-        shelter_id: reservation.shelter_id,
-        room_id: bed.room_id,
-        is_accessible,
-      })
-    }
+fn row_of(place: Place, reservation: Reservation) -> PlaceRow {
+  PlaceRow {
+    bed_id: place.bed.id,
+    member_id: place.member.id,
+    reservation_id: reservation.id,
+    household_id: reservation.household_id,
+    shelter_id: reservation.shelter_id,
+    room_id: place.bed.room_id,
+    is_accessible: place.bed.is_accessible,
   }
-
-  places
 }
 
 // ## Confirming and releasing

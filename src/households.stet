@@ -30,6 +30,9 @@ pub data Household is Json {
 }
 
 pub fn Household.need(self) -> Need {
+  claim result.accessible == @members.count(member => member.needs_accessible_bed)
+  claim result.standard == @members.count(member => not member.needs_accessible_bed)
+
   accessible = @members.count(member => member.needs_accessible_bed)
   Need { accessible, standard: @members.size - accessible }
 }

@@ -100,6 +100,10 @@ pub data Share { room: Room, accessible: Count, standard: Count }
 
 pub fn Share.is_empty(self) -> Bool { @accessible == 0 and @standard == 0 }
 
+pub fn Share.beds(self, is_accessible: Bool) -> Count {
+  if is_accessible { @accessible } else { @standard }
+}
+
 pub type Decision = placed(List<Share>) | refused(Refusal)
 
 pub fn Shelter.place(self, need: Need) -> Decision {

@@ -1,0 +1,180 @@
+// Gives each member of a household a particular bed, in the rooms that placement.stet has chosen.
+import server/db { Tx }
+import ./households { Household, Member }
+import ./placement { Area, Refusal, Room, Share, Shelter }
+import ./vacancies { FreeBed }
+
+pub data Place { member: Member, bed: FreeBed }
+pub type Allotment = placed(List<Place>) | refused(Refusal)
+
+// Saves nothing. `shelter` has to have been read in the same transaction.
+pub fn allot(edit tx: Tx, household: Household, shelter: Shelter) -> Allotment {
+  claim if succeeds and result is :refused(reason) {
+    shelter.refusal(household.need()) == some(reason)
+  }
+
+  // Each member has one bed, of the kind that they need, in this shelter, whose toilets are enough.
+  claim if succeeds and result is :placed(places) {
+    places.map(place => place.member) == household.members
+      and places.all(place => place.bed.is_accessible == place.member.needs_accessible_bed)
+      and places.all(place => shelter.rooms.any(room => room.id == place.bed.room_id))
+      and shelter.rooms.sum(room => room.occupants) + places.size
+        <= shelter.limits.toilets * shelter.limits.people_per_toilet
+  }
+
+  // No bed is given twice, and no room is overfilled. Ids differ, since they're a primary key.
+  spec ids_differ = shelter.rooms.all_distinct(room => room.id)
+  spec area = shelter.limits.area_per_person
+  claim if succeeds and ids_differ and result is :placed(places) {
+    places.all_distinct(place => place.bed)
+      and every room in shelter.rooms { has_space_for(room, places, area) }
+  }
+
+  shares = match shelter.place(household.need()) {
+    :placed(shares) => shares
+    :refused(reason) => return :refused(reason)
+  }
+
+  accessible = read_beds(edit tx, shares, is_accessible: true)
+  standard = read_beds(edit tx, shares, is_accessible: false)
+  places = pair(household.members, accessible, standard)
+  proof permutation_distinct(shares.map(share => share.room), shelter.rooms, room => room.id)
+  prove if ids_differ { shares.all_distinct(share => share.room.id) }
+  proof permutation_distinct(places.map(place => place.bed), accessible + standard, bed => bed)
+  prove if ids_differ { (accessible + standard).all_distinct(bed => bed) }
+  proof permutation_has_same_items(places.map(place => place.bed), accessible + standard)
+  proof permutation_has_same_items(shares.map(share => share.room), shelter.rooms)
+  prove every bed in accessible + standard { shelter.rooms.any(room => room.id == bed.room_id) }
+
+  // Each room gets exactly the beds that its share counted.
+  prove if ids_differ {
+    every at, share in shares { has_space_for(share.room, places, area) }
+  } by {
+    prove every at, share in shares { has_space_for(share.room, places, area) } by {
+      has_own_share(shares, at, true)
+      has_own_share(shares, at, false)
+      counts_by_kind(places, accessible, standard, share.room.id)
+    }
+  }
+
+  :placed(places)
+}
+
+// Reads as many free beds of one kind from each room as its share counts.
+fn read_beds(edit tx: Tx, shares: [Share], is_accessible: Bool) -> List<FreeBed> {
+  claim if succeeds {
+    result.size == shares.sum(share => share.beds(is_accessible))
+      and every bed in result { bed.is_accessible == is_accessible }
+  }
+
+  claim if succeeds {
+    every id: Int {
+      result.count(bed => bed.room_id == id)
+        == shares.sum(share => if share.room.id == id { share.beds(is_accessible) } else { 0 })
+    }
+  }
+
+  claim if succeeds {
+    every bed in result { shares.any(share => share.room.id == bed.room_id) }
+  }
+
+  claim if succeeds and shares.all_distinct(share => share.room.id) {
+    result.all_distinct(bed => bed)
+  }
+
+  var beds = List<FreeBed>()
+  for at, share in shares {
+    invariant beds.size == shares[..at].sum(share => share.beds(is_accessible))
+    invariant every bed in beds { bed.is_accessible == is_accessible }
+    invariant every bed in beds { shares[..at].any(done => done.room.id == bed.room_id) }
+    invariant if shares.all_distinct(each => each.room.id) { beds.all_distinct(bed => bed) }
+    invariant every id: Int {
+      beds.count(bed => bed.room_id == id)
+        == shares[..at].sum(done => if done.room.id == id { done.beds(is_accessible) } else { 0 })
+    }
+
+    beds.append(
+      vacancies.free_beds(edit tx, share.room.id, is_accessible, share.beds(is_accessible))
+    )
+  }
+
+  beds
+}
+
+// Each member takes the next bed of their kind.
+fn pair(members: [Member], accessible: [FreeBed], standard: [FreeBed]) -> List<Place> {
+  proved require accessible.size == members.count(member => member.needs_accessible_bed)
+  proved require accessible.size + standard.size == members.size
+  proved require accessible.all(bed => bed.is_accessible)
+    and standard.all(bed => not bed.is_accessible)
+  claim result.map(place => place.member) == members
+  claim every place in result { place.bed.is_accessible == place.member.needs_accessible_bed }
+  claim is_permutation(result.map(place => place.bed), accessible + standard)
+
+  var places = List<Place>(), next_accessible = 0, next_standard = 0
+  for at, member in members {
+    invariant next_accessible == members[..at].count(done => done.needs_accessible_bed)
+    invariant next_accessible + next_standard == at
+    invariant 0 <= next_accessible <= accessible.size and 0 <= next_standard <= standard.size
+    invariant places.map(place => place.member) == members[..at]
+    invariant every place in places { place.bed.is_accessible == place.member.needs_accessible_bed }
+    invariant is_permutation(
+      places.map(place => place.bed),
+      accessible[..next_accessible] + standard[..next_standard],
+    )
+
+    if member.needs_accessible_bed {
+      places.push(Place { member, bed: accessible[next_accessible] })
+      next_accessible += 1
+    } else {
+      places.push(Place { member, bed: standard[next_standard] })
+      next_standard += 1
+    }
+  }
+
+  places
+}
+
+// ## What the claims mean
+// These are written from SPEC.md, and call none of the code above.
+
+spec fn beds_in(places: [Place], room_id: Int, is_accessible: Bool) -> Int {
+  places
+    .map(place => place.bed)
+    .count(bed => bed.room_id == room_id and bed.is_accessible == is_accessible)
+}
+
+spec fn has_space_for(room: Room, places: [Place], area_per_person: Area) -> Bool {
+  accessible = beds_in(places, room.id, true)
+  standard = beds_in(places, room.id, false)
+  has_floor =
+    (room.occupants + accessible + standard) * area_per_person.units <= room.floor_area.units
+  accessible <= room.free_accessible
+    and standard <= room.free_standard
+    and (accessible + standard == 0 or has_floor)
+}
+
+// ## Lemmas
+
+proof fn has_own_share(shares: [Share], at: Int, is_accessible: Bool) {
+  require 0 <= at < shares.size, shares.all_distinct(share => share.room.id)
+  claim shares.sum(share => if share.room.id == shares[at].room.id {
+    share.beds(is_accessible)
+  } else {
+    0
+  }) == shares[at].beds(is_accessible)
+
+  sum_differs_at(
+    shares,
+    at,
+    share => if share.room.id == shares[at].room.id { share.beds(is_accessible) } else { 0 },
+    _ => 0,
+  )
+}
+
+proof fn counts_by_kind(places: [Place], accessible: [FreeBed], standard: [FreeBed], id: Int) {
+  require is_permutation(places.map(place => place.bed), accessible + standard)
+  require accessible.all(bed => bed.is_accessible), standard.all(bed => not bed.is_accessible)
+  claim beds_in(places, id, true) == accessible.count(bed => bed.room_id == id)
+  claim beds_in(places, id, false) == standard.count(bed => bed.room_id == id)
+}
