@@ -38,23 +38,20 @@ pub fn allot(edit tx: Tx, household: Household, shelter: Shelter) -> Allotment {
   accessible = read_beds(edit tx, shares, is_accessible: true)
   standard = read_beds(edit tx, shares, is_accessible: false)
   places = pair(household.members, accessible, standard)
+
+  // Sorting the rooms and pairing the beds only reorder them.
   proof permutation_distinct(shares.map(share => share.room), shelter.rooms, room => room.id)
-  prove if ids_differ { shares.all_distinct(share => share.room.id) }
   proof permutation_distinct(places.map(place => place.bed), accessible + standard, bed => bed)
   prove if ids_differ { (accessible + standard).all_distinct(bed => bed) }
-  proof permutation_has_same_items(places.map(place => place.bed), accessible + standard)
   proof permutation_has_same_items(shares.map(share => share.room), shelter.rooms)
   prove every bed in accessible + standard { shelter.rooms.any(room => room.id == bed.room_id) }
 
   // Each room gets exactly the beds that its share counted.
-  prove if ids_differ {
-    every at, share in shares { has_space_for(share.room, places, area) }
+  prove every at, share in shares {
+    if ids_differ { has_space_for(share.room, places, area) }
   } by {
-    prove every at, share in shares { has_space_for(share.room, places, area) } by {
-      has_own_share(shares, at, true)
-      has_own_share(shares, at, false)
-      counts_by_kind(places, accessible, standard, share.room.id)
-    }
+    has_own_share(shares, at)
+    counts_by_kind(places, accessible, standard, share.room.id)
   }
 
   :placed(places)
@@ -69,8 +66,7 @@ fn read_beds(edit tx: Tx, shares: [Share], is_accessible: Bool) -> List<FreeBed>
 
   claim if succeeds {
     every id: Int {
-      result.count(bed => bed.room_id == id)
-        == shares.sum(share => if share.room.id == id { share.beds(is_accessible) } else { 0 })
+      result.count(bed => bed.room_id == id) == counted_in(shares, id, is_accessible)
     }
   }
 
@@ -85,12 +81,9 @@ fn read_beds(edit tx: Tx, shares: [Share], is_accessible: Bool) -> List<FreeBed>
   var beds = List<FreeBed>()
   for at, share in shares {
     invariant beds.size == shares[..at].sum(share => share.beds(is_accessible))
-    invariant every bed in beds { bed.is_accessible == is_accessible }
     invariant every bed in beds { shares[..at].any(done => done.room.id == bed.room_id) }
-    invariant if shares.all_distinct(each => each.room.id) { beds.all_distinct(bed => bed) }
     invariant every id: Int {
-      beds.count(bed => bed.room_id == id)
-        == shares[..at].sum(done => if done.room.id == id { done.beds(is_accessible) } else { 0 })
+      beds.count(bed => bed.room_id == id) == counted_in(shares[..at], id, is_accessible)
     }
 
     beds.append(
@@ -156,20 +149,16 @@ spec fn has_space_for(room: Room, places: [Place], area_per_person: Area) -> Boo
 
 // ## Lemmas
 
-proof fn has_own_share(shares: [Share], at: Int, is_accessible: Bool) {
-  require 0 <= at < shares.size, shares.all_distinct(share => share.room.id)
-  claim shares.sum(share => if share.room.id == shares[at].room.id {
-    share.beds(is_accessible)
-  } else {
-    0
-  }) == shares[at].beds(is_accessible)
+spec fn counted_in(shares: [Share], room_id: Int, is_accessible: Bool) -> Int {
+  shares.sum(share => if share.room.id == room_id { share.beds(is_accessible) } else { 0 })
+}
 
-  sum_differs_at(
-    shares,
-    at,
-    share => if share.room.id == shares[at].room.id { share.beds(is_accessible) } else { 0 },
-    _ => 0,
-  )
+proof fn has_own_share(shares: [Share], at: Int) {
+  require 0 <= at < shares.size
+  claim if shares.all_distinct(share => share.room.id) {
+    counted_in(shares, shares[at].room.id, true) == shares[at].accessible
+      and counted_in(shares, shares[at].room.id, false) == shares[at].standard
+  }
 }
 
 proof fn counts_by_kind(places: [Place], accessible: [FreeBed], standard: [FreeBed], id: Int) {

@@ -255,11 +255,6 @@ pub proof fn no_more_fit_than_free_places(shelter: Shelter, need: Need, shares: 
   claim if shelter.free_places() returns free { need.accessible + need.standard <= free }
 
   area = shelter.limits.area_per_person
-  prove every share in shares { is_within(share, share.room.space(area)) } by {
-    fits_its_space(share, area)
-  }
-
-  sum_le(shares, share => share.accessible + share.standard, share => share.room.space(area).people)
   prove need.accessible + need.standard <= shelter.rooms.sum(room => room.space(area).people)
 }
 
