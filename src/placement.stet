@@ -109,7 +109,8 @@ pub type Decision = placed(List<Share>) | refused(Refusal)
 pub fn Shelter.place(self, need: Need) -> Decision {
   claim match result {
     :refused(reason) => @refusal(need) == some(reason)
-    :placed(shares) => gives_everyone_a_bed(shares, need, @limits.area_per_person)
+    :placed(shares) => @refusal(need) is none
+      and gives_everyone_a_bed(shares, need, @limits.area_per_person)
       and has_toilets_for(self, need)
       // Each room has one share, so none is filled twice.
       and is_permutation(shares.map(share => share.room), @rooms)

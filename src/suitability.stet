@@ -7,8 +7,9 @@ import server/verbs { Verbs }
 import ./access { Shelters }
 import ./exercises
 import ./households
-import ./placement { Refusal }
+import ./placement { Need, Refusal }
 import ./reservations
+import ./shelters { Shelter }
 import ./vacancies
 
 pub fn add_routes(edit router: http.Router<Text>) {
@@ -31,9 +32,38 @@ fn rank_shelters(_: SignedIn<Text>, edit tx: Tx, id: Int) -> Ranking {
   household = households.find(edit tx, id)
   _ = exercises.find_running(edit tx, household.exercise_id)
 
-  need = household.need()
+  (suitable, unsuitable) = rank(vacancies.of_every_shelter(edit tx), household.need())
+  Ranking { suitable, unsuitable, reservation_id: reservations.live_one_of(edit tx, id)?.id }
+}
+
+fn rank(all: [(Shelter, placement.Shelter)], need: Need) -> (List<Suitable>, List<Unsuitable>) {
+  // Each shelter is listed once, and is offered exactly if a hold there wouldn't be refused.
+  claim result.0.size + result.1.size == all.size
+  claim is_permutation(
+    result.0.map(offer => offer.shelter_id),
+    all.filter(each => each.1.refusal(need) is none).map(each => each.0.id),
+  )
+  claim every refused in result.1 {
+    all.any(
+      each => each.0.id == refused.shelter_id and each.1.refusal(need) == some(refused.reason)
+    )
+  }
+
+  claim every i in 0..result.0.size {
+    every j in 0..i { not is_better(result.0[i], result.0[j]) }
+  }
+
   var suitable = List<Suitable>(), unsuitable = List<Unsuitable>()
-  for (shelter, vacancy) in vacancies.of_every_shelter(edit tx) {
+  for at, (shelter, vacancy) in all {
+    invariant suitable.size + unsuitable.size == at
+    invariant suitable.map(offer => offer.shelter_id)
+      == all[..at].filter(each => each.1.refusal(need) is none).map(each => each.0.id)
+    invariant every refused in unsuitable {
+      all.any(
+        each => each.0.id == refused.shelter_id and each.1.refusal(need) == some(refused.reason)
+      )
+    }
+
     match vacancy.place(need) {
       :placed(shares) => suitable.push(Suitable {
         shelter_id: shelter.id,
@@ -49,5 +79,10 @@ fn rank_shelters(_: SignedIn<Text>, edit tx: Tx, id: Int) -> Ranking {
   // Keeping the household together comes first. Then the emptiest shelter does, since it's the
   // least likely to fill before the hold is made. Ties stay in order of id.
   suitable.sort_by(offer => (offer.rooms, -offer.places_left))
-  Ranking { suitable, unsuitable, reservation_id: reservations.live_one_of(edit tx, id)?.id }
+  (suitable, unsuitable)
+}
+
+// This is written from README.md.
+spec fn is_better(a: Suitable, b: Suitable) -> Bool {
+  a.rooms < b.rooms or (a.rooms == b.rooms and a.places_left > b.places_left)
 }
