@@ -46,6 +46,8 @@ pub Manager is verbs.Caller<Text> {
   checks = ["manager"]
 
   fn admit(take by: SignedIn<Text>, _given: (), edit _tx: verbs.NoDatabase) -> Manager {
+    claim succeeds == ((old by).role == Int(Role.manager))
+
     require_role(by.role, :manager)
     Manager {}
   }
@@ -57,6 +59,8 @@ pub Coordinator is verbs.Caller<Text> {
   checks = ["coordinator"]
 
   fn admit(take by: SignedIn<Text>, _given: (), edit _tx: verbs.NoDatabase) -> Coordinator {
+    claim succeeds == ((old by).role == Int(Role.coordinator))
+
     require_role(by.role, :coordinator)
     Coordinator {}
   }
