@@ -28,14 +28,14 @@ pub fn add_account(name: Str, role: Str) -> TestClient {
 // A client in each role, and an exercise whose holds last ten minutes.
 pub data Desk { manager: TestClient, coordinator: TestClient, observer: TestClient, exercise: Int }
 
-pub fn with_desk(scene: fn(Desk)) {
-  with_server(() => {
-    manager = add_account("mia", "manager")
-    exercise = add_exercise(manager, "Flood")
-    coordinator = add_account("cole", "coordinator")
-    scene(Desk { manager, coordinator, observer: add_account("obi", "observer"), exercise })
-  })
+pub fn open_desk() -> Desk {
+  manager = add_account("mia", "manager")
+  exercise = add_exercise(manager, "Flood")
+  coordinator = add_account("cole", "coordinator")
+  Desk { manager, coordinator, observer: add_account("obi", "observer"), exercise }
 }
+
+pub fn with_desk(scene: fn(Desk)) { with_server(() => scene(open_desk())) }
 
 pub fn add_exercise(manager: TestClient, name: Str) -> Int {
   body = json.object().put("name", name).put("hold_seconds", 600).finish()
