@@ -69,12 +69,22 @@ pub fn Desk.add_room(
 data Member is Json { name: Text, needs_accessible_bed: Bool }
 
 // Those who need an accessible bed come last, so that the order of the beds doesn't match by luck.
-pub fn household_json(reference: Str, accessible: Size, standard: Size) -> Text {
-  members = List.filled_by(standard + accessible, at => {
+fn members(reference: Str, accessible: Size, standard: Size) -> List<Member> {
+  List.filled_by(standard + accessible, at => {
     Member { name: "{reference} {at + 1}", needs_accessible_bed: at >= standard }
   })
+}
 
-  json.object().put("reference", reference).put("members", members).finish()
+pub fn household_json(reference: Str, accessible: Size, standard: Size) -> Text {
+  json.object()
+    .put("reference", reference)
+    .put("members", members(reference, accessible, standard))
+    .finish()
+}
+
+pub fn Desk.correct(self, household: Int, accessible: Size, standard: Size) -> Reply {
+  body = json.object().put("members", members("Corrected", accessible, standard)).finish()
+  @coordinator.put("/households/{household}/members", body)
 }
 
 pub fn Desk.add_household(self, reference: Str, accessible: Size, standard: Size) -> Int {
@@ -98,9 +108,13 @@ pub fn Desk.hold(self, household: Int, shelter: Int) -> Reply {
   hold(@coordinator, household, shelter)
 }
 
-// A reservation's status, or the code of a refusal.
+data Outcome is Json { status: Text? = none, code: Text? = none }
+
+// A reservation's status, the code of a refusal, or else the HTTP status.
 pub fn outcome(reply: Reply) -> Text {
-  if reply.status() == 409 { reply.text_at("code") } else { reply.text_at("status") }
+  said = json.try_decode<Outcome>(reply.body) else Outcome {}
+  word = if reply.status() == 409 { said.code } else { said.status }
+  word else "{reply.status()}"
 }
 
 pub fn Desk.confirm(self, reservation: Int) -> Reply {

@@ -1,153 +1,194 @@
-// Runs generated steps on the server and on a plain model, which is written from SPEC.md and calls
-// none of the server's code. The server may choose any beds that the model allows.
-import server/scenarios { move_clock }
-import ../placement
-import ./desk { Desk, outcome, with_desk }
+// A plain model of the desk, which is written from SPEC.md, NOTES.md and README.md, and calls none
+// of the server's code. It finds what fits by trying every set of beds. The server may choose any
+// of those that use the fewest rooms.
 
-with scenarios
+// Ids count from 1, in the order of the model's lists. An area is in hundredths of a square meter.
+pub data Shelter { area_per_person: Int, toilets: Int, people_per_toilet: Int }
+pub data Room { shelter: Int, floor_area: Int }
+pub data Bed { id: Int, room: Int, is_accessible: Bool }
+pub data Exercise { hold_minutes: Int, has_ended: Bool = false }
+pub data Household { exercise: Int, accessible: Size, standard: Size }
+pub data Booking { id: Int, household: Int, beds: List<Bed>, status: Text, minutes_left: Int }
 
-// ## The world
-// Ids count from 1, in the order of these lists. Each shelter has toilets for five people, and
-// each person needs 3.5 square meters.
-
-data Room { shelter: Int, floor_area: Int, accessible: Size, standard: Size }
-data Bed { id: Int, shelter: Int, room: Int, is_accessible: Bool }
-
-const rooms: List<Room> = [
-  Room { shelter: 1, floor_area: 7, accessible: 1, standard: 2 },
-  Room { shelter: 1, floor_area: 10, accessible: 2, standard: 1 },
-  Room { shelter: 2, floor_area: 99, accessible: 1, standard: 3 },
-  Room { shelter: 2, floor_area: 99, accessible: 1, standard: 2 },
-]
-
-// How many of each household need an accessible bed, and how many don't.
-const needs: List<(Size, Size)> = [(0, 1), (1, 0), (0, 2), (1, 2), (0, 3), (2, 1)]
-
-fn all_beds() -> List<Bed> {
-  var beds = List<Bed>()
-  for at, room in rooms {
-    for n in 0..room.accessible + room.standard {
-      beds.push(Bed {
-        id: beds.size + 1,
-        shelter: room.shelter,
-        room: at + 1,
-        is_accessible: n < room.accessible,
-      })
-    }
-  }
-
-  beds
+pub data Model {
+  shelters: List<Shelter>,
+  rooms: List<Room>,
+  exercises: List<Exercise>,
+  households: List<Household>,
+  beds: List<Bed> = [],
+  last_bed: Int = 0,
+  bookings: List<Booking> = [],
 }
 
-fn set_up(desk: Desk) {
-  for name in ["School", "Church"] { _ = desk.add_shelter(name, toilets: 1) }
-  for at, room in rooms {
-    area = placement.SquareMeters.units(room.floor_area * 100)
-    _ = desk.add_room(room.shelter, "Room {at}", area, room.accessible, room.standard)
-  }
-
-  for at, need in needs { _ = desk.add_household("Household {at}", need.0, need.1) }
-}
-
-// ## The model
-
-data Booking { id: Int, household: Int, beds: List<Bed>, status: Text, minutes_left: Int }
-type Model { bookings: List<Booking> = [] }
+// ## What fits
 
 fn Booking.is_live(self) -> Bool { @status == "held" or @status == "confirmed" }
 
-fn Model.allows(self, household: Int, shelter: Int, beds: [Bed]) -> Bool {
-  (accessible, standard) = needs[household - 1]
-  var used = @bookings.filter(booking => booking.is_live()).flat_map(booking => copy booking.beds)
-  used.extend(beds)
-
-  beds.all(bed => bed.shelter == shelter)
-    and beds.count(bed => bed.is_accessible) == accessible
-    and beds.size == accessible + standard
-    and used.all(bed => used.count(other => other.id == bed.id) == 1)
-    and used.all(
-      bed => used.count(other => other.room == bed.room) * 7 <= rooms[bed.room - 1].floor_area * 2
-    )
-    and used.count(bed => bed.shelter == shelter) <= 5
+pub fn Model.taken(self) -> List<Bed> {
+  @bookings.filter(booking => booking.is_live()).flat_map(booking => copy booking.beds)
 }
 
-// Tries every set of the shelter's beds.
-fn Model.could_take(self, household: Int, shelter: Int) -> Bool {
-  var choices: List<List<Bed>> = [[]]
-  for bed in all_beds().filter(bed => bed.shelter == shelter) {
-    choices.append(choices.filter(beds => beds.size < 3).map(beds => beds + [bed]))
-  }
+fn Model.shelter_of(self, bed: Bed) -> Int { @rooms[bed.room - 1].shelter }
 
-  choices.any(beds => @allows(household, shelter, beds))
+pub fn Model.free_beds(self, shelter: Int) -> List<Bed> {
+  taken = @taken()
+  @beds.filter(bed => @shelter_of(bed) == shelter and not taken.has(bed))
 }
 
-fn Model.hold(edit self, desk: Desk, household: Int, shelter: Int) {
-  could_take = @could_take(household, shelter)
-  ranking = desk.coordinator.get("/households/{household}/shelters")
-  expect ranking.json_at("suitable").contains("\"shelter_id\":{shelter}") == could_take
-
-  reply = desk.hold(household, shelter)
-  if @bookings.any(booking => booking.household == household and booking.is_live()) {
-    expect outcome(reply) == "already_placed"
-  } else if could_take {
-    beds = List.filled_by(
-      reply.int_at("places.size"),
-      at => all_beds()[reply.int_at("places.{at}.bed_id") - 1],
-    )
-    expect @allows(household, shelter, beds)
-    @bookings.push(Booking {
-      id: reply.int_at("id"),
-      household,
-      beds,
-      status: "held",
-      minutes_left: 10,
-    })
-  } else {
-    expect outcome(reply).starts_with("too_")
-  }
-}
-
-// ## The steps
-
-type Household = Int where 1 <= it <= 6
-type Shelter = Int where 1 <= it <= 2
-type Recent = Int where 1 <= it <= 3  // Counts back from the newest booking.
-type Then = nothing | confirm(Recent) | release(Recent) | five_minutes_pass
-
-// Each step tries a hold, so that the shelters fill up.
-data Step { household: Household, shelter: Shelter, then: Then }
-
-test "the server agrees with a plain model" (steps: [Step; 16]) {
-  set_time_limit(120s)
-  with_desk(desk => {
-    set_up(desk)
-    var model = Model {}
-    for step in steps {
-      model.hold(desk, step.household, step.shelter)
-      match step.then {
-        :nothing => {}
-        :confirm(back) => if edit model.bookings.get(model.bookings.size - back) is some(booking) {
-          expect desk.confirm(booking.id).status() == if booking.is_live() { 200 } else { 409 }
-          if booking.is_live() { booking.status = "confirmed" }
-        }
-        :release(back) => if edit model.bookings.get(model.bookings.size - back) is some(booking) {
-          expect desk.release(booking.id).status() == 200
-          if booking.is_live() { booking.status = "released" }
-        }
-        :five_minutes_pass => {
-          move_clock(5m)
-          for edit booking in model.bookings {
-            booking.minutes_left -= 5
-            if booking.status == "held" and booking.minutes_left <= 0 { booking.status = "expired" }
-          }
-        }
-      }
-
-      listed = desk.observer.get("/reservations")
-      expect listed.int_at("items.size") == model.bookings.size
-      for at, booking in model.bookings {
-        expect listed.text_at("items.{at}.status") == booking.status
-      }
-    }
+fn Model.has_floor_for(self, used: [Bed]) -> Bool {
+  used.all(bed => {
+    each_needs = @shelters[@shelter_of(bed) - 1].area_per_person
+    used.count(other => other.room == bed.room) * each_needs <= @rooms[bed.room - 1].floor_area
   })
+}
+
+fn Model.has_toilets_for(self, used: [Bed]) -> Bool {
+  used.all(bed => {
+    shelter = @shelters[@shelter_of(bed) - 1]
+    used.count(other => @shelter_of(other) == @shelter_of(bed))
+      <= shelter.toilets * shelter.people_per_toilet
+  })
+}
+
+fn Model.allows(self, used: [Bed]) -> Bool { @has_floor_for(used) and @has_toilets_for(used) }
+
+// How many more people could be let in, one at a time, once `arriving` are taken too.
+pub fn Model.free_places(self, shelter: Int, arriving: [Bed] = []) -> Int {
+  var used = @taken() + arriving, people = 0
+  for bed in @free_beds(shelter) {
+    if not used.has(bed) and @allows(used + [bed]) {
+      used.push(bed)
+      people += 1
+    }
+  }
+
+  people
+}
+
+pub fn rooms_of(beds: [Bed]) -> Int { Set.of(beds.map(bed => bed.room)).size }
+
+// The sets of beds that a household may be given, or why there are none.
+pub type Fit = beds(List<List<Bed>>) | refused(Text)
+
+pub fn Model.fit(self, household: Int, shelter: Int) -> Fit {
+  Household { exercise: _, accessible, standard } = @households[household - 1]
+  free = @free_beds(shelter)
+  if free.count(bed => bed.is_accessible) < accessible {
+    return :refused("too_few_accessible_beds")
+  }
+
+  if free.count(bed => not bed.is_accessible) < standard {
+    return :refused("too_few_standard_beds")
+  }
+
+  var choices: List<List<Bed>> = [[]]
+  for bed in free {
+    choices.append(
+      choices.filter(beds => beds.size < accessible + standard).map(beds => beds + [bed])
+    )
+  }
+
+  taken = @taken()
+  choices.retain(beds => beds.size == accessible + standard)
+  choices.retain(beds => beds.count(bed => bed.is_accessible) == accessible)
+  choices.retain(beds => @has_floor_for(taken + beds))
+  if choices.is_empty() { return :refused("too_little_floor_space") }
+  choices.retain(beds => @has_toilets_for(taken + beds))
+  fewest = choices.map(beds => rooms_of(beds)).min() else return :refused("too_few_toilets")
+  :beds(choices.filter(beds => rooms_of(beds) == fewest))
+}
+
+// ## Changes
+// Each returns the reservation's status, the code of a refusal, or else the HTTP status.
+
+pub fn Model.has_ended(self, household: Int) -> Bool {
+  @exercises[@households[household - 1].exercise - 1].has_ended
+}
+
+pub fn Model.live_booking(self, household: Int) -> Int? {
+  @bookings.first_where(booking => booking.household == household and booking.is_live())?.id
+}
+
+// `id` and `bed_ids` are what the server chose, if anything. The beds are in the order of the
+// members, of whom those who need an accessible one come last.
+pub fn Model.hold(edit self, household: Int, shelter: Int, id: Int, bed_ids: [Int]) -> Text {
+  if @has_ended(household) { return "exercise_ended" }
+  if @live_booking(household) is not none { return "already_placed" }
+  choices = match @fit(household, shelter) {
+    :beds(choices) => choices
+    :refused(reason) => return reason
+  }
+
+  beds =
+    bed_ids.filter_map(bed_id => @beds.first_where(bed => bed.id == bed_id).map(bed => copy bed))
+  is_allowed = beds.size == bed_ids.size
+    and choices.has(beds.sorted_by(bed => bed.id))
+    and beds.map(bed => bed.is_accessible).is_sorted()
+  if not is_allowed { return "held, in one of {choices}" }
+
+  minutes_left = @exercises[@households[household - 1].exercise - 1].hold_minutes
+  @bookings.push(Booking { id, household, beds, status: "held", minutes_left })
+  "held"
+}
+
+pub fn Model.confirm(edit self, id: Int) -> Text {
+  edit booking = @bookings.first_where(each => each.id == id) else return "404"
+  if booking.status == "expired" { return "hold_expired" }
+  if booking.status == "released" { return "already_released" }
+  booking.status = "confirmed"
+  "confirmed"
+}
+
+pub fn Model.release(edit self, id: Int) -> Text {
+  edit booking = @bookings.first_where(each => each.id == id) else return "404"
+  if booking.is_live() { booking.status = "released" }
+  copy booking.status
+}
+
+pub fn Model.pass_minutes(edit self, minutes: Int) {
+  for edit booking in @bookings {
+    booking.minutes_left -= minutes
+    if booking.status == "held" and booking.minutes_left <= 0 { booking.status = "expired" }
+  }
+}
+
+pub fn Model.correct(edit self, household: Int, accessible: Size, standard: Size) -> Text {
+  if @has_ended(household) { return "exercise_ended" }
+  if @live_booking(household) is not none { return "already_placed" }
+  @households[household - 1].accessible = accessible
+  @households[household - 1].standard = standard
+  "200"
+}
+
+pub fn Model.end_exercise(edit self, exercise: Int) -> Text {
+  @exercises[exercise - 1].has_ended = true
+  for edit booking in @bookings {
+    if booking.is_live() and @households[booking.household - 1].exercise == exercise {
+      booking.status = "released"
+    }
+  }
+
+  "200"
+}
+
+// Makes the change, unless someone who has a place would then be over a limit.
+pub fn Model.change_limits(edit self, change: fn(edit Model)) -> Text {
+  var changed = copy self
+  change(edit changed)
+  if not changed.allows(changed.taken()) { return "409" }
+  self = changed
+  "200"
+}
+
+pub fn Model.add_bed(edit self, room: Int, is_accessible: Bool) -> Text {
+  @last_bed += 1
+  @beds.push(Bed { id: @last_bed, room, is_accessible })
+  "201"
+}
+
+pub fn Model.remove_bed(edit self, id: Int) -> Text {
+  at = @beds.find_where(bed => bed.id == id) else return "404"
+  if @taken().has(@beds[at]) { return "bed_taken" }
+  @beds.remove(at)
+  "204"
 }

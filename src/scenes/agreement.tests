@@ -1,0 +1,293 @@
+// Takes the same steps on the server and on the plain model, and compares all that each then shows.
+import json { Json }
+import server/scenarios { Reply, move_clock }
+import ../placement { SquareMeters }
+import ./desk { Desk, outcome, with_desk }
+import ./model as plain { Exercise, Household, Model, Room, Shelter }
+
+with scenarios
+
+// ## The world
+
+// The accessible and the standard beds of each room. No shelter has more than two rooms, since with
+// three the server doesn't promise a household the fewest.
+const bed_counts: List<(Size, Size)> = [(1, 2), (2, 1), (1, 3), (1, 2), (1, 3)]
+
+fn set_up(desk: Desk) -> Model {
+  var model = Model {
+    shelters: List.filled(3, Shelter { area_per_person: 350, toilets: 1, people_per_toilet: 5 }),
+    rooms: [
+      Room { shelter: 1, floor_area: 700 },
+      Room { shelter: 1, floor_area: 1049 },
+      Room { shelter: 2, floor_area: 9900 },
+      Room { shelter: 2, floor_area: 9900 },
+      Room { shelter: 3, floor_area: 1400 },
+    ],
+    exercises: [10, 5, 15].map(hold_minutes => Exercise { hold_minutes }),
+    households: [(1, 0, 1), (2, 1, 0), (3, 0, 2), (1, 1, 2), (2, 0, 3), (3, 2, 1), (1, 1, 1)].map(
+      ((exercise, accessible, standard)) => Household { exercise, accessible, standard }
+    ),
+  }
+
+  // The desk has the first already.
+  for exercise in model.exercises[1..] {
+    body = json.object().put("name", "Drill").put("hold_seconds", exercise.hold_minutes * 60)
+    expect desk.manager.post("/exercises", body.finish()).status() == 201
+  }
+
+  for id in 1..=model.shelters.size { _ = desk.add_shelter("Shelter {id}", toilets: 1) }
+  for at, (accessible, standard) in bed_counts {
+    room = model.rooms[at]
+    area = SquareMeters.units(room.floor_area)
+    id = desk.add_room(room.shelter, "Room {at}", area, accessible, standard)
+    for n in 0..accessible + standard { _ = model.add_bed(id, is_accessible: n < accessible) }
+  }
+
+  for at, household in model.households {
+    at_exercise = Desk { ..copy desk, exercise: household.exercise }
+    _ = at_exercise.add_household("Household {at}", household.accessible, household.standard)
+  }
+
+  model
+}
+
+// ## The actions
+
+type HouseholdId = Int where 1 <= it <= 7
+type ShelterId = Int where 1 <= it <= 3
+type RoomId = Int where 1 <= it <= 5
+type BedId = Int where 1 <= it <= 18
+type ExerciseId = Int where 1 <= it <= 3
+type Recent = Int where 1 <= it <= 3  // Counts back from the newest booking.
+type Few = Int where 0 <= it <= 2
+type Several = Int where 1 <= it <= 5
+
+table Members     | accessible: Size | standard: Size {
+  single          | 0                | 1
+  wheelchair_user | 1                | 0
+  couple          | 1                | 1
+  family          | 0                | 3
+}
+
+table Floor | hundredths: Int {
+  for_none  | 349
+  for_one   | 699
+  for_two   | 700
+  for_three | 1050
+  for_all   | 9900
+}
+
+table Spacing | hundredths: Int {
+  tight       | 175
+  usual       | 350
+  just_over   | 351
+  wide        | 700
+}
+
+type Action =
+  | hold(HouseholdId, ShelterId)
+  | confirm(Recent)
+  | release(Recent)
+  | five_minutes_pass
+  | correct(HouseholdId, Members)
+  | end_exercise(ExerciseId)
+  | set_toilets(ShelterId, Few, Several)
+  | set_spacing(ShelterId, Spacing)
+  | set_floor(RoomId, Floor)
+  | add_bed(RoomId, Bool)
+  | remove_bed(BedId)
+
+fn recent_id(model: Model, back: Recent) -> Int {
+  model.bookings.get(model.bookings.size - back)?.id else 999
+}
+
+// Takes the action on both, and returns the outcome that they agree on.
+fn act(desk: Desk, edit model: Model, action: Action) -> Text {
+  (reply, expected) = match action {
+    :hold(household, shelter) => {
+      held = desk.hold(household, shelter)
+      places = if held.status() == 201 { held.int_at("places.size") } else { 0 }
+      beds = List.filled_by(places, at => held.int_at("places.{at}.bed_id"))
+      id = if held.status() == 201 { held.int_at("id") } else { 0 }
+      (held, model.hold(household, shelter, id, beds))
+    }
+    :confirm(back) => {
+      id = recent_id(model, back)
+      (desk.confirm(id), model.confirm(id))
+    }
+    :release(back) => {
+      id = recent_id(model, back)
+      (desk.release(id), model.release(id))
+    }
+    :five_minutes_pass => {
+      move_clock(5m)
+      model.pass_minutes(5)
+      return "later"
+    }
+    :correct(id, size) => (
+      desk.correct(id, size.accessible, size.standard),
+      model.correct(id, size.accessible, size.standard),
+    )
+    :end_exercise(id) => (desk.manager.post("/exercises/{id}/end", ""), model.end_exercise(id))
+    :set_toilets(id, toilets, people) => (
+      set_limits(desk, id, "\"toilets\":{toilets},\"people_per_toilet\":{people}"),
+      model.change_limits(changed => {
+        changed.shelters[id - 1].toilets = toilets
+        changed.shelters[id - 1].people_per_toilet = people
+      }),
+    )
+    :set_spacing(id, area) => (
+      set_limits(desk, id, "\"area_per_person\":{SquareMeters.units(area.hundredths)}"),
+      model.change_limits(changed => changed.shelters[id - 1].area_per_person = area.hundredths),
+    )
+    :set_floor(id, area) => (
+      desk.manager.patch("/rooms/{id}", "\{\"floor_area\":{SquareMeters.units(area.hundredths)}}"),
+      model.change_limits(changed => changed.rooms[id - 1].floor_area = area.hundredths),
+    )
+    :add_bed(room, is_accessible) => {
+      body = if is_accessible { `{"accessible_beds":1}` } else { `{"standard_beds":1}` }
+      (desk.manager.post("/rooms/{room}/beds", body), model.add_bed(room, is_accessible))
+    }
+    :remove_bed(id) => (desk.manager.delete("/beds/{id}"), model.remove_bed(id))
+  }
+
+  expect outcome(reply) == expected
+  expected
+}
+
+fn set_limits(desk: Desk, shelter: Int, fields: Str) -> Reply {
+  desk.manager.patch("/shelters/{shelter}", "\{\"limits\":\{{fields}}}")
+}
+
+// ## What the server should show
+
+data RoomShown is Json {
+  id: Int,
+  floor_area: SquareMeters,
+  occupants: Int,
+  free_accessible: Int,
+  free_standard: Int,
+}
+
+data Occupancy is Json { occupants: Int, free_places: Int, rooms: List<RoomShown> }
+
+fn occupancy(model: Model, shelter: Int) -> Occupancy {
+  free = model.free_beds(shelter)
+  var rooms = List<RoomShown>()
+  for at, room in model.rooms {
+    if room.shelter != shelter { continue }
+    id = at + 1
+    rooms.push(RoomShown {
+      id,
+      floor_area: SquareMeters.units(room.floor_area),
+      occupants: model.taken().count(bed => bed.room == id),
+      free_accessible: free.count(bed => bed.room == id and bed.is_accessible),
+      free_standard: free.count(bed => bed.room == id and not bed.is_accessible),
+    })
+  }
+
+  occupants = rooms.sum(room => room.occupants)
+  Occupancy { occupants, free_places: model.free_places(shelter), rooms }
+}
+
+data Offer is Json { shelter_id: Int, rooms: Int, places_left: Int }
+data Refusal is Json { shelter_id: Int, reason: Text }
+data Ranking is Json { suitable: List<Offer>, unsuitable: List<Refusal>, reservation_id: Int? }
+
+fn ranking(model: Model, household: Int) -> Ranking {
+  var suitable = List<Offer>(), unsuitable = List<Refusal>()
+  for shelter_id in 1..=model.shelters.size {
+    match model.fit(household, shelter_id) {
+      :beds(choices) => suitable.push(Offer {
+        shelter_id,
+        rooms: plain.rooms_of(choices[0]),
+        places_left: model.free_places(shelter_id, choices[0]),
+      })
+      :refused(reason) => unsuitable.push(Refusal { shelter_id, reason })
+    }
+  }
+
+  suitable.sort_by(offer => (offer.rooms, -offer.places_left, offer.shelter_id))
+  Ranking { suitable, unsuitable, reservation_id: model.live_booking(household) }
+}
+
+fn compare(desk: Desk, model: Model, household: Int) {
+  ranked = desk.observer.get("/households/{household}/shelters")
+  if model.has_ended(household) {
+    expect outcome(ranked) == "exercise_ended"
+  } else {
+    expect json.decode<Ranking>(ranked.body) == ranking(model, household)
+  }
+
+  for shelter in 1..=model.shelters.size {
+    shown = desk.observer.get("/shelters/{shelter}/occupancy")
+    expect json.decode<Occupancy>(shown.body) == occupancy(model, shelter)
+  }
+
+  listed = desk.observer.get("/reservations")
+  expect List.filled_by(listed.int_at("items.size"), at => listed.text_at("items.{at}.status"))
+    == model.bookings.map(booking => copy booking.status)
+}
+
+// ## The tests
+
+// Each step tries a hold, so that the shelters fill up.
+data Step { household: HouseholdId, shelter: ShelterId, then: Action, asks_for: HouseholdId }
+
+test "the server agrees with a plain model" (steps: [Step; 16]) {
+  set_time_limit(120s)
+  with_desk(desk => {
+    var model = set_up(desk)
+    for step in steps {
+      _ = act(desk, edit model, :hold(step.household, step.shelter))
+      _ = act(desk, edit model, step.then)
+      compare(desk, model, step.asks_for)
+    }
+  })
+}
+
+// Generated steps may miss a rare outcome, so this has each of them.
+const tour: List<(Action, Text)> = [
+  (:hold(6, 3), "too_few_accessible_beds"),
+  (:hold(5, 3), "held"),
+  (:hold(5, 2), "already_placed"),
+  (:hold(1, 3), "too_few_standard_beds"),
+  (:hold(6, 1), "held"),
+  (:hold(7, 1), "too_little_floor_space"),
+  (:set_toilets(1, 1, 3), "200"),
+  (:hold(7, 1), "too_little_floor_space"),  // The toilets are short too.
+  (:hold(1, 1), "too_few_toilets"),
+  (:set_toilets(1, 1, 2), "409"),
+  (:set_spacing(1, :just_over), "409"),
+  (:set_floor(5, :for_two), "409"),
+  (:set_floor(5, :for_three), "200"),
+  (:remove_bed(15), "bed_taken"),
+  (:correct(5, :couple), "already_placed"),
+  (:confirm(1), "confirmed"),
+  (:five_minutes_pass, "later"),
+  (:remove_bed(15), "204"),
+  (:remove_bed(15), "404"),
+  (:confirm(2), "hold_expired"),
+  (:release(2), "expired"),
+  (:add_bed(5, true), "201"),
+  (:correct(5, :couple), "200"),
+  (:hold(5, 3), "held"),
+  (:release(1), "released"),
+  (:confirm(1), "already_released"),
+  (:hold(4, 2), "held"),
+  (:end_exercise(3), "200"),
+  (:hold(6, 1), "exercise_ended"),
+  (:correct(6, :single), "exercise_ended"),
+  (:set_spacing(1, :wide), "200"),
+]
+
+test "the server agrees with the model on a tour of every outcome" {
+  set_time_limit(120s)
+  with_desk(desk => {
+    var model = set_up(desk)
+    for at, (action, expected) in tour {
+      expect act(desk, edit model, action) == expected
+      compare(desk, model, household: at % 7 + 1)
+    }
+  })
+}
