@@ -1,0 +1,175 @@
+// Each test races two requests that depend on the same rows. Round by round, the second starts a
+// little later, so that it meets the first at each of its statements.
+import tasks
+import server/scenarios { Reply, move_clock, wait }
+import ./desk { Desk, add_exercise, outcome, with_desk }
+
+with scenarios
+
+// `play` is given a new name, and how far the first request should lead the second. It returns how
+// the round ended, and this lists each ending once. A test expects both of the endings that one
+// request after the other would have, which also shows that the rounds span the moment that
+// matters.
+fn endings(play: fn(Str, Duration) -> Text) -> List<Text> {
+  var seen = Set<Text>()
+  for lead in -60..=120 by 2 { seen.add(play("Round {lead}", 1ms * lead)) }
+  seen.keys().sorted()
+}
+
+fn overlap(
+  lead: Duration,
+  first: concurrent fn() -> Reply,
+  second: concurrent fn() -> Reply,
+) -> (Reply, Reply) {
+  tasks.all(
+    () => {
+      if lead < 0s { wait(0s - lead) }
+      first()
+    },
+    () => {
+      if lead > 0s { wait(lead) }
+      second()
+    },
+  )
+}
+
+// One field of each item in a reply's list.
+fn column(reply: Reply, list: Str, field: Str) -> List<Text> {
+  List.filled_by(reply.int_at("{list}.size"), at => reply.json_at("{list}.{at}.{field}"))
+}
+
+fn occupants(desk: Desk, shelter: Int) -> Int {
+  desk.observer.get("/shelters/{shelter}/occupancy").int_at("occupants")
+}
+
+test "a hold that races a correction places the members that the household ends up with" {
+  set_time_limit(120s)
+  with_desk(desk => {
+    seen = endings((name, lead) => {
+      (hall, household) = (desk.add_hall(name, 1, 2), desk.add_household(name, 0, 2))
+      (held, corrected) =
+        overlap(lead, () => desk.hold(household, hall), () => desk.correct(household, 1, 2))
+
+      now = desk.observer.get("/households/{household}")
+      expect column(held, "places", "member_id") == column(now, "members", "id")
+      expect column(held, "places", "is_accessible")
+        == column(now, "members", "needs_accessible_bed")
+      "{outcome(corrected)}, {outcome(held)} for {occupants(desk, hall)}"
+    })
+
+    expect seen == ["200, held for 3", "already_placed, held for 2"]
+  })
+}
+
+test "a hold that races the removal of a bed never gets a bed that's gone" {
+  set_time_limit(120s)
+  spare = each(0, 1)
+  with_desk(desk => {
+    seen = endings((name, lead) => {
+      (school, household) = (desk.add_shelter(name), desk.add_household(name, 0, 2))
+      beds_path = "/rooms/{desk.add_room(school, "Hall", 99, 0, 2 + spare)}/beds"
+      bed = desk.observer.get(beds_path).int_at("items.0.id")
+      (held, removed) =
+        overlap(lead, () => desk.hold(household, school), () => desk.manager.delete("/beds/{bed}"))
+
+      left = column(desk.observer.get(beds_path), "items", "id")
+      expect left.has("{bed}") == (removed.status() != 204)
+      if held.status() == 201 { expect column(held, "places", "bed_id") == left[..2] }
+      "{outcome(removed)}, {outcome(held)} for {occupants(desk, school)}"
+    })
+
+    if_removed = if spare == 1 { "204, held for 2" } else { "204, too_few_standard_beds for 0" }
+    expect seen == [if_removed, "bed_taken, held for 2"]
+  })
+}
+
+test "a hold that races a cut in a room's floor never leaves the room overfull" {
+  set_time_limit(120s)
+  with_desk(desk => {
+    seen = endings((name, lead) => {
+      (school, household) = (desk.add_shelter(name), desk.add_household(name, 0, 2))
+      office = desk.add_room(school, "Office", 7, accessible: 0, standard: 2)
+      (held, cut) = overlap(
+        lead,
+        () => desk.hold(household, school),
+        () => desk.manager.patch("/rooms/{office}", `{"floor_area":6.99}`),
+      )
+
+      area = desk.observer.get("/shelters/{school}/rooms").json_at("items.0.floor_area")
+      "{outcome(cut)}, {outcome(held)} for {occupants(desk, school)} on {area}"
+    })
+
+    expect seen == ["200, too_little_floor_space for 0 on 6.99", "409, held for 2 on 7.00"]
+  })
+}
+
+// How a reservation that was raced for has ended up.
+fn aftermath(desk: Desk, id: Int) -> Text {
+  shown = desk.observer.get("/reservations/{id}")
+  arrival = if shown.contains("confirmed_at") { "arrived" } else { "absent" }
+  "{arrival} and {outcome(shown)}, leaving {occupants(desk, shown.int_at("shelter_id"))}"
+}
+
+test "a confirmation that races a release doesn't outlast it" {
+  set_time_limit(120s)
+  with_desk(desk => {
+    seen = endings((name, lead) => {
+      id = desk.hold(desk.add_household(name, 0, 2), desk.add_hall(name, 0, 2)).int_at("id")
+      (confirmed, released) = overlap(lead, () => desk.confirm(id), () => desk.release(id))
+      expect outcome(released) == "released"
+      "{outcome(confirmed)}: {aftermath(desk, id)}"
+    })
+
+    expect seen == [
+      "already_released: absent and released, leaving 0",
+      "confirmed: arrived and released, leaving 0",
+    ]
+  })
+}
+
+test "a confirmation that races the end of its exercise doesn't outlast it" {
+  set_time_limit(120s)
+  with_desk(desk => {
+    seen = endings((name, lead) => {
+      drill = Desk { ..copy desk, exercise: add_exercise(desk.manager, name) }
+      id = drill.hold(drill.add_household(name, 0, 2), desk.add_hall(name, 0, 2)).int_at("id")
+      (confirmed, ended) = overlap(
+        lead,
+        () => desk.confirm(id),
+        () => desk.manager.post("/exercises/{drill.exercise}/end", ""),
+      )
+      expect ended.status() == 200
+      "{outcome(confirmed)}: {aftermath(desk, id)}"
+    })
+
+    expect seen == [
+      "already_released: absent and released, leaving 0",
+      "confirmed: arrived and released, leaving 0",
+    ]
+  })
+}
+
+test "a confirmation at the deadline either keeps its beds, or loses to a manager who removes one" {
+  set_time_limit(120s)
+  with_desk(desk => {
+    seen = endings((name, lead) => {
+      held = desk.hold(desk.add_household(name, 0, 2), desk.add_hall(name, 0, 2))
+      (id, bed) = (held.int_at("id"), held.int_at("places.0.bed_id"))
+      move_clock(590s)
+      (confirmed, removed) = overlap(
+        lead,
+        () => desk.confirm(id),
+        () => {
+          move_clock(20s)
+          desk.manager.delete("/beds/{bed}")
+        },
+      )
+      "{outcome(confirmed)}, {outcome(removed)}: {aftermath(desk, id)}"
+    })
+
+    expect seen == [
+      "confirmed, bed_taken: arrived and confirmed, leaving 2",
+      "hold_expired, 204: absent and expired, leaving 0",
+    ]
+  })
+}
