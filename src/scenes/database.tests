@@ -3,7 +3,7 @@ import sql
 import server/db
 import server/scenarios { move_clock }
 import server/test_db
-import ./desk { with_server }
+import ./desk { open_desk, outcome, with_server, with_upgrade }
 
 with scenarios
 
@@ -205,5 +205,29 @@ test "the database leaves no live reservation in an exercise that has ended" {
       is none
     expect_refused("no_live_reservation", [hold(3), place(3, member: 5, room: 2, bed: 5)])
     expect_refused("stays_ended", ["update exercise set ended_at = null"])
+  })
+}
+
+test "the rules about clocks and exercises can be added to a database that's in use" {
+  // These rows are an hour old, so the first hold has lapsed, with nothing recorded. Each statement
+  // is committed by itself.
+  old_rows: List<Sql> = [
+    """
+      with held as (
+        insert into reservation values (1, 1, 1, 'held', now(), now() + interval '10 minutes'))
+      insert into place values (1, 1, 1, 1, 1, 1, true), (2, 2, 1, 1, 1, 1, false)
+      """,
+    "insert into exercise values (9, 'Fire', 600, now())",
+    "insert into household values (9, 9, 'Diaz')",
+    "insert into reservation values (9, 9, 1, 'released', now(), now() + interval '10 minutes')",
+    "select setval('exercise_id_seq', 9), setval('reservation_id_seq', 9)",
+  ]
+
+  // `hold_starts_now` is step 12, and the first six rows stop short of any reservation.
+  with_upgrade(step: 12, starting_rows[..6] + old_rows, () => {
+    desk = open_desk()
+    expect outcome(desk.confirm(1)) == "hold_expired"
+    expect outcome(desk.confirm(desk.hold(1, 1).int_at("id"))) == "confirmed"
+    expect_refused("no_live_reservation", ["update exercise set ended_at = now() where id = 1"])
   })
 }

@@ -1,6 +1,7 @@
 // Helpers for scenes, which run the real server beside an empty database, on a simulated network
 // and clock.
 import json { Json }
+import sql { Sql }
 import server/db { Schema }
 import server/scenarios { Reply, TestClient, as_user }
 import server/test_db
@@ -12,6 +13,12 @@ const admin_token: Str = "the admin's token for tests"
 
 pub fn with_server(scene: fn()) {
   test_db.run(main.main, database.Migrations.steps, settings: ["ADMIN_TOKEN={admin_token}"], scene)
+}
+
+// The database has only had the migrations before `step`, and the server runs the rest on `rows`.
+pub fn with_upgrade(step: Size, rows: [Sql], scene: fn()) {
+  steps = database.Migrations.steps[..step]
+  test_db.run(main.main, steps, settings: ["ADMIN_TOKEN={admin_token}"], inserts: rows, scene)
 }
 
 pub fn with_token(name: Str, token: Str) -> TestClient {
