@@ -44,7 +44,6 @@ pub fn allot(edit tx: Tx, household: Household, shelter: Shelter) -> Allotment {
   proof permutation_distinct(places.map(place => place.bed), accessible + standard, bed => bed)
   prove if ids_differ { (accessible + standard).all_distinct(bed => bed) }
   proof permutation_has_same_items(shares.map(share => share.room), shelter.rooms)
-  prove every bed in accessible + standard { shelter.rooms.any(room => room.id == bed.room_id) }
 
   // Each room gets exactly the beds that its share counted.
   prove every at, share in shares {

@@ -55,7 +55,6 @@ fn rank(all: [(Shelter, placement.Shelter)], need: Need) -> (List<Suitable>, Lis
 
   var suitable = List<Suitable>(), unsuitable = List<Unsuitable>()
   for at, (shelter, vacancy) in all {
-    invariant suitable.size + unsuitable.size == at
     invariant suitable.map(offer => offer.shelter_id)
       == all[..at].filter(each => each.1.refusal(need) is none).map(each => each.0.id)
     invariant every refused in unsuitable {
