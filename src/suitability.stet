@@ -38,11 +38,12 @@ fn rank_shelters(_: SignedIn<Text>, edit tx: Tx, id: Int) -> Ranking {
 
 fn rank(all: [(Shelter, placement.Shelter)], need: Need) -> (List<Suitable>, List<Unsuitable>) {
   // Each shelter is listed once, and is offered exactly if a hold there wouldn't be refused.
-  claim result.0.size + result.1.size == all.size
   claim is_permutation(
     result.0.map(offer => offer.shelter_id),
     all.filter(each => each.1.refusal(need) is none).map(each => each.0.id),
   )
+  claim result.1.map(refused => refused.shelter_id)
+    == all.filter(each => each.1.refusal(need) is not none).map(each => each.0.id)
   claim every refused in result.1 {
     all.any(
       each => each.0.id == refused.shelter_id and each.1.refusal(need) == some(refused.reason)
@@ -57,6 +58,8 @@ fn rank(all: [(Shelter, placement.Shelter)], need: Need) -> (List<Suitable>, Lis
   for at, (shelter, vacancy) in all {
     invariant suitable.map(offer => offer.shelter_id)
       == all[..at].filter(each => each.1.refusal(need) is none).map(each => each.0.id)
+    invariant unsuitable.map(refused => refused.shelter_id)
+      == all[..at].filter(each => each.1.refusal(need) is not none).map(each => each.0.id)
     invariant every refused in unsuitable {
       all.any(
         each => each.0.id == refused.shelter_id and each.1.refusal(need) == some(refused.reason)
