@@ -67,24 +67,50 @@ A refusal is a 409, with a sentence in `error`. For a hold, its `code` is the fi
 `already_released`.
 
 ## What's proved, checked and tested
-**Proved,** of the decision in src/placement.stet, given the counts of what's taken and free:
-- A household that's accepted has a bed of the right kind counted for every member. No room is given
-  more people than its free beds or its floor allow, and the shelter no more than its toilets allow.
-- A household is only refused if there's no way to share it among the rooms within those limits, and
-  the reason that's given is true.
+**Proved,** given the counts of what's taken and free that were read from the database:
+- Each member of a household that's accepted gets one bed, of the kind that they need, in that
+  shelter, and no two of them get the same one. No room is given more people than its free beds or
+  its floor allow, and the shelter no more than its toilets allow (src/allotment.stet).
+- A shelter only refuses a household if there's no way to share it among the rooms within those
+  limits. The reason is true, and is the first that applies of the four `too_` codes above
+  (src/placement.stet).
+- `free_places` is exact: no larger household fits, and one of any size up to it is accepted, if it
+  needs the kinds of bed that are left.
+- A ranking offers exactly the shelters that would accept the household, in order of `rooms` and then
+  `places_left`, and lists each other one with its reason (src/suitability.stet).
 
-Reading those counts from the database, and turning the decision into particular beds, are only tested.
+It's also proved that the check for a manager, or for a coordinator, passes that role and no other.
+
+**The proofs stop** at the SQL and at the routes, and say nothing of a call that panics. So these are
+only tested: the statements that count what's taken and free, that a hold's route passes on what it
+read and saves the beds that were chosen, finding a token's role, and which check each route uses.
+The proofs take it that a shelter's rooms have different ids, which are a primary key.
+
+**Checked on every hold:** the query for free beds returned as many as were counted, all different,
+and of the right room and kind. That nobody else has them is left to the database's rules.
 
 **Checked by the database at every commit** (src/database.stet), whatever the routes do:
 - A bed has one person, a room is within its floor space, and a shelter is within its toilets.
 - A household has at most one live reservation. That has a bed in its shelter for every member, and
   one that's recorded as ended has none.
 - A bed is accessible exactly if its member needs that.
-- A deadline never moves, a confirmation is dated before it, a confirmed reservation never expires,
-  and one that's recorded as ended stays so.
+- A reservation begins as a hold, whose deadline is as far off as its exercise says, and never moves.
+- A hold can only be confirmed or released before its deadline, and only be recorded as expired from
+  then on. A confirmation has its true date. Each goes by the database's clock when the transaction
+  began.
+- A confirmed reservation never expires, one that's recorded as ended stays so, and none is deleted.
+- An exercise that has ended stays so, and has no live reservation.
 
-**Only tested:** that a hold lapses at its deadline, the roles, the ranking and the choice of rooms,
-ending an exercise, and retries. The scenes in src/scenes/ include races, injected faults and a
-comparison with a plain model. test/compete.py races 32 coordinators through two real copies, and
-test/largest.py sends the largest requests. On four cores, with 1,000 shelters and 500,000 beds, a
-ranking took under half a second, and a hold under a tenth.
+**Also only tested:** that a hold's places show as free from its deadline, before its expiry is
+recorded; that nobody is moved to another bed; the choice of rooms; the values of `rooms` and
+`places_left`, and the order of ties; retries; and that accounts and tokens don't leak. In src/scenes/:
+- agreement.tests takes generated steps on the server and on a plain model, across three exercises,
+  with changes to limits, beds and households. It compares each outcome, the occupancy and the ranking.
+- races.tests and overlaps.tests race holds against each other, a correction, the removal of a bed, a
+  cut in floor or toilets, and the end of an exercise. They race a confirmation against the deadline,
+  a release and the end of an exercise. holds.tests injects faults.
+- database.tests sends bad writes around the routes, and roles.tests tries each role on every write.
+
+Through two real copies, test/compete.py races 32 coordinators, and test/churn.py races a mix of
+changes as holds expire. test/largest.py sends the largest requests. On four cores, with 1,000
+shelters and 500,000 beds, a ranking took under half a second, and a hold about a tenth or less.
