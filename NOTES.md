@@ -23,13 +23,17 @@ SPEC.md leaves these open. Each says what was decided for now.
 6. A household that was confirmed in time keeps its places until it's released or its exercise ends.
 7. An exercise that has ended stays so, and has no live reservation.
 8. Only managers set up shelters, only coordinators reserve, and observers change nothing.
+9. Writes take turns, so however long one takes, those that come after it can't make it fail.
 
 ## Other rules
 - Everyone who is signed in can read everything but the accounts, including members' names and needs.
 - Only the admin, whose token is a setting, hands out accounts. An account's role never changes.
 - Time is the database's. A hold has expired from the instant of `expires_at`, and can't be extended.
-  A confirmation counts from when its transaction begins, so one that began in time may finish just
-  after a read has shown the hold as expired, but never once anyone else has been given its places.
+  A write counts from when it gets a database connection, and then waits for its turn. So a
+  confirmation that began in time may finish after a read has shown the hold as expired, but never
+  once anyone else has been given its places.
+- Freeing 100,000 places, as when a large exercise ends, takes about 6 s. Other writes wait for that,
+  and so do reads once the waiting writes have every connection. A request gives up after 30 s.
 - Confirming twice, or releasing a reservation that has ended, changes nothing and isn't an error.
 - A reservation that has ended no longer shows which beds it had.
 - A household can hold again once its reservation has ended. Until then its members can't be

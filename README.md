@@ -79,11 +79,13 @@ A refusal is a 409, with a sentence in `error`. For a hold, its `code` is the fi
 - A ranking offers exactly the shelters that would accept the household, in order of `rooms` and then
   `places_left`, and lists each other one with its reason (src/suitability.stet).
 
-It's also proved that the check for a manager, or for a coordinator, passes that role and no other.
+It's also proved that the check for a manager, or for a coordinator, passes that role and no other,
+and that nothing is written before its transaction has asked for its turn (src/main.stet).
 
 **The proofs stop** at the SQL and at the routes, and say nothing of a call that panics. So these are
 only tested: the statements that count what's taken and free, that a hold's route passes on what it
-read and saves the beds that were chosen, finding a token's role, and which check each route uses.
+read and saves the beds that were chosen, finding a token's role, which check each route uses, and
+that only one write has the turn at a time.
 The proofs take it that a shelter's rooms have different ids, which are a primary key.
 
 **Checked on every hold:** the query for free beds returned as many as were counted, all different,
@@ -109,8 +111,10 @@ recorded; that nobody is moved to another bed; the choice of rooms; the values o
 - races.tests and overlaps.tests race holds against each other, a correction, the removal of a bed, a
   cut in floor or toilets, and the end of an exercise. They race a confirmation against the deadline,
   a release and the end of an exercise. holds.tests injects faults.
+- traffic.tests sends each kind of write to a slow database, while other writes go on.
 - database.tests sends bad writes around the routes, and roles.tests tries each role on every write.
 
 Through two real copies, test/compete.py races 32 coordinators, and test/churn.py races a mix of
-changes as holds expire. test/largest.py sends the largest requests. On four cores, with 1,000
-shelters and 500,000 beds, a ranking took under half a second, and a hold about a tenth or less.
+changes as holds expire. test/largest.py sends the largest requests, and test/busy.py ends an exercise
+of 100,000 places while another is in use. On four cores, with 1,000 shelters and 500,000 beds, a
+ranking took under half a second, and a hold about a tenth or less.

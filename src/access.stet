@@ -6,7 +6,9 @@ import json { Json }
 import keys
 import sql { Row }
 import server/auth
+import server/db { Tx }
 import server/http { SignedIn, Staff }
+import server/owned
 import server/row_ids
 import server/tables
 import server/verbs
@@ -40,15 +42,29 @@ pub fn sign_in(request: http.SignInRequest, admin_token: keys.Key) -> auth.SignI
   })
 }
 
+// Only an Admin, a Manager or a Coordinator can write, and admitting one waits for its turn.
+pub check Admin { staff: Staff<Text> }
+
+pub Admin is verbs.Caller<Text> {
+  checks = ["admin"]
+
+  fn admit(take by: Staff<Text>, _given: (), edit tx: Tx) -> Admin {
+    take_turn(edit tx)
+    Admin { staff: by }
+  }
+}
+
 pub check Manager {}
 
 pub Manager is verbs.Caller<Text> {
   checks = ["manager"]
 
-  fn admit(take by: SignedIn<Text>, _given: (), edit _tx: verbs.NoDatabase) -> Manager {
-    claim succeeds == ((old by).role == Int(Role.manager))
+  fn admit(take by: SignedIn<Text>, _given: (), edit tx: Tx) -> Manager {
+    claim ((old by).role == Int(Role.manager)) == (take_turn called)
+    claim succeeds == (take_turn returned _)
 
     require_role(by.role, :manager)
+    take_turn(edit tx)
     Manager {}
   }
 }
@@ -58,10 +74,12 @@ pub check Coordinator {}
 pub Coordinator is verbs.Caller<Text> {
   checks = ["coordinator"]
 
-  fn admit(take by: SignedIn<Text>, _given: (), edit _tx: verbs.NoDatabase) -> Coordinator {
-    claim succeeds == ((old by).role == Int(Role.coordinator))
+  fn admit(take by: SignedIn<Text>, _given: (), edit tx: Tx) -> Coordinator {
+    claim ((old by).role == Int(Role.coordinator)) == (take_turn called)
+    claim succeeds == (take_turn returned _)
 
     require_role(by.role, :coordinator)
+    take_turn(edit tx)
     Coordinator {}
   }
 }
@@ -69,6 +87,15 @@ pub Coordinator is verbs.Caller<Text> {
 fn require_role(callers_role: Int, needed: Role) {
   if callers_role != Int(needed) { fail error.forbidden("only a {needed} may do that") }
 }
+
+// The library locks by tenant, and the whole desk is one.
+type Desk {}
+Desk is auth.TenantKind { name = "desk" }
+
+// Writes run one at a time, across all copies of the server. So what one has read stays true until
+// it commits, and a slow one can't be overtaken. In a transaction that only reads, this does
+// nothing.
+pub fn take_turn(edit tx: Tx) { tx.lock(owned.any_tenant<Desk>("desk")) }
 
 // ## Tables
 // Anyone who is signed in may read all but the accounts. A line for `row_ids.Table` allows an `Id`,
@@ -81,8 +108,8 @@ Accounts is tables.OfMember {
   member_column = "id"
 }
 
-pub fn accounts_for(admin: Staff<Text>) -> sql.Writable<Accounts, sql.Everyone> {
-  Accounts.whole().for_staff(admin)
+pub fn accounts_for(admin: Admin) -> sql.Writable<Accounts, sql.Everyone> {
+  Accounts.whole().for_staff(admin.staff)
 }
 
 pub type Exercises {}

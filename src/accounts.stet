@@ -3,10 +3,10 @@ import json { Json }
 import sql { Row }
 import server/auth
 import server/db { Page, Tx }
-import server/http { Staff }
+import server/http
 import server/row
 import server/verbs { Verbs }
-import ./access { Role }
+import ./access { Admin, Role }
 import ./fields { Name, Paging }
 
 pub fn add_routes(edit router: http.Router<Text>) {
@@ -20,14 +20,14 @@ pub fn add_routes(edit router: http.Router<Text>) {
 
 data Account is Json, Row { id: Int, name: Text, role: Role }
 
-fn list_accounts(admin: Staff<Text>, paging: Paging) -> Page<Account> {
+fn list_accounts(admin: Admin, paging: Paging) -> Page<Account> {
   db.page<Account>(access.accounts_for(admin), "id", paging.page())
 }
 
 data NewAccount is Json { name: Name, role: Role }
 
 // The token is shown only in this reply, since only its hash is stored.
-fn add_account(admin: Staff<Text>, edit tx: Tx, new: NewAccount) -> http.Response {
+fn add_account(admin: Admin, edit tx: Tx, new: NewAccount) -> http.Response {
   token = auth.new_token()
   id = row.required(tx.execute_one<Int>("""
     insert into {access.accounts_for(admin)} (name, role, token_hash)
@@ -37,7 +37,7 @@ fn add_account(admin: Staff<Text>, edit tx: Tx, new: NewAccount) -> http.Respons
 }
 
 // The account's last token stops working.
-fn replace_token(admin: Staff<Text>, edit tx: Tx, id: Int) -> http.Response {
+fn replace_token(admin: Admin, edit tx: Tx, id: Int) -> http.Response {
   token = auth.new_token()
   tx.must_change(
     "update {access.accounts_for(admin)} set token_hash = {token.hash} where id = {id}"
@@ -45,6 +45,6 @@ fn replace_token(admin: Staff<Text>, edit tx: Tx, id: Int) -> http.Response {
   http.json_with_token(201, "token", token)
 }
 
-fn revoke_token(admin: Staff<Text>, edit tx: Tx, id: Int) {
+fn revoke_token(admin: Admin, edit tx: Tx, id: Int) {
   tx.must_change("update {access.accounts_for(admin)} set token_hash = null where id = {id}")
 }

@@ -2,8 +2,8 @@
 //
 // A hold lapses at its deadline, by the database's clock, with no job to wait for. Its rows stay
 // as they were until a write needs them, so a read has to go by `has_lapsed`. A write calls
-// `expire_lapsed` first, which records the expiry. That conflicts with a confirmation that's under
-// way, so only one of the two can commit.
+// `expire_lapsed` first, which records the expiry. Writes take turns, so a confirmation either has
+// been saved by then, or will find the hold expired.
 import sql { Sql }
 import server/db { Tx }
 import ./access { Places, Reservations }

@@ -1,5 +1,5 @@
-// Coordinators hold places for households, confirm them on arrival, and release them. Each route is
-// one serializable transaction, so what it read to be free is still free when it commits.
+// Coordinators hold places for households, confirm them on arrival, and release them. Writes take
+// turns (access.take_turn), so what a route read to be free is still free when it commits.
 import error
 import json { Json }
 import sql { Row }

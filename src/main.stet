@@ -20,6 +20,9 @@ import ./shelters
 import ./suitability
 import ./vacancies
 
+// Nothing is written before its transaction has the turn.
+claim before Db.write inside db.change { access.take_turn returned _ }
+
 fn add_routes(edit router: http.Router<Text>) {
   accounts.add_routes(edit router)
   exercises.add_routes(edit router)
@@ -51,10 +54,9 @@ fn main() {
   // Check the settings first, since a migration can't be undone.
   http_config.validate(host)
 
-  // Transactions behave as if they ran one at a time, across all copies of the server. So what a
-  // handler has checked is still true when it commits.
+  // Writes take turns, so each has to see what was committed while it waited.
   // Postgres's JIT is off, since it took half a second to compile a ranking that runs in 30 ms.
-  var opened = db.open(database_url.with_setting("jit", "off"), db.all_serializable())
+  var opened = db.open(database_url.with_setting("jit", "off"), db.all_read_committed())
   opened.migrate<database.Migrations>()
 
   // Up to four cores serve requests. They share what's created above, and the database's
