@@ -1,5 +1,6 @@
-import server/scenarios { anonymous }
-import ./desk { add_account, admin, with_server, with_token }
+import tasks
+import server/scenarios { anonymous, wait }
+import ./desk { add_account, admin, with_desk, with_server, with_token }
 
 with scenarios
 
@@ -38,5 +39,20 @@ test "a token stops working once it's replaced or revoked" {
     expect admin().delete("/accounts/{id}/token").status() == 204
     expect second.get("/accounts").status() == 401
     expect admin().delete("/accounts/999/token").status() == 404
+  })
+}
+
+test "a manager who is revoked while sending a request can't end an exercise with it" {
+  with_desk(desk => {
+    id = desk.hold(desk.add_household("Abbott", 0, 2), desk.add_hall("School", 0, 2)).int_at("id")
+    (ending, _) = tasks.all(
+      () => desk.manager.with_slow_body(2s).post("/exercises/{desk.exercise}/end", `{}`),
+      () => {
+        wait(500ms)
+        expect admin().delete("/accounts/1/token").status() == 204
+        expect desk.manager.get("/exercises").status() == 401
+      },
+    )
+    expect ending.status() == 401 and desk.status_of(id) == "held"
   })
 }
