@@ -1,6 +1,7 @@
 import tasks
 import server/scenarios { anonymous, wait }
 import ./desk { add_account, admin, with_desk, with_server, with_token }
+import ./writes
 
 with scenarios
 
@@ -54,5 +55,32 @@ test "a manager who is revoked while sending a request can't end an exercise wit
       },
     )
     expect ending.status() == 401 and desk.status_of(id) == "held"
+  })
+}
+
+test "no write is saved once the admin has been told that its token is revoked or replaced" {
+  set_time_limit(120s)
+  by_accounts = writes.all.filter(write => write.who != :admin)
+  (write, method) = (by_accounts[each(0..by_accounts.size)], each("DELETE", "POST"))
+  with_desk(desk => {
+    writes.set_up(desk)
+    account = if write.who == :manager { 1 } else { 2 }
+    (reply, _) = tasks.all(
+      () => write.send(write.sender(desk).with_slow_body(2s)),
+      () => {
+        wait(500ms)
+        expect admin().call(method, "/accounts/{account}/token", "").status() < 300
+      },
+    )
+    expect reply.status() == 401
+  })
+}
+
+test "a retry with an account's new token doesn't repeat what its old one did" {
+  with_desk(desk => {
+    add = `{"name":"Storm"}`
+    first = desk.manager.with_header("idempotency-key", "k").post("/exercises", add)
+    renewed = with_token("mia", admin().post("/accounts/1/token", "").text_at("token"))
+    expect renewed.with_header("idempotency-key", "k").post("/exercises", add).body == first.body
   })
 }

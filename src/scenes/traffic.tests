@@ -3,52 +3,10 @@
 // so these slow the database down instead.
 import tasks
 import server/scenarios { Reply, move_clock, set_peer, wait }
-import ./desk { Desk, add_exercise, admin, household_json, outcome, with_desk }
+import ./desk { Desk, add_exercise, household_json, outcome, with_desk }
+import ./writes
 
 with scenarios
-
-// The method, the path and the body of each kind of write, for the rows that `set_up` makes.
-const admins_writes: List<(Text, Text, Text)> = [
-  ("POST", "/accounts", `{"name":"eve","role":"observer"}`),
-  ("POST", "/accounts/3/token", ""),
-  ("DELETE", "/accounts/3/token", ""),
-]
-
-const managers_writes: List<(Text, Text, Text)> = [
-  ("POST", "/exercises", `{"name":"Storm"}`),
-  ("POST", "/exercises/1/end", ""),
-  (
-    "POST",
-    "/shelters",
-    `{"name":"Church","limits":{"area_per_person":4,"toilets":1,"people_per_toilet":9}}`,
-  ),
-  ("PATCH", "/shelters/1", `{"limits":{"toilets":1}}`),
-  ("POST", "/shelters/1/rooms", `{"name":"Gym","floor_area":50,"standard_beds":2}`),
-  ("PATCH", "/rooms/1", `{"floor_area":50}`),
-  ("POST", "/rooms/1/beds", `{"standard_beds":1}`),
-  ("DELETE", "/beds/1", ""),
-]
-
-const coordinators_writes: List<(Text, Text, Text)> = [
-  (
-    "POST",
-    "/exercises/1/households",
-    `{"reference":"Cruz","members":[{"name":"Cy","needs_accessible_bed":false}]}`,
-  ),
-  ("PUT", "/households/1/members", `{"members":[{"name":"Al","needs_accessible_bed":false}]}`),
-  ("POST", "/reservations", `{"household_id":1,"shelter_id":1}`),
-  ("POST", "/reservations/2/confirm", ""),
-  ("POST", "/reservations/2/release", ""),
-]
-
-// Household 1's hold on beds 1 and 2 has lapsed, and reservation 2 is held.
-fn set_up(desk: Desk) {
-  school = desk.add_hall("School", accessible: 0, standard: 4)
-  _ = desk.hold(desk.add_household("Abbott", 0, 2), school)
-  move_clock(5m)
-  _ = desk.hold(desk.add_household("Baker", 0, 2), school)
-  move_clock(5m)
-}
 
 // Sends a request to a slow database, while households arrive at three doors in an exercise that
 // has nothing to do with it. Each of those has to be recorded too.
@@ -73,12 +31,10 @@ fn amid_traffic(desk: Desk, request: concurrent fn() -> Reply) -> Reply {
 
 test "every kind of write gets through while others go on" {
   set_time_limit(120s)
-  at = each(0..16)
+  write = writes.all[each(0..writes.all.size)]
   with_desk(desk => {
-    set_up(desk)
-    (method, path, body) = (admins_writes + managers_writes + coordinators_writes)[at]
-    client = if at < 3 { admin() } else if at < 11 { desk.manager } else { desk.coordinator }
-    expect amid_traffic(desk, () => client.call(method, path, body)).status() < 300
+    writes.set_up(desk)
+    expect amid_traffic(desk, () => write.send(write.sender(desk))).status() < 300
   })
 }
 
