@@ -24,10 +24,12 @@ SPEC.md leaves these open. Each says what was decided for now.
 7. An exercise that has ended stays so, and has no live reservation.
 8. Only managers set up shelters, only coordinators reserve, and observers change nothing.
 9. Writes take turns, so however long one takes, those that come after it can't make it fail.
+10. Once the admin has been told that a token is revoked or replaced, no write is saved with it.
 
 ## Other rules
 - Everyone who is signed in can read everything but the accounts, including members' names and needs.
 - Only the admin, whose token is a setting, hands out accounts. An account's role never changes.
+  A read that was under way when its token was revoked may still be answered.
 - Time is the database's. A hold has expired from the instant of `expires_at`, and can't be extended.
   A write counts from when it gets a database connection, and then waits for its turn. So a
   confirmation that began in time may finish after a read has shown the hold as expired, but never

@@ -84,8 +84,8 @@ and that nothing is written before its transaction has asked for its turn (src/m
 
 **The proofs stop** at the SQL and at the routes, and say nothing of a call that panics. So these are
 only tested: the statements that count what's taken and free, that a hold's route passes on what it
-read and saves the beds that were chosen, finding a token's role, which check each route uses, and
-that only one write has the turn at a time.
+read and saves the beds that were chosen, finding a token's role and whether it's been revoked, which
+check each route uses, and that only one write has the turn at a time.
 The proofs take it that a shelter's rooms have different ids, which are a primary key.
 
 **Checked on every hold:** the query for free beds returned as many as were counted, all different,
@@ -111,7 +111,8 @@ recorded; that nobody is moved to another bed; the choice of rooms; the values o
 - races.tests and overlaps.tests race holds against each other, a correction, the removal of a bed, a
   cut in floor or toilets, and the end of an exercise. They race a confirmation against the deadline,
   a release and the end of an exercise. holds.tests injects faults.
-- traffic.tests sends each kind of write to a slow database, while other writes go on.
+- traffic.tests sends each kind of write to a slow database, while other writes go on, and
+  accounts.tests revokes its token while it's being sent.
 - database.tests sends bad writes around the routes, and roles.tests tries each role on every write.
 
 Through two real copies, test/compete.py races 32 coordinators, and test/churn.py races a mix of

@@ -24,31 +24,42 @@ pub Role is Row
 // The admin only hands out accounts. They're the library's `Staff`, which no account can be.
 pub const admin_role: Int = Role.all.size
 
+// Who has signed in, and with which token. The admin's has no hash.
+pub type Bearer { account: Text, token_hash: [u8; 32]? }
+
 data TokenOwner is Row { id: Int, role: Role }
 
 // The admin has no account, and their token is a setting. Every other is stored, as its hash.
-pub fn sign_in(request: http.SignInRequest, admin_token: keys.Key) -> auth.SignIn<Text> {
+pub fn sign_in(request: http.SignInRequest, admin_token: keys.Key) -> auth.SignIn<Bearer> {
   proof = auth.verify_key("ADMIN_TOKEN", request.bearer(), admin_token) catch e {
     return auth.key_unavailable(e)
   }
 
   if proof is not none {
-    return auth.by_proof_lookup(proof, _ => :found("admin", admin_role))
+    return auth.by_proof_lookup_with_id(
+      proof,
+      _ => :found(Bearer { account: "admin", token_hash: none }, admin_role),
+      bearer => copy bearer.account,
+    )
   }
 
-  auth.by_hash(request.bearer(), hash => {
-    owner = Accounts.whole().find_by_token<TokenOwner>("token_hash", hash) else return :unknown
-    :found("{owner.id}", Int(owner.role))
-  })
+  auth.by_hash_with_id(
+    request.bearer(),
+    hash => {
+      owner = Accounts.whole().find_by_token<TokenOwner>("token_hash", hash) else return :unknown
+      :found(Bearer { account: "{owner.id}", token_hash: hash }, Int(owner.role))
+    },
+    bearer => copy bearer.account,
+  )
 }
 
 // Only an Admin, a Manager or a Coordinator can write, and admitting one waits for its turn.
-pub check Admin { staff: Staff<Text> }
+pub check Admin { staff: Staff<Bearer> }
 
-pub Admin is verbs.Caller<Text> {
+pub Admin is verbs.Caller<Bearer> {
   checks = ["admin"]
 
-  fn admit(take by: Staff<Text>, _given: (), edit tx: Tx) -> Admin {
+  fn admit(take by: Staff<Bearer>, _given: (), edit tx: Tx) -> Admin {
     take_turn(edit tx)
     Admin { staff: by }
   }
@@ -56,36 +67,47 @@ pub Admin is verbs.Caller<Text> {
 
 pub check Manager {}
 
-pub Manager is verbs.Caller<Text> {
+pub Manager is verbs.Caller<Bearer> {
   checks = ["manager"]
 
-  fn admit(take by: SignedIn<Text>, _given: (), edit tx: Tx) -> Manager {
-    claim ((old by).role == Int(Role.manager)) == (take_turn called)
-    claim succeeds == (take_turn returned _)
+  fn admit(take by: SignedIn<Bearer>, _given: (), edit tx: Tx) -> Manager {
+    claim ((old by).role == Int(Role.manager)) == (let_in called)
+    claim succeeds == (let_in returned _)
 
     require_role(by.role, :manager)
-    take_turn(edit tx)
+    let_in(edit tx, by)
     Manager {}
   }
 }
 
 pub check Coordinator {}
 
-pub Coordinator is verbs.Caller<Text> {
+pub Coordinator is verbs.Caller<Bearer> {
   checks = ["coordinator"]
 
-  fn admit(take by: SignedIn<Text>, _given: (), edit tx: Tx) -> Coordinator {
-    claim ((old by).role == Int(Role.coordinator)) == (take_turn called)
-    claim succeeds == (take_turn returned _)
+  fn admit(take by: SignedIn<Bearer>, _given: (), edit tx: Tx) -> Coordinator {
+    claim ((old by).role == Int(Role.coordinator)) == (let_in called)
+    claim succeeds == (let_in returned _)
 
     require_role(by.role, :coordinator)
-    take_turn(edit tx)
+    let_in(edit tx, by)
     Coordinator {}
   }
 }
 
 fn require_role(callers_role: Int, needed: Role) {
   if callers_role != Int(needed) { fail error.forbidden("only a {needed} may do that") }
+}
+
+// A token may have been revoked since its request signed in. Revoking one takes a turn too, so one
+// that's still good here stays so until the commit.
+fn let_in(edit tx: Tx, by: SignedIn<Bearer>) {
+  take_turn(edit tx)
+  hash = by.id.token_hash else panic("an account signs in by a stored token")
+  if tx.one<Int>("select id from {Accounts.readable(by.owner())} where token_hash = {hash}")
+      is none {
+    fail error.new(401, "that token has been revoked")
+  }
 }
 
 // The library locks by tenant, and the whole desk is one.

@@ -6,10 +6,10 @@ import server/db { Page, Tx }
 import server/http
 import server/row
 import server/verbs { Verbs }
-import ./access { Admin, Role }
+import ./access { Admin, Bearer, Role }
 import ./fields { Name, Paging }
 
-pub fn add_routes(edit router: http.Router<Text>) {
+pub fn add_routes(edit router: http.Router<Bearer>) {
   router.read("GET /accounts", list_accounts)
   router.change("POST /accounts", add_account)
   router.change("DELETE /accounts/:id/token", revoke_token)

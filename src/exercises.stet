@@ -7,11 +7,11 @@ import server/http { Created, SignedIn }
 import server/row
 import server/row_ids { Id }
 import server/verbs { Verbs }
-import ./access { Exercises, Manager }
+import ./access { Bearer, Exercises, Manager }
 import ./endings
 import ./fields { Name, Paging }
 
-pub fn add_routes(edit router: http.Router<Text>) {
+pub fn add_routes(edit router: http.Router<Bearer>) {
   router.read("GET /exercises", list_exercises)
   router.query("GET /exercises/:id", show_exercise)
   router.change("POST /exercises", add_exercise)
@@ -46,11 +46,11 @@ pub fn find_running(edit tx: Tx, id: Int) -> Exercise {
   exercise
 }
 
-fn list_exercises(_: SignedIn<Text>, paging: Paging) -> Page<Exercise> {
+fn list_exercises(_: SignedIn<Bearer>, paging: Paging) -> Page<Exercise> {
   db.page<Exercise>(access.exercises(), "id", paging.page())
 }
 
-fn show_exercise(_: SignedIn<Text>, edit tx: Tx, id: Int) -> Exercise { find(edit tx, id) }
+fn show_exercise(_: SignedIn<Bearer>, edit tx: Tx, id: Int) -> Exercise { find(edit tx, id) }
 
 data NewExercise is Json { name: Name, hold_seconds: HoldSeconds = 1800 }
 

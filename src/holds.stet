@@ -8,7 +8,7 @@ import server/http { Attempt, Created }
 import server/row
 import server/row_ids { Id }
 import server/verbs { Verbs }
-import ./access { Coordinator, Members }
+import ./access { Bearer, Coordinator, Members }
 import ./allotment { Place }
 import ./endings
 import ./exercises
@@ -17,7 +17,7 @@ import ./reservations { Reservation, WithPlaces }
 import ./shelters
 import ./vacancies
 
-pub fn add_routes(edit router: http.Router<Text>) {
+pub fn add_routes(edit router: http.Router<Bearer>) {
   // A repeat shows the reservation as it is by then, so it never calls an expired hold live.
   router.change_then("POST /reservations", hold, show_hold)
 

@@ -6,14 +6,14 @@ import server/db { Page, Tx }
 import server/http { Created, SignedIn }
 import server/row_ids { Id }
 import server/verbs { Verbs }
-import ./access { Coordinator, Households, Members }
+import ./access { Bearer, Coordinator, Households, Members }
 import ./endings
 import ./exercises
 import ./fields { Name, Paging }
 import ./placement { Need }
 import ./reservations
 
-pub fn add_routes(edit router: http.Router<Text>) {
+pub fn add_routes(edit router: http.Router<Bearer>) {
   router.query("GET /exercises/:id/households", list_households)
   router.query("GET /households/:id", show_household)
   router.change("POST /exercises/:id/households", add_household)
@@ -49,7 +49,7 @@ pub fn find(edit tx: Tx, id: Int) -> Household {
 data Filter is http.Query { reference: Name? = none }
 
 fn list_households(
-  _: SignedIn<Text>,
+  _: SignedIn<Bearer>,
   edit tx: Tx,
   id: Int,
   filter: Filter,
@@ -61,7 +61,7 @@ fn list_households(
   tx.page<Heading>(rows, "id", paging.page())
 }
 
-fn show_household(_: SignedIn<Text>, edit tx: Tx, id: Int) -> Household { find(edit tx, id) }
+fn show_household(_: SignedIn<Bearer>, edit tx: Tx, id: Int) -> Household { find(edit tx, id) }
 
 // The need has no default, so that it can't be lost by being left out.
 data NewMember is Json { name: Name, needs_accessible_bed: Bool }

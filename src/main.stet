@@ -8,7 +8,7 @@ import system
 import server/config
 import server/db { Db, Tx }
 import server/http
-import ./access
+import ./access { Bearer }
 import ./accounts
 import ./database
 import ./exercises
@@ -23,7 +23,7 @@ import ./vacancies
 // Nothing is written before its transaction has the turn.
 claim before Db.write inside db.change { access.take_turn returned _ }
 
-fn add_routes(edit router: http.Router<Text>) {
+fn add_routes(edit router: http.Router<Bearer>) {
   accounts.add_routes(edit router)
   exercises.add_routes(edit router)
   shelters.add_routes(edit router)

@@ -6,11 +6,11 @@ import sql { Row }
 import server/db { Page, Tx }
 import server/http { SignedIn }
 import server/verbs { Verbs }
-import ./access
+import ./access { Bearer }
 import ./endings { has_lapsed }
 import ./fields { Paging }
 
-pub fn add_routes(edit router: http.Router<Text>) {
+pub fn add_routes(edit router: http.Router<Bearer>) {
   router.read("GET /reservations", list_reservations)
   router.query("GET /reservations/:id", show_reservation)
 }
@@ -78,7 +78,7 @@ pub fn with_places(edit tx: Tx, id: Int) -> WithPlaces {
   WithPlaces { reservation: format.Flat(reservation), places }
 }
 
-fn show_reservation(_: SignedIn<Text>, edit tx: Tx, id: Int) -> WithPlaces {
+fn show_reservation(_: SignedIn<Bearer>, edit tx: Tx, id: Int) -> WithPlaces {
   with_places(edit tx, id)
 }
 
@@ -89,7 +89,7 @@ data Filter is http.Query {
   status: Status? = none,
 }
 
-fn list_reservations(_: SignedIn<Text>, filter: Filter, paging: Paging) -> Page<Reservation> {
+fn list_reservations(_: SignedIn<Bearer>, filter: Filter, paging: Paging) -> Page<Reservation> {
   var rows = reservations_now()
   if filter.exercise_id is some(id) {
     rows = rows.where(

@@ -7,13 +7,13 @@ import server/http { Created, SignedIn }
 import server/row
 import server/row_ids { Id }
 import server/verbs { Verbs }
-import ./access { Manager, Rooms }
+import ./access { Bearer, Manager, Rooms }
 import ./endings
 import ./fields { Name, Paging }
 import ./placement { Area }
 import ./shelters
 
-pub fn add_routes(edit router: http.Router<Text>) {
+pub fn add_routes(edit router: http.Router<Bearer>) {
   router.query("GET /shelters/:id/rooms", list_rooms)
   router.change("POST /shelters/:id/rooms", add_room)
   router.change("PATCH /rooms/:id", change_room)
@@ -46,7 +46,7 @@ fn find(edit tx: Tx, id: Int) -> Room {
   tx.find<Room>(all_rooms(), id) else fail error.not_found("there's no such room")
 }
 
-fn list_rooms(_: SignedIn<Text>, edit tx: Tx, id: Int, paging: Paging) -> Page<Room> {
+fn list_rooms(_: SignedIn<Bearer>, edit tx: Tx, id: Int, paging: Paging) -> Page<Room> {
   shelter = shelters.find(edit tx, id)
   tx.page<Room>(all_rooms().where("shelter_id = {shelter.id}"), "id", paging.page())
 }
@@ -102,7 +102,7 @@ fn name_taken() -> error.Error {
 
 data Bed is Json, Row { id: Int, number: Int, is_accessible: Bool }
 
-fn list_beds(_: SignedIn<Text>, edit tx: Tx, id: Int, paging: Paging) -> Page<Bed> {
+fn list_beds(_: SignedIn<Bearer>, edit tx: Tx, id: Int, paging: Paging) -> Page<Bed> {
   room = find(edit tx, id)
   tx.page<Bed>(access.beds().where("room_id = {room.id}"), "id", paging.page())
 }

@@ -6,12 +6,12 @@ import server/db { Page, Tx }
 import server/http { Created, SignedIn }
 import server/row_ids { Id }
 import server/verbs { Verbs }
-import ./access { Manager, Shelters }
+import ./access { Bearer, Manager, Shelters }
 import ./endings
 import ./fields { Name, Paging }
 import ./placement { Limits }
 
-pub fn add_routes(edit router: http.Router<Text>) {
+pub fn add_routes(edit router: http.Router<Bearer>) {
   router.read("GET /shelters", list_shelters)
   router.query("GET /shelters/:id", show_shelter)
   router.change("POST /shelters", add_shelter)
@@ -24,11 +24,11 @@ pub fn find(edit tx: Tx, id: Int) -> Shelter {
   tx.find<Shelter>(access.shelters(), id) else fail error.not_found("there's no such shelter")
 }
 
-fn list_shelters(_: SignedIn<Text>, paging: Paging) -> Page<Shelter> {
+fn list_shelters(_: SignedIn<Bearer>, paging: Paging) -> Page<Shelter> {
   db.page<Shelter>(access.shelters(), "id", paging.page())
 }
 
-fn show_shelter(_: SignedIn<Text>, edit tx: Tx, id: Int) -> Shelter { find(edit tx, id) }
+fn show_shelter(_: SignedIn<Bearer>, edit tx: Tx, id: Int) -> Shelter { find(edit tx, id) }
 
 data ShelterFields is Json { name: Name, limits: Limits }
 

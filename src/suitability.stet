@@ -4,7 +4,7 @@ import server/db { Tx }
 import server/http { SignedIn }
 import server/row_ids { Id }
 import server/verbs { Verbs }
-import ./access { Shelters }
+import ./access { Bearer, Shelters }
 import ./exercises
 import ./households
 import ./placement { Need, Refusal }
@@ -12,7 +12,7 @@ import ./reservations
 import ./shelters { Shelter }
 import ./vacancies
 
-pub fn add_routes(edit router: http.Router<Text>) {
+pub fn add_routes(edit router: http.Router<Bearer>) {
   router.query("GET /households/:id/shelters", rank_shelters)
 }
 
@@ -28,7 +28,7 @@ data Ranking is Json {
   reservation_id: Int?,
 }
 
-fn rank_shelters(_: SignedIn<Text>, edit tx: Tx, id: Int) -> Ranking {
+fn rank_shelters(_: SignedIn<Bearer>, edit tx: Tx, id: Int) -> Ranking {
   household = households.find(edit tx, id)
   _ = exercises.find_running(edit tx, household.exercise_id)
 

@@ -5,18 +5,18 @@ import server/db { Tx }
 import server/http { SignedIn }
 import server/row_ids { Id }
 import server/verbs { Verbs }
-import ./access { Shelters }
+import ./access { Bearer, Shelters }
 import ./endings
 import ./placement
 import ./shelters { Shelter }
 
-pub fn add_routes(edit router: http.Router<Text>) {
+pub fn add_routes(edit router: http.Router<Bearer>) {
   router.query("GET /shelters/:id/occupancy", show_occupancy)
 }
 
 data Occupancy is Json { occupants: Int, free_places: Int, rooms: List<placement.Room> }
 
-fn show_occupancy(_: SignedIn<Text>, edit tx: Tx, id: Int) -> Occupancy {
+fn show_occupancy(_: SignedIn<Bearer>, edit tx: Tx, id: Int) -> Occupancy {
   shelter = shelters.find(edit tx, id)
   vacancy = of_shelter(edit tx, shelter)
   Occupancy {
