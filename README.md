@@ -74,19 +74,22 @@ A refusal is a 409, with a sentence in `error`. For a hold, its `code` is the fi
 - A shelter only refuses a household if there's no way to share it among the rooms within those
   limits. The reason is true, and is the first that applies of the four `too_` codes above
   (src/placement.stet).
-- `free_places` is exact: no larger household fits, and one of any size up to it is accepted, if it
-  needs the kinds of bed that are left.
-- A ranking offers exactly the shelters that would accept the household, in order of `rooms` and then
-  `places_left`, and lists each other one with its reason (src/suitability.stet).
+- No household that's larger than `free_places` fits. At each size up to it, some mix of needs is
+  accepted, though another mix may be refused.
+- A ranking offers exactly the shelters that have room for the household, in order of `rooms` and
+  then `places_left`, and lists each other one with its reason (src/suitability.stet).
 
-It's also proved that the check for a manager, or for a coordinator, passes that role and no other,
-and that nothing is written before its transaction has asked for its turn (src/main.stet).
+It's also proved that the check for a manager, or for a coordinator, refuses every other role, and
+lets that one on to have its token checked. And nothing is written before its transaction has asked
+for its turn (src/main.stet).
 
-**The proofs stop** at the SQL and at the routes, and say nothing of a call that panics. So these are
-only tested: the statements that count what's taken and free, that a hold's route passes on what it
-read and saves the beds that were chosen, finding a token's role and whether it's been revoked, which
-check each route uses, and that only one write has the turn at a time.
-The proofs take it that a shelter's rooms have different ids, which are a primary key.
+**The proofs stop** at the SQL and at the routes, and say nothing of a call that fails or panics.
+They take it that a shelter's rooms have different ids, which are a primary key. These are only
+tested:
+- The statements that count what's taken and free.
+- That each route passes on what it read, and that a hold saves the beds that were chosen.
+- Finding a token's role and whether it's been revoked, and which check each route uses.
+- That only one write has the turn at a time.
 
 **Checked on every hold:** the query for free beds returned as many as were counted, all different,
 and of the right room and kind. That nobody else has them is left to the database's rules.
