@@ -12,6 +12,17 @@ SPEC.md leaves these open. Each says what was decided for now.
 - **May a manager make reservations, or a coordinator set up shelters?** No. The roles don't overlap.
 - **What if a manager lowers a limit below what's already reserved?** The change is refused, and
   nobody loses a place. A coordinator has to release households first.
+- **Should a household that's split get the fewest rooms?** It doesn't always, since a room's size
+  includes beds that it can't use. Six people who need standard beds get one room each in five wards
+  of ten accessible beds and one standard, and only the sixth gets a room that had five free. That
+  also lowers the shelter's rank. Counting only the beds that they can use would give them two rooms.
+- **Should a household be split, or anyone moved, to keep an accessible bed usable?** No. So a couple
+  may take the last floor in the only room with such a bed, and a wheelchair user is then refused.
+- **May every write wait while a large exercise ends?** Yes, for about 6 s for each 100,000 places.
+  Near 500,000 the waiting requests would give up. Freeing places in batches would avoid that, but
+  the exercise would no longer end all at once.
+- **What if the database's clock is set back?** A hold that was only read as expired is held again,
+  and can be confirmed. One whose expiry a write has recorded stays so, and no bed is given twice.
 
 ## Rules that must always hold
 1. A shelter never takes more people than its beds, its floor space or its toilets allow, counting
@@ -34,8 +45,8 @@ SPEC.md leaves these open. Each says what was decided for now.
   A write counts from when it gets a database connection, and then waits for its turn. So a
   confirmation that began in time may finish after a read has shown the hold as expired, but never
   once anyone else has been given its places.
-- Freeing 100,000 places, as when a large exercise ends, takes about 6 s. Other writes wait for that,
-  and so do reads once the waiting writes have every connection. A request gives up after 30 s.
+- Behind a slow write, reads wait too, once the waiting writes have every connection. A request gives
+  up after 30 s, apart from ending an exercise, which has ten minutes.
 - Confirming twice, or releasing a reservation that has ended, changes nothing and isn't an error.
 - A reservation that has ended no longer shows which beds it had.
 - A household can hold again once its reservation has ended. Until then its members can't be

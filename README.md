@@ -13,6 +13,7 @@ Postgres 14 or later has to be installed. This serves http://127.0.0.1:8080, on 
 
 `stet release` builds it into out/, to run on the Postgres that `DATABASE_URL` names. It also reads
 `HOST`, `PORT` and `HOSTS`, the names that it answers to. Any number of copies can share a database.
+Have a health check kill one that freezes, since each write that it has begun holds up the rest for 3 s.
 
 In another shell with the same `ADMIN_TOKEN`:
 
