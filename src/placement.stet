@@ -191,7 +191,7 @@ fn fill(rooms: [Room], need: Need, area: Area) -> List<Share> {
 }
 
 // ## What the claims mean by a placement
-// These three are written from SPEC.md, and call none of the code above.
+// These are written from SPEC.md and NOTES.md, and call none of the code above.
 
 spec fn fits_its_room(share: Share, area_per_person: Area) -> Bool {
   arriving = share.accessible + share.standard
@@ -212,6 +212,36 @@ spec fn gives_everyone_a_bed(shares: [Share], need: Need, area_per_person: Area)
 spec fn has_toilets_for(shelter: Shelter, need: Need) -> Bool {
   people = shelter.rooms.sum(room => room.occupants) + need.accessible + need.standard
   people <= shelter.limits.toilets * shelter.limits.people_per_toilet
+}
+
+// Fewer rooms come first, then fewer members who need an accessible bed and are alone, and then
+// fewer rooms where an accessible bed could be blocked.
+spec fn is_better(a: [Share], b: [Share], need: Need, area_per_person: Area) -> Bool {
+  if rooms_in(a) != rooms_in(b) { return rooms_in(a) < rooms_in(b) }
+  if alone_in(a) != alone_in(b) { return alone_in(a) < alone_in(b) }
+  need.accessible == 0 and tight_in(a, area_per_person) < tight_in(b, area_per_person)
+}
+
+spec fn rooms_in(shares: [Share]) -> Int {
+  shares.count(share => share.accessible + share.standard > 0)
+}
+
+spec fn alone_in(shares: [Share]) -> Int {
+  shares.count(share => share.accessible == 1 and share.standard == 0)
+}
+
+spec fn tight_in(shares: [Share], area_per_person: Area) -> Int {
+  shares.count(
+    share => share.accessible + share.standard > 0 and is_tight(share.room, area_per_person)
+  )
+}
+
+// The room has a free bed of each kind, and floor for someone, but not for all of its free beds.
+spec fn is_tight(room: Room, area_per_person: Area) -> Bool {
+  floor = room.floor_area.units / area_per_person.units - room.occupants
+  room.free_accessible > 0
+    and room.free_standard > 0
+    and 0 < floor < room.free_accessible + room.free_standard
 }
 
 // If there's any way at all to share a household among the rooms, only the toilets can keep it out.
@@ -236,6 +266,16 @@ pub proof fn refuses_only_what_cannot_fit(shelter: Shelter, need: Need, shares: 
   prove need.accessible <= shelter.rooms.sum(room => room.space(area).accessible)
   prove need.standard <= shelter.rooms.sum(room => room.space(area).standard)
   prove need.accessible + need.standard <= shelter.rooms.sum(room => room.space(area).people)
+}
+
+// There's no better way to share a household of up to 20 among the rooms than the one it gets.
+pub proof fn no_way_is_better(shelter: Shelter, need: Need, other: [Share]) {
+  require need.accessible + need.standard <= 20
+  require other.map(share => share.room) == shelter.rooms
+  require gives_everyone_a_bed(other, need, shelter.limits.area_per_person)
+  claim if shelter.place(need) returns :placed(shares) {
+    not is_better(other, shares, need, shelter.limits.area_per_person)
+  }
 }
 
 // The toilets are only blamed if the rooms could take the household. So when the floor is short

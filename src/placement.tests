@@ -113,3 +113,85 @@ test "a household is placed if a search can place it, and in one room if one wil
     expect shares.count(share => not share.is_empty()) <= 1
   }
 }
+
+// ## Against a search of every way to split a household
+
+type Beds = Int where 0 <= it <= 4
+type People = Int where 0 <= it <= 10
+
+// The floor takes `floor` more people, beside the one who's there.
+data Vacancy { floor: People, accessible: Beds, standard: Beds }
+
+fn rooms_with(vacancies: [Vacancy]) -> List<Room> {
+  List.filled_by(vacancies.size, id => {
+    Vacancy { floor, accessible, standard } = vacancies[id]
+    room(id, SquareMeters.units((floor + 1) * 350), accessible, standard, occupants: 1)
+  })
+}
+
+// Lists every way, as `rooms_used` would give it.
+fn ways(vacancies: [Vacancy], accessible: Int, standard: Int) -> List<List<(Int, Int, Int)>> {
+  last = vacancies.last() else return if accessible + standard == 0 { [[]] } else { [] }
+  id = vacancies.size - 1
+  var found = ways(vacancies[..id], accessible, standard)
+  for a in 0..=min(last.accessible, accessible) {
+    for s in 0..=min(last.standard, standard) {
+      if not 0 < a + s <= last.floor { continue }
+      found.append(ways(vacancies[..id], accessible - a, standard - s).map(w => w + [(id, a, s)]))
+    }
+  }
+
+  found
+}
+
+fn Vacancy.is_tight(self) -> Bool {
+  @accessible > 0 and @standard > 0 and @floor < @accessible + @standard
+}
+
+fn drawbacks(way: [(Int, Int, Int)], vacancies: [Vacancy]) -> (Int, Int, Int) {
+  alone = way.count(((_, a, s)) => a == 1 and s == 0)
+  tight = way.count(((id, _, _)) => vacancies[id].is_tight())
+  (way.size, alone, if way.any(((_, a, _)) => a > 0) { 0 } else { tight })
+}
+
+// The household's size is drawn, and each mix of needs is tried.
+test "a household gets the fewest rooms, then the fewest alone, and then the fewest tight rooms" (
+  vacancies: [Vacancy; 4],
+  people: People,
+) {
+  for accessible in 0..=people {
+    all = ways(vacancies, accessible, people - accessible)
+    fewest = all.map(way => drawbacks(way, vacancies)).min() else continue
+    given = rooms_used(rooms_with(vacancies), needing(accessible, people - accessible))
+    expect all.has(given.sorted())
+    expect drawbacks(given, vacancies) == fewest
+  }
+}
+
+test "a household that fits in one room gets the smallest, and avoids a tight one if it should" (
+  vacancies: [Vacancy; 6],
+  accessible: Few,
+  standard: Few,
+) {
+  whole = ways(vacancies, accessible, standard).filter(way => way.size == 1)
+  best = whole.min_by(way => {
+    vacancy = vacancies[way[0].0]
+    size = min(vacancy.floor, vacancy.accessible + vacancy.standard)
+    (accessible == 0 and vacancy.is_tight(), size, way[0].0)
+  }) else return
+
+  expect rooms_used(rooms_with(vacancies), needing(accessible, standard)) == best
+}
+
+// A ranking reads the rooms in any order, and a hold reads them by id.
+test "the order in which rooms are read makes no difference" (
+  vacancies: [Vacancy; 12],
+  accessible: People,
+  standard: People,
+) {
+  rooms = rooms_with(vacancies)
+  for need in [needing(accessible, standard), needing(accessible + 10, standard + 10)] {
+    expect Shelter { limits: roomy, rooms }.place(need)
+      == Shelter { limits: roomy, rooms: rooms.reversed() }.place(need)
+  }
+}

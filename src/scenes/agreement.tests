@@ -9,9 +9,8 @@ with scenarios
 
 // ## The world
 
-// The accessible and the standard beds of each room. No shelter has more than two rooms, since with
-// three the server doesn't promise a household the fewest.
-const bed_counts: List<(Size, Size)> = [(1, 2), (2, 1), (1, 3), (1, 2), (1, 3)]
+// The accessible and the standard beds of each room.
+const bed_counts: List<(Size, Size)> = [(1, 2), (2, 1), (1, 3), (1, 2), (1, 3), (0, 4)]
 
 fn set_up(desk: Desk) -> Model {
   var model = Model {
@@ -22,6 +21,7 @@ fn set_up(desk: Desk) -> Model {
       Room { shelter: 2, floor_area: 9900 },
       Room { shelter: 2, floor_area: 9900 },
       Room { shelter: 3, floor_area: 1400 },
+      Room { shelter: 2, floor_area: 9900 },
     ],
     exercises: [10, 5, 15].map(hold_minutes => Exercise { hold_minutes }),
     households: [(1, 0, 1), (2, 1, 0), (3, 0, 2), (1, 1, 2), (2, 0, 3), (3, 2, 1), (1, 1, 1)].map(
@@ -55,8 +55,8 @@ fn set_up(desk: Desk) -> Model {
 
 type HouseholdId = Int where 1 <= it <= 7
 type ShelterId = Int where 1 <= it <= 3
-type RoomId = Int where 1 <= it <= 5
-type BedId = Int where 1 <= it <= 18
+type RoomId = Int where 1 <= it <= 6
+type BedId = Int where 1 <= it <= 22
 type ExerciseId = Int where 1 <= it <= 3
 type Recent = Int where 1 <= it <= 3  // Counts back from the newest booking.
 type Few = Int where 0 <= it <= 2
@@ -67,6 +67,7 @@ table Members     | accessible: Size | standard: Size {
   wheelchair_user | 1                | 0
   couple          | 1                | 1
   family          | 0                | 3
+  large_family    | 1                | 4
 }
 
 table Floor | hundredths: Int {
@@ -258,6 +259,7 @@ const tour: List<(Action, Text)> = [
   (:hold(7, 1), "too_little_floor_space"),  // The toilets are short too.
   (:hold(1, 1), "too_few_toilets"),
   (:set_toilets(1, 1, 2), "409"),
+  (:set_floor(2, :for_two), "200"),
   (:set_spacing(1, :just_over), "409"),
   (:set_floor(5, :for_two), "409"),
   (:set_floor(5, :for_three), "200"),
@@ -279,6 +281,9 @@ const tour: List<(Action, Text)> = [
   (:hold(6, 1), "exercise_ended"),
   (:correct(6, :single), "exercise_ended"),
   (:set_spacing(1, :wide), "200"),
+  (:release(1), "released"),
+  (:correct(4, :large_family), "200"),
+  (:hold(4, 2), "held"),  // It has to be split.
 ]
 
 test "the server agrees with the model on a tour of every outcome" {

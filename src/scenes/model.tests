@@ -1,6 +1,6 @@
 // A plain model of the desk, which is written from SPEC.md, NOTES.md and README.md, and calls none
 // of the server's code. It finds what fits by trying every set of beds. The server may choose any
-// of those that use the fewest rooms.
+// of those that have the fewest drawbacks.
 
 // Ids count from 1, in the order of the model's lists. An area is in hundredths of a square meter.
 pub data Shelter { area_per_person: Int, toilets: Int, people_per_toilet: Int }
@@ -67,6 +67,24 @@ pub fn Model.free_places(self, shelter: Int, arriving: [Bed] = []) -> Int {
 
 pub fn rooms_of(beds: [Bed]) -> Int { Set.of(beds.map(bed => bed.room)).size }
 
+// Whether a room's free standard beds could use up floor that its free accessible ones need.
+fn Model.is_tight(self, room: Int) -> Bool {
+  taken = @taken()
+  beds = @beds.filter(bed => bed.room == room)
+  free = beds.filter(bed => not taken.has(bed))
+  free.any(bed => bed.is_accessible)
+    and free.any(bed => not bed.is_accessible)
+    and not @has_floor_for(beds)
+}
+
+// The rooms, those who are alone in an accessible bed, and the tight rooms, worst first.
+fn Model.drawbacks(self, beds: [Bed]) -> (Int, Int, Int) {
+  accessible = beds.filter(bed => bed.is_accessible)
+  alone = accessible.count(bed => beds.count(other => other.room == bed.room) == 1)
+  tight = if accessible.is_empty() { rooms_of(beds.filter(bed => @is_tight(bed.room))) } else { 0 }
+  (rooms_of(beds), alone, tight)
+}
+
 // The sets of beds that a household may be given, or why there are none.
 pub type Fit = beds(List<List<Bed>>) | refused(Text)
 
@@ -94,8 +112,8 @@ pub fn Model.fit(self, household: Int, shelter: Int) -> Fit {
   choices.retain(beds => @has_floor_for(taken + beds))
   if choices.is_empty() { return :refused("too_little_floor_space") }
   choices.retain(beds => @has_toilets_for(taken + beds))
-  fewest = choices.map(beds => rooms_of(beds)).min() else return :refused("too_few_toilets")
-  :beds(choices.filter(beds => rooms_of(beds) == fewest))
+  fewest = choices.map(beds => @drawbacks(beds)).min() else return :refused("too_few_toilets")
+  :beds(choices.filter(beds => @drawbacks(beds) == fewest))
 }
 
 // ## Changes
