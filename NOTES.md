@@ -12,10 +12,6 @@ SPEC.md leaves these open. Each says what was decided for now.
 - **May a manager make reservations, or a coordinator set up shelters?** No. The roles don't overlap.
 - **What if a manager lowers a limit below what's already reserved?** The change is refused, and
   nobody loses a place. A coordinator has to release households first.
-- **Should a household that's split get the fewest rooms?** It doesn't always, since a room's size
-  includes beds that it can't use. Six people who need standard beds get one room each in five wards
-  of ten accessible beds and one standard, and only the sixth gets a room that had five free. That
-  also lowers the shelter's rank. Counting only the beds that they can use would give them two rooms.
 - **Should a household be split, or anyone moved, to keep an accessible bed usable?** No. So a couple
   may take the last floor in the only room with such a bed, and a wheelchair user is then refused.
 - **May every write wait while a large exercise ends?** Yes, for about 6 s for each 100,000 places.
@@ -29,13 +25,17 @@ SPEC.md leaves these open. Each says what was decided for now.
    holds and confirmed places together, even when coordinators compete for the last spots.
 2. A household is never split between shelters, placed in part, or placed twice.
 3. An accessible bed only goes to someone recorded as needing one, and they never get another kind.
-4. A household is never turned away from a shelter that could take it, and a refusal says why.
+4. A household is never turned away from a shelter that could take it, however it has to be split,
+   and a refusal says why.
 5. When a hold expires, all of its places are free at once, and nothing brings it back.
 6. A household that was confirmed in time keeps its places until it's released or its exercise ends.
 7. An exercise that has ended stays so, and has no live reservation.
 8. Only managers set up shelters, only coordinators reserve, and observers change nothing.
 9. Writes take turns, so however long one takes, those that come after it can't make it fail.
 10. Once the admin has been told that a token is revoked or replaced, no write is saved with it.
+11. A household of up to 20 never gets more rooms than it needs in its shelter.
+12. In such a household, someone who needs an accessible bed is only left alone if no way with that
+    few rooms leaves fewer alone.
 
 ## Other rules
 - Everyone who is signed in can read everything but the accounts, including members' names and needs.
@@ -51,8 +51,12 @@ SPEC.md leaves these open. Each says what was decided for now.
 - A reservation that has ended no longer shows which beds it had.
 - A household can hold again once its reservation has ended. Until then its members can't be
   changed, and its own places count as taken when shelters are ranked for it.
-- A household gets the smallest room that takes all of it, or else the roomiest ones first. One that
-  needs no accessible bed prefers rooms where it can't use up the floor that such a bed depends on.
+- A room is *tight* if it has a free bed of each kind, and floor for someone but not for all of its
+  free beds. So a household that needs no accessible bed could use up the floor that one depends on.
+  After rules 11 and 12, such a household gets the fewest tight rooms.
+- If several rooms would each take a whole household equally well, it gets the one with the fewest
+  places free, and then the lowest id. Between equally good splits, the roomiest rooms fill first.
+  The same shelter in the same state always gives the same answer, in a ranking or a hold.
 - Nobody is moved to another bed to make space for a later household.
 - An exercise that has ended can be read, but takes no more households, corrections, rankings or holds.
 - A shelter's name, a room's name in its shelter, and a household's reference in its exercise are

@@ -1,5 +1,7 @@
 // Decides whether a shelter can take a whole household, and how many of its members sleep in each
 // room. It only counts, and knows nothing of the database.
+part splitting, proofs/splitting
+
 import json { Json }
 import sql { Row }
 
@@ -31,6 +33,8 @@ pub data Shelter { limits: Limits, rooms: List<Room> }
 
 // How many of a household's members need each kind of bed.
 pub data Need { accessible: Count, standard: Count }
+
+fn Need.people(self) -> Int { @accessible + @standard }
 
 pub type Refusal =
   | too_few_accessible_beds
@@ -104,6 +108,10 @@ pub fn Share.beds(self, is_accessible: Bool) -> Count {
   if is_accessible { @accessible } else { @standard }
 }
 
+fn Need.without(self, share: Share) -> Need {
+  Need { accessible: @accessible - share.accessible, standard: @standard - share.standard }
+}
+
 pub type Decision = placed(List<Share>) | refused(Refusal)
 
 pub fn Shelter.place(self, need: Need) -> Decision {
@@ -118,7 +126,10 @@ pub fn Shelter.place(self, need: Need) -> Decision {
 
   if @refusal(need) is some(reason) { return :refused(reason) }
   area = @limits.area_per_person
-  :placed(fill(@rooms.sorted_by(room => room.preference(need, area)), need, area))
+  rooms = @rooms.sorted_by(room => room.preference(need, area))
+  :placed(
+    if need.people() <= max_searched { search(rooms, need, area) } else { fill(rooms, need, area) }
+  )
 }
 
 // Lower is better. A room that takes the whole household comes first, and the smallest of those, to
@@ -127,8 +138,14 @@ pub fn Shelter.place(self, need: Need) -> Decision {
 fn Room.preference(self, need: Need, area_per_person: Area) -> (Bool, Bool, Int, Int) {
   space = @space(area_per_person)
   is_split = not space.can_take(need)
-  may_block_access = need.accessible == 0 and space.people < space.accessible + space.standard
-  (is_split, may_block_access, if is_split { -space.people } else { space.people }, @id)
+  size = if is_split { -space.people } else { space.people }
+  (is_split, @may_block_access(need, area_per_person), size, @id)
+}
+
+// Whether a household that needs no accessible bed could use up the floor that one depends on.
+fn Room.may_block_access(self, need: Need, area_per_person: Area) -> Bool {
+  space = @space(area_per_person)
+  need.accessible == 0 and space.people < space.accessible + space.standard
 }
 
 // Puts as many people as possible in each room in turn.
@@ -181,10 +198,7 @@ fn fill(rooms: [Room], need: Need, area: Area) -> List<Share> {
     )
 
     shares.push(share)
-    waiting = Need {
-      accessible: waiting.accessible - accessible,
-      standard: waiting.standard - standard,
-    }
+    waiting = waiting.without(share)
   }
 
   shares
@@ -275,6 +289,13 @@ pub proof fn no_way_is_better(shelter: Shelter, need: Need, other: [Share]) {
   require gives_everyone_a_bed(other, need, shelter.limits.area_per_person)
   claim if shelter.place(need) returns :placed(shares) {
     not is_better(other, shares, need, shelter.limits.area_per_person)
+  }
+
+  area = shelter.limits.area_per_person
+  cost_counts_drawbacks(other, need, area)
+  if shelter.place(need) returns :placed(shares) {
+    cost_counts_drawbacks(shares, need, area)
+    prove total_cost(shares, need, area) <= total_cost(other, need, area)
   }
 }
 

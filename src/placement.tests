@@ -74,6 +74,15 @@ test "the only standard bed isn't crowded out by an accessible one" {
     == [(1, 0, 1), (2, 1, 0)]
 }
 
+test "a household of 20 is still searched, even if it needs a room each" {
+  rooms = [room(1, 100, 7, 7), room(2, 100, 10, 0), room(3, 100, 0, 10)]
+  expect rooms_used(rooms, needing(10, 10)) == [(2, 10, 0), (3, 0, 10)]
+
+  cabins = List.filled_by(21, id => room(id, 3.5, 1, 1))
+  expect rooms_used(copy cabins, needing(20, 0)) == List.filled_by(20, id => (id, 1, 0))
+  expect rooms_used(copy cabins, needing(0, 20)) == List.filled_by(20, id => (id, 0, 1))
+}
+
 // ## Against a search of every way to hand out the beds
 
 type Few = Int where 0 <= it <= 3

@@ -1,0 +1,184 @@
+// Why the search in splitting.stet finds the best way.
+part of placement
+
+// ## What the search's claims mean
+
+spec fn cost_of(share: Share, need: Need, area: Area) -> Int {
+  share.room.offer(need, area).cost(Need { accessible: share.accessible, standard: share.standard })
+}
+
+spec fn total_cost(shares: [Share], need: Need, area: Area) -> Int {
+  shares.sum(share => cost_of(share, need, area))
+}
+
+spec fn have_space(rooms: [Room], need: Need, area: Area) -> Bool {
+  need.accessible <= rooms.sum(room => room.space(area).accessible)
+    and need.standard <= rooms.sum(room => room.space(area).standard)
+    and need.accessible + need.standard <= rooms.sum(room => room.space(area).people)
+}
+
+spec fn is_a_way(shares: [Share], rooms: [Room], need: Need, area: Area) -> Bool {
+  is_permutation(shares.map(share => share.room), rooms)
+    and gives_everyone_a_bed(shares, need, area)
+}
+
+spec fn is_part(part: Need, whole: Need) -> Bool {
+  part.accessible <= whole.accessible
+    and part.standard <= whole.standard
+    and whole.people() <= max_searched
+}
+
+// In the order that the loops take.
+spec fn is_before(part: Need, accessible: Int, standard: Int) -> Bool {
+  part.accessible < accessible or (part.accessible == accessible and part.standard < standard)
+}
+
+spec fn can_have(offer: Offer, here: Need, waiting: Need) -> Bool {
+  is_part(here, waiting) and offer.space.can_take(here)
+}
+
+// What those waiting cost, if some have this room and the rest have later ones.
+spec fn cost_with(offer: Offer, here: Need, waiting: Need, later: Costs) -> Int {
+  if not is_part(here, waiting) { return impossible }
+  offer.cost(here) + later[waiting.accessible - here.accessible][waiting.standard - here.standard]
+}
+
+spec fn comes_to(cost: Int, offer: Offer, here: Need, waiting: Need, later: Costs) -> Bool {
+  can_have(offer, here, waiting) and cost == cost_with(offer, here, waiting, later)
+}
+
+spec fn is_least(cost: Int, offer: Offer, waiting: Need, later: Costs) -> Bool {
+  (cost == impossible or any here: Need { comes_to(cost, offer, here, waiting, later) })
+    and every here: Need {
+      if can_have(offer, here, waiting) { cost <= cost_with(offer, here, waiting, later) }
+    }
+}
+
+spec fn adds_room(costs: Costs, offer: Offer, need: Need, later: Costs) -> Bool {
+  every part: Need {
+    if is_part(part, need) {
+      is_least(costs[part.accessible][part.standard], offer, part, later)
+    }
+  }
+}
+
+spec fn are_least_costs(costs: [Costs], rooms: [Room], need: Need, area: Area) -> Bool {
+  costs.size == rooms.size + 1
+    and costs[rooms.size][0][0] == 0
+    and every a in 0..=max_searched {
+      every s in 0..=max_searched { a + s == 0 or costs[rooms.size][a][s] == impossible }
+    }
+    and every i in 0..rooms.size {
+      adds_room(costs[i], rooms[i].offer(need, area), need, costs[i + 1])
+    }
+}
+
+// ## Lemmas
+
+// Whoever fits in the rooms from `at` on costs no more than a room each, with a drawback.
+proof fn what_fits_is_possible(
+  costs: [Costs],
+  rooms: [Room],
+  need: Need,
+  area: Area,
+  at: Int,
+  part: Need,
+) {
+  require are_least_costs(costs, rooms, need, area), 0 <= at <= rooms.size
+  require is_part(part, need), have_space(rooms[at..], part, area)
+  claim costs[at][part.accessible][part.standard] <= part.people() * (room_cost + 1)
+  decreases rooms.size - at
+
+  if at < rooms.size {
+    offer = rooms[at].offer(need, area)
+    later = rooms[at + 1..]
+    must_stay = max(part.standard - later.sum(room => room.space(area).standard), 0)
+    accessible = min(part.accessible, min(offer.space.accessible, offer.space.people - must_stay))
+    standard = min(part.standard, min(offer.space.standard, offer.space.people - accessible))
+    sum_le(later, room => room.space(area).standard, room => room.space(area).people)
+    sum_le(later, room => room.space(area).accessible, room => room.space(area).people)
+    sum_le(
+      later,
+      room => room.space(area).people,
+      room => room.space(area).accessible + room.space(area).standard,
+    )
+    here = Need { accessible, standard }
+    rest = Need { accessible: part.accessible - accessible, standard: part.standard - standard }
+    prove can_have(offer, here, part)
+    prove have_space(later, rest, area)
+    what_fits_is_possible(costs, rooms, need, area, at + 1, rest)
+    prove is_least(costs[at][part.accessible][part.standard], offer, part, costs[at + 1])
+    prove costs[at][part.accessible][part.standard] <= cost_with(offer, here, part, costs[at + 1])
+  }
+}
+
+// No way to put part of the household in the rooms from `at` on costs less than was worked out.
+proof fn nothing_costs_less(
+  costs: [Costs],
+  rooms: [Room],
+  need: Need,
+  area: Area,
+  at: Int,
+  part: Need,
+  other: [Share],
+) {
+  require are_least_costs(costs, rooms, need, area), 0 <= at <= rooms.size
+  require is_part(part, need), is_a_way(other, rooms[at..], part, area)
+  claim costs[at][part.accessible][part.standard] <= total_cost(other, need, area)
+  decreases rooms.size - at
+
+  if at < rooms.size {
+    permutation_has_same_items(other.map(share => share.room), rooms[at..])
+    prove other.map(share => share.room).has(rooms[at])
+    own = other.map(share => share.room).find(rooms[at]) else 0
+    first = other[own]
+    rest = other.without(own)
+    prove first.room == rooms[at]
+    prove rest.map(share => share.room) == other.map(share => share.room).without(own)
+    prove is_permutation(rest.map(share => share.room), rooms[at + 1..])
+    sum_without(other, own, share => share.accessible)
+    sum_without(other, own, share => share.standard)
+    sum_without(other, own, share => cost_of(share, need, area))
+    here = Need { accessible: first.accessible, standard: first.standard }
+    prove is_part(here, part)
+    nothing_costs_less(
+      costs,
+      rooms,
+      need,
+      area,
+      at + 1,
+      Need {
+        accessible: part.accessible - here.accessible,
+        standard: part.standard - here.standard,
+      },
+      rest,
+    )
+    fits_its_space(first, area)
+    offer = rooms[at].offer(need, area)
+    prove is_least(costs[at][part.accessible][part.standard], offer, part, costs[at + 1])
+    prove can_have(offer, here, part)
+    prove costs[at][part.accessible][part.standard] <= cost_with(offer, here, part, costs[at + 1])
+  }
+}
+
+// A cost counts the rooms and the drawbacks that `is_better` compares.
+proof fn cost_counts_drawbacks(shares: [Share], need: Need, area: Area) {
+  require every share in shares { fits_its_room(share, area) }
+  require shares.sum(share => share.accessible) <= need.accessible
+
+  spec drawbacks = if need.accessible == 0 { tight_in(shares, area) } else { alone_in(shares) }
+  claim total_cost(shares, need, area) == rooms_in(shares) * room_cost + drawbacks
+  claim drawbacks <= rooms_in(shares)
+  claim rooms_in(shares)
+    <= shares.sum(share => share.accessible) + shares.sum(share => share.standard)
+  claim if need.accessible == 0 { alone_in(shares) == 0 }
+
+  if shares.size > 0 {
+    last = shares[shares.size - 1]
+    cost_counts_drawbacks(shares[..shares.size - 1], need, area)
+    fits_its_space(last, area)
+    prove if need.accessible == 0 {
+      last.room.may_block_access(need, area) == is_tight(last.room, area)
+    }
+  }
+}

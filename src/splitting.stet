@@ -1,0 +1,172 @@
+// Finds the best way to share a small household among a shelter's rooms, by working out what each
+// part of it would cost in the last room, then in the last two, and so on.
+part of placement
+
+// The largest household that's searched. The work for a room grows with its fourth power.
+const max_searched = 20
+
+// Each room that's used has a cost, which is one more if it has a drawback. So an extra room costs
+// more than all the drawbacks that a household can have.
+const room_cost = max_searched + 1
+const impossible = max_searched * (room_cost + 1) + 1
+
+// The least that each part of a household costs in some rooms. It's indexed by how many need
+// accessible beds, and then by how many need standard ones.
+type Costs = [[u16; max_searched + 1]; max_searched + 1]
+
+// What one room offers a particular household.
+data Offer { space: Space, may_block_access: Bool }
+
+fn Room.offer(self, need: Need, area: Area) -> Offer {
+  Offer { space: @space(area), may_block_access: @may_block_access(need, area) }
+}
+
+// No room has both drawbacks, since only a household that needs no accessible bed may block one.
+fn Offer.cost(self, here: Need) -> Int {
+  if here.people() == 0 { return 0 }
+  is_alone = here.accessible == 1 and here.standard == 0
+  if is_alone or @may_block_access { room_cost + 1 } else { room_cost }
+}
+
+// Of the ways that cost least, this returns the one that puts the most in the earliest rooms.
+fn search(rooms: [Room], need: Need, area: Area) -> List<Share> {
+  proved require need.people() <= max_searched and have_space(rooms, need, area)
+  claim gives_everyone_a_bed(result, need, area)
+  claim result.map(share => share.room) == rooms
+  claim every other: List<Share> {
+    if is_a_way(other, rooms, need, area) {
+      total_cost(result, need, area) <= total_cost(other, need, area)
+    }
+  }
+
+  costs = least_costs(rooms, need, area)
+  spec least = costs[0][need.accessible][need.standard]
+  proof what_fits_is_possible(costs, rooms, need, area, 0, need)
+  prove every other: List<Share> {
+    if is_a_way(other, rooms, need, area) { least <= total_cost(other, need, area) }
+  } by {
+    if is_a_way(other, rooms, need, area) {
+      nothing_costs_less(costs, rooms, need, area, 0, need, other)
+    }
+  }
+
+  var shares = List<Share>(), waiting = need
+  for at, room in rooms {
+    invariant shares.sum(share => share.accessible) + waiting.accessible == need.accessible
+    invariant shares.sum(share => share.standard) + waiting.standard == need.standard
+    invariant is_part(waiting, need)
+    invariant every share in shares { fits_its_room(share, area) }
+    invariant shares.map(share => share.room) == rooms[..at]
+    invariant total_cost(shares, need, area) >= 0
+    invariant total_cost(shares, need, area) + costs[at][waiting.accessible][waiting.standard]
+      <= least
+
+    (here, cost) = room.offer(need, area).cheapest(waiting, costs[at + 1])
+    prove is_least(
+      costs[at][waiting.accessible][waiting.standard],
+      room.offer(need, area),
+      waiting,
+      costs[at + 1],
+    )
+    prove cost <= costs[at][waiting.accessible][waiting.standard]
+    share = Share { room, accessible: here.accessible, standard: here.standard }
+    proof fits_its_space(share, area)
+
+    shares.push(share)
+    waiting = waiting.without(share)
+  }
+
+  shares
+}
+
+// Each entry is for the rooms from that index on. The last is for no rooms, which take nobody.
+fn least_costs(rooms: [Room], need: Need, area: Area) -> List<Costs> {
+  proved require need.people() <= max_searched
+  claim are_least_costs(result, rooms, need, area)
+
+  var no_rooms: Costs = [[impossible; max_searched + 1]; max_searched + 1]
+  no_rooms[0][0] = 0
+
+  var costs = List.filled(rooms.size + 1, no_rooms)
+  for at, room in reverse rooms {
+    invariant costs.size == rooms.size + 1 and costs[rooms.size] == no_rooms
+    invariant every i in at..rooms.size {
+      adds_room(costs[i], rooms[i].offer(need, area), need, costs[i + 1])
+    }
+
+    costs[at] = room.offer(need, area).added_to(costs[at + 1], need)
+  }
+
+  costs
+}
+
+fn Offer.added_to(self, later: Costs, need: Need) -> Costs {
+  proved require need.people() <= max_searched
+  claim adds_room(result, self, need, later)
+
+  var costs = later
+  for accessible in 0..need.accessible + 1 {
+    invariant every part: Need {
+      if is_part(part, need) and part.accessible < accessible {
+        is_least(costs[part.accessible][part.standard], self, part, later)
+      }
+    }
+
+    for standard in 0..need.standard + 1 {
+      invariant every part: Need {
+        if is_part(part, need) and is_before(part, accessible, standard) {
+          is_least(costs[part.accessible][part.standard], self, part, later)
+        }
+      }
+
+      // Nothing beats one room with no drawback, so a room that takes everyone ends most of the
+      // work.
+      known = later[accessible][standard]
+      part = Need { accessible, standard }
+      prove cost_with(self, Need { accessible: 0, standard: 0 }, part, later) == known
+      cost = if known <= room_cost { Int(known) } else { @cheapest(part, later).1 }
+      prove is_least(cost, self, part, later)
+      costs[accessible][standard] = u16(cost)
+    }
+  }
+
+  costs
+}
+
+// Returns who should have the room, out of those waiting, and what they and the rest then cost.
+fn Offer.cheapest(self, waiting: Need, later: Costs) -> (Need, Int) {
+  proved require waiting.people() <= max_searched
+  claim 0 <= result.1 <= impossible
+  claim is_least(result.1, self, waiting, later)
+  claim result.1 == impossible or comes_to(result.1, self, result.0, waiting, later)
+
+  var best = Need { accessible: 0, standard: 0 }, least = impossible
+  for accessible in 0..min(waiting.accessible, @space.accessible) + 1 {
+    invariant 0 <= least <= impossible
+    invariant least == impossible or comes_to(least, self, best, waiting, later)
+    invariant every here: Need {
+      if can_have(self, here, waiting) and here.accessible < accessible {
+        least <= cost_with(self, here, waiting, later)
+      }
+    }
+
+    for standard in 0..min(waiting.standard, min(@space.standard, @space.people - accessible)) + 1 {
+      invariant 0 <= least <= impossible
+      invariant least == impossible or comes_to(least, self, best, waiting, later)
+      invariant every here: Need {
+        if can_have(self, here, waiting) and is_before(here, accessible, standard) {
+          least <= cost_with(self, here, waiting, later)
+        }
+      }
+
+      here = Need { accessible, standard }
+      cost = @cost(here) + later[waiting.accessible - accessible][waiting.standard - standard]
+      if cost <= least {
+        best = here
+        least = cost
+      }
+    }
+  }
+
+  (best, least)
+}
