@@ -95,3 +95,12 @@ test "a household isn't given an extra room to keep an accessible bed usable" {
     expect outcome(desk.hold(desk.add_household("Baker", 1, 0), school)) == "too_little_floor_space"
   })
 }
+
+test "a household of 30 isn't scattered over wards whose beds it can't use" {
+  with_desk(desk => {
+    wards = desk.shelter_of("Wards", List.filled(30, (40, 1)) + [(0, 15), (0, 15)])
+    abbott = desk.add_household("Abbott", 0, 30)
+    expect desk.observer.get("/households/{abbott}/shelters").int_at("suitable.0.rooms") == 2
+    expect desk.beds_given(abbott, wards) == List.filled(30, (0, 0)) + [(0, 15), (0, 15)]
+  })
+}
