@@ -204,3 +204,51 @@ test "the order in which rooms are read makes no difference" (
       == Shelter { limits: roomy, rooms: rooms.reversed() }.place(need)
   }
 }
+
+// ## Households that are too large to search
+
+type Many = Int where 0 <= it <= 40
+type Crowd = Int where 21 <= it <= 60
+
+// The beds are each room's accessible and standard ones, and the floor is ample. A row of cabins
+// takes whoever is left.
+fn count_rooms(beds: [(Int, Int)], need: Need) -> Int {
+  all = beds + List.filled(60, (1, 1))
+  rooms_used(List.filled_by(all.size, id => room(id, 1000, all[id].0, all[id].1)), need).size
+}
+
+test "beds that a large household can't use don't change how many rooms it gets" (
+  beds: [(Many, Many); 8],
+  people: Crowd,
+) {
+  for accessible in 0..=people {
+    need = needing(accessible, people - accessible)
+    usable = beds.map(((a, s)) => (min(a, need.accessible), min(s, need.standard)))
+    expect count_rooms(beds.map(((a, s)) => (a, s)), need) == count_rooms(usable, need)
+  }
+}
+
+test "a large household that needs one kind of bed gets the fewest rooms" (
+  vacancies: [Vacancy; 30],
+  people: Crowd,
+  is_accessible: Bool,
+) {
+  sizes = vacancies.map(v => min(v.floor, if is_accessible { v.accessible } else { v.standard }))
+  largest_first = sizes.sorted().reversed()
+  need = if is_accessible { needing(people, 0) } else { needing(0, people) }
+  if sizes.sum() < people { return }
+
+  given = rooms_used(rooms_with(vacancies), need).size
+  expect largest_first[..given - 1].sum() < people
+}
+
+test "once those who need accessible beds have them, a ward only counts for its other beds" {
+  beds: List<(Int, Int)> = List.filled(30, (40, 1)) + List.filled(5, (0, 5))
+  expect count_rooms(beds, needing(5, 26)) == 6
+}
+
+test "a large household that fits in one room gets the smallest, and avoids a tight one" {
+  rooms = [room(1, 500, 0, 29), room(2, 105, 1, 30), room(3, 500, 1, 50), room(4, 500, 1, 40)]
+  expect rooms_used(copy rooms, needing(0, 30)) == [(4, 0, 30)]
+  expect rooms_used(copy rooms, needing(1, 29)) == [(2, 1, 29)]
+}
