@@ -55,8 +55,10 @@ SPEC.md leaves these open. Each says what was decided for now.
   free beds. So a household that needs no accessible bed could use up the floor that one depends on.
   After rules 11 and 12, such a household gets the fewest tight rooms.
 - If several rooms would each take a whole household equally well, it gets the one with the fewest
-  places free, and then the lowest id. Between equally good splits, the roomiest rooms fill first.
-  The same shelter in the same state always gives the same answer, in a ranking or a hold.
+  places free, and then the lowest id. Between equally good splits, the rooms that could take the
+  most of it fill first. The same shelter in the same state always gives the same answer.
+- A household of over 20 fills the room that takes the most of those still without a bed, again and
+  again. Ties go as above: away from a tight room, to the smallest that takes them all, and by id.
 - Nobody is moved to another bed to make space for a later household.
 - An exercise that has ended can be read, but takes no more households, corrections, rankings or holds.
 - A shelter's name, a room's name in its shelter, and a household's reference in its exercise are

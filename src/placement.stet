@@ -126,20 +126,19 @@ pub fn Shelter.place(self, need: Need) -> Decision {
 
   if @refusal(need) is some(reason) { return :refused(reason) }
   area = @limits.area_per_person
-  rooms = @rooms.sorted_by(room => room.preference(need, area))
+  rooms = @rooms.sorted_by(room => room.preference(need, need, area))
   :placed(
     if need.people() <= max_searched { search(rooms, need, area) } else { fill(rooms, need, area) }
   )
 }
 
-// Lower is better. A room that takes the whole household comes first, and the smallest of those, to
-// keep large rooms for large households. Otherwise the largest comes first, to use few rooms. A
-// household that needs no accessible bed avoids the floor that those beds depend on.
-fn Room.preference(self, need: Need, area_per_person: Area) -> (Bool, Bool, Int, Int) {
-  space = @space(area_per_person)
-  is_split = not space.can_take(need)
-  size = if is_split { -space.people } else { space.people }
-  (is_split, @may_block_access(need, area_per_person), size, @id)
+// Lower is better. The room that takes the most of those waiting comes first. Of those that take
+// them all, the smallest does, to keep large rooms for large households.
+fn Room.preference(self, waiting: Need, need: Need, area: Area) -> (Int, Bool, Int, Int) {
+  space = @space(area)
+  beds = min(space.accessible, waiting.accessible) + min(space.standard, waiting.standard)
+  size = if space.can_take(waiting) { space.people } else { 0 }
+  (-min(beds, space.people), @may_block_access(need, area), size, @id)
 }
 
 // Whether a household that needs no accessible bed could use up the floor that one depends on.
@@ -148,27 +147,26 @@ fn Room.may_block_access(self, need: Need, area_per_person: Area) -> Bool {
   need.accessible == 0 and space.people < space.accessible + space.standard
 }
 
-// Puts as many people as possible in each room in turn.
+// Fills the room that takes the most of those still waiting, until nobody is. That may use more
+// rooms than `search` would, but it's quick for a household of any size.
 fn fill(rooms: [Room], need: Need, area: Area) -> List<Share> {
-  proved require need.accessible <= rooms.sum(room => room.space(area).accessible)
-  proved require need.standard <= rooms.sum(room => room.space(area).standard)
-  proved require need.accessible + need.standard <= rooms.sum(room => room.space(area).people)
+  proved require have_space(rooms, need, area)
   claim gives_everyone_a_bed(result, need, area)
-  claim result.map(share => share.room) == rooms
+  claim is_permutation(result.map(share => share.room), rooms)
 
-  var shares = List<Share>(), waiting = need
+  var shares = List<Share>(), waiting = need, later = copy rooms
   var later_standard = rooms.sum(room => room.space(area).standard)
-  for at, room in rooms {
-    invariant later_standard == rooms[at..].sum(later => later.space(area).standard)
-    invariant waiting.accessible <= rooms[at..].sum(later => later.space(area).accessible)
-    invariant waiting.standard <= later_standard
-    invariant waiting.accessible + waiting.standard
-      <= rooms[at..].sum(later => later.space(area).people)
+  while waiting.people() > 0 {
+    invariant later_standard == later.sum(room => room.space(area).standard)
+    invariant have_space(later, waiting, area)
     invariant shares.sum(share => share.accessible) + waiting.accessible == need.accessible
     invariant shares.sum(share => share.standard) + waiting.standard == need.standard
     invariant every share in shares { fits_its_room(share, area) }
-    invariant shares.map(share => share.room) == rooms[..at]
+    invariant is_permutation(shares.map(share => share.room) + later, rooms)
 
+    best = later.find_min_by(room => room.preference(waiting, need, area))
+      else panic("the rooms have space for those waiting")
+    room = later.swap_remove(best)
     space = room.space(area)
     later_standard -= space.standard
 
@@ -178,30 +176,13 @@ fn fill(rooms: [Room], need: Need, area: Area) -> List<Share> {
     standard = min(waiting.standard, min(space.standard, space.people - accessible))
     share = Share { room, accessible, standard }
     proof fits_its_space(share, area)
-
-    // The later rooms take at least as many people as beds of either kind, and no more than of
-    // both.
-    proof sum_le(
-      rooms[at + 1..],
-      later => later.space(area).standard,
-      later => later.space(area).people,
-    )
-    proof sum_le(
-      rooms[at + 1..],
-      later => later.space(area).accessible,
-      later => later.space(area).people,
-    )
-    proof sum_le(
-      rooms[at + 1..],
-      later => later.space(area).people,
-      later => later.space(area).accessible + later.space(area).standard,
-    )
+    proof space_is_consistent(later, area)
 
     shares.push(share)
     waiting = waiting.without(share)
   }
 
-  shares
+  shares + later.map(room => Share { room, accessible: 0, standard: 0 })
 }
 
 // ## What the claims mean by a placement
@@ -304,7 +285,7 @@ pub proof fn no_way_is_better(shelter: Shelter, need: Need, other: [Share]) {
 pub proof fn blames_the_toilets_last(shelter: Shelter, need: Need) {
   require shelter.refusal(need) is some(:too_few_toilets)
   claim if fill(shelter.rooms, need, shelter.limits.area_per_person) returns shares {
-    shares.map(share => share.room) == shelter.rooms
+    is_permutation(shares.map(share => share.room), shelter.rooms)
       and gives_everyone_a_bed(shares, need, shelter.limits.area_per_person)
   }
 }
@@ -339,6 +320,12 @@ pub proof fn free_places_can_be_filled(shelter: Shelter, people: Count) {
   prove shelter.refusal(Need { accessible, standard: people - accessible }) is none
 }
 
+spec fn have_space(rooms: [Room], need: Need, area: Area) -> Bool {
+  need.accessible <= rooms.sum(room => room.space(area).accessible)
+    and need.standard <= rooms.sum(room => room.space(area).standard)
+    and need.accessible + need.standard <= rooms.sum(room => room.space(area).people)
+}
+
 spec fn is_within(share: Share, space: Space) -> Bool {
   share.accessible <= space.accessible
     and share.standard <= space.standard
@@ -348,4 +335,21 @@ spec fn is_within(share: Share, space: Space) -> Bool {
 // A room's Space allows exactly the shares that fit it.
 proof fn fits_its_space(share: Share, area_per_person: Area) {
   claim fits_its_room(share, area_per_person) == is_within(share, share.room.space(area_per_person))
+}
+
+// Some rooms take at least as many people as beds of either kind, and no more than of both.
+proof fn space_is_consistent(rooms: [Room], area: Area) {
+  spec accessible = rooms.sum(room => room.space(area).accessible)
+  spec standard = rooms.sum(room => room.space(area).standard)
+  claim max(accessible, standard)
+    <= rooms.sum(room => room.space(area).people)
+    <= accessible + standard
+
+  sum_le(rooms, room => room.space(area).standard, room => room.space(area).people)
+  sum_le(rooms, room => room.space(area).accessible, room => room.space(area).people)
+  sum_le(
+    rooms,
+    room => room.space(area).people,
+    room => room.space(area).accessible + room.space(area).standard,
+  )
 }

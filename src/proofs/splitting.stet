@@ -11,12 +11,6 @@ spec fn total_cost(shares: [Share], need: Need, area: Area) -> Int {
   shares.sum(share => cost_of(share, need, area))
 }
 
-spec fn have_space(rooms: [Room], need: Need, area: Area) -> Bool {
-  need.accessible <= rooms.sum(room => room.space(area).accessible)
-    and need.standard <= rooms.sum(room => room.space(area).standard)
-    and need.accessible + need.standard <= rooms.sum(room => room.space(area).people)
-}
-
 spec fn is_a_way(shares: [Share], rooms: [Room], need: Need, area: Area) -> Bool {
   is_permutation(shares.map(share => share.room), rooms)
     and gives_everyone_a_bed(shares, need, area)
@@ -95,13 +89,7 @@ proof fn what_fits_is_possible(
     must_stay = max(part.standard - later.sum(room => room.space(area).standard), 0)
     accessible = min(part.accessible, min(offer.space.accessible, offer.space.people - must_stay))
     standard = min(part.standard, min(offer.space.standard, offer.space.people - accessible))
-    sum_le(later, room => room.space(area).standard, room => room.space(area).people)
-    sum_le(later, room => room.space(area).accessible, room => room.space(area).people)
-    sum_le(
-      later,
-      room => room.space(area).people,
-      room => room.space(area).accessible + room.space(area).standard,
-    )
+    space_is_consistent(later, area)
     here = Need { accessible, standard }
     rest = Need { accessible: part.accessible - accessible, standard: part.standard - standard }
     prove can_have(offer, here, part)
