@@ -1,5 +1,7 @@
 // Says which shelters could take a household right now, best first. It reserves nothing.
+import error
 import json { Json }
+import tasks
 import server/db { Tx }
 import server/http { SignedIn }
 import server/row_ids { Id }
@@ -13,7 +15,10 @@ import ./shelters { Shelter }
 import ./vacancies
 
 pub fn add_routes(edit router: http.Router<Bearer>) {
-  router.query("GET /households/:id/shelters", rank_shelters)
+  // With a time limit of its own, a ranking isn't stopped for the CPU time that it uses in all.
+  router.with(http.Options { time_limit: 30s }, group => {
+    group.query("GET /households/:id/shelters", rank_shelters)
+  })
 }
 
 // `rooms` is how many the household would be spread over, and `places_left` is how many more people
@@ -38,20 +43,30 @@ fn rank_shelters(_: SignedIn<Bearer>, edit tx: Tx, id: Int) -> Ranking {
 
 fn rank(all: [(Shelter, placement.Shelter)], need: Need) -> (List<Suitable>, List<Unsuitable>) {
   // Each shelter is listed once, and is offered exactly if a hold there wouldn't be refused.
-  claim is_permutation(
-    result.0.map(offer => offer.shelter_id),
-    all.filter(each => each.1.refusal(need) is none).map(each => each.0.id),
-  )
-  claim result.1.map(refused => refused.shelter_id)
-    == all.filter(each => each.1.refusal(need) is not none).map(each => each.0.id)
-  claim every refused in result.1 {
-    all.any(
-      each => each.0.id == refused.shelter_id and each.1.refusal(need) == some(refused.reason)
+  claim if succeeds {
+    is_permutation(
+      result.0.map(offer => offer.shelter_id),
+      all.filter(each => each.1.refusal(need) is none).map(each => each.0.id),
     )
   }
 
-  claim every i in 0..result.0.size {
-    every j in 0..i { not is_better(result.0[i], result.0[j]) }
+  claim if succeeds {
+    result.1.map(refused => refused.shelter_id)
+      == all.filter(each => each.1.refusal(need) is not none).map(each => each.0.id)
+  }
+
+  claim if succeeds {
+    every refused in result.1 {
+      all.any(
+        each => each.0.id == refused.shelter_id and each.1.refusal(need) == some(refused.reason)
+      )
+    }
+  }
+
+  claim if succeeds {
+    every i in 0..result.0.size {
+      every j in 0..i { not is_better(result.0[i], result.0[j]) }
+    }
   }
 
   var suitable = List<Suitable>(), unsuitable = List<Unsuitable>()
@@ -64,6 +79,11 @@ fn rank(all: [(Shelter, placement.Shelter)], need: Need) -> (List<Suitable>, Lis
       all.any(
         each => each.0.id == refused.shelter_id and each.1.refusal(need) == some(refused.reason)
       )
+    }
+
+    // Searching every shelter in one stretch would hold up other requests.
+    if not tasks.yield_now() {
+      fail error.new(503, "the ranking was canceled or ran out of time")
     }
 
     match vacancy.place(need) {
