@@ -1,24 +1,7 @@
 # Notes
 
 ## Open questions
-SPEC.md leaves these open. Each says what was decided for now.
-
-- **Do exercises share shelters?** Yes. A shelter is a real building, so the live reservations of
-  every exercise count against it. Ending an exercise frees its places.
-- **Is floor space counted by room or by shelter?** By room, which is stricter: spare floor in the
-  hall doesn't let more people sleep in the office. Toilets are counted by shelter.
-- **May a member who needs an accessible bed be given a standard one?** No. The household is refused.
-- **Must a household share one room?** No, only one shelter. It gets one room if any can take it.
-- **May a manager make reservations, or a coordinator set up shelters?** No. The roles don't overlap.
-- **What if a manager lowers a limit below what's already reserved?** The change is refused, and
-  nobody loses a place. A coordinator has to release households first.
-- **Should a household be split, or anyone moved, to keep an accessible bed usable?** No. So a couple
-  may take the last floor in the only room with such a bed, and a wheelchair user is then refused.
-- **May every write wait while a large exercise ends?** Yes, for about 6 s for each 100,000 places.
-  Near 500,000 the waiting requests would give up. Freeing places in batches would avoid that, but
-  the exercise would no longer end all at once.
-- **What if the database's clock is set back?** A hold that was only read as expired is held again,
-  and can be confirmed. One whose expiry a write has recorded stays so, and no bed is given twice.
+None.
 
 ## Rules that must always hold
 1. A shelter never takes more people than its beds, its floor space or its toilets allow, counting
@@ -38,6 +21,13 @@ SPEC.md leaves these open. Each says what was decided for now.
     few rooms leaves fewer alone.
 
 ## Other rules
+- Exercises share shelters, so the live reservations of every exercise count against one.
+- Floor space is counted by room, so spare floor in the hall doesn't let more people sleep in the
+  office. Toilets are counted by shelter.
+- A household is refused if a member needs an accessible bed and only standard ones are free.
+- The roles don't overlap: a manager can't reserve, and a coordinator can't set up shelters.
+- Lowering a limit below what's already reserved is refused, and nobody loses a place. A coordinator
+  has to release households first.
 - Everyone who is signed in can read everything but the accounts, including members' names and needs.
 - Only the admin, whose token is a setting, hands out accounts. An account's role never changes.
   A read that was under way when its token was revoked may still be answered.
@@ -45,12 +35,17 @@ SPEC.md leaves these open. Each says what was decided for now.
   A write counts from when it gets a database connection, and then waits for its turn. So a
   confirmation that began in time may finish after a read has shown the hold as expired, but never
   once anyone else has been given its places.
+- If the database's clock is set back, a hold that was only read as expired is held again, and can be
+  confirmed. One whose expiry a write has recorded stays so, and no bed is given twice.
+- An exercise ends all at once, and every write waits meanwhile, for about 6 s for each 100,000
+  places. Near 500,000 the waiting requests would give up.
 - Behind a slow write, reads wait too, once the waiting writes have every connection. A request gives
   up after 30 s, apart from ending an exercise, which has ten minutes.
 - Confirming twice, or releasing a reservation that has ended, changes nothing and isn't an error.
 - A reservation that has ended no longer shows which beds it had.
 - A household can hold again once its reservation has ended. Until then its members can't be
   changed, and its own places count as taken when shelters are ranked for it.
+- A household needn't share one room, but it gets one if any can take it.
 - A room is *tight* if it has a free bed of each kind, and floor for someone but not for all of its
   free beds. So a household that needs no accessible bed could use up the floor that one depends on.
   After rules 11 and 12, such a household gets the fewest tight rooms.
@@ -59,7 +54,10 @@ SPEC.md leaves these open. Each says what was decided for now.
   most of it fill first. The same shelter in the same state always gives the same answer.
 - A household of over 20 fills the room that takes the most of those still without a bed, again and
   again. Ties go as above: away from a tight room, to the smallest that takes them all, and by id.
-- Nobody is moved to another bed to make space for a later household.
+- Nobody is moved to another bed to make space for a later household, and no household is given an
+  extra room to keep an accessible bed usable. So a couple may take the last floor in the only room
+  with such a bed, and a wheelchair user is then refused.
+- No route swaps a household's beds inside its shelter, but the database needn't forbid it.
 - An exercise that has ended can be read, but takes no more households, corrections, rankings or holds.
 - A shelter's name, a room's name in its shelter, and a household's reference in its exercise are
   each unique, compared exactly as they're written.

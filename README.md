@@ -3,7 +3,7 @@
 An HTTP service on Postgres that holds shelter places for whole households during evacuation
 exercises, within each shelter's beds, floor space and toilets. Managers set up shelters and
 exercises. Coordinators hold places, and confirm them before the holds expire. Observers only read.
-NOTES.md has the rules, and the choices that SPEC.md left open.
+NOTES.md has the rules, including those that SPEC.md left open.
 
 ## Running it
 Postgres 14 or later has to be installed. This serves http://127.0.0.1:8080, on a development database:
@@ -67,6 +67,22 @@ A refusal is a 409, with a sentence in `error`. For a hold, its `code` is the fi
 `too_little_floor_space` and `too_few_toilets`. For a confirmation it's `hold_expired` or
 `already_released`.
 
+## Which rooms a household gets
+Of all the ways to share a household of **up to 20 members** among a shelter's free beds, it gets one with:
+1. the fewest rooms;
+2. then the fewest members who need an accessible bed and have nobody of their household in their room;
+3. then, if it needs no accessible bed, the fewest rooms where it could use up the floor that such a
+   bed depends on.
+
+A larger household fills the room that takes the most of its members, counting only the beds that
+they can use, and then does the same with those who are left. If it needs both kinds of bed, that
+may take more rooms than it needs, or leave someone alone. A ranking's `rooms` is what a hold would get.
+
+**Managers: to protect an accessible bed,** give its room no more beds than its floor allows, and its
+shelter no more beds than its toilets allow. Otherwise people in standard beds can use up the floor
+or the toilets, and someone who needs that bed is refused while it's empty. Nobody is moved, and no
+household is given an extra room, to prevent that.
+
 ## What's proved, checked and tested
 **Proved,** given the counts of what's taken and free that were read from the database:
 - Each member of a household that's accepted gets one bed, of the kind that they need, in that
@@ -75,6 +91,8 @@ A refusal is a 409, with a sentence in `error`. For a hold, its `code` is the fi
 - A shelter only refuses a household if there's no way to share it among the rooms within those
   limits. The reason is true, and is the first that applies of the four `too_` codes above
   (src/placement.stet).
+- For a household of up to 20, no way to share it among the rooms is better than the one it gets,
+  by the three rules above (src/placement.stet, src/splitting.stet).
 - No household that's larger than `free_places` fits. At each size up to it, some mix of needs is
   accepted, though another mix may be refused.
 - A ranking offers exactly the shelters that have room for the household, in order of `rooms` and
@@ -108,8 +126,10 @@ and of the right room and kind. That nobody else has them is left to the databas
 - An exercise that has ended stays so, and has no live reservation.
 
 **Also only tested:** that a hold's places show as free from its deadline, before its expiry is
-recorded; that nobody is moved to another bed; the choice of rooms; the values of `rooms` and
-`places_left`, and the order of ties; retries; and that accounts and tokens don't leak. In src/scenes/:
+recorded; that nobody is moved to another bed; the choice between equally good rooms, and of the
+rooms for a household of over 20; that protecting an accessible bed works; the values of `rooms` and
+`places_left`, and the order of ties; retries; and that accounts and tokens don't leak.
+src/placement.tests compares drawn shelters with a list of every way to use them. In src/scenes/:
 - agreement.tests takes generated steps on the server and on a plain model, across three exercises,
   with changes to limits, beds and households. It compares each outcome, the occupancy and the ranking.
 - races.tests and overlaps.tests race holds against each other, a correction, the removal of a bed, a
@@ -122,4 +142,5 @@ recorded; that nobody is moved to another bed; the choice of rooms; the values o
 Through two real copies, test/compete.py races 32 coordinators, and test/churn.py races a mix of
 changes as holds expire. test/largest.py sends the largest requests, and test/busy.py ends an exercise
 of 100,000 places while another is in use. On four cores, with 1,000 shelters and 500,000 beds, a
-ranking took under half a second, and a hold about a tenth or less.
+ranking took under half a second, and a hold about a tenth or less. test/ranking.py requires under a
+second for 500 shelters of 20 rooms and one of 1,000, where the slowest household took 0.15 s.

@@ -205,6 +205,28 @@ test "the order in which rooms are read makes no difference" (
   }
 }
 
+// This is README.md's advice to managers.
+test "an accessible bed stays usable if its floor and the toilets allow for every bed" (
+  others: [Vacancy; 3],
+  standard: Beds,
+  households: [People; 6],
+) {
+  ward = room(9, SquareMeters.units((standard + 1) * 350), accessible: 1, standard: standard)
+  rooms = rooms_with(others.map(v => Vacancy { ..v, accessible: 0 })) + [ward]
+  toilets = rooms.sum(r => r.occupants + r.free_accessible + r.free_standard)
+  var shelter = Shelter { limits: Limits { ..roomy, toilets, people_per_toilet: 1 }, rooms }
+  for people in households {
+    :placed(shares) = shelter.place(needing(0, people)) else continue
+    shelter.rooms = shares.map(share => Room {
+      ..share.room,
+      occupants: share.room.occupants + share.standard,
+      free_standard: share.room.free_standard - share.standard,
+    })
+
+    expect shelter.refusal(needing(1, 0)) is none
+  }
+}
+
 // ## Households that are too large to search
 
 type Many = Int where 0 <= it <= 40
