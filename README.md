@@ -68,7 +68,8 @@ A refusal is a 409, with a sentence in `error`. For a hold, its `code` is the fi
 `already_released`.
 
 ## Which rooms a household gets
-Of all the ways to share a household of **up to 20 members** among a shelter's free beds, it gets one with:
+A household of **up to 20 members** gets, of all the ways to share it among a shelter's free beds,
+one with:
 1. the fewest rooms;
 2. then the fewest members who need an accessible bed and have nobody of their household in their room;
 3. then, if it needs no accessible bed, the fewest rooms where it could use up the floor that such a

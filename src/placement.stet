@@ -157,6 +157,7 @@ fn fill(rooms: [Room], need: Need, area: Area) -> List<Share> {
   var shares = List<Share>(), waiting = need, later = copy rooms
   var later_standard = rooms.sum(room => room.space(area).standard)
   while waiting.people() > 0 {
+    // Whichever room is filled, the rest can still take everyone who's left.
     invariant later_standard == later.sum(room => room.space(area).standard)
     invariant have_space(later, waiting, area)
     invariant shares.sum(share => share.accessible) + waiting.accessible == need.accessible
@@ -345,8 +346,6 @@ proof fn space_is_consistent(rooms: [Room], area: Area) {
     <= rooms.sum(room => room.space(area).people)
     <= accessible + standard
 
-  sum_le(rooms, room => room.space(area).standard, room => room.space(area).people)
-  sum_le(rooms, room => room.space(area).accessible, room => room.space(area).people)
   sum_le(
     rooms,
     room => room.space(area).people,

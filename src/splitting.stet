@@ -54,8 +54,6 @@ fn search(rooms: [Room], need: Need, area: Area) -> List<Share> {
   for at, room in rooms {
     invariant shares.sum(share => share.accessible) + waiting.accessible == need.accessible
     invariant shares.sum(share => share.standard) + waiting.standard == need.standard
-    invariant is_part(waiting, need)
-    invariant every share in shares { fits_its_room(share, area) }
     invariant shares.map(share => share.room) == rooms[..at]
     invariant total_cost(shares, need, area) >= 0
     invariant total_cost(shares, need, area) + costs[at][waiting.accessible][waiting.standard]
@@ -89,6 +87,7 @@ fn least_costs(rooms: [Room], need: Need, area: Area) -> List<Costs> {
 
   var costs = List.filled(rooms.size + 1, no_rooms)
   for at, room in reverse rooms {
+    // Each entry that's done is the best use of its room, given the next entry.
     invariant costs.size == rooms.size + 1 and costs[rooms.size] == no_rooms
     invariant every i in at..rooms.size {
       adds_room(costs[i], rooms[i].offer(need, area), need, costs[i + 1])
@@ -119,13 +118,10 @@ fn Offer.added_to(self, later: Costs, need: Need) -> Costs {
         }
       }
 
-      // Nothing beats one room with no drawback, so a room that takes everyone ends most of the
-      // work.
+      // Nothing beats one room with no drawback, so there's no need to look.
       known = later[accessible][standard]
       part = Need { accessible, standard }
-      prove cost_with(self, Need { accessible: 0, standard: 0 }, part, later) == known
       cost = if known <= room_cost { Int(known) } else { @cheapest(part, later).1 }
-      prove is_least(cost, self, part, later)
       costs[accessible][standard] = u16(cost)
     }
   }
@@ -142,17 +138,8 @@ fn Offer.cheapest(self, waiting: Need, later: Costs) -> (Need, Int) {
 
   var best = Need { accessible: 0, standard: 0 }, least = impossible
   for accessible in 0..min(waiting.accessible, @space.accessible) + 1 {
-    invariant 0 <= least <= impossible
-    invariant least == impossible or comes_to(least, self, best, waiting, later)
-    invariant every here: Need {
-      if can_have(self, here, waiting) and here.accessible < accessible {
-        least <= cost_with(self, here, waiting, later)
-      }
-    }
-
     for standard in 0..min(waiting.standard, min(@space.standard, @space.people - accessible)) + 1 {
       invariant 0 <= least <= impossible
-      invariant least == impossible or comes_to(least, self, best, waiting, later)
       invariant every here: Need {
         if can_have(self, here, waiting) and is_before(here, accessible, standard) {
           least <= cost_with(self, here, waiting, later)

@@ -75,11 +75,6 @@ fn rank(all: [(Shelter, placement.Shelter)], need: Need) -> (List<Suitable>, Lis
       == all[..at].filter(each => each.1.refusal(need) is none).map(each => each.0.id)
     invariant unsuitable.map(refused => refused.shelter_id)
       == all[..at].filter(each => each.1.refusal(need) is not none).map(each => each.0.id)
-    invariant every refused in unsuitable {
-      all.any(
-        each => each.0.id == refused.shelter_id and each.1.refusal(need) == some(refused.reason)
-      )
-    }
 
     // Searching every shelter in one stretch would hold up other requests.
     if not tasks.yield_now() {

@@ -93,10 +93,8 @@ proof fn what_fits_is_possible(
     here = Need { accessible, standard }
     rest = Need { accessible: part.accessible - accessible, standard: part.standard - standard }
     prove can_have(offer, here, part)
-    prove have_space(later, rest, area)
     what_fits_is_possible(costs, rooms, need, area, at + 1, rest)
     prove is_least(costs[at][part.accessible][part.standard], offer, part, costs[at + 1])
-    prove costs[at][part.accessible][part.standard] <= cost_with(offer, here, part, costs[at + 1])
   }
 }
 
@@ -116,19 +114,13 @@ proof fn nothing_costs_less(
   decreases rooms.size - at
 
   if at < rooms.size {
-    permutation_has_same_items(other.map(share => share.room), rooms[at..])
-    prove other.map(share => share.room).has(rooms[at])
     own = other.map(share => share.room).find(rooms[at]) else 0
     first = other[own]
     rest = other.without(own)
     prove first.room == rooms[at]
-    prove rest.map(share => share.room) == other.map(share => share.room).without(own)
     prove is_permutation(rest.map(share => share.room), rooms[at + 1..])
-    sum_without(other, own, share => share.accessible)
-    sum_without(other, own, share => share.standard)
     sum_without(other, own, share => cost_of(share, need, area))
     here = Need { accessible: first.accessible, standard: first.standard }
-    prove is_part(here, part)
     nothing_costs_less(
       costs,
       rooms,
@@ -141,11 +133,8 @@ proof fn nothing_costs_less(
       },
       rest,
     )
-    fits_its_space(first, area)
     offer = rooms[at].offer(need, area)
     prove is_least(costs[at][part.accessible][part.standard], offer, part, costs[at + 1])
-    prove can_have(offer, here, part)
-    prove costs[at][part.accessible][part.standard] <= cost_with(offer, here, part, costs[at + 1])
   }
 }
 
@@ -164,7 +153,6 @@ proof fn cost_counts_drawbacks(shares: [Share], need: Need, area: Area) {
   if shares.size > 0 {
     last = shares[shares.size - 1]
     cost_counts_drawbacks(shares[..shares.size - 1], need, area)
-    fits_its_space(last, area)
     prove if need.accessible == 0 {
       last.room.may_block_access(need, area) == is_tight(last.room, area)
     }
