@@ -145,3 +145,5 @@ changes as holds expire. test/largest.py sends the largest requests, and test/bu
 of 100,000 places while another is in use. On four cores, with 1,000 shelters and 500,000 beds, a
 ranking took under half a second, and a hold about a tenth or less. test/ranking.py requires under a
 second for 500 shelters of 20 rooms and one of 1,000, where the slowest household took 0.15 s.
+One shelter's search can't pause, and took 0.15 s for 20,000 rooms. So from about 35,000 rooms in one
+shelter, a household near 20 with mixed needs may pass the server's CPU limit, and get a 500.
