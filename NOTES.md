@@ -8,17 +8,27 @@ None.
    holds and confirmed places together, even when coordinators compete for the last spots.
 2. A household is never split between shelters, placed in part, or placed twice.
 3. An accessible bed only goes to someone recorded as needing one, and they never get another kind.
-4. A household is never turned away from a shelter that could take it, however it has to be split,
-   and a refusal says why.
+4. A household is never turned away from an open shelter that could take it, however it has to be
+   split, and a refusal says why. For a change, its own places count as free.
 5. When a hold expires, all of its places are free at once, and nothing brings it back.
-6. A household that was confirmed in time keeps its places until it's released or its exercise ends.
+6. A household that was confirmed in time has places until it's released or its exercise ends.
 7. An exercise that has ended stays so, and has no live reservation.
-8. Only managers set up shelters, only coordinators reserve, and observers change nothing.
+8. Only managers set up and close shelters, only coordinators reserve and move households, and
+   observers change nothing.
 9. Writes take turns, so however long one takes, those that come after it can't make it fail.
 10. Once the admin has been told that a token is revoked or replaced, no write is saved with it.
-11. A household of up to 20 never gets more rooms than it needs in its shelter.
-12. In such a household, someone who needs an accessible bed is only left alone if no way with that
-    few rooms leaves fewer alone.
+11. Whenever a household of up to 20 is given a new bed, it gets no more rooms than it needs in its
+    shelter.
+12. Someone in it who needs an accessible bed is then only left alone if no way with that few rooms
+    leaves fewer alone. After that, as few of its members as possible change bed.
+13. If nobody needs a new bed, nobody changes bed, even if fewer rooms would now do. Nor does anyone
+    in a household of over 20, if its newcomers fit in its present rooms.
+14. A change or a move never costs a household its places. It gets all the new ones or keeps exactly
+    the old ones, even when coordinators compete.
+15. Changing one household never moves another, and never alters a reservation's status or dates.
+16. No household is held in a closed shelter, or moved to one. Those already there keep their places.
+17. Emptying a shelter leaves nobody behind whom an open shelter could still take, and nobody sees
+    it half done.
 
 ## Other rules
 - Exercises share shelters, so the live reservations of every exercise count against one.
@@ -38,13 +48,20 @@ None.
 - If the database's clock is set back, a hold that was only read as expired is held again, and can be
   confirmed. One whose expiry a write has recorded stays so, and no bed is given twice.
 - An exercise ends all at once, and every write waits meanwhile, for about 6 s for each 100,000
-  places. Near 500,000 the waiting requests would give up.
+  places. Near 500,000 the waiting requests would give up. They also wait while a shelter is emptied.
 - Behind a slow write, reads wait too, once the waiting writes have every connection. A request gives
-  up after 30 s, apart from ending an exercise, which has ten minutes.
+  up after 30 s, apart from ending an exercise and emptying a shelter, which have ten minutes.
 - Confirming twice, or releasing a reservation that has ended, changes nothing and isn't an error.
 - A reservation that has ended no longer shows which beds it had.
-- A household can hold again once its reservation has ended. Until then its members can't be
-  changed, and its own places count as taken when shelters are ranked for it.
+- A household can hold again once its reservation has ended. Until then its members can only be
+  changed through that reservation, and its own places count as taken when shelters are ranked for it.
+- A change to a reservation that has ended is refused for that, whichever members or shelter it
+  names. A change that asks for nothing is accepted. A retry shows the reservation as it is by then.
+- A member needs a new bed if they're new, if their need changes, or if the household moves. If only
+  some of those in a room can keep their beds, the ones with the lowest ids do.
+- A household that's in a closed shelter can grow there, but can't come back once it has moved out.
+- A closed shelter's occupancy still counts each room's free beds, though its `free_places` is 0.
+- Emptying a shelter leaves it closed. A hold that has expired is in neither of the reply's lists.
 - A household needn't share one room, but it gets one if any can take it.
 - A room is *tight* if it has a free bed of each kind, and floor for someone but not for all of its
   free beds. So a household that needs no accessible bed could use up the floor that one depends on.
@@ -57,11 +74,10 @@ None.
 - Nobody is moved to another bed to make space for a later household, and no household is given an
   extra room to keep an accessible bed usable. So a couple may take the last floor in the only room
   with such a bed, and a wheelchair user is then refused.
-- No route swaps a household's beds inside its shelter, but the database needn't forbid it.
 - An exercise that has ended can be read, but takes no more households, corrections, rankings or holds.
 - A shelter's name, a room's name in its shelter, and a household's reference in its exercise are
   each unique, compared exactly as they're written.
-- Only a bed can be deleted. To close a shelter that's empty, set its toilets to 0.
+- Of what a manager sets up, only a bed can be deleted. A shelter can't be created closed.
 - A name has 1 to 100 characters, a household 1 to 200 members, and a hold lasts from a second to 30
   days. An area is 0.01 to 1,000,000 m², with at most two decimal places. A shelter has up to 10,000
   toilets, each for up to 10,000 people. One request adds up to 5,000 beds of each kind.
