@@ -200,5 +200,11 @@ pub Migrations is db.Schema {
       "exercise",
       "old.ended_at is null or new.ended_at = old.ended_at",
     ),
+    db.step("close_shelter", "alter table shelter add closed boolean not null default false"),
+    db_rules.on_insert(
+      "no_hold_in_a_closed_shelter",
+      "reservation",
+      "not (select closed from shelter where shelter.id = new.shelter_id)",
+    ),
   ]
 }

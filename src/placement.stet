@@ -29,7 +29,7 @@ pub data Room is Json, Row {
   free_standard: Count,
 }
 
-pub data Shelter { limits: Limits, rooms: List<Room> }
+pub data Shelter { limits: Limits, rooms: List<Room>, is_closed: Bool = false }
 
 // How many of a household's members need each kind of bed.
 pub data Need { accessible: Count, standard: Count }
@@ -37,6 +37,7 @@ pub data Need { accessible: Count, standard: Count }
 fn Need.people(self) -> Int { @accessible + @standard }
 
 pub type Refusal =
+  | shelter_closed
   | too_few_accessible_beds
   | too_few_standard_beds
   | too_little_floor_space
@@ -77,6 +78,9 @@ fn Shelter.toilet_places(self) -> Int { @limits.toilets * @limits.people_per_toi
 
 // How many more people the shelter can take, if they need the kinds of bed that it has.
 pub fn Shelter.free_places(self) -> Int {
+  claim if @is_closed { result == 0 }
+
+  if @is_closed { return 0 }
   min(space_in(@rooms, @limits.area_per_person).people, @toilet_places())
 }
 
@@ -86,10 +90,13 @@ pub fn Shelter.refusal(self, need: Need) -> Refusal? {
   // `refuses_only_what_cannot_fit` and `blames_the_toilets_last` say that.
   spec has_accessible = need.accessible <= @rooms.sum(room => room.free_accessible)
   spec has_standard = need.standard <= @rooms.sum(room => room.free_standard)
-  claim (result is some(:too_few_accessible_beds)) == not has_accessible
-  claim (result is some(:too_few_standard_beds)) == (has_accessible and not has_standard)
+  claim (result is some(:shelter_closed)) == @is_closed
+  claim (result is some(:too_few_accessible_beds)) == (not @is_closed and not has_accessible)
+  claim (result is some(:too_few_standard_beds))
+    == (not @is_closed and has_accessible and not has_standard)
   claim if result is some(:too_few_toilets) { not has_toilets_for(self, need) }
 
+  if @is_closed { return :shelter_closed }
   if need.accessible > @rooms.sum(room => room.free_accessible) { return :too_few_accessible_beds }
   if need.standard > @rooms.sum(room => room.free_standard) { return :too_few_standard_beds }
   if not space_in(@rooms, @limits.area_per_person).can_take(need) { return :too_little_floor_space }
@@ -240,8 +247,10 @@ spec fn is_tight(room: Room, area_per_person: Area) -> Bool {
     and 0 < floor < room.free_accessible + room.free_standard
 }
 
-// If there's any way at all to share a household among the rooms, only the toilets can keep it out.
+// If there's any way at all to share a household among an open shelter's rooms, only the toilets
+// can keep it out.
 pub proof fn refuses_only_what_cannot_fit(shelter: Shelter, need: Need, shares: [Share]) {
+  require not shelter.is_closed
   require shares.map(share => share.room) == shelter.rooms
   require gives_everyone_a_bed(shares, need, shelter.limits.area_per_person)
   claim if shelter.refusal(need) returns refusal {
@@ -291,8 +300,10 @@ pub proof fn blames_the_toilets_last(shelter: Shelter, need: Need) {
   }
 }
 
-// No household that's larger than `free_places` fits, however it's shared among the rooms.
+// No household that's larger than an open shelter's `free_places` fits, however it's shared among
+// the rooms.
 pub proof fn no_more_fit_than_free_places(shelter: Shelter, need: Need, shares: [Share]) {
+  require not shelter.is_closed
   require shares.map(share => share.room) == shelter.rooms
   require gives_everyone_a_bed(shares, need, shelter.limits.area_per_person)
   require has_toilets_for(shelter, need)
@@ -304,7 +315,7 @@ pub proof fn no_more_fit_than_free_places(shelter: Shelter, need: Need, shares: 
 
 // A household of any size up to `free_places` is accepted, if it needs the right kinds of bed.
 pub proof fn free_places_can_be_filled(shelter: Shelter, people: Count) {
-  require people <= shelter.free_places()
+  require 1 <= people <= shelter.free_places()
   claim any need: Need {
     need.accessible + need.standard == people and shelter.refusal(need) is none
   }

@@ -1,4 +1,4 @@
-// Managers set up shelters, which every exercise shares.
+// Managers set up, close and reopen shelters, which every exercise shares.
 import error
 import json { Json }
 import sql { Row }
@@ -18,7 +18,7 @@ pub fn add_routes(edit router: http.Router<Bearer>) {
   router.change("PATCH /shelters/:id", change_shelter)
 }
 
-pub data Shelter is Json, Row { id: Id<Shelters>, name: Text, limits: Limits }
+pub data Shelter is Json, Row { id: Id<Shelters>, name: Text, limits: Limits, closed: Bool }
 
 pub fn find(edit tx: Tx, id: Int) -> Shelter {
   tx.find<Shelter>(access.shelters(), id) else fail error.not_found("there's no such shelter")
@@ -30,9 +30,9 @@ fn list_shelters(_: SignedIn<Bearer>, paging: Paging) -> Page<Shelter> {
 
 fn show_shelter(_: SignedIn<Bearer>, edit tx: Tx, id: Int) -> Shelter { find(edit tx, id) }
 
-data ShelterFields is Json { name: Name, limits: Limits }
+data NewShelter is Json { name: Name, limits: Limits }
 
-fn add_shelter(manager: Manager, edit tx: Tx, new: ShelterFields) -> Created<Shelter> {
+fn add_shelter(manager: Manager, edit tx: Tx, new: NewShelter) -> Created<Shelter> {
   added = tx.execute_one<Shelter>("""
     insert into {access.shelters_for(manager)} (name, area_per_person, toilets, people_per_toilet)
     values ({new.name}, {new.limits.area_per_person}, {new.limits.toilets},
@@ -42,6 +42,8 @@ fn add_shelter(manager: Manager, edit tx: Tx, new: ShelterFields) -> Created<She
   Created(added else fail name_taken())
 }
 
+data ShelterFields is Json { name: Name, limits: Limits, closed: Bool }
+
 // The database refuses limits that are too low for those who have places.
 fn change_shelter(
   manager: Manager,
@@ -50,13 +52,18 @@ fn change_shelter(
   patch: http.Patch<ShelterFields>,
 ) -> Shelter {
   before = find(edit tx, id)
-  wanted = patch.applied_to(ShelterFields { name: before.name, limits: before.limits })
+  wanted = patch.applied_to(ShelterFields {
+    name: before.name,
+    limits: before.limits,
+    closed: before.closed,
+  })
+
   namesake =
     tx.one<Int>("select id from {access.shelters()} where name = {wanted.name} and id <> {id}")
   if namesake is not none { fail name_taken() }
 
   endings.expire_lapsed(edit tx, :in_shelter(id))
-  after = Shelter { id: before.id, name: wanted.name, limits: wanted.limits }
+  after = Shelter { id: before.id, name: wanted.name, limits: wanted.limits, closed: wanted.closed }
   tx.save(access.shelters_for(manager), before, after)
   after
 }

@@ -51,6 +51,7 @@ pub fn of_shelter(edit tx: Tx, shelter: Shelter) -> placement.Shelter {
   placement.Shelter {
     limits: shelter.limits,
     rooms: tx.all<placement.Room>("select * from {rows} order by id"),
+    is_closed: shelter.closed,
   }
 }
 
@@ -63,7 +64,10 @@ pub fn of_every_shelter(edit tx: Tx) -> List<(Shelter, placement.Shelter)> {
 
   tx.all<Shelter>("select * from {access.shelters()} order by id").map(shelter => {
     its_rooms = rooms.swap_remove(shelter.id) else []  // A new shelter has none.
-    (copy shelter, placement.Shelter { limits: shelter.limits, rooms: its_rooms })
+    (
+      copy shelter,
+      placement.Shelter { limits: shelter.limits, rooms: its_rooms, is_closed: shelter.closed },
+    )
   })
 }
 

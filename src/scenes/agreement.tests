@@ -97,6 +97,7 @@ type Action =
   | set_floor(RoomId, Floor)
   | add_bed(RoomId, Bool)
   | remove_bed(BedId)
+  | set_closed(ShelterId, Bool)
 
 fn recent_id(model: Model, back: Recent) -> Int {
   model.bookings.get(model.bookings.size - back)?.id else 999
@@ -150,6 +151,10 @@ fn act(desk: Desk, edit model: Model, action: Action) -> Text {
       (desk.manager.post("/rooms/{room}/beds", body), model.add_bed(room, is_accessible))
     }
     :remove_bed(id) => (desk.manager.delete("/beds/{id}"), model.remove_bed(id))
+    :set_closed(id, closed) => (
+      desk.set_closed(id, closed),
+      model.change_limits(changed => changed.shelters[id - 1].is_closed = closed),
+    )
   }
 
   expect outcome(reply) == expected
@@ -283,6 +288,9 @@ const tour: List<(Action, Text)> = [
   (:set_spacing(1, :wide), "200"),
   (:release(1), "released"),
   (:correct(4, :large_family), "200"),
+  (:set_closed(2, true), "200"),
+  (:hold(4, 2), "shelter_closed"),
+  (:set_closed(2, false), "200"),
   (:hold(4, 2), "held"),  // It has to be split.
 ]
 

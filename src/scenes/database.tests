@@ -231,3 +231,10 @@ test "the rules about clocks and exercises can be added to a database that's in 
     expect_refused("no_live_reservation", ["update exercise set ended_at = now() where id = 1"])
   })
 }
+
+test "the database lets nobody be held in a closed shelter" {
+  with_rows(() => {
+    expect refusal_of(["update shelter set closed = true where id = 1"]) is none
+    expect_refused("closed_shelter", [hold(3), place(3, member: 5, room: 2, bed: 5)])
+  })
+}

@@ -106,6 +106,14 @@ pub fn Desk.add_hall(self, name: Str, accessible: Int, standard: Int) -> Int {
   shelter
 }
 
+pub fn Desk.set_closed(self, shelter: Int, closed: Bool) -> Reply {
+  @manager.patch("/shelters/{shelter}", json.object().put("closed", closed).finish())
+}
+
+pub fn Desk.occupants(self, shelter: Int) -> Int {
+  @observer.get("/shelters/{shelter}/occupancy").int_at("occupants")
+}
+
 pub fn hold(client: TestClient, household: Int, shelter: Int) -> Reply {
   body = json.object().put("household_id", household).put("shelter_id", shelter).finish()
   client.post("/reservations", body)

@@ -3,7 +3,13 @@
 // of those that have the fewest drawbacks.
 
 // Ids count from 1, in the order of the model's lists. An area is in hundredths of a square meter.
-pub data Shelter { area_per_person: Int, toilets: Int, people_per_toilet: Int }
+pub data Shelter {
+  area_per_person: Int,
+  toilets: Int,
+  people_per_toilet: Int,
+  is_closed: Bool = false,
+}
+
 pub data Room { shelter: Int, floor_area: Int }
 pub data Bed { id: Int, room: Int, is_accessible: Bool }
 pub data Exercise { hold_minutes: Int, has_ended: Bool = false }
@@ -54,6 +60,7 @@ fn Model.allows(self, used: [Bed]) -> Bool { @has_floor_for(used) and @has_toile
 
 // How many more people could be let in, one at a time, once `arriving` are taken too.
 pub fn Model.free_places(self, shelter: Int, arriving: [Bed] = []) -> Int {
+  if @shelters[shelter - 1].is_closed { return 0 }
   var used = @taken() + arriving, people = 0
   for bed in @free_beds(shelter) {
     if not used.has(bed) and @allows(used + [bed]) {
@@ -90,6 +97,7 @@ pub type Fit = beds(List<List<Bed>>) | refused(Text)
 
 pub fn Model.fit(self, household: Int, shelter: Int) -> Fit {
   Household { exercise: _, accessible, standard } = @households[household - 1]
+  if @shelters[shelter - 1].is_closed { return :refused("shelter_closed") }
   free = @free_beds(shelter)
   if free.count(bed => bed.is_accessible) < accessible {
     return :refused("too_few_accessible_beds")

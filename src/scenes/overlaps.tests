@@ -38,10 +38,6 @@ fn column(reply: Reply, list: Str, field: Str) -> List<Text> {
   List.filled_by(reply.int_at("{list}.size"), at => reply.json_at("{list}.{at}.{field}"))
 }
 
-fn occupants(desk: Desk, shelter: Int) -> Int {
-  desk.observer.get("/shelters/{shelter}/occupancy").int_at("occupants")
-}
-
 test "a hold that races a correction places the members that the household ends up with" {
   set_time_limit(120s)
   with_desk(desk => {
@@ -54,7 +50,7 @@ test "a hold that races a correction places the members that the household ends 
       expect column(held, "places", "member_id") == column(now, "members", "id")
       expect column(held, "places", "is_accessible")
         == column(now, "members", "needs_accessible_bed")
-      "{outcome(corrected)}, {outcome(held)} for {occupants(desk, hall)}"
+      "{outcome(corrected)}, {outcome(held)} for {desk.occupants(hall)}"
     })
 
     expect seen == ["200, held for 3", "already_placed, held for 2"]
@@ -75,7 +71,7 @@ test "a hold that races the removal of a bed never gets a bed that's gone" {
       left = column(desk.observer.get(beds_path), "items", "id")
       expect left.has("{bed}") == (removed.status() != 204)
       if held.status() == 201 { expect column(held, "places", "bed_id") == left[..2] }
-      "{outcome(removed)}, {outcome(held)} for {occupants(desk, school)}"
+      "{outcome(removed)}, {outcome(held)} for {desk.occupants(school)}"
     })
 
     if_removed = if spare == 1 { "204, held for 2" } else { "204, too_few_standard_beds for 0" }
@@ -96,7 +92,7 @@ test "a hold that races a cut in a room's floor never leaves the room overfull" 
       )
 
       area = desk.observer.get("/shelters/{school}/rooms").json_at("items.0.floor_area")
-      "{outcome(cut)}, {outcome(held)} for {occupants(desk, school)} on {area}"
+      "{outcome(cut)}, {outcome(held)} for {desk.occupants(school)} on {area}"
     })
 
     expect seen == ["200, too_little_floor_space for 0 on 6.99", "409, held for 2 on 7.00"]
@@ -107,7 +103,7 @@ test "a hold that races a cut in a room's floor never leaves the room overfull" 
 fn aftermath(desk: Desk, id: Int) -> Text {
   shown = desk.observer.get("/reservations/{id}")
   arrival = if shown.contains("confirmed_at") { "arrived" } else { "absent" }
-  "{arrival} and {outcome(shown)}, leaving {occupants(desk, shown.int_at("shelter_id"))}"
+  "{arrival} and {outcome(shown)}, leaving {desk.occupants(shown.int_at("shelter_id"))}"
 }
 
 test "a confirmation that races a release doesn't outlast it" {
