@@ -21,13 +21,19 @@ pub data Limits is Json, Row {
 }
 
 // A room as it is now. `occupants` counts holds and confirmed places together.
-pub data Room is Json, Row {
+pub data Room {
   id: Int,
   floor_area: Area,
   occupants: Count,
   free_accessible: Count,
   free_standard: Count,
+  // When a household is placed again, its beds count as free. These are the ones in this room that
+  // its members could keep.
+  own: Need = Need { accessible: 0, standard: 0 },
 }
+
+pub Room is Json { skip own }
+pub Room is Row { skip own }
 
 pub data Shelter { limits: Limits, rooms: List<Room>, is_closed: Bool = false }
 
@@ -217,11 +223,12 @@ spec fn has_toilets_for(shelter: Shelter, need: Need) -> Bool {
   people <= shelter.limits.toilets * shelter.limits.people_per_toilet
 }
 
-// Fewer rooms come first, then fewer members who need an accessible bed and are alone, and then
-// fewer rooms where an accessible bed could be blocked.
+// Fewer rooms come first, then fewer members who need an accessible bed and are alone, then more
+// who keep their beds, and then fewer rooms where an accessible bed could be blocked.
 spec fn is_better(a: [Share], b: [Share], need: Need, area_per_person: Area) -> Bool {
   if rooms_in(a) != rooms_in(b) { return rooms_in(a) < rooms_in(b) }
   if alone_in(a) != alone_in(b) { return alone_in(a) < alone_in(b) }
+  if staying_in(a) != staying_in(b) { return staying_in(a) > staying_in(b) }
   need.accessible == 0 and tight_in(a, area_per_person) < tight_in(b, area_per_person)
 }
 
@@ -231,6 +238,13 @@ spec fn rooms_in(shares: [Share]) -> Int {
 
 spec fn alone_in(shares: [Share]) -> Int {
   shares.count(share => share.accessible == 1 and share.standard == 0)
+}
+
+spec fn staying_in(shares: [Share]) -> Int {
+  shares.sum(
+    share => min(share.accessible, share.room.own.accessible)
+      + min(share.standard, share.room.own.standard)
+  )
 }
 
 spec fn tight_in(shares: [Share], area_per_person: Area) -> Int {

@@ -177,6 +177,50 @@ test "a household gets the fewest rooms, then the fewest alone, and then the few
   }
 }
 
+// `own` has the beds of each kind that the household could keep in each room.
+test "a household that's placed again keeps the most beds, after rooms and those alone" (
+  vacancies: [Vacancy; 4],
+  own: [(Beds, Beds); 4],
+  people: People,
+) {
+  var rooms = rooms_with(vacancies)
+  for id, (accessible, standard) in own {
+    rooms[id].own =
+      needing(min(accessible, vacancies[id].accessible), min(standard, vacancies[id].standard))
+  }
+
+  for accessible in 0..=people {
+    all = ways(vacancies, accessible, people - accessible)
+    fewest = all.map(way => drawbacks_of_change(way, vacancies, rooms)).min() else continue
+    given = rooms_used(copy rooms, needing(accessible, people - accessible))
+    expect all.has(given.sorted())
+    expect drawbacks_of_change(given, vacancies, rooms) == fewest
+  }
+}
+
+fn drawbacks_of_change(
+  way: [(Int, Int, Int)],
+  vacancies: [Vacancy],
+  rooms: [Room],
+) -> (Int, Int, Int, Int) {
+  (used, alone, tight) = drawbacks(way, vacancies)
+  displaced = rooms.sum(room => {
+    (_, a, s) = way.first_where(((id, _, _)) => id == room.id) else (room.id, 0, 0)
+    max(room.own.accessible - a, 0) + max(room.own.standard - s, 0)
+  })
+
+  (used, alone, displaced, tight)
+}
+
+test "all 20 change bed to save a room, and two so that one isn't alone" {
+  halves = [1, 2].map(id => Room { ..room(id, 100, 0, 10), own: needing(0, 10) })
+  expect rooms_used(halves + [room(3, 70, 1, 20)], needing(0, 20)) == [(3, 0, 20)]
+
+  hall = Room { ..room(1, 100, 0, 19), own: needing(0, 19) }
+  ward = Room { ..room(2, 100, 1, 0), own: needing(1, 0) }
+  expect rooms_used([hall, ward, room(3, 100, 1, 1)], needing(1, 19)) == [(1, 0, 18), (3, 1, 1)]
+}
+
 test "a household that fits in one room gets the smallest, and avoids a tight one if it should" (
   vacancies: [Vacancy; 6],
   accessible: Few,

@@ -5,27 +5,40 @@ part of placement
 // The largest household that's searched. The work for a room grows with its fourth power.
 const max_searched = 20
 
-// Each room that's used has a cost, which is one more if it has a drawback. So an extra room costs
-// more than all the drawbacks that a household can have.
-const room_cost = max_searched + 1
-const impossible = max_searched * (room_cost + 1) + 1
+// Each room that's used has a cost, which a drawback adds to, and each bed that's kept takes from.
+// One of those two counts for `major` and the other for 1. So an extra room outweighs all else that
+// a household can have, and the major one outweighs all of the other.
+const major = max_searched + 1
+const room_cost = major * major
+const impossible = max_searched * (room_cost + major) + 1
 
 // The least that each part of a household costs in some rooms. It's indexed by how many need
 // accessible beds, and then by how many need standard ones.
 type Costs = [[u16; max_searched + 1]; max_searched + 1]
 
 // What one room offers a particular household.
-data Offer { space: Space, may_block_access: Bool }
+data Offer { space: Space, own: Need, needs_access: Bool, may_block_access: Bool }
 
 fn Room.offer(self, need: Need, area: Area) -> Offer {
-  Offer { space: @space(area), may_block_access: @may_block_access(need, area) }
+  Offer {
+    space: @space(area),
+    own: @own,
+    needs_access: need.accessible > 0,
+    may_block_access: @may_block_access(need, area),
+  }
 }
 
-// No room has both drawbacks, since only a household that needs no accessible bed may block one.
+// No household has both drawbacks, since only one that needs no accessible bed may block one.
+// Keeping a bed matters less than leaving someone alone, and more than blocking.
 fn Offer.cost(self, here: Need) -> Int {
   if here.people() == 0 { return 0 }
-  is_alone = here.accessible == 1 and here.standard == 0
-  if is_alone or @may_block_access { room_cost + 1 } else { room_cost }
+  kept = min(here.accessible, @own.accessible) + min(here.standard, @own.standard)
+  if @needs_access {
+    is_alone = here.accessible == 1 and here.standard == 0
+    room_cost - kept + if is_alone { major } else { 0 }
+  } else {
+    room_cost - kept * major + if @may_block_access { 1 } else { 0 }
+  }
 }
 
 // Of the ways that cost least, this returns the one that puts the most in the earliest rooms.
@@ -118,10 +131,15 @@ fn Offer.added_to(self, later: Costs, need: Need) -> Costs {
         }
       }
 
-      // Nothing beats one room with no drawback, so there's no need to look.
+      // Only keeping a bed beats one room with no drawback, so there may be no need to look.
       known = later[accessible][standard]
       part = Need { accessible, standard }
-      cost = if known <= room_cost { Int(known) } else { @cheapest(part, later).1 }
+      cost = if known <= room_cost and @own.people() == 0 {
+        Int(known)
+      } else {
+        @cheapest(part, later).1
+      }
+
       costs[accessible][standard] = u16(cost)
     }
   }

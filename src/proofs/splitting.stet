@@ -80,7 +80,7 @@ proof fn what_fits_is_possible(
 ) {
   require are_least_costs(costs, rooms, need, area), 0 <= at <= rooms.size
   require is_part(part, need), have_space(rooms[at..], part, area)
-  claim costs[at][part.accessible][part.standard] <= part.people() * (room_cost + 1)
+  claim costs[at][part.accessible][part.standard] <= part.people() * (room_cost + major)
   decreases rooms.size - at
 
   if at < rooms.size {
@@ -138,13 +138,23 @@ proof fn nothing_costs_less(
   }
 }
 
-// A cost counts the rooms and the drawbacks that `is_better` compares.
+// A cost counts the rooms, the drawbacks and the kept beds that `is_better` compares.
 proof fn cost_counts_drawbacks(shares: [Share], need: Need, area: Area) {
   require every share in shares { fits_its_room(share, area) }
   require shares.sum(share => share.accessible) <= need.accessible
 
   spec drawbacks = if need.accessible == 0 { tight_in(shares, area) } else { alone_in(shares) }
-  claim total_cost(shares, need, area) == rooms_in(shares) * room_cost + drawbacks
+  claim total_cost(shares, need, area)
+    == rooms_in(shares) * room_cost
+      + if need.accessible == 0 {
+        drawbacks - staying_in(shares) * major
+      } else {
+        drawbacks * major - staying_in(shares)
+      }
+
+  claim 0
+    <= staying_in(shares)
+    <= shares.sum(share => share.accessible) + shares.sum(share => share.standard)
   claim drawbacks <= rooms_in(shares)
   claim rooms_in(shares)
     <= shares.sum(share => share.accessible) + shares.sum(share => share.standard)
