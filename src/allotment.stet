@@ -7,8 +7,9 @@ import ./vacancies { FreeBed }
 pub data Place { member: Member, bed: FreeBed }
 pub type Allotment = placed(List<Place>) | refused(Refusal)
 
-// Saves nothing. `shelter` has to have been read in the same transaction.
-pub fn allot(edit tx: Tx, household: Household, shelter: Shelter) -> Allotment {
+// Saves nothing. `shelter` has to have been read in the same transaction. `own` is the places that
+// members have just given up there, and keep if their room still has a share for them.
+pub fn allot(edit tx: Tx, household: Household, shelter: Shelter, own: [Place]) -> Allotment {
   claim if succeeds and result is :refused(reason) {
     shelter.refusal(household.need()) == some(reason)
   }
@@ -35,9 +36,11 @@ pub fn allot(edit tx: Tx, household: Household, shelter: Shelter) -> Allotment {
     :refused(reason) => return :refused(reason)
   }
 
-  accessible = read_beds(edit tx, shares, is_accessible: true)
-  standard = read_beds(edit tx, shares, is_accessible: false)
-  places = pair(household.members, accessible, standard)
+  own_beds = own.map(place => place.bed)
+  accessible = read_beds(edit tx, shares, own_beds, is_accessible: true)
+  standard = read_beds(edit tx, shares, own_beds, is_accessible: false)
+  var places = pair(household.members, accessible, standard)
+  give_back(edit places, own)
 
   // Sorting the rooms and pairing the beds only reorder them.
   proof permutation_distinct(shares.map(share => share.room), shelter.rooms, room => room.id)
@@ -57,7 +60,7 @@ pub fn allot(edit tx: Tx, household: Household, shelter: Shelter) -> Allotment {
 }
 
 // Reads as many free beds of one kind from each room as its share counts.
-fn read_beds(edit tx: Tx, shares: [Share], is_accessible: Bool) -> List<FreeBed> {
+fn read_beds(edit tx: Tx, shares: [Share], own: [FreeBed], is_accessible: Bool) -> List<FreeBed> {
   claim if succeeds {
     result.size == shares.sum(share => share.beds(is_accessible))
       and every bed in result { bed.is_accessible == is_accessible }
@@ -86,7 +89,7 @@ fn read_beds(edit tx: Tx, shares: [Share], is_accessible: Bool) -> List<FreeBed>
     }
 
     beds.append(
-      vacancies.free_beds(edit tx, share.room.id, is_accessible, share.beds(is_accessible))
+      vacancies.free_beds(edit tx, share.room.id, is_accessible, share.beds(is_accessible), own)
     )
   }
 
@@ -125,6 +128,25 @@ fn pair(members: [Member], accessible: [FreeBed], standard: [FreeBed]) -> List<P
   }
 
   places
+}
+
+// A member whose own bed went to another of the household swaps with them.
+fn give_back(edit places: List<Place>, own: [Place]) {
+  claim places.map(place => place.member) == (old places).map(place => place.member)
+  claim places.map(place => place.bed.is_accessible)
+    == (old places).map(place => place.bed.is_accessible)
+  claim is_permutation(places.map(place => place.bed), (old places).map(place => place.bed))
+
+  for kept in own {
+    taker = places.find_where(place => place.bed == kept.bed) else continue
+    owner = places.find_where(
+      place => place.member.id == kept.member.id
+        and place.bed.is_accessible == kept.bed.is_accessible
+    ) else continue
+
+    places[taker].bed = places[owner].bed
+    places[owner].bed = kept.bed
+  }
 }
 
 // ## What the claims mean

@@ -12,7 +12,8 @@ import ./access { Bearer, Coordinator, Members }
 import ./allotment { Place }
 import ./endings
 import ./exercises
-import ./households
+import ./households { Household }
+import ./placement
 import ./reservations { Reservation, WithPlaces }
 import ./shelters
 import ./vacancies
@@ -40,11 +41,7 @@ fn hold(coordinator: Coordinator, edit tx: Tx, new: NewHold) -> http.Noted<db.No
   endings.expire_lapsed(edit tx, :of_household(new.household_id))
   endings.expire_lapsed(edit tx, :in_shelter(new.shelter_id))
   vacancy = vacancies.of_shelter(edit tx, shelter)
-  places = match allotment.allot(edit tx, household, vacancy) {
-    :placed(places) => places
-    :refused(reason) =>
-      fail error.conflict("the shelter can't take the whole household", code: "{reason}")
-  }
+  places = allot_or_refuse(edit tx, household, vacancy)
 
   reservation = row.required(tx.execute_one<Reservation>("""
     insert into {access.reservations_for(coordinator)}
@@ -53,12 +50,34 @@ fn hold(coordinator: Coordinator, edit tx: Tx, new: NewHold) -> http.Noted<db.No
       now() + {Duration.from_seconds(exercise.hold_seconds)})
     returning *
     """))
-  _ = tx.insert_all(access.places_for(coordinator), places.map(place => row_of(place, reservation)))
+  save_places(coordinator, edit tx, reservation, places)
   http.Noted { note: (), reply: reservation.id }
 }
 
 fn show_hold(_: Coordinator, edit tx: Tx, id: Int) -> Created<WithPlaces>? {
   Created(reservations.with_places(edit tx, id))
+}
+
+pub fn allot_or_refuse(
+  edit tx: Tx,
+  household: Household,
+  vacancy: placement.Shelter,
+  own: [Place] = [],
+) -> List<Place> {
+  match allotment.allot(edit tx, household, vacancy, own) {
+    :placed(places) => places
+    :refused(reason) =>
+      fail error.conflict("the shelter can't take the whole household", code: "{reason}")
+  }
+}
+
+pub fn save_places(
+  coordinator: Coordinator,
+  edit tx: Tx,
+  reservation: Reservation,
+  places: [Place],
+) {
+  _ = tx.insert_all(access.places_for(coordinator), places.map(place => row_of(place, reservation)))
 }
 
 data PlaceRow is Row {
@@ -95,11 +114,19 @@ fn confirm(coordinator: Coordinator, edit tx: Tx, id: Int) -> Attempt<WithPlaces
       where id = {id}
       """)
     :confirmed => {}
-    :expired => return :refused(error.conflict("the hold has expired", code: "hold_expired"))
-    :released => fail error.conflict("the reservation was released", code: "already_released")
+    :expired => return :refused(hold_expired())
+    :released => fail already_released()
   }
 
   :passed(reservations.with_places(edit tx, id))
+}
+
+pub fn hold_expired() -> error.Error {
+  error.conflict("the hold has expired", code: "hold_expired")
+}
+
+pub fn already_released() -> error.Error {
+  error.conflict("the reservation was released", code: "already_released")
 }
 
 // For a household that isn't coming, or has left. A reservation that has ended stays as it is.

@@ -64,8 +64,10 @@ fn list_households(
 fn show_household(_: SignedIn<Bearer>, edit tx: Tx, id: Int) -> Household { find(edit tx, id) }
 
 // The need has no default, so that it can't be lost by being left out.
-data NewMember is Json { name: Name, needs_accessible_bed: Bool }
-type NewMembers = List<NewMember> where 1 <= it.size <= 200
+pub data NewMember is Json { name: Name, needs_accessible_bed: Bool }
+
+pub const max_members = 200
+type NewMembers = List<NewMember> where 1 <= it.size <= max_members
 
 // A reference is used once in an exercise, so two coordinators can't both record one household.
 data NewHousehold is Json { reference: Name, members: NewMembers }
@@ -90,7 +92,7 @@ fn add_household(
 
 data Correction is Json { members: NewMembers }
 
-// A live reservation has a bed for each of the old members, so it has to be released first.
+// A live reservation has a bed for each of the old members, so only moves.stet can change them.
 fn replace_members(coordinator: Coordinator, edit tx: Tx, id: Int, new: Correction) -> Household {
   household = find(edit tx, id)
   _ = exercises.find_running(edit tx, household.exercise_id)
@@ -104,7 +106,7 @@ fn replace_members(coordinator: Coordinator, edit tx: Tx, id: Int, new: Correcti
 
 data MemberRow is Row { household_id: Int, name: Text, needs_accessible_bed: Bool }
 
-fn add_members(coordinator: Coordinator, edit tx: Tx, household_id: Int, members: [NewMember]) {
+pub fn add_members(coordinator: Coordinator, edit tx: Tx, household_id: Int, members: [NewMember]) {
   rows = members.map(member => {
     MemberRow { household_id, name: member.name, needs_accessible_bed: member.needs_accessible_bed }
   })

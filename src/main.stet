@@ -14,6 +14,7 @@ import ./database
 import ./exercises
 import ./holds
 import ./households
+import ./moves
 import ./reservations
 import ./rooms
 import ./shelters
@@ -30,6 +31,7 @@ fn add_routes(edit router: http.Router<Bearer>) {
   rooms.add_routes(edit router)
   households.add_routes(edit router)
   holds.add_routes(edit router)
+  moves.add_routes(edit router)
   reservations.add_routes(edit router)
   suitability.add_routes(edit router)
   vacancies.add_routes(edit router)

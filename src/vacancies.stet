@@ -73,19 +73,28 @@ pub fn of_every_shelter(edit tx: Tx) -> List<(Shelter, placement.Shelter)> {
 
 pub data FreeBed is Row { id: Int, room_id: Int, is_accessible: Bool }
 
-// Returns the lowest-numbered of a room's free beds of one kind. A lapsed hold's beds are only
-// among them once its expiry is recorded.
-pub fn free_beds(edit tx: Tx, room_id: Int, is_accessible: Bool, wanted: Int) -> List<FreeBed> {
+// Returns some of a room's free beds of one kind: first any that are in `own`, and then the
+// lowest-numbered. A lapsed hold's beds are only among them once its expiry is recorded.
+pub fn free_beds(
+  edit tx: Tx,
+  room_id: Int,
+  is_accessible: Bool,
+  wanted: Int,
+  own: [FreeBed],
+) -> List<FreeBed> {
   // A proof can't see what a statement returns, so this is checked on every call.
   claim if succeeds { are_as_asked(result, room_id, is_accessible, wanted) }
 
   if wanted == 0 { return [] }
-  beds = tx.all<FreeBed>("""
+  var beds = own.filter(bed => bed.room_id == room_id and bed.is_accessible == is_accessible)
+  beds.truncate(wanted)
+  kept = beds.map(bed => bed.id)
+  beds.append(tx.all<FreeBed>("""
     select bed.id, bed.room_id, bed.is_accessible from {access.beds()}
-    where bed.room_id = {room_id} and bed.is_accessible = {is_accessible}
+    where bed.room_id = {room_id} and bed.is_accessible = {is_accessible} and bed.id <> all({kept})
       and not exists (select 1 from {access.places()} where place.bed_id = bed.id)
-    order by bed.id limit {wanted}
-    """)
+    order by bed.id limit {wanted - kept.size}
+    """))
   if not are_as_asked(beds, room_id, is_accessible, wanted) {
     panic("the room has the free beds that were counted")
   }
@@ -97,6 +106,6 @@ fn are_as_asked(beds: [FreeBed], room_id: Int, is_accessible: Bool, wanted: Int)
   beds.size == wanted
     and beds.all(bed => bed.room_id == room_id and bed.is_accessible == is_accessible)
     and every i in 0..beds.size {
-      every j in 0..i { beds[j].id < beds[i].id }
+      every j in 0..i { beds[j].id != beds[i].id }
     }
 }

@@ -1,5 +1,5 @@
 import server/scenarios
-import ./desk { Desk, open_desk, outcome, with_desk, with_upgrade }
+import ./desk { Change, Desk, open_desk, outcome, with_desk, with_upgrade }
 
 with scenarios
 
@@ -25,9 +25,10 @@ test "a closed shelter takes nobody new, and those who are there carry on" {
     expect desk.observer.get("/households/{baker}/shelters").text_at("unsuitable.0.reason")
       == "shelter_closed"
     expect desk.confirm(id).json_at("places") == held.json_at("places")
+    expect desk.change(id, Change { add: (0, 1) }).int_at("places.size") == 3
 
     expect desk.set_closed(school, false).json_at("closed") == "false"
-    expect desk.free_places(school) == 3
+    expect desk.free_places(school) == 2
   })
 }
 

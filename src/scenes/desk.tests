@@ -140,6 +140,47 @@ pub fn Desk.release(self, reservation: Int) -> Reply {
   @coordinator.post("/reservations/{reservation}/release", "")
 }
 
+data Update is Json { id: Int, name: Text, needs_accessible_bed: Bool }
+
+// `add` is how many newcomers need each kind of bed, and `update` is a member's id and new need.
+pub data Change {
+  add: (Size, Size) = (0, 0),
+  remove: List<Int> = [],
+  update: List<(Int, Bool)> = [],
+}
+
+pub fn Change.body(self) -> Text {
+  updates = @update.map(((id, needs_accessible_bed)) => Update {
+    id,
+    name: "Updated",
+    needs_accessible_bed,
+  })
+
+  json.object()
+    .put("add", members("Added", @add.0, @add.1))
+    .put("remove", @remove)
+    .put("update", updates)
+    .finish()
+}
+
+pub fn Desk.change(self, reservation: Int, change: Change) -> Reply {
+  @coordinator.post("/reservations/{reservation}/change", change.body())
+}
+
+pub fn Desk.reservation(self, id: Int) -> Reply { @observer.get("/reservations/{id}") }
+
+// The member, the room and the bed's number, for each of a reservation's places.
+pub fn beds_in(reply: Reply) -> List<(Int, Int, Int)> {
+  List.filled_by(
+    reply.int_at("places.size"),
+    at => (
+      reply.int_at("places.{at}.member_id"),
+      reply.int_at("places.{at}.room_id"),
+      reply.int_at("places.{at}.bed_number"),
+    ),
+  )
+}
+
 pub fn Desk.status_of(self, reservation: Int) -> Text {
   @observer.get("/reservations/{reservation}").text_at("status")
 }

@@ -2,7 +2,7 @@
 import server/access_test { Customer }
 import server/request_search
 import server/scenarios
-import ./desk { Desk, add_account, add_exercise, admin, with_server }
+import ./desk { Change, Desk, add_account, add_exercise, admin, with_server }
 
 with scenarios
 
@@ -20,6 +20,15 @@ fn set_up_team(name: Str) -> Customer {
   _ = desk.add_room(hall, "{name} room", 70, accessible: 9, standard: 9)
   _ = desk.confirm(desk.hold(desk.add_household("{name} arrived", 1, 1), hall).int_at("id"))
   _ = desk.hold(desk.add_household("{name} coming", 0, 1), hall)
+  changing = desk.hold(desk.add_household("{name} changing", 0, 4), hall)
+  ids = [0, 1, 2, 3].map(at => changing.int_at("places.{at}.member_id"))
+  change = Change {
+    add: (1, 1),
+    remove: [ids[0], ids[1]],
+    update: [(ids[2], true), (ids[3], false)],
+  }
+
+  expect desk.change(changing.int_at("id"), change).status() == 200
   waiting = desk.add_household("{name} waiting", 0, 1)
   _ = desk.release(desk.hold(waiting, hall).int_at("id"))
 

@@ -9,7 +9,8 @@ fn Write.new(who: Who, method: Str, path: Str, body: Str = `{}`) -> Write {
   Write { who, method, path, body }
 }
 
-const members: Str = `"members":[{"name":"Cy","needs_accessible_bed":false}]`
+const member: Str = `{"name":"Cy","needs_accessible_bed":false}`
+const members: Text = "\"members\":[{member}]"
 const limits: Str = `"limits":{"area_per_person":4,"toilets":1,"people_per_toilet":9}`
 
 // Each of these succeeds after `set_up`.
@@ -30,6 +31,7 @@ pub const all: List<Write> = [
   Write(:coordinator, "POST", "/reservations", `{"household_id":1,"shelter_id":1}`),
   Write(:coordinator, "POST", "/reservations/2/confirm"),
   Write(:coordinator, "POST", "/reservations/2/release"),
+  Write(:coordinator, "POST", "/reservations/2/change", "\{\"add\":[{member}]}"),
 ]
 
 // Household 1's hold on beds 1 and 2 has lapsed, and reservation 2 is held.

@@ -1,0 +1,146 @@
+// Coordinators change a household that has places, without its giving them up. A change is one
+// transaction, so the places that it frees are back as they were if it's then refused.
+import error
+import json { Json }
+import sql { Row }
+import server/db { Tx }
+import server/http { Attempt }
+import server/row_ids { Id }
+import server/verbs { Verbs }
+import ./access { Bearer, Coordinator, Members }
+import ./allotment { Place }
+import ./endings
+import ./fields { Name }
+import ./holds
+import ./households { Household, NewMember, max_members }
+import ./placement { Need }
+import ./reservations { Reservation, WithPlaces }
+import ./shelters
+import ./vacancies { FreeBed }
+
+pub fn add_routes(edit router: http.Router<Bearer>) {
+  // A repeat shows the reservation as it is by then, as a hold's does.
+  router.change_then("POST /reservations/:id/change", change_reservation, show_change)
+}
+
+data Update is Json { id: Id<Members>, name: Name, needs_accessible_bed: Bool }
+
+data Change is Json {
+  add: List<NewMember> = [],
+  remove: List<Id<Members>> = [],
+  update: List<Update> = [],
+}
+
+// `too_late` isn't a failure, so that the expiry is saved, as it is by a late confirmation.
+type Outcome = changed(Int) | too_late
+Outcome is Json
+
+fn change_reservation(
+  coordinator: Coordinator,
+  edit tx: Tx,
+  id: Int,
+  change: Change,
+) -> http.Noted<db.NoNote, Outcome> {
+  endings.expire_lapsed(edit tx, :only(id))
+  reservation = reservations.find(edit tx, id)
+  match reservation.status {
+    :held | :confirmed => {}
+    :expired => return http.Noted { note: (), reply: :too_late }
+    :released => fail holds.already_released()
+  }
+
+  change.check(households.find(edit tx, reservation.household_id))
+  change_members(coordinator, edit tx, reservation.household_id, change)
+  find_beds(coordinator, edit tx, reservation, households.find(edit tx, reservation.household_id))
+  http.Noted { note: (), reply: :changed(id) }
+}
+
+fn show_change(_: Coordinator, edit tx: Tx, outcome: Outcome) -> Attempt<WithPlaces>? {
+  match outcome {
+    :changed(id) => some(:passed(reservations.with_places(edit tx, id)))
+    :too_late => some(:refused(holds.hold_expired()))
+  }
+}
+
+// ## Members
+
+fn Change.check(self, household: Household) {
+  named = @remove + @update.map(member => member.id)
+  if not named.all(id => household.members.any(member => member.id == id)) {
+    fail error.bad_request("a member who is named isn't in the household")
+  }
+
+  if Set.of(named).size < named.size { fail error.bad_request("a member is named twice") }
+  if not 1 <= household.members.size - @remove.size + @add.size <= max_members {
+    fail error.bad_request("a household has 1 to {max_members} members")
+  }
+}
+
+// Those who leave give up their beds, and so do those who now need the other kind.
+fn change_members(coordinator: Coordinator, edit tx: Tx, household_id: Int, change: Change) {
+  (places, members) = (access.places_for(coordinator), access.members_for(coordinator))
+  tx.execute("delete from {places} where member_id = any({change.remove})")
+  tx.execute("delete from {members} where id = any({change.remove})")
+  for member in change.update {
+    tx.execute("""
+      delete from {places}
+      where member_id = {member.id} and is_accessible <> {member.needs_accessible_bed}
+      """)
+    tx.must_change("""
+      update {members} set name = {member.name}, needs_accessible_bed = {member.needs_accessible_bed}
+      where id = {member.id}
+      """)
+  }
+
+  households.add_members(coordinator, edit tx, household_id, change.add)
+}
+
+// ## Beds
+
+// If anyone has no bed, this places the household again in the shelter that it's in.
+fn find_beds(
+  coordinator: Coordinator,
+  edit tx: Tx,
+  reservation: Reservation,
+  household: Household,
+) {
+  own = places_of(edit tx, household)
+  if own.size == household.members.size { return }
+
+  endings.expire_lapsed(edit tx, :in_shelter(reservation.shelter_id))
+  give_up_places(coordinator, edit tx, reservation)
+  var vacancy = vacancy_at_home(edit tx, reservation)
+  for edit room in vacancy.rooms {
+    room.own = Need {
+      accessible: own.count(place => place.bed.room_id == room.id and place.bed.is_accessible),
+      standard: own.count(place => place.bed.room_id == room.id and not place.bed.is_accessible),
+    }
+  }
+
+  places = holds.allot_or_refuse(edit tx, household, vacancy, own)
+  holds.save_places(coordinator, edit tx, reservation, places)
+}
+
+// A shelter is never closed to those who are already there.
+fn vacancy_at_home(edit tx: Tx, reservation: Reservation) -> placement.Shelter {
+  shelter = shelters.find(edit tx, reservation.shelter_id)
+  placement.Shelter { ..vacancies.of_shelter(edit tx, shelter), is_closed: false }
+}
+
+data Taken is Row { member_id: Id<Members>, bed: FreeBed }
+
+// In the order of the members.
+fn places_of(edit tx: Tx, household: Household) -> List<Place> {
+  taken = tx.all<Taken>("""
+    select member_id, bed_id as id, room_id, is_accessible from {access.places()}
+    where member_id = any({household.members.map(member => member.id)})
+    """)
+  household.members.filter_map(member => {
+    found = try taken.first_where(each => each.member_id == member.id)
+    Place { member, bed: found.bed }
+  })
+}
+
+fn give_up_places(coordinator: Coordinator, edit tx: Tx, reservation: Reservation) {
+  tx.execute("delete from {access.places_for(coordinator)} where reservation_id = {reservation.id}")
+}
