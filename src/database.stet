@@ -206,5 +206,42 @@ pub Migrations is db.Schema {
       "reservation",
       "not (select closed from shelter where shelter.id = new.shelter_id)",
     ),
+    // A move updates a reservation that's confirmed, which the two rules that are dropped here
+    // forbade. The next two replace them, and `move_changes_nothing_else` limits what that allows.
+    db_rules.on_update(
+      "reservation_status_only_moves_on",
+      "reservation",
+      """
+        new.expires_at = old.expires_at and (old.status = 'held'
+          or (old.status = 'confirmed' and new.status in ('confirmed', 'released')))
+        """,
+    ),
+    db_rules.on_update(
+      "reservation_keeps_its_true_dates",
+      "reservation",
+      """
+        new.held_at = old.held_at and new.confirmed_at is not distinct from
+          case when old.status = 'held' and new.status = 'confirmed' then now()
+            else old.confirmed_at end
+        """,
+    ),
+    db_rules.on_update(
+      "move_changes_nothing_else",
+      "reservation",
+      """
+        new.id = old.id and new.household_id = old.household_id
+          and (new.shelter_id = old.shelter_id or new.status = old.status)
+        """,
+    ),
+    db_rules.on_update(
+      "no_move_to_a_closed_shelter",
+      "reservation",
+      """
+        new.shelter_id = old.shelter_id
+          or not (select closed from shelter where shelter.id = new.shelter_id)
+        """,
+    ),
+    db_rules.drop("reservation_only_moves_on"),
+    db_rules.drop("reservation_keeps_true_dates"),
   ]
 }

@@ -1,5 +1,5 @@
-// Coordinators change a household that has places, without its giving them up. A change is one
-// transaction, so the places that it frees are back as they were if it's then refused.
+// Coordinators change or move a household that has places, without its giving them up. A change is
+// one transaction, so the places that it frees are back as they were if it's then refused.
 import error
 import json { Json }
 import sql { Row }
@@ -29,6 +29,7 @@ data Change is Json {
   add: List<NewMember> = [],
   remove: List<Id<Members>> = [],
   update: List<Update> = [],
+  shelter_id: Int? = none,
 }
 
 // `too_late` isn't a failure, so that the expiry is saved, as it is by a late confirmation.
@@ -51,7 +52,22 @@ fn change_reservation(
 
   change.check(households.find(edit tx, reservation.household_id))
   change_members(coordinator, edit tx, reservation.household_id, change)
-  find_beds(coordinator, edit tx, reservation, households.find(edit tx, reservation.household_id))
+  household = households.find(edit tx, reservation.household_id)
+  if change.shelter_id is some(shelter_id) and shelter_id != reservation.shelter_id {
+    shelter = shelters.find(edit tx, shelter_id)
+    endings.expire_lapsed(edit tx, :in_shelter(shelter_id))
+    _ = move(
+      coordinator,
+      edit tx,
+      reservation,
+      household,
+      shelter_id,
+      vacancies.of_shelter(edit tx, shelter),
+    )
+  } else {
+    find_beds(coordinator, edit tx, reservation, household)
+  }
+
   http.Noted { note: (), reply: :changed(id) }
 }
 
@@ -96,6 +112,25 @@ fn change_members(coordinator: Coordinator, edit tx: Tx, household_id: Int, chan
 }
 
 // ## Beds
+
+// Moves a whole household to another shelter, whose lapsed holds have to have been recorded, and
+// returns its new places.
+pub fn move(
+  coordinator: Coordinator,
+  edit tx: Tx,
+  reservation: Reservation,
+  household: Household,
+  shelter_id: Int,
+  vacancy: placement.Shelter,
+) -> List<Place> {
+  places = holds.allot_or_refuse(edit tx, household, vacancy)
+  give_up_places(coordinator, edit tx, reservation)
+  tx.must_change("""
+    update {access.reservations_for(coordinator)} set shelter_id = {shelter_id} where id = {reservation.id}
+    """)
+  holds.save_places(coordinator, edit tx, Reservation { ..reservation, shelter_id }, places)
+  places
+}
 
 // If anyone has no bed, this places the household again in the shelter that it's in.
 fn find_beds(

@@ -238,3 +238,45 @@ test "the database lets nobody be held in a closed shelter" {
     expect_refused("closed_shelter", [hold(3), place(3, member: 5, room: 2, bed: 5)])
   })
 }
+
+// Household 3 has reservation 2, which this moves to shelter 2.
+const move: List<Sql> = [
+  "delete from place where reservation_id = 2",
+  "update reservation set shelter_id = 2 where id = 2",
+  "insert into place values (8, 5, 2, 3, 2, 3, false)",
+]
+
+test "the database lets a reservation move whole, to an open shelter, with nothing else changed" {
+  with_rows(() => {
+    confirmation: Sql =
+      "update reservation set status = 'confirmed', confirmed_at = now() where id = 2"
+    expect refusal_of([hold(3), place(3, member: 5, room: 2, bed: 5)]) is none
+    expect_refused("nothing_else", [
+      copy move[0],
+      "update reservation set shelter_id = 2, status = 'released' where id = 2",
+    ])
+    expect refusal_of([copy confirmation]) is none
+
+    move_clock(1m)
+    expect_refused("place_of_reservation", move[1..2])
+    expect_refused("placed_whole", move[..2])
+    expect_refused("closed_shelter", ["update shelter set closed = true"] + move)
+    expect_refused("true_dates", move + [confirmation])
+    expect_refused("moves_on", move + ["update reservation set status = 'held' where id = 2"])
+    expect_refused("nothing_else", [
+      copy move[0],
+      "delete from member where id = 4",
+      "update reservation set household_id = 2 where id = 2",
+      place(2, member: 3, room: 2, bed: 5),
+    ])
+    expect refusal_of(move) is none
+  })
+}
+
+test "the database doesn't let a hold move once it has lapsed" {
+  with_rows(() => {
+    expect refusal_of([hold(3), place(3, member: 5, room: 2, bed: 5)]) is none
+    move_clock(10m)
+    expect_refused("by_the_clock", move)
+  })
+}

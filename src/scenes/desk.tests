@@ -147,6 +147,7 @@ pub data Change {
   add: (Size, Size) = (0, 0),
   remove: List<Int> = [],
   update: List<(Int, Bool)> = [],
+  shelter_id: Int? = none,
 }
 
 pub fn Change.body(self) -> Text {
@@ -160,6 +161,7 @@ pub fn Change.body(self) -> Text {
     .put("add", members("Added", @add.0, @add.1))
     .put("remove", @remove)
     .put("update", updates)
+    .put("shelter_id", @shelter_id)
     .finish()
 }
 

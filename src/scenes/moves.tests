@@ -79,6 +79,50 @@ test "a member gives up their floor to a newcomer who needs the accessible bed" 
   })
 }
 
+test "a hold moves with its deadline, and stays where it is if it's refused" {
+  with_desk(desk => {
+    [a, b, c] = ["A", "B", "C"].map(name => desk.add_hall(name, 0, 4)) else panic("there are three")
+    _ = desk.manager.patch("/shelters/{c}", `{"limits":{"toilets":1,"people_per_toilet":2}}`)
+    id = desk.hold_new("Abbott", 0, 2, a)
+    deadline = desk.reservation(id).text_at("expires_at")
+    move_clock(5m)
+
+    moved = desk.change(id, Change { shelter_id: b })
+    expect moved.int_at("id") == id and moved.int_at("shelter_id") == b and outcome(moved) == "held"
+    expect moved.text_at("expires_at") == deadline and beds_in(moved) == [(1, 2, 1), (2, 2, 2)]
+    expect desk.occupants(a) == 0
+
+    expect outcome(desk.change(id, Change { add: (0, 1), shelter_id: c })) == "too_few_toilets"
+    expect desk.change(id, Change { shelter_id: 999 }).status() == 404
+    expect desk.reservation(id).body == moved.body
+    expect desk.observer.get("/households/1").int_at("members.size") == 2
+
+    move_clock(5m)
+    expect desk.occupants(b) == 0
+    expect outcome(desk.change(id, Change { shelter_id: a })) == "hold_expired"
+  })
+}
+
+test "a confirmed household moves out of a closed shelter, into a lapsed hold's beds, and not back" {
+  with_desk(desk => {
+    (school, church) = (desk.add_hall("School", 0, 3), desk.add_hall("Church", 0, 2))
+    id = desk.hold_new("Abbott", 0, 3, school)
+    confirmed_at = desk.confirm(id).text_at("confirmed_at")
+    _ = desk.hold_new("Late", 0, 2, church)
+    _ = desk.set_closed(school, true)
+    move_clock(1h)
+
+    stayed = desk.change(id, Change { remove: [1], shelter_id: school })
+    expect beds_in(stayed) == [(2, 1, 2), (3, 1, 3)]
+
+    moved = desk.change(id, Change { shelter_id: church })
+    expect outcome(moved) == "confirmed" and moved.text_at("confirmed_at") == confirmed_at
+    expect beds_in(moved) == [(2, 2, 1), (3, 2, 2)]
+    expect outcome(desk.change(id, Change { shelter_id: school })) == "shelter_closed"
+    expect outcome(desk.release(id)) == "released"
+  })
+}
+
 test "a change names each member once, and leaves 1 to 200 of them" {
   with_desk(desk => {
     school = desk.add_shelter("School", toilets: 100)

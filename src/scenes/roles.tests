@@ -10,7 +10,8 @@ const managers_routes: Str = "/exercises /exercises/:id/end /shelters/* /rooms/*
 const coordinators_routes: Str = "/exercises/:id/households /households/* /reservations/*"
 
 // Everyone works at one desk, so a "customer" is just a team with one person in each role.
-fn set_up_team(name: Str) -> Customer {
+// The search can't replay a change that names members, since their ids are in a list.
+fn set_up_team(name: Str, names_members: Bool) -> Customer {
   manager = add_account("{name} manager", "manager")
   coordinator = add_account("{name} coordinator", "coordinator")
   observer = add_account("{name} observer", "observer")
@@ -19,16 +20,15 @@ fn set_up_team(name: Str) -> Customer {
   hall = desk.add_shelter("{name} hall", toilets: 4)
   _ = desk.add_room(hall, "{name} room", 70, accessible: 9, standard: 9)
   _ = desk.confirm(desk.hold(desk.add_household("{name} arrived", 1, 1), hall).int_at("id"))
-  _ = desk.hold(desk.add_household("{name} coming", 0, 1), hall)
-  changing = desk.hold(desk.add_household("{name} changing", 0, 4), hall)
-  ids = [0, 1, 2, 3].map(at => changing.int_at("places.{at}.member_id"))
-  change = Change {
-    add: (1, 1),
-    remove: [ids[0], ids[1]],
-    update: [(ids[2], true), (ids[3], false)],
+  coming = desk.hold(desk.add_household("{name} coming", 0, 1), hall).int_at("id")
+  _ = desk.change(coming, Change { add: (0, 1), shelter_id: hall })
+  if names_members {
+    changing = desk.hold(desk.add_household("{name} changing", 0, 4), hall)
+    ids = [0, 1, 2, 3].map(at => changing.int_at("places.{at}.member_id"))
+    change = Change { remove: [ids[0], ids[1]], update: [(ids[2], true), (ids[3], false)] }
+    expect desk.change(changing.int_at("id"), change).status() == 200
   }
 
-  expect desk.change(changing.int_at("id"), change).status() == 200
   waiting = desk.add_household("{name} waiting", 0, 1)
   _ = desk.release(desk.hold(waiting, hall).int_at("id"))
 
@@ -47,10 +47,15 @@ fn set_up_team(name: Str) -> Customer {
 
 test "each role is refused every write that isn't its job" {
   set_time_limit(5m)
-  access_test.run(with_server, set_up_team, [:shared("/*")])
+  access_test.run(with_server, name => set_up_team(name, names_members: true), [:shared("/*")])
 }
 
 test "no sequence of requests gets a 500" (seed: request_search.Seed) {
   set_time_limit(5m)
-  request_search.run(with_server, seed, set_up_team, requests: 300)
+  request_search.run(
+    with_server,
+    seed,
+    name => set_up_team(name, names_members: false),
+    requests: 300,
+  )
 }
