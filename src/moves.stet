@@ -8,12 +8,12 @@ import server/http { Attempt }
 import server/row_ids { Id }
 import server/verbs { Verbs }
 import ./access { Bearer, Coordinator, Members }
-import ./allotment { Place }
+import ./allotment { Allotment, Place }
 import ./endings
 import ./fields { Name }
 import ./holds
 import ./households { Household, NewMember, max_members }
-import ./placement { Need }
+import ./placement { Need, Room }
 import ./reservations { Reservation, WithPlaces }
 import ./shelters
 import ./vacancies { FreeBed }
@@ -50,7 +50,9 @@ fn change_reservation(
     :released => fail holds.already_released()
   }
 
-  change.check(households.find(edit tx, reservation.household_id))
+  before = households.find(edit tx, reservation.household_id)
+  change.check(before)
+  present_rooms = places_of(edit tx, before).map(place => place.bed.room_id)
   change_members(coordinator, edit tx, reservation.household_id, change)
   household = households.find(edit tx, reservation.household_id)
   if change.shelter_id is some(shelter_id) and shelter_id != reservation.shelter_id {
@@ -65,7 +67,7 @@ fn change_reservation(
       vacancies.of_shelter(edit tx, shelter),
     )
   } else {
-    find_beds(coordinator, edit tx, reservation, household)
+    find_beds(coordinator, edit tx, reservation, household, present_rooms)
   }
 
   http.Noted { note: (), reply: :changed(id) }
@@ -138,11 +140,21 @@ fn find_beds(
   edit tx: Tx,
   reservation: Reservation,
   household: Household,
+  present_rooms: [Int],
 ) {
   own = places_of(edit tx, household)
   if own.size == household.members.size { return }
 
   endings.expire_lapsed(edit tx, :in_shelter(reservation.shelter_id))
+  if household.members.size > placement.max_searched {
+    waiting = household.members.filter(member => not own.any(place => place.member.id == member.id))
+    vacancy = vacancy_at_home(edit tx, reservation)
+    if fit_in(edit tx, Household { ..household, members: waiting }, vacancy, present_rooms)
+        is :placed(places) {
+      return holds.save_places(coordinator, edit tx, reservation, places)
+    }
+  }
+
   give_up_places(coordinator, edit tx, reservation)
   var vacancy = vacancy_at_home(edit tx, reservation)
   for edit room in vacancy.rooms {
@@ -154,6 +166,28 @@ fn find_beds(
 
   places = holds.allot_or_refuse(edit tx, household, vacancy, own)
   holds.save_places(coordinator, edit tx, reservation, places)
+}
+
+// A household that's too large to search keeps its beds, if those waiting fit around them. They
+// try its present rooms first, and then the whole shelter.
+fn fit_in(
+  edit tx: Tx,
+  waiting: Household,
+  vacancy: placement.Shelter,
+  present_rooms: [Int],
+) -> Allotment {
+  nearby = vacancy.rooms.map(room => {
+    if present_rooms.has(room.id) {
+      room
+    } else {
+      Room { ..room, free_accessible: 0, free_standard: 0 }
+    }
+  })
+
+  match allotment.allot(edit tx, waiting, placement.Shelter { ..vacancy, rooms: nearby }, []) {
+    :placed(places) => :placed(places)
+    :refused(_) => allotment.allot(edit tx, waiting, vacancy, [])
+  }
 }
 
 // A shelter is never closed to those who are already there.

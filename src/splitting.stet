@@ -3,7 +3,7 @@
 part of placement
 
 // The largest household that's searched. The work for a room grows with its fourth power.
-const max_searched = 20
+pub const max_searched = 20
 
 // Each room that's used has a cost, which a drawback adds to, and each bed that's kept takes from.
 // One of those two counts for `major` and the other for 1. So an extra room outweighs all else that
