@@ -1,9 +1,10 @@
 // Takes the same steps on the server and on the plain model, and compares all that each then shows.
 import json { Json }
 import server/scenarios { Reply, move_clock }
+import server/test_db
 import ../placement { SquareMeters }
-import ./desk { Desk, outcome, with_desk }
-import ./model as plain { Exercise, Household, Model, Room, Shelter }
+import ./desk { Change, Desk, outcome, with_desk }
+import ./model as plain { Exercise, Household, Member, Model, Room, Shelter }
 
 with scenarios
 
@@ -25,7 +26,10 @@ fn set_up(desk: Desk) -> Model {
     ],
     exercises: [10, 5, 15].map(hold_minutes => Exercise { hold_minutes }),
     households: [(1, 0, 1), (2, 1, 0), (3, 0, 2), (1, 1, 2), (2, 0, 3), (3, 2, 1), (1, 1, 1)].map(
-      ((exercise, accessible, standard)) => Household { exercise, accessible, standard }
+      ((exercise, accessible, standard)) => Household {
+        exercise,
+        needs: plain.needs_of(accessible, standard),
+      }
     ),
   }
 
@@ -45,7 +49,8 @@ fn set_up(desk: Desk) -> Model {
 
   for at, household in model.households {
     at_exercise = Desk { ..copy desk, exercise: household.exercise }
-    _ = at_exercise.add_household("Household {at}", household.accessible, household.standard)
+    accessible = household.needs.count(need => need)
+    _ = at_exercise.add_household("Household {at}", accessible, household.needs.size - accessible)
   }
 
   model
@@ -85,10 +90,18 @@ table Spacing | hundredths: Int {
   wide        | 700
 }
 
+// What happens to one of a household's first members.
+type Fate = stays | leaves | is_renamed | needs_the_other_kind
+type One = Int where 0 <= it <= 1
+
+data Edit { fates: [Fate; 2] = [:stays, :stays], accessible: One = 0, standard: Few = 0 }
+
 type Action =
   | hold(HouseholdId, ShelterId)
   | confirm(Recent)
   | release(Recent)
+  | change(Recent, Edit)
+  | move(Recent, Edit, ShelterId)
   | five_minutes_pass
   | correct(HouseholdId, Members)
   | end_exercise(ExerciseId)
@@ -108,10 +121,8 @@ fn act(desk: Desk, edit model: Model, action: Action) -> Text {
   (reply, expected) = match action {
     :hold(household, shelter) => {
       held = desk.hold(household, shelter)
-      places = if held.status() == 201 { held.int_at("places.size") } else { 0 }
-      beds = List.filled_by(places, at => held.int_at("places.{at}.bed_id"))
       id = if held.status() == 201 { held.int_at("id") } else { 0 }
-      (held, model.hold(household, shelter, id, beds))
+      (held, model.hold(household, shelter, id, in_places(held, "bed_id")))
     }
     :confirm(back) => {
       id = recent_id(model, back)
@@ -121,6 +132,8 @@ fn act(desk: Desk, edit model: Model, action: Action) -> Text {
       id = recent_id(model, back)
       (desk.release(id), model.release(id))
     }
+    :change(back, wanted) => change(desk, edit model, recent_id(model, back), wanted, none)
+    :move(back, wanted, to) => change(desk, edit model, recent_id(model, back), wanted, to)
     :five_minutes_pass => {
       move_clock(5m)
       model.pass_minutes(5)
@@ -159,6 +172,37 @@ fn act(desk: Desk, edit model: Model, action: Action) -> Text {
 
   expect outcome(reply) == expected
   expected
+}
+
+// One field of each of a reservation's places. A refusal has none.
+fn in_places(reply: Reply, field: Str) -> List<Int> {
+  places = if reply.status() < 300 { reply.int_at("places.size") } else { 0 }
+  List.filled_by(places, at => reply.int_at("places.{at}.{field}"))
+}
+
+fn change(desk: Desk, edit model: Model, id: Int, wanted: Edit, to: Int?) -> (Reply, Text) {
+  before = desk.reservation(id)
+  var change = Change { add: (wanted.accessible, wanted.standard), shelter_id: to }
+  var members = List<Member>()
+  for at, member_id in in_places(before, "member_id") {
+    fate = wanted.fates.get(at) else :stays
+    had_accessible = before.json_at("places.{at}.is_accessible") == "true"
+    needs_accessible_bed = had_accessible != (fate == :needs_the_other_kind)
+    if fate == :leaves {
+      change.remove.push(member_id)
+    } else {
+      members.push(Member { was: at, needs_accessible_bed })
+      if fate != :stays { change.update.push((member_id, needs_accessible_bed)) }
+    }
+  }
+
+  for needs_accessible_bed in plain.needs_of(wanted.accessible, wanted.standard) {
+    members.push(Member { was: none, needs_accessible_bed })
+  }
+
+  reply = desk.change(id, change)
+  expected = model.change(id, members, to, in_places(reply, "bed_id"))
+  (reply, expected)
 }
 
 fn set_limits(desk: Desk, shelter: Int, fields: Str) -> Reply {
@@ -233,6 +277,13 @@ fn compare(desk: Desk, model: Model, household: Int) {
   listed = desk.observer.get("/reservations")
   expect List.filled_by(listed.int_at("items.size"), at => listed.text_at("items.{at}.status"))
     == model.bookings.map(booking => copy booking.status)
+
+  // Nobody is in another bed than the model has them in.
+  saved = test_db.rows("""
+    select bed_id from place join reservation on reservation.id = reservation_id
+    where (status = 'confirmed' or expires_at > now()) order by reservation_id, member_id
+    """)
+  expect saved.map(row => copy row[0]) == model.taken().map(bed => some("{bed.id}"))
 }
 
 // ## The tests
@@ -248,6 +299,22 @@ test "the server agrees with a plain model" (steps: [Step; 16]) {
       _ = act(desk, edit model, :hold(step.household, step.shelter))
       _ = act(desk, edit model, step.then)
       compare(desk, model, step.asks_for)
+    }
+  })
+}
+
+data Turn { household: HouseholdId, shelter: ShelterId, back: Recent, edits: [Edit; 2] }
+
+// Few of the steps above change a household that has places, and nearly all of these do.
+test "the server agrees with the model on who changes bed" (turns: [Turn; 8]) {
+  set_time_limit(120s)
+  with_desk(desk => {
+    var model = set_up(desk)
+    for shelter in 1..=3 { _ = act(desk, edit model, :set_toilets(shelter, 2, 5)) }
+    for turn in turns {
+      _ = act(desk, edit model, :hold(turn.household, turn.shelter))
+      for wanted in turn.edits { _ = act(desk, edit model, :change(turn.back, wanted)) }
+      compare(desk, model, turn.household)
     }
   })
 }
@@ -292,6 +359,14 @@ const tour: List<(Action, Text)> = [
   (:hold(4, 2), "shelter_closed"),
   (:set_closed(2, false), "200"),
   (:hold(4, 2), "held"),  // It has to be split.
+  (:change(1, Edit { standard: 1 }), "too_few_toilets"),
+  (:change(1, Edit { fates: [:leaves, :needs_the_other_kind] }), "held"),
+  (:change(1, Edit { fates: [:is_renamed, :leaves] }), "held"),
+  (:move(1, Edit { standard: 1 }, 3), "too_little_floor_space"),
+  (:move(1, Edit {}, 3), "held"),
+  (:change(2, Edit {}), "already_released"),
+  (:hold(1, 2), "held"),
+  (:change(1, Edit { fates: [:leaves, :stays] }), "400"),
 ]
 
 test "the server agrees with the model on a tour of every outcome" {

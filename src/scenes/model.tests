@@ -13,7 +13,9 @@ pub data Shelter {
 pub data Room { shelter: Int, floor_area: Int }
 pub data Bed { id: Int, room: Int, is_accessible: Bool }
 pub data Exercise { hold_minutes: Int, has_ended: Bool = false }
-pub data Household { exercise: Int, accessible: Size, standard: Size }
+
+// `needs` says which members need an accessible bed. A booking's beds are in the same order.
+pub data Household { exercise: Int, needs: List<Bool> }
 pub data Booking { id: Int, household: Int, beds: List<Bed>, status: Text, minutes_left: Int }
 
 pub data Model {
@@ -24,6 +26,11 @@ pub data Model {
   beds: List<Bed> = [],
   last_bed: Int = 0,
   bookings: List<Booking> = [],
+}
+
+// Those who need an accessible bed come last, as they do in desk.tests.
+pub fn needs_of(accessible: Size, standard: Size) -> List<Bool> {
+  List.filled(standard, false) + List.filled(accessible, true)
 }
 
 // ## What fits
@@ -84,19 +91,21 @@ fn Model.is_tight(self, room: Int) -> Bool {
     and not @has_floor_for(beds)
 }
 
-// The rooms, those who are alone in an accessible bed, and the tight rooms, worst first.
-fn Model.drawbacks(self, beds: [Bed]) -> (Int, Int, Int) {
+// The rooms, those who are alone in an accessible bed, those who have to leave one of the `own`
+// beds, and the tight rooms, worst first.
+fn Model.drawbacks(self, beds: [Bed], own: [Bed]) -> (Int, Int, Int, Int) {
   accessible = beds.filter(bed => bed.is_accessible)
   alone = accessible.count(bed => beds.count(other => other.room == bed.room) == 1)
   tight = if accessible.is_empty() { rooms_of(beds.filter(bed => @is_tight(bed.room))) } else { 0 }
-  (rooms_of(beds), alone, tight)
+  (rooms_of(beds), alone, own.count(bed => not beds.has(bed)), tight)
 }
 
 // The sets of beds that a household may be given, or why there are none.
 pub type Fit = beds(List<List<Bed>>) | refused(Text)
 
-pub fn Model.fit(self, household: Int, shelter: Int) -> Fit {
-  Household { exercise: _, accessible, standard } = @households[household - 1]
+pub fn Model.fit(self, household: Int, shelter: Int, own: [Bed] = []) -> Fit {
+  needs = @households[household - 1].needs
+  (accessible, standard) = (needs.count(need => need), needs.count(need => not need))
   if @shelters[shelter - 1].is_closed { return :refused("shelter_closed") }
   free = @free_beds(shelter)
   if free.count(bed => bed.is_accessible) < accessible {
@@ -120,8 +129,8 @@ pub fn Model.fit(self, household: Int, shelter: Int) -> Fit {
   choices.retain(beds => @has_floor_for(taken + beds))
   if choices.is_empty() { return :refused("too_little_floor_space") }
   choices.retain(beds => @has_toilets_for(taken + beds))
-  fewest = choices.map(beds => @drawbacks(beds)).min() else return :refused("too_few_toilets")
-  :beds(choices.filter(beds => @drawbacks(beds) == fewest))
+  fewest = choices.map(beds => @drawbacks(beds, own)).min() else return :refused("too_few_toilets")
+  :beds(choices.filter(beds => @drawbacks(beds, own) == fewest))
 }
 
 // ## Changes
@@ -135,8 +144,17 @@ pub fn Model.live_booking(self, household: Int) -> Int? {
   @bookings.first_where(booking => booking.household == household and booking.is_live())?.id
 }
 
-// `id` and `bed_ids` are what the server chose, if anything. The beds are in the order of the
-// members, of whom those who need an accessible one come last.
+// Returns the beds that the server chose, if they're one of the choices, and suit the members.
+fn Model.allowed(self, household: Int, bed_ids: [Int], choices: [List<Bed>]) -> List<Bed>? {
+  beds =
+    bed_ids.filter_map(bed_id => @beds.first_where(bed => bed.id == bed_id).map(bed => copy bed))
+  is_allowed = beds.size == bed_ids.size
+    and choices.has(beds.sorted_by(bed => bed.id))
+    and beds.map(bed => bed.is_accessible) == @households[household - 1].needs
+  if is_allowed { beds } else { none }
+}
+
+// `id` and `bed_ids` are what the server chose, if anything.
 pub fn Model.hold(edit self, household: Int, shelter: Int, id: Int, bed_ids: [Int]) -> Text {
   if @has_ended(household) { return "exercise_ended" }
   if @live_booking(household) is not none { return "already_placed" }
@@ -145,13 +163,7 @@ pub fn Model.hold(edit self, household: Int, shelter: Int, id: Int, bed_ids: [In
     :refused(reason) => return reason
   }
 
-  beds =
-    bed_ids.filter_map(bed_id => @beds.first_where(bed => bed.id == bed_id).map(bed => copy bed))
-  is_allowed = beds.size == bed_ids.size
-    and choices.has(beds.sorted_by(bed => bed.id))
-    and beds.map(bed => bed.is_accessible).is_sorted()
-  if not is_allowed { return "held, in one of {choices}" }
-
+  beds = @allowed(household, bed_ids, choices) else return "held, in one of {choices}"
   minutes_left = @exercises[@households[household - 1].exercise - 1].hold_minutes
   @bookings.push(Booking { id, household, beds, status: "held", minutes_left })
   "held"
@@ -163,6 +175,55 @@ pub fn Model.confirm(edit self, id: Int) -> Text {
   if booking.status == "released" { return "already_released" }
   booking.status = "confirmed"
   "confirmed"
+}
+
+// A member of a household as it's to be. `was` is their position in it now, unless they're new.
+pub data Member { was: Int?, needs_accessible_bed: Bool }
+
+pub fn Model.change(edit self, id: Int, members: [Member], to: Int?, bed_ids: [Int]) -> Text {
+  at = @bookings.find_where(each => each.id == id) else return "404"
+  booking = copy @bookings[at]
+  if booking.status == "expired" { return "hold_expired" }
+  if booking.status == "released" { return "already_released" }
+  if members.is_empty() { return "400" }
+
+  home = @shelter_of(booking.beds[0])
+  shelter = to else home
+  could_keep = members.map(member => {
+    bed = booking.beds[try member.was]
+    if shelter == home and bed.is_accessible == member.needs_accessible_bed {
+      some(bed)
+    } else {
+      none
+    }
+  })
+
+  own = could_keep.filter_map(bed => bed)
+  var changed = copy self
+  changed.households[booking.household - 1].needs =
+    members.map(member => member.needs_accessible_bed)
+  changed.bookings[at].beds = []
+  changed.shelters[home - 1].is_closed = false
+  choices = match changed.fit(booking.household, shelter, own) {
+    :beds(choices) => if own.size == members.size {
+      [own.sorted_by(bed => bed.id)]
+    } else {
+      choices
+    }
+    :refused(reason) => return reason
+  }
+
+  beds =
+    changed.allowed(booking.household, bed_ids, choices) else return "changed, to one of {choices}"
+  for member, kept in could_keep {
+    if kept is some(bed) and beds.has(bed) and beds[member] != bed {
+      return "changed, with no swap of {bed}"
+    }
+  }
+
+  @households = changed.households
+  @bookings[at].beds = beds
+  booking.status
 }
 
 pub fn Model.release(edit self, id: Int) -> Text {
@@ -181,8 +242,7 @@ pub fn Model.pass_minutes(edit self, minutes: Int) {
 pub fn Model.correct(edit self, household: Int, accessible: Size, standard: Size) -> Text {
   if @has_ended(household) { return "exercise_ended" }
   if @live_booking(household) is not none { return "already_placed" }
-  @households[household - 1].accessible = accessible
-  @households[household - 1].standard = standard
+  @households[household - 1].needs = needs_of(accessible, standard)
   "200"
 }
 
