@@ -1,6 +1,7 @@
 // Changes to a household that has places. Ids count from 1, and `beds_in` gives each member's id,
 // room and bed number.
 import server/scenarios { Reply, move_clock }
+import server/test_db
 import ./desk { Change, Desk, beds_in, outcome, with_desk }
 
 with scenarios
@@ -182,6 +183,23 @@ test "a retry doesn't add anyone twice, and never calls an expired hold live" {
 
     move_clock(10m)
     expect outcome(retrying.change(id, Change { add: (0, 1) })) == "expired"
+  })
+}
+
+test "whatever fails during a change, the household has all of its new places or all of its old" {
+  set_time_limit(120s)
+  with_desk(desk => {
+    (school, church) = (desk.add_hall("School", 0, 2), desk.add_hall("Church", 1, 2))
+    id = desk.hold_new("Abbott", 0, 2, school)
+    reply = simulate(() => desk.change(id, Change { add: (1, 0), remove: [1], shelter_id: church }))
+
+    rows = test_db.rows("""
+      select member.needs_accessible_bed::text, place.bed_id
+      from member left join place on place.member_id = member.id order by member.id
+      """)
+    is_as_before = rows == [["false", "1"], ["false", "2"]]
+    expect rows == [["false", "4"], ["true", "3"]]
+      or (is_as_before and reply.end is not :status(200))
   })
 }
 

@@ -2,7 +2,7 @@
 // little later, so that it meets the first at each of its statements.
 import tasks
 import server/scenarios { Reply, move_clock, wait }
-import ./desk { Desk, add_exercise, outcome, with_desk }
+import ./desk { Change, Desk, add_exercise, outcome, with_desk }
 
 with scenarios
 
@@ -167,5 +167,36 @@ test "a confirmation at the deadline either keeps its beds, or loses to a manage
       "confirmed, bed_taken: arrived and confirmed, leaving 2",
       "hold_expired, 204: absent and expired, leaving 0",
     ]
+  })
+}
+
+test "a hold never gets the beds of a household that's being changed" {
+  set_time_limit(120s)
+  with_desk(desk => {
+    seen = endings((name, lead) => {
+      (hall, rival) = (desk.add_hall(name, 0, 3), desk.add_household("{name} rival", 0, 2))
+      id = desk.hold(desk.add_household(name, 0, 2), hall).int_at("id")
+      (changed, held) =
+        overlap(lead, () => desk.change(id, Change { add: (0, 1) }), () => desk.hold(rival, hall))
+      "{outcome(changed)}, {outcome(held)}"
+    })
+
+    expect seen == ["held, too_few_standard_beds"]
+  })
+}
+
+test "a move that races a hold gets all of its new beds, or keeps its old ones" {
+  set_time_limit(120s)
+  with_desk(desk => {
+    seen = endings((name, lead) => {
+      (from, to) = (desk.add_hall("{name} from", 0, 2), desk.add_hall("{name} to", 0, 2))
+      id = desk.hold(desk.add_household(name, 0, 2), from).int_at("id")
+      rival = desk.add_household("{name} rival", 0, 1)
+      (moved, held) =
+        overlap(lead, () => desk.change(id, Change { shelter_id: to }), () => desk.hold(rival, to))
+      "{outcome(moved)}, {outcome(held)}, {desk.occupants(from)} and {desk.occupants(to)}"
+    })
+
+    expect seen == ["held, too_few_standard_beds, 0 and 2", "too_few_standard_beds, held, 2 and 1"]
   })
 }

@@ -2,7 +2,7 @@
 import tasks
 import server/scenarios { move_clock, wait }
 import server/test_db
-import ./desk { Desk, add_account, hold, outcome, with_desk }
+import ./desk { Change, Desk, add_account, beds_in, hold, outcome, with_desk }
 
 with scenarios
 
@@ -110,5 +110,22 @@ test "a hold that's made as its exercise ends doesn't outlast it" {
     )
     expect ending == 200 and (held.status() == 201 or outcome(held) == "exercise_ended")
     expect test_db.rows("select count(*) from place") == [["0"]]
+  })
+}
+
+test "two households grow into the last bed, and the one that's refused keeps its own" {
+  with_desk(desk => {
+    school = desk.add_hall("School", 0, 5)
+    held = ["Abbott", "Baker"].map(name => desk.hold(desk.add_household(name, 0, 2), school))
+    outcomes = simulate(only: [], () => {
+      tasks.map_index(2, i => outcome(desk.change(held[i].int_at("id"), Change { add: (0, 1) })))
+    })
+
+    expect outcomes.sorted() == ["held", "too_few_standard_beds"]
+    for i, before in held {
+      now = beds_in(desk.reservation(before.int_at("id")))
+      expect now[..2] == beds_in(before) and now.size == if outcomes[i] == "held" { 3 } else { 2 }
+      expect desk.observer.get("/households/{i + 1}").int_at("members.size") == now.size
+    }
   })
 }
