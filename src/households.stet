@@ -42,8 +42,12 @@ data Heading is Json, Row { id: Id<Households>, exercise_id: Int, reference: Tex
 pub fn find(edit tx: Tx, id: Int) -> Household {
   found =
     tx.find<Heading>(access.households(), id) else fail error.not_found("there's no such household")
-  members = tx.all<Member>("select * from {access.members()} where household_id = {id} order by id")
+  members = members_of(edit tx, id)
   Household { id: found.id, exercise_id: found.exercise_id, reference: found.reference, members }
+}
+
+pub fn members_of(edit tx: Tx, id: Int) -> List<Member> {
+  tx.all<Member>("select * from {access.members()} where household_id = {id} order by id")
 }
 
 data Filter is http.Query { reference: Name? = none }

@@ -11,6 +11,7 @@ import server/http
 import ./access { Bearer }
 import ./accounts
 import ./database
+import ./emptying
 import ./exercises
 import ./holds
 import ./households
@@ -32,6 +33,7 @@ fn add_routes(edit router: http.Router<Bearer>) {
   households.add_routes(edit router)
   holds.add_routes(edit router)
   moves.add_routes(edit router)
+  emptying.add_routes(edit router)
   reservations.add_routes(edit router)
   suitability.add_routes(edit router)
   vacancies.add_routes(edit router)

@@ -12,7 +12,7 @@ import ./allotment { Allotment, Place }
 import ./endings
 import ./fields { Name }
 import ./holds
-import ./households { Household, NewMember, max_members }
+import ./households { Household, Member, NewMember, max_members }
 import ./placement { Need, Room }
 import ./reservations { Reservation, WithPlaces }
 import ./shelters
@@ -50,24 +50,17 @@ fn change_reservation(
     :released => fail holds.already_released()
   }
 
-  before = households.find(edit tx, reservation.household_id)
-  change.check(before)
-  present_rooms = places_of(edit tx, before).map(place => place.bed.room_id)
+  var household = households.find(edit tx, reservation.household_id)
+  change.check(household)
+  taken = taken_by(edit tx, reservation)
   change_members(coordinator, edit tx, reservation.household_id, change)
-  household = households.find(edit tx, reservation.household_id)
+  household.members = households.members_of(edit tx, reservation.household_id)
+
   if change.shelter_id is some(shelter_id) and shelter_id != reservation.shelter_id {
-    shelter = shelters.find(edit tx, shelter_id)
-    endings.expire_lapsed(edit tx, :in_shelter(shelter_id))
-    _ = move(
-      coordinator,
-      edit tx,
-      reservation,
-      household,
-      shelter_id,
-      vacancies.of_shelter(edit tx, shelter),
-    )
+    vacancy = vacancies.of_shelter(edit tx, shelters.find(edit tx, shelter_id))
+    _ = move(coordinator, edit tx, reservation, household, shelter_id, vacancy)
   } else {
-    find_beds(coordinator, edit tx, reservation, household, present_rooms)
+    find_beds(coordinator, edit tx, reservation, household, taken)
   }
 
   http.Noted { note: (), reply: :changed(id) }
@@ -115,8 +108,7 @@ fn change_members(coordinator: Coordinator, edit tx: Tx, household_id: Int, chan
 
 // ## Beds
 
-// Moves a whole household to another shelter, whose lapsed holds have to have been recorded, and
-// returns its new places.
+// Moves a whole household to another shelter, and returns its new places.
 pub fn move(
   coordinator: Coordinator,
   edit tx: Tx,
@@ -125,6 +117,7 @@ pub fn move(
   shelter_id: Int,
   vacancy: placement.Shelter,
 ) -> List<Place> {
+  endings.expire_lapsed(edit tx, :in_shelter(shelter_id))
   places = holds.allot_or_refuse(edit tx, household, vacancy)
   give_up_places(coordinator, edit tx, reservation)
   tx.must_change("""
@@ -140,16 +133,16 @@ fn find_beds(
   edit tx: Tx,
   reservation: Reservation,
   household: Household,
-  present_rooms: [Int],
+  taken: [Taken],
 ) {
-  own = places_of(edit tx, household)
+  own = household.members.filter_map(member => own_place(member, taken))
   if own.size == household.members.size { return }
 
   endings.expire_lapsed(edit tx, :in_shelter(reservation.shelter_id))
   if household.members.size > placement.max_searched {
-    waiting = household.members.filter(member => not own.any(place => place.member.id == member.id))
+    waiting = household.members.filter(member => own_place(member, taken) is none)
     vacancy = vacancy_at_home(edit tx, reservation)
-    if fit_in(edit tx, Household { ..household, members: waiting }, vacancy, present_rooms)
+    if fit_in(edit tx, Household { ..household, members: waiting }, vacancy, taken)
         is :placed(places) {
       return holds.save_places(coordinator, edit tx, reservation, places)
     }
@@ -174,10 +167,10 @@ fn fit_in(
   edit tx: Tx,
   waiting: Household,
   vacancy: placement.Shelter,
-  present_rooms: [Int],
+  taken: [Taken],
 ) -> Allotment {
   nearby = vacancy.rooms.map(room => {
-    if present_rooms.has(room.id) {
+    if taken.any(each => each.bed.room_id == room.id) {
       room
     } else {
       Room { ..room, free_accessible: 0, free_standard: 0 }
@@ -198,16 +191,17 @@ fn vacancy_at_home(edit tx: Tx, reservation: Reservation) -> placement.Shelter {
 
 data Taken is Row { member_id: Id<Members>, bed: FreeBed }
 
-// In the order of the members.
-fn places_of(edit tx: Tx, household: Household) -> List<Place> {
-  taken = tx.all<Taken>("""
+fn taken_by(edit tx: Tx, reservation: Reservation) -> List<Taken> {
+  tx.all<Taken>("""
     select member_id, bed_id as id, room_id, is_accessible from {access.places()}
-    where member_id = any({household.members.map(member => member.id)})
+    where reservation_id = {reservation.id}
     """)
-  household.members.filter_map(member => {
-    found = try taken.first_where(each => each.member_id == member.id)
-    Place { member, bed: found.bed }
-  })
+}
+
+// The place that a member had before a change, unless they now need a new one.
+fn own_place(member: Member, taken: [Taken]) -> Place? {
+  bed = try taken.first_where(each => each.member_id == member.id)?.bed
+  if bed.is_accessible == member.needs_accessible_bed { Place { member, bed } } else { none }
 }
 
 fn give_up_places(coordinator: Coordinator, edit tx: Tx, reservation: Reservation) {

@@ -23,8 +23,8 @@ pub fn add_routes(edit router: http.Router<Bearer>) {
 
 // `rooms` is how many the household would be spread over, and `places_left` is how many more people
 // the shelter could take afterward.
-data Suitable is Json { shelter_id: Id<Shelters>, name: Text, rooms: Int, places_left: Int }
-data Unsuitable is Json { shelter_id: Id<Shelters>, name: Text, reason: Refusal }
+pub data Suitable is Json { shelter_id: Id<Shelters>, name: Text, rooms: Int, places_left: Int }
+pub data Unsuitable is Json { shelter_id: Id<Shelters>, name: Text, reason: Refusal }
 
 // `reservation_id` is the household's live reservation, which has to end before it can hold again.
 data Ranking is Json {
@@ -81,23 +81,34 @@ fn rank(all: [(Shelter, placement.Shelter)], need: Need) -> (List<Suitable>, Lis
       fail error.new(503, "the ranking was canceled or ran out of time")
     }
 
-    match vacancy.place(need) {
-      :placed(shares) => suitable.push(Suitable {
-        shelter_id: shelter.id,
-        name: shelter.name,
-        rooms: shares.count(share => not share.is_empty()),
-        places_left: vacancy.free_places() - need.accessible - need.standard,
-      })
-      :refused(reason) =>
-        unsuitable.push(Unsuitable { shelter_id: shelter.id, name: shelter.name, reason })
+    match judge(shelter, vacancy, need) {
+      :suitable(offer) => suitable.push(offer)
+      :unsuitable(refused) => unsuitable.push(refused)
     }
   }
 
-  // Keeping the household together comes first. Then the emptiest shelter does, since it's the
-  // least likely to fill before the hold is made. Ties stay in order of id.
-  suitable.sort_by(offer => (offer.rooms, -offer.places_left))
+  suitable.sort_by(offer => offer.preference())
   (suitable, unsuitable)
 }
+
+pub type Verdict = suitable(Suitable) | unsuitable(Unsuitable)
+
+pub fn judge(shelter: Shelter, vacancy: placement.Shelter, need: Need) -> Verdict {
+  match vacancy.place(need) {
+    :placed(shares) => :suitable(Suitable {
+      shelter_id: shelter.id,
+      name: shelter.name,
+      rooms: shares.count(share => not share.is_empty()),
+      places_left: vacancy.free_places() - need.accessible - need.standard,
+    })
+    :refused(reason) =>
+      :unsuitable(Unsuitable { shelter_id: shelter.id, name: shelter.name, reason })
+  }
+}
+
+// Lower is better. Keeping the household together comes first. Then the emptiest shelter does,
+// since it's the least likely to fill before the hold is made.
+pub fn Suitable.preference(self) -> (Int, Int, Int) { (@rooms, -@places_left, @shelter_id.value) }
 
 // This is written from README.md.
 spec fn is_better(a: Suitable, b: Suitable) -> Bool {

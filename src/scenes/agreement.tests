@@ -3,7 +3,7 @@ import json { Json }
 import server/scenarios { Reply, move_clock }
 import server/test_db
 import ../placement { SquareMeters }
-import ./desk { Change, Desk, outcome, with_desk }
+import ./desk { Change, Desk, moves_in, outcome, with_desk }
 import ./model as plain { Exercise, Household, Member, Model, Room, Shelter }
 
 with scenarios
@@ -111,6 +111,7 @@ type Action =
   | add_bed(RoomId, Bool)
   | remove_bed(BedId)
   | set_closed(ShelterId, Bool)
+  | empty(ShelterId)
 
 fn recent_id(model: Model, back: Recent) -> Int {
   model.bookings.get(model.bookings.size - back)?.id else 999
@@ -168,6 +169,12 @@ fn act(desk: Desk, edit model: Model, action: Action) -> Text {
       desk.set_closed(id, closed),
       model.change_limits(changed => changed.shelters[id - 1].is_closed = closed),
     )
+    :empty(id) => {
+      reply = desk.empty(id)
+      emptied = model.empty(id, booking => in_places(desk.reservation(booking), "bed_id"))
+      if emptied is some(done) { expect moves_in(reply) == (done.moved, done.stayed) }
+      (reply, if emptied is none { "shelter_open" } else { "200" })
+    }
   }
 
   expect outcome(reply) == expected
@@ -245,19 +252,15 @@ data Refusal is Json { shelter_id: Int, reason: Text }
 data Ranking is Json { suitable: List<Offer>, unsuitable: List<Refusal>, reservation_id: Int? }
 
 fn ranking(model: Model, household: Int) -> Ranking {
-  var suitable = List<Offer>(), unsuitable = List<Refusal>()
+  suitable = model.offers(household)
+    .map(((shelter_id, rooms, places_left)) => Offer { shelter_id, rooms, places_left })
+  var unsuitable = List<Refusal>()
   for shelter_id in 1..=model.shelters.size {
-    match model.fit(household, shelter_id) {
-      :beds(choices) => suitable.push(Offer {
-        shelter_id,
-        rooms: plain.rooms_of(choices[0]),
-        places_left: model.free_places(shelter_id, choices[0]),
-      })
-      :refused(reason) => unsuitable.push(Refusal { shelter_id, reason })
+    if model.fit(household, shelter_id) is :refused(reason) {
+      unsuitable.push(Refusal { shelter_id, reason })
     }
   }
 
-  suitable.sort_by(offer => (offer.rooms, -offer.places_left, offer.shelter_id))
   Ranking { suitable, unsuitable, reservation_id: model.live_booking(household) }
 }
 
@@ -319,6 +322,28 @@ test "the server agrees with the model on who changes bed" (turns: [Turn; 8]) {
   })
 }
 
+test "the server agrees with the model on emptying, and leaves nobody who could be taken" (
+  shelters: [ShelterId; 7],
+  toilets: [Several; 3],
+  closing: ShelterId,
+) {
+  set_time_limit(120s)
+  with_desk(desk => {
+    var model = set_up(desk)
+    for at, people in toilets { _ = act(desk, edit model, :set_toilets(at + 1, 2, people)) }
+    for at, shelter in shelters { _ = act(desk, edit model, :hold(at + 1, shelter)) }
+    _ = act(desk, edit model, :set_closed(closing, true))
+    _ = act(desk, edit model, :empty(closing))
+    compare(desk, model, household: 1)
+
+    left = desk.observer.get("/reservations?shelter_id={closing}")
+    for at in 0..left.int_at("items.size") {
+      household = left.int_at("items.{at}.household_id")
+      expect desk.observer.get("/households/{household}/shelters").int_at("suitable.size") == 0
+    }
+  })
+}
+
 // Generated steps may miss a rare outcome, so this has each of them.
 const tour: List<(Action, Text)> = [
   (:hold(6, 3), "too_few_accessible_beds"),
@@ -367,6 +392,9 @@ const tour: List<(Action, Text)> = [
   (:change(2, Edit {}), "already_released"),
   (:hold(1, 2), "held"),
   (:change(1, Edit { fates: [:leaves, :stays] }), "400"),
+  (:empty(2), "shelter_open"),
+  (:set_closed(2, true), "200"),
+  (:empty(2), "200"),
 ]
 
 test "the server agrees with the model on a tour of every outcome" {

@@ -123,6 +123,11 @@ pub fn Desk.hold(self, household: Int, shelter: Int) -> Reply {
   hold(@coordinator, household, shelter)
 }
 
+// Records a household and holds places for it, and returns the reservation's id.
+pub fn Desk.hold_new(self, name: Str, accessible: Size, standard: Size, shelter: Int) -> Int {
+  @hold(@add_household(name, accessible, standard), shelter).int_at("id")
+}
+
 data Outcome is Json { status: Text? = none, code: Text? = none }
 
 // A reservation's status, the code of a refusal, or else the HTTP status.
@@ -167,6 +172,19 @@ pub fn Change.body(self) -> Text {
 
 pub fn Desk.change(self, reservation: Int, change: Change) -> Reply {
   @coordinator.post("/reservations/{reservation}/change", change.body())
+}
+
+pub fn Desk.empty(self, shelter: Int) -> Reply {
+  @coordinator.post("/shelters/{shelter}/empty", "")
+}
+
+data Moved is Json { reservation_id: Int, shelter_id: Int }
+data Emptied is Json { moved: List<Moved>, stayed: List<Int> }
+
+// Each reservation that moved, with its new shelter, and those that stayed.
+pub fn moves_in(reply: Reply) -> (List<(Int, Int)>, List<Int>) {
+  emptied = json.decode<Emptied>(reply.body)
+  (emptied.moved.map(moved => (moved.reservation_id, moved.shelter_id)), emptied.stayed)
 }
 
 pub fn Desk.reservation(self, id: Int) -> Reply { @observer.get("/reservations/{id}") }

@@ -226,6 +226,46 @@ pub fn Model.change(edit self, id: Int, members: [Member], to: Int?, bed_ids: [I
   booking.status
 }
 
+// The open shelters that could take a household, best first, each with the rooms that it would
+// get and the places that would be left.
+pub fn Model.offers(self, household: Int) -> List<(Int, Int, Int)> {
+  var offers = List<(Int, Int, Int)>()
+  for shelter in 1..=@shelters.size {
+    :beds(choices) = @fit(household, shelter) else continue
+    offers.push((shelter, rooms_of(choices[0]), @free_places(shelter, choices[0])))
+  }
+
+  offers.sorted_by(((shelter, rooms, left)) => (rooms, -left, shelter))
+}
+
+pub data Emptied { moved: List<(Int, Int)> = [], stayed: List<Int> = [] }
+
+// `beds_of` gives the beds that the server has left a booking with. It's none for an open shelter.
+pub fn Model.empty(edit self, shelter: Int, beds_of: fn(Int) -> List<Int>) -> Emptied? {
+  if not @shelters[shelter - 1].is_closed { return none }
+  inside =
+    @bookings.filter(booking => booking.is_live() and @shelter_of(booking.beds[0]) == shelter)
+  var emptied = Emptied {}
+  for booking in inside.sorted_by(
+    each => (not each.beds.any(bed => bed.is_accessible), -each.beds.size, each.id)
+  ) {
+    (to, _, _) = @offers(booking.household).first() else {
+      emptied.stayed.push(booking.id)
+      continue
+    }
+
+    members = List.filled_by(booking.beds.size, at => Member {
+      was: at,
+      needs_accessible_bed: booking.beds[at].is_accessible,
+    })
+
+    expect @change(booking.id, members, to, beds_of(booking.id)) == booking.status
+    emptied.moved.push((booking.id, to))
+  }
+
+  emptied
+}
+
 pub fn Model.release(edit self, id: Int) -> Text {
   edit booking = @bookings.first_where(each => each.id == id) else return "404"
   if booking.is_live() { booking.status = "released" }

@@ -6,11 +6,6 @@ import ./desk { Change, Desk, beds_in, outcome, with_desk }
 
 with scenarios
 
-// Returns the reservation's id.
-fn Desk.hold_new(self, name: Str, accessible: Size, standard: Size, shelter: Int) -> Int {
-  @hold(@add_household(name, accessible, standard), shelter).int_at("id")
-}
-
 test "a confirmed household grows into the last bed, and keeps its beds when it's refused" {
   with_desk(desk => {
     id = desk.hold_new("Abbott", 0, 3, desk.add_hall("School", 0, 4))

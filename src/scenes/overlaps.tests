@@ -200,3 +200,21 @@ test "a move that races a hold gets all of its new beds, or keeps its old ones" 
     expect seen == ["held, too_few_standard_beds, 0 and 2", "too_few_standard_beds, held, 2 and 1"]
   })
 }
+
+test "a hold comes before a shelter is emptied or after, and never in the middle" {
+  set_time_limit(120s)
+  with_desk(desk => {
+    seen = endings((name, lead) => {
+      (from, to) = (desk.add_hall("{name} from", 0, 2), desk.add_hall("{name} to", 0, 2))
+      for at in 0..2 { _ = desk.hold_new("{name} {at}", 0, 1, from) }
+      _ = desk.set_closed(from, true)
+      rival = desk.add_household("{name} rival", 0, 1)
+
+      (emptied, held) = overlap(lead, () => desk.empty(from), () => desk.hold(rival, to))
+      _ = desk.set_closed(to, true)
+      "{emptied.int_at("moved.size")} moved, {outcome(held)}"
+    })
+
+    expect seen == ["1 moved, held", "2 moved, too_few_standard_beds"]
+  })
+}

@@ -6,8 +6,11 @@ import ./desk { Change, Desk, add_account, add_exercise, admin, with_server }
 
 with scenarios
 
-const managers_routes: Str = "/exercises /exercises/:id/end /shelters/* /rooms/* /beds/*"
-const coordinators_routes: Str = "/exercises/:id/households /households/* /reservations/*"
+const managers_routes: Str =
+  "/exercises /exercises/:id/end /shelters /shelters/:id /shelters/:id/rooms /rooms/* /beds/*"
+
+const coordinators_routes: Str =
+  "/exercises/:id/households /households/* /reservations/* /shelters/:id/empty"
 
 // Everyone works at one desk, so a "customer" is just a team with one person in each role.
 // The search can't replay a change that names members, since their ids are in a list.
@@ -31,6 +34,11 @@ fn set_up_team(name: Str, names_members: Bool) -> Customer {
 
   waiting = desk.add_household("{name} waiting", 0, 1)
   _ = desk.release(desk.hold(waiting, hall).int_at("id"))
+
+  hut = desk.add_hall("{name} hut", 0, 1)
+  _ = desk.hold_new("{name} moving", 0, 1, hut)
+  _ = desk.set_closed(hut, true)
+  _ = desk.empty(hut)
 
   Customer {
     people: [manager, coordinator, observer],

@@ -32,14 +32,19 @@ pub const all: List<Write> = [
   Write(:coordinator, "POST", "/reservations/2/confirm"),
   Write(:coordinator, "POST", "/reservations/2/release"),
   Write(:coordinator, "POST", "/reservations/2/change", "\{\"add\":[{member}]}"),
+  Write(:coordinator, "POST", "/shelters/2/empty"),
 ]
 
-// Household 1's hold on beds 1 and 2 has lapsed, and reservation 2 is held.
+// Household 1's hold on beds 1 and 2 has lapsed, and reservation 2 is held. Shelter 2 is closed,
+// with reservation 3 in it.
 pub fn set_up(desk: Desk) {
   school = desk.add_hall("School", accessible: 0, standard: 4)
   _ = desk.hold(desk.add_household("Abbott", 0, 2), school)
   move_clock(5m)
   _ = desk.hold(desk.add_household("Baker", 0, 2), school)
+  hut = desk.add_hall("Hut", accessible: 0, standard: 1)
+  _ = desk.hold_new("Diaz", 0, 1, hut)
+  _ = desk.set_closed(hut, true)
   move_clock(5m)
 }
 

@@ -1,0 +1,87 @@
+// Coordinators empty a closed shelter, by moving each of its households to the one that's best for
+// it. That's one transaction, so nobody sees it half done.
+import error
+import json { Json }
+import server/db { Tx }
+import server/http
+import server/verbs { Verbs }
+import ./access { Bearer, Coordinator }
+import ./allotment { Place }
+import ./endings
+import ./households
+import ./moves
+import ./placement { Need }
+import ./reservations { Reservation }
+import ./shelters { Shelter }
+import ./suitability { Suitable }
+import ./vacancies
+
+pub fn add_routes(edit router: http.Router<Bearer>) {
+  // Like the end of an exercise, this takes as long as there are places. Unlike a ranking, it can't
+  // pause between shelters.
+  router.with(http.Options { time_limit: 10m, cpu: 3s }, slow => {
+    slow.change("POST /shelters/:id/empty", empty_shelter)
+  })
+}
+
+data Moved is Json { reservation_id: Int, shelter_id: Int }
+data Emptied is Json { moved: List<Moved> = [], stayed: List<Int> = [] }
+
+// The other shelters only get fuller as this goes on, so a household that fits nowhere in its turn
+// doesn't at the end either.
+fn empty_shelter(coordinator: Coordinator, edit tx: Tx, id: Int) -> Emptied {
+  if not shelters.find(edit tx, id).closed {
+    fail error.conflict("a shelter has to be closed before it's emptied", code: "shelter_open")
+  }
+
+  endings.expire_lapsed(edit tx, :in_shelter(id))
+  var all = vacancies.of_every_shelter(edit tx), emptied = Emptied {}
+  for reservation in in_turn(edit tx, id) {
+    household = households.find(edit tx, reservation.household_id)
+    best = first_choice(all, household.need()) else {
+      emptied.stayed.push(reservation.id)
+      continue
+    }
+
+    at = all.find_where(each => each.0.id == best.shelter_id) else panic("it was ranked")
+    edit vacancy = all[at].1
+    shelter_id = best.shelter_id.value
+    places = moves.move(coordinator, edit tx, reservation, household, shelter_id, vacancy)
+    count_as_taken(edit vacancy, places)
+    emptied.moved.push(Moved { reservation_id: reservation.id, shelter_id })
+  }
+
+  emptied
+}
+
+// First the households where someone needs an accessible bed, then the larger, and then by id.
+fn in_turn(edit tx: Tx, shelter_id: Int) -> List<Reservation> {
+  tx.all<Reservation>("""
+    select reservation.* from {access.reservations()},
+      lateral (
+        select bool_or(member.needs_accessible_bed) as needs_access, count(*) as size
+        from {access.members()} where member.household_id = reservation.household_id) household
+    where reservation.shelter_id = {shelter_id} and reservation.status in ('held', 'confirmed')
+    order by household.needs_access desc, household.size desc, reservation.id
+    """)
+}
+
+// The shelter that a ranking would put first.
+fn first_choice(all: [(Shelter, placement.Shelter)], need: Need) -> Suitable? {
+  offers = all.filter_map(((shelter, vacancy)) => {
+    :suitable(offer) = suitability.judge(shelter, vacancy, need) else return none
+    offer
+  })
+
+  offers.min_by(offer => offer.preference()).map(offer => copy offer)
+}
+
+// This saves counting all of a shelter's beds again after each move.
+fn count_as_taken(edit vacancy: placement.Shelter, places: [Place]) {
+  for place in places {
+    edit room = vacancy.rooms.first_where(room => room.id == place.bed.room_id)
+      else panic("a household's beds are in its shelter")
+    room.occupants += 1
+    if place.bed.is_accessible { room.free_accessible -= 1 } else { room.free_standard -= 1 }
+  }
+}
