@@ -13,7 +13,7 @@ import ./moves
 import ./placement { Need }
 import ./reservations { Reservation }
 import ./shelters { Shelter }
-import ./suitability { Suitable }
+import ./suitability { Preference }
 import ./vacancies
 
 pub fn add_routes(edit router: http.Router<Bearer>) {
@@ -35,19 +35,20 @@ fn empty_shelter(coordinator: Coordinator, edit tx: Tx, id: Int) -> Emptied {
   }
 
   endings.expire_lapsed(edit tx, :in_shelter(id))
-  var all = vacancies.of_every_shelter(edit tx), emptied = Emptied {}
+  var candidates =
+    vacancies.of_every_shelter(edit tx).map(((shelter, vacancy)) => Candidate { shelter, vacancy })
+  var emptied = Emptied {}
   for reservation in in_turn(edit tx, id) {
     household = households.find(edit tx, reservation.household_id)
-    best = first_choice(all, household.need()) else {
+    best = first_choice(edit candidates, household.need()) else {
       emptied.stayed.push(reservation.id)
       continue
     }
 
-    at = all.find_where(each => each.0.id == best.shelter_id) else panic("it was ranked")
-    edit vacancy = all[at].1
-    shelter_id = best.shelter_id.value
-    places = moves.move(coordinator, edit tx, reservation, household, shelter_id, vacancy)
-    count_as_taken(edit vacancy, places)
+    edit chosen = candidates[best]
+    shelter_id = chosen.shelter.id.value
+    places = moves.move(coordinator, edit tx, reservation, household, shelter_id, chosen.vacancy)
+    chosen.count_as_taken(places)
     emptied.moved.push(Moved { reservation_id: reservation.id, shelter_id })
   }
 
@@ -66,20 +67,42 @@ fn in_turn(edit tx: Tx, shelter_id: Int) -> List<Reservation> {
     """)
 }
 
-// The shelter that a ranking would put first.
-fn first_choice(all: [(Shelter, placement.Shelter)], need: Need) -> Suitable? {
-  offers = all.filter_map(((shelter, vacancy)) => {
-    :suitable(offer) = suitability.judge(shelter, vacancy, need) else return none
-    offer
-  })
+// ## Where they could go
 
-  offers.min_by(offer => offer.preference()).map(offer => copy offer)
+// A move only changes one shelter, so each remembers how it ranks for a need until one does. That's
+// none if it would refuse.
+type Candidate {
+  shelter: Shelter,
+  vacancy: placement.Shelter,
+  known: Map<Need, Preference?> = Map(),
 }
 
-// This saves counting all of a shelter's beds again after each move.
-fn count_as_taken(edit vacancy: placement.Shelter, places: [Place]) {
+// Finds the shelter that a ranking would put first.
+fn first_choice(edit candidates: List<Candidate>, need: Need) -> Int? {
+  var offers = List<(Preference, Int)>()
+  for at, edit candidate in candidates {
+    if candidate.preference(need) is some(preference) { offers.push((preference, at)) }
+  }
+
+  offers.min()?.1
+}
+
+fn Candidate.preference(edit self, need: Need) -> Preference? {
+  if @known.get(need) is some(preference) { return preference }
+  preference = match suitability.judge(@shelter, @vacancy, need) {
+    :suitable(offer) => some(offer.preference())
+    :unsuitable(_) => none
+  }
+
+  @known[need] = preference
+  preference
+}
+
+// This saves counting all of the shelter's beds again after each move.
+fn Candidate.count_as_taken(edit self, places: [Place]) {
+  @known.clear()
   for place in places {
-    edit room = vacancy.rooms.first_where(room => room.id == place.bed.room_id)
+    edit room = @vacancy.rooms.first_where(room => room.id == place.bed.room_id)
       else panic("a household's beds are in its shelter")
     room.occupants += 1
     if place.bed.is_accessible { room.free_accessible -= 1 } else { room.free_standard -= 1 }

@@ -108,7 +108,9 @@ pub fn judge(shelter: Shelter, vacancy: placement.Shelter, need: Need) -> Verdic
 
 // Lower is better. Keeping the household together comes first. Then the emptiest shelter does,
 // since it's the least likely to fill before the hold is made.
-pub fn Suitable.preference(self) -> (Int, Int, Int) { (@rooms, -@places_left, @shelter_id.value) }
+pub type Preference = (Int, Int, Int)
+
+pub fn Suitable.preference(self) -> Preference { (@rooms, -@places_left, @shelter_id.value) }
 
 // This is written from README.md.
 spec fn is_better(a: Suitable, b: Suitable) -> Bool {

@@ -16,8 +16,11 @@ test "no role can tell that the admin has added an account" {
       () => admin().post("/accounts", `{"name":"Quentin","role":"observer"}`),
     )
 
-    // `two_worlds` can't make up a hold that works.
-    _ = desk.hold(desk.add_household("Abbott", 0, 1), desk.add_hall("School", 0, 1))
+    // `two_worlds` can't make up a hold or an emptying that works.
+    school = desk.add_hall("School", 0, 1)
+    _ = desk.hold(desk.add_household("Abbott", 0, 1), school)
+    _ = desk.set_closed(school, true)
+    _ = desk.empty(school)
   })
 }
 
