@@ -16,29 +16,29 @@ const impossible = max_searched * (room_cost + major) + 1
 // accessible beds, and then by how many need standard ones.
 type Costs = [[u16; max_searched + 1]; max_searched + 1]
 
-// What one room offers a particular household.
-data Offer { space: Space, own: Need, needs_access: Bool, may_block_access: Bool }
+// What one room offers a particular household: its space, the beds that members could keep there,
+// what using it costs, and what each of those beds takes from that.
+data Offer { space: Space, own: Need, base: Base, per_bed: PerBed }
+type Base = Int where room_cost <= it <= room_cost + 1
+type PerBed = Int where it == 1 or it == major
 
+// No household has both drawbacks, since only one that needs no accessible bed may block one.
+// Keeping a bed matters less than leaving someone alone, and more than blocking.
 fn Room.offer(self, need: Need, area: Area) -> Offer {
   Offer {
     space: @space(area),
     own: @own,
-    needs_access: need.accessible > 0,
-    may_block_access: @may_block_access(need, area),
+    base: if @may_block_access(need, area) { room_cost + 1 } else { room_cost },
+    per_bed: if need.accessible == 0 { major } else { 1 },
   }
 }
 
-// No household has both drawbacks, since only one that needs no accessible bed may block one.
-// Keeping a bed matters less than leaving someone alone, and more than blocking.
 fn Offer.cost(self, here: Need) -> Int {
   if here.people() == 0 { return 0 }
-  kept = min(here.accessible, @own.accessible) + min(here.standard, @own.standard)
-  if @needs_access {
-    is_alone = here.accessible == 1 and here.standard == 0
-    room_cost - kept + if is_alone { major } else { 0 }
-  } else {
-    room_cost - kept * major + if @may_block_access { 1 } else { 0 }
-  }
+  is_alone = here.accessible == 1 and here.standard == 0
+  cost = if is_alone { room_cost + major } else { @base }
+  if @own.people() == 0 { return cost }
+  cost - @per_bed * (min(here.accessible, @own.accessible) + min(here.standard, @own.standard))
 }
 
 // Of the ways that cost least, this returns the one that puts the most in the earliest rooms.
