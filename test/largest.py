@@ -24,6 +24,14 @@ def hold(household, shelter):
     return coordinator.must("POST", "/reservations", {"household_id": household, "shelter_id": shelter})
 
 
+def change(reservation, **body):
+    return coordinator.must("POST", f"/reservations/{reservation['id']}/change", body)
+
+
+def member_ids(reservation):
+    return [place["member_id"] for place in reservation["places"]]
+
+
 with server():
     manager, coordinator = account("manager"), account("coordinator")
     exercise = manager.must("POST", "/exercises", {"name": LONGEST_NAME, "hold_seconds": 30 * 24 * 3600})["id"]
@@ -54,8 +62,24 @@ with server():
     assert len({place["room_id"] for place in held["places"]}) == 200
     with timed("confirming it"):
         coordinator.must("POST", f"/reservations/{held['id']}/confirm")
+    with timed("updating all 200 of them"):
+        update = [
+            {"id": id, "name": LONGEST_NAME, "needs_accessible_bed": at >= 100} for at, id in enumerate(member_ids(held))
+        ]
+        updated = change(held, update=update)
+    assert [place["is_accessible"] for place in updated["places"]] == [at >= 100 for at in range(200)]
+    with timed("replacing all 200 of a household in the full shelter"):
+        add = [{"name": LONGEST_NAME, "needs_accessible_bed": at < 100} for at in range(200)]
+        replaced = change(last, remove=member_ids(last), add=add)
+    assert {place["bed_id"] for place in replaced["places"]} == {place["bed_id"] for place in last["places"]}
+    with timed("refusing a change that names one member 50,000 times"):
+        body = {"remove": member_ids(held)[-1:] * 50_000}
+        assert coordinator.call("POST", f"/reservations/{held['id']}/change", body)[0] == 400
     with timed("releasing 200 places"):
         coordinator.must("POST", f"/reservations/{last['id']}/release")
+    with timed("moving 200 people into those places, and back"):
+        assert member_ids(change(held, shelter_id=arena)) == member_ids(held)
+        assert len({place["room_id"] for place in change(held, shelter_id=cabins)["places"]}) == 200
     with timed("changing the largest shelter's limits"):
         manager.must("PATCH", f"/shelters/{arena}", {"limits": {"area_per_person": 0.01}})
     with timed("listing a room's 10,000 beds"):
