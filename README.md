@@ -2,7 +2,8 @@
 
 An HTTP service on Postgres that holds shelter places for whole households during evacuation
 exercises, within each shelter's beds, floor space and toilets. Managers set up shelters and
-exercises. Coordinators hold places, and confirm them before the holds expire. Observers only read.
+exercises. Coordinators hold places, and confirm them before the holds expire. They also change and
+move households, and empty shelters that have closed. Observers only read.
 NOTES.md has the rules, including those that SPEC.md left open.
 
 ## Running it
@@ -39,7 +40,7 @@ In another shell with the same `ADMIN_TOKEN`:
 | | `POST`, `DELETE /accounts/:id/token` | Replaces or revokes the token |
 | Manager | `POST /exercises` | `name`, `hold_seconds` (1800 if it's left out) |
 | | `POST /exercises/:id/end` | Releases all of its reservations |
-| | `POST /shelters`, `PATCH /shelters/:id` | `name`, `limits` |
+| | `POST /shelters`, `PATCH /shelters/:id` | `name`, `limits`. A PATCH also takes `closed`, true or false |
 | | `POST /shelters/:id/rooms` | `name`, `floor_area` in m², `accessible_beds`, `standard_beds` |
 | | `PATCH /rooms/:id` | `name`, `floor_area` |
 | | `POST /rooms/:id/beds`, `DELETE /beds/:id` | Adds `accessible_beds` and `standard_beds`, or removes a free bed |
@@ -48,6 +49,8 @@ In another shell with the same `ADMIN_TOKEN`:
 | | `POST /reservations` | `household_id`, `shelter_id`. Holds a bed for each member |
 | | `POST /reservations/:id/confirm` | The household has arrived |
 | | `POST /reservations/:id/release` | It isn't coming, or has left |
+| | `POST /reservations/:id/change` | Any of `add` (new members), `remove` (their ids), `update` (members, each with its `id`) and `shelter_id`. All of it happens, or none |
+| | `POST /shelters/:id/empty` | Moves a closed shelter's households out, and lists those that `moved` and `stayed` |
 | Anyone signed in | `GET /households/:id/shelters` | `suitable` shelters, best first, and `unsuitable` ones with the reason |
 | | `GET /exercises`, `/exercises/:id` | |
 | | `GET /exercises/:id/households`, `/households/:id` | Filter the list by `reference` |
@@ -62,10 +65,14 @@ is `held`, `confirmed`, `expired` or `released`. Send an `idempotency-key` heade
 Suitable shelters are ranked by the fewest rooms that the household would be given, then the most
 places left afterward, and then the lowest id.
 
+Emptying takes first the households where someone needs an accessible bed, then the larger, and then
+the lower reservation id. Each goes to the shelter that then ranks first for it, or stays if none fits.
+
 A refusal is a 409, with a sentence in `error`. For a hold, its `code` is the first that applies of
-`exercise_ended`, `already_placed`, `too_few_accessible_beds`, `too_few_standard_beds`,
-`too_little_floor_space` and `too_few_toilets`. For a confirmation it's `hold_expired` or
-`already_released`.
+`exercise_ended`, `already_placed`, `shelter_closed`, `too_few_accessible_beds`,
+`too_few_standard_beds`, `too_little_floor_space` and `too_few_toilets`. For a confirmation it's
+`hold_expired` or `already_released`. A change has those two, and then a hold's from `shelter_closed`
+on. Emptying an open shelter gets `shelter_open`.
 
 ## Which rooms a household gets
 A household of **up to 20 members** gets, of all the ways to share it among a shelter's free beds,
@@ -79,6 +86,14 @@ A larger household fills the room that takes the most of its members, counting o
 they can use, and then does the same with those who are left. If it needs both kinds of bed, that
 may take more rooms than it needs, or leave someone alone. A ranking's `rooms` is what a hold would get.
 
+**After a change,** nobody changes bed unless someone needs a new one. If someone does, a household of
+up to 20 is placed again as above, with its own places counted as free, and with one more rule between
+2 and 3: the fewest members who change bed.
+
+In a larger household, everyone else keeps their bed if those who need one fit around them: in its
+present rooms, or else anywhere in the shelter. Only if they don't is it all placed again as a hold
+would be, and those who stay in a room still keep their beds.
+
 **Managers: to protect an accessible bed,** give its room no more beds than its floor allows, and its
 shelter no more beds than its toilets allow. Otherwise people in standard beds can use up the floor
 or the toilets, and someone who needs that bed is refused while it's empty. Nobody is moved, and no
@@ -89,15 +104,16 @@ household is given an extra room, to prevent that.
 - Each member of a household that's accepted gets one bed, of the kind that they need, in that
   shelter, and no two of them get the same one. No room is given more people than its free beds or
   its floor allow, and the shelter no more than its toilets allow (src/allotment.stet).
-- A shelter only refuses a household if there's no way to share it among the rooms within those
-  limits. The reason is true, and is the first that applies of the four `too_` codes above
-  (src/placement.stet).
+- An open shelter only refuses a household if there's no way to share it among the rooms within
+  those limits. The reason is true, and is the first that applies of the four `too_` codes above.
+  A closed one always refuses with `shelter_closed`, and its `free_places` is 0 (src/placement.stet).
 - For a household of up to 20, no way to share it among the rooms is better than the one it gets,
-  by the three rules above (src/placement.stet, src/splitting.stet).
-- No household that's larger than `free_places` fits. At each size up to it, some mix of needs is
-  accepted, though another mix may be refused.
-- A ranking offers exactly the shelters that have room for the household, in order of `rooms` and
-  then `places_left`, and lists each other one with its reason (src/suitability.stet).
+  by the three rules above and the number who can keep their beds (src/placement.stet,
+  src/splitting.stet). Counting its own beds, and giving each back to its member, are only tested.
+- No household that's larger than an open shelter's `free_places` fits. At each size up to it, some
+  mix of needs is accepted, though another mix may be refused.
+- A ranking offers exactly the open shelters that have room for the household, in order of `rooms`
+  and then `places_left`, and lists each other one with its reason (src/suitability.stet).
 
 It's also proved that the check for a manager, or for a coordinator, refuses every other role, and
 lets that one on to have its token checked. And nothing is written before its transaction has asked
@@ -107,11 +123,15 @@ for its turn (src/main.stet).
 They take it that a shelter's rooms have different ids, which are a primary key. These are only
 tested:
 - The statements that count what's taken and free.
-- That each route passes on what it read, and that a hold saves the beds that were chosen.
+- That each route passes on what it read, and that a hold or a change saves the beds that were chosen.
+- Who needs a new bed after a change, that its own places count as free, and that a closed shelter
+  counts as open to those who are already in it (src/moves.stet).
+- Emptying: its order, where each household goes, its running count of what's free, and that it
+  leaves nobody who could be taken (src/emptying.stet).
 - Finding a token's role and whether it's been revoked, and which check each route uses.
 - That only one write has the turn at a time.
 
-**Checked on every hold:** the query for free beds returned as many as were counted, all different,
+**Checked whenever beds are given:** as many free beds were found as were counted, all different,
 and of the right room and kind. That nobody else has them is left to the database's rules.
 
 **Checked by the database at every commit** (src/database.stet), whatever the routes do:
@@ -120,28 +140,35 @@ and of the right room and kind. That nobody else has them is left to the databas
   one that's recorded as ended has none.
 - A bed is accessible exactly if its member needs that.
 - A reservation begins as a hold, whose deadline is as far off as its exercise says, and never moves.
-- A hold can only be confirmed or released before its deadline, and only be recorded as expired from
-  then on. A confirmation has its true date. Each goes by the database's clock when the transaction
-  began.
+- A hold can only be confirmed, moved or released before its deadline, and only be recorded as expired
+  from then on. A confirmation has its true date. Each goes by the database's clock when the
+  transaction began.
+- A move doesn't change a reservation's household, status or dates.
+- No reservation begins in a closed shelter, or moves to one.
 - A confirmed reservation never expires, one that's recorded as ended stays so, and none is deleted.
 - An exercise that has ended stays so, and has no live reservation.
 
 **Also only tested:** that a hold's places show as free from its deadline, before its expiry is
-recorded; that nobody is moved to another bed; the choice between equally good rooms, and of the
-rooms for a household of over 20; that protecting an accessible bed works; the values of `rooms` and
-`places_left`, and the order of ties; retries; and that accounts and tokens don't leak.
+recorded; that nobody is moved for another household; that a refused change leaves everything as it
+was; the choice between equally good rooms, and of the rooms for a household of over 20; that
+protecting an accessible bed works; the values of `rooms` and `places_left`, and the order of ties;
+retries; and that accounts and tokens don't leak.
 src/placement.tests compares drawn shelters with a list of every way to use them. In src/scenes/:
 - agreement.tests takes generated steps on the server and on a plain model, across three exercises,
-  with changes to limits, beds and households. It compares each outcome, the occupancy and the ranking.
+  with changes to limits, beds and households, and with moves, closing and emptying. It compares each
+  outcome, everyone's bed, the occupancy and the ranking.
 - races.tests and overlaps.tests race holds against each other, a correction, the removal of a bed, a
-  cut in floor or toilets, and the end of an exercise. They race a confirmation against the deadline,
-  a release and the end of an exercise. holds.tests injects faults.
+  cut in floor or toilets, a change, a move, an emptying and the end of an exercise. They race two
+  changes, and a confirmation against the deadline, a release and the end of an exercise.
+- holds.tests, moves.tests and emptying.tests inject faults.
 - traffic.tests sends each kind of write to a slow database, while other writes go on, and
   accounts.tests revokes its token while it's being sent.
 - database.tests sends bad writes around the routes, and roles.tests tries each role on every write.
 
-Through two real copies, test/compete.py races 32 coordinators, and test/churn.py races a mix of
-changes as holds expire. test/largest.py sends the largest requests, and test/busy.py ends an exercise
+Through two real copies, test/compete.py races 32 coordinators, test/moves.py races changes and moves,
+and test/churn.py races a mix of other writes as holds expire.
+
+test/largest.py sends the largest requests, and test/busy.py ends an exercise
 of 100,000 places while another is in use. On four cores, with 1,000 shelters and 500,000 beds, a
 ranking took under half a second, and a hold about a tenth or less. test/ranking.py requires under a
 second for 500 shelters of 20 rooms and one of 1,000, where the slowest household took 0.15 s.

@@ -1,5 +1,5 @@
 #!/usr/bin/env python3
-"""Every kind of change races through two copies of the server, while holds expire by the real clock."""
+"""Eight kinds of write race through two copies of the server, while holds expire by the real clock."""
 import collections
 import random
 import time
