@@ -171,8 +171,8 @@ fn fill(rooms: [Room], need: Need, area: Area) -> List<Share> {
   var later_standard = rooms.sum(room => room.space(area).standard)
   while waiting.people() > 0 {
     // Whichever room is filled, the rest can still take everyone who's left.
-    invariant later_standard == later.sum(room => room.space(area).standard)
     invariant have_space(later, waiting, area)
+    invariant later_standard == later.sum(room => room.space(area).standard)
     invariant shares.sum(share => share.accessible) + waiting.accessible == need.accessible
     invariant shares.sum(share => share.standard) + waiting.standard == need.standard
     invariant every share in shares { fits_its_room(share, area) }
@@ -337,7 +337,6 @@ pub proof fn free_places_can_be_filled(shelter: Shelter, people: Count) {
   area = shelter.limits.area_per_person
   accessible = min(people, shelter.rooms.sum(room => room.space(area).accessible))
   sum_le(shelter.rooms, room => room.space(area).accessible, room => room.free_accessible)
-  sum_le(shelter.rooms, room => room.space(area).standard, room => room.free_standard)
   sum_le(
     shelter.rooms,
     room => room.space(area).people,
@@ -370,10 +369,4 @@ proof fn space_is_consistent(rooms: [Room], area: Area) {
   claim max(accessible, standard)
     <= rooms.sum(room => room.space(area).people)
     <= accessible + standard
-
-  sum_le(
-    rooms,
-    room => room.space(area).people,
-    room => room.space(area).accessible + room.space(area).standard,
-  )
 }

@@ -100,8 +100,9 @@ fn least_costs(rooms: [Room], need: Need, area: Area) -> List<Costs> {
 
   var costs = List.filled(rooms.size + 1, no_rooms)
   for at, room in reverse rooms {
-    // Each entry that's done is the best use of its room, given the next entry.
     invariant costs.size == rooms.size + 1 and costs[rooms.size] == no_rooms
+
+    // Each entry that's done is the best use of its room, given the next entry.
     invariant every i in at..rooms.size {
       adds_room(costs[i], rooms[i].offer(need, area), need, costs[i + 1])
     }
@@ -118,12 +119,6 @@ fn Offer.added_to(self, later: Costs, need: Need) -> Costs {
 
   var costs = later
   for accessible in 0..need.accessible + 1 {
-    invariant every part: Need {
-      if is_part(part, need) and part.accessible < accessible {
-        is_least(costs[part.accessible][part.standard], self, part, later)
-      }
-    }
-
     for standard in 0..need.standard + 1 {
       invariant every part: Need {
         if is_part(part, need) and is_before(part, accessible, standard) {
@@ -157,7 +152,6 @@ fn Offer.cheapest(self, waiting: Need, later: Costs) -> (Need, Int) {
   var best = Need { accessible: 0, standard: 0 }, least = impossible
   for accessible in 0..min(waiting.accessible, @space.accessible) + 1 {
     for standard in 0..min(waiting.standard, min(@space.standard, @space.people - accessible)) + 1 {
-      invariant 0 <= least <= impossible
       invariant every here: Need {
         if can_have(self, here, waiting) and is_before(here, accessible, standard) {
           least <= cost_with(self, here, waiting, later)
