@@ -174,3 +174,8 @@ ranking took under half a second, and a hold about a tenth or less. test/ranking
 second for 500 shelters of 20 rooms and one of 1,000, where the slowest household took 0.15 s.
 One shelter's search can't pause, and took 0.15 s for 20,000 rooms. So from about 35,000 rooms in one
 shelter, a household near 20 with mixed needs may pass the server's CPU limit, and get a 500.
+
+test/emptying.py requires under ten seconds to empty 1,000 households of 1 to 8 into 50 shelters of
+20 rooms, which took 2 to 3 s. Larger households take longer, mostly in the database. With 20 in each
+it took 7.5 s, but 10.7 s in one run of three, and with 200 in each it took 24 s. Other writes wait
+meanwhile.
