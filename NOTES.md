@@ -13,8 +13,8 @@ None.
 5. When a hold expires, all of its places are free at once, and nothing brings it back.
 6. A household that was confirmed in time has places until it's released or its exercise ends.
 7. An exercise that has ended stays so, and has no live reservation.
-8. Only managers set up and close shelters, only coordinators reserve and move households, and
-   observers change nothing.
+8. Only managers set up and close shelters and say how long holds last, only coordinators reserve
+   and move households, and observers change nothing. A coordinator can't choose or change a deadline.
 9. Writes take turns, so however long one takes, those that come after it can't make it fail.
 10. Once the admin has been told that a token is revoked or replaced, no write is saved with it.
 11. Whenever a household of up to 20 is given a new bed, it gets no more rooms than it needs in its
@@ -29,6 +29,10 @@ None.
 16. No household is held in a closed shelter, or moved to one. Those already there keep their places.
 17. Emptying a shelter leaves nobody behind whom an open shelter could still take, and nobody sees
     it half done.
+18. A deadline that a household has been given is never brought forward, and a reservation that has
+    been confirmed or has ended keeps its dates.
+19. Changing how long an exercise's holds last moves nobody to another bed, and alters nothing in
+    another exercise. All of its live holds get the extra time at once.
 
 ## Other rules
 - Exercises share shelters, so the live reservations of every exercise count against one.
@@ -41,16 +45,21 @@ None.
 - Everyone who is signed in can read everything but the accounts, including members' names and needs.
 - Only the admin, whose token is a setting, hands out accounts. An account's role never changes.
   A read that was under way when its token was revoked may still be answered.
-- Time is the database's. A hold has expired from the instant of `expires_at`, and can't be extended.
-  A write counts from when it gets a database connection, and then waits for its turn. So a
-  confirmation that began in time may finish after a read has shown the hold as expired, but never
-  once anyone else has been given its places.
+- Time is the database's. A hold has expired from the instant of `expires_at`, and from then on gets
+  no extra time, even if its exercise's new length would have covered it (rule 5).
+- A write counts from when it gets a database connection, and then waits for its turn. So a
+  confirmation or a longer `hold_seconds` that began in time may finish after a read has shown the
+  hold as expired, but never once anyone else has been given its places.
+- Of an exercise, only `hold_seconds` can be changed. A PATCH that leaves it out keeps it as it is.
 - If the database's clock is set back, a hold that was only read as expired is held again, and can be
   confirmed. One whose expiry a write has recorded stays so, and no bed is given twice.
 - An exercise ends all at once, and every write waits meanwhile, for about 6 s for each 100,000
-  places. Near 500,000 the waiting requests would give up. They also wait while a shelter is emptied.
+  places. Near 500,000 the waiting requests would give up. They also wait while a shelter is emptied,
+  and while an exercise's holds are given more time.
 - Behind a slow write, reads wait too, once the waiting writes have every connection. A request gives
-  up after 30 s, apart from ending an exercise and emptying a shelter, which have ten minutes.
+  up after 30 s, apart from changing or ending an exercise and emptying a shelter, which have ten
+  minutes.
+- Emptying 1,000 households of ordinary size takes under ten seconds. Larger ones may take longer.
 - Confirming twice, or releasing a reservation that has ended, changes nothing and isn't an error.
 - A reservation that has ended no longer shows which beds it had.
 - A household can hold again once its reservation has ended. Until then its members can only be
@@ -74,7 +83,8 @@ None.
 - Nobody is moved to another bed to make space for a later household, and no household is given an
   extra room to keep an accessible bed usable. So a couple may take the last floor in the only room
   with such a bed, and a wheelchair user is then refused.
-- An exercise that has ended can be read, but takes no more households, corrections, rankings or holds.
+- An exercise that has ended can be read, but takes no more households, corrections, rankings or
+  holds, and no new `hold_seconds`.
 - A shelter's name, a room's name in its shelter, and a household's reference in its exercise are
   each unique, compared exactly as they're written.
 - Of what a manager sets up, only a bed can be deleted. A shelter can't be created closed.
