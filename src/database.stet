@@ -243,5 +243,25 @@ pub Migrations is db.Schema {
     ),
     db_rules.drop("reservation_only_moves_on"),
     db_rules.drop("reservation_keeps_true_dates"),
+    // A manager can give holds more time, which the rule that's dropped here forbade. The next two
+    // replace it. `hold_ends_by_the_clock` refuses more time for a hold that has lapsed.
+    db_rules.on_update(
+      "status_only_moves_on",
+      "reservation",
+      "old.status = 'held' or (old.status = 'confirmed' and new.status in ('confirmed', 'released'))",
+    ),
+    db_rules.on_update(
+      "deadline_only_extends_with_exercise",
+      "reservation",
+      """
+        new.expires_at = old.expires_at or (
+          new.expires_at > old.expires_at and new.status = 'held' and new.shelter_id = old.shelter_id
+          and new.expires_at = new.held_at + interval '1 second' * (
+            select exercise.hold_seconds
+            from household join exercise on exercise.id = household.exercise_id
+            where household.id = new.household_id))
+        """,
+    ),
+    db_rules.drop("reservation_status_only_moves_on"),
   ]
 }

@@ -99,22 +99,24 @@ test "the database keeps an accessible bed for those who need one" {
   })
 }
 
-test "the database lets nothing extend or revive a hold" {
+test "the database lets nothing revive a hold, or extend it past what its exercise says" {
   with_rows(() => {
     expect_refused("in_time", [
       "update reservation set status = 'confirmed', confirmed_at = expires_at",
     ])
     expect_refused("has_a_time", ["update reservation set status = 'confirmed'"])
-    expect_refused("moves_on", [
+    expect_refused("only_extends", [
       "update reservation set expires_at = expires_at + interval '1 hour'",
     ])
 
     move_clock(10m)
     expect refusal_of(["update reservation set status = 'expired'", "delete from place"]) is none
     move_clock(-5m)
-    expect_refused("moves_on", [
+    places: Sql = "insert into place values (1, 1, 1, 1, 1, 1, true), (2, 2, 1, 1, 1, 1, false)"
+    expect_refused("moves_on", ["update reservation set status = 'held'", copy places])
+    expect_refused("true_dates", [
       "update reservation set status = 'confirmed', confirmed_at = now()",
-      "insert into place values (1, 1, 1, 1, 1, 1, true), (2, 2, 1, 1, 1, 1, false)",
+      places,
     ])
   })
 }
@@ -278,5 +280,56 @@ test "the database doesn't let a hold move once it has lapsed" {
     expect refusal_of([hold(3), place(3, member: 5, room: 2, bed: 5)]) is none
     move_clock(10m)
     expect_refused("by_the_clock", move)
+  })
+}
+
+// Gives the exercise a new length, and reservation 1 the deadline that goes with it.
+fn new_length(seconds: Int) -> List<Sql> {
+  [
+    "update exercise set hold_seconds = {seconds}",
+    "update reservation set expires_at = held_at + interval '1 second' * {seconds} where id = 1",
+  ]
+}
+
+test "the database only lets a deadline move later, to its exercise's length after it was held" {
+  with_rows(() => {
+    move_clock(1m)
+    expect_refused("only_extends", new_length(599))
+    expect_refused("only_extends", [copy new_length(900)[0], copy new_length(899)[1]])
+    expect_refused("only_extends", [copy new_length(900)[0], copy new_length(901)[1]])
+    expect_refused("only_extends", [
+      "insert into exercise values (2, 'Fire', 900)",
+      copy new_length(900)[1],
+    ])
+    expect refusal_of(new_length(900)) is none
+    expect_refused("only_extends", new_length(600))
+  })
+}
+
+test "the database gives no more time to a hold that has lapsed, or a confirmed or released one" {
+  with_rows(() => {
+    move_clock(10m)
+    expect_refused("by_the_clock", new_length(900))
+
+    move_clock(-5m)
+    expect_refused("only_extends", [
+      "update exercise set hold_seconds = 900",
+      "update reservation set status = 'released', expires_at = held_at + interval '900 seconds'",
+      "delete from place",
+    ])
+    expect refusal_of(["update reservation set status = 'confirmed', confirmed_at = now()"]) is none
+    expect_refused("only_extends", new_length(900))
+  })
+}
+
+test "the database doesn't let a move change a deadline" {
+  with_rows(() => {
+    expect refusal_of([hold(3), place(3, member: 5, room: 2, bed: 5)]) is none
+    expect_refused("only_extends", [
+      "update exercise set hold_seconds = 900",
+      copy move[0],
+      "update reservation set shelter_id = 2, expires_at = held_at + interval '900 seconds' where id = 2",
+      copy move[2],
+    ])
   })
 }
