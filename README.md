@@ -39,6 +39,7 @@ In another shell with the same `ADMIN_TOKEN`:
 | Admin | `GET`, `POST /accounts` | `name`, `role`. The reply has the token, which is shown once |
 | | `POST`, `DELETE /accounts/:id/token` | Replaces or revokes the token |
 | Manager | `POST /exercises` | `name`, `hold_seconds` (1800 if it's left out) |
+| | `PATCH /exercises/:id` | `hold_seconds`, for later holds. Live holds get any extra time too |
 | | `POST /exercises/:id/end` | Releases all of its reservations |
 | | `POST /shelters`, `PATCH /shelters/:id` | `name`, `limits`. A PATCH also takes `closed`, true or false |
 | | `POST /shelters/:id/rooms` | `name`, `floor_area` in m², `accessible_beds`, `standard_beds` |

@@ -207,6 +207,10 @@ pub fn reservations_for(_: Coordinator) -> sql.Writable<Reservations, sql.Everyo
   Reservations.rows()
 }
 
+pub fn holds_to_extend(_: Manager) -> sql.Writable<Reservations, sql.Everyone> {
+  Reservations.rows().where("reservation.status = 'held'")
+}
+
 pub type Places {}
 Places is tables.Shared { name = "place" }
 

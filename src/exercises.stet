@@ -1,4 +1,5 @@
-// Managers start and end exercises. Each has its own households, and says how long a hold lasts.
+// Managers start, change and end exercises. Each has its own households, and says how long a hold
+// lasts.
 import error
 import json { Json }
 import sql { Row }
@@ -16,8 +17,10 @@ pub fn add_routes(edit router: http.Router<Bearer>) {
   router.query("GET /exercises/:id", show_exercise)
   router.change("POST /exercises", add_exercise)
 
-  // The database checks its rules for each place that's freed, which takes about 6 s for 100,000.
+  // The database checks its rules for each hold that's extended, and for each place that's freed,
+  // which takes about 6 s for 100,000.
   router.with(http.Options { time_limit: 10m }, slow => {
+    slow.change("PATCH /exercises/:id", change_exercise)
     slow.change("POST /exercises/:id/end", end_exercise)
   })
 }
@@ -59,6 +62,31 @@ fn add_exercise(manager: Manager, edit tx: Tx, new: NewExercise) -> Created<Exer
     insert into {access.exercises_for(manager)} (name, hold_seconds)
     values ({new.name}, {new.hold_seconds}) returning *
     """)))
+}
+
+data ExerciseFields is Json { hold_seconds: HoldSeconds }
+
+// Its live holds get any extra time too. One that has lapsed is recorded as expired first, so the
+// new length can't bring it back.
+fn change_exercise(
+  manager: Manager,
+  edit tx: Tx,
+  id: Int,
+  patch: http.Patch<ExerciseFields>,
+) -> Exercise {
+  before = find_running(edit tx, id)
+  wanted = patch.applied_to(ExerciseFields { hold_seconds: before.hold_seconds })
+  after = Exercise { ..copy before, hold_seconds: wanted.hold_seconds }
+  tx.save(access.exercises_for(manager), before, after)
+
+  endings.expire_lapsed(edit tx, :of_exercise(id))
+  length = Duration.from_seconds(after.hold_seconds)
+  tx.execute("""
+    update {access.holds_to_extend(manager)} set expires_at = held_at + {length}
+    where expires_at < held_at + {length} and household_id in (
+      select household.id from {access.households()} where household.exercise_id = {id})
+    """)
+  after
 }
 
 // Releases all of its reservations, so that the next exercise has the shelters.

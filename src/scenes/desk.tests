@@ -44,9 +44,13 @@ pub fn open_desk() -> Desk {
 
 pub fn with_desk(scene: fn(Desk)) { with_server(() => scene(open_desk())) }
 
-pub fn add_exercise(manager: TestClient, name: Str) -> Int {
-  body = json.object().put("name", name).put("hold_seconds", 600).finish()
+pub fn add_exercise(manager: TestClient, name: Str, hold_seconds: Int = 600) -> Int {
+  body = json.object().put("name", name).put("hold_seconds", hold_seconds).finish()
   manager.post("/exercises", body).int_at("id")
+}
+
+pub fn Desk.set_hold_seconds(self, seconds: Int) -> Reply {
+  @manager.patch("/exercises/{@exercise}", json.object().put("hold_seconds", seconds).finish())
 }
 
 // Each person needs 3.5 square meters, and a toilet serves five.
@@ -188,6 +192,14 @@ pub fn moves_in(reply: Reply) -> (List<(Int, Int)>, List<Int>) {
 }
 
 pub fn Desk.reservation(self, id: Int) -> Reply { @observer.get("/reservations/{id}") }
+
+data Dates is Json { held_at: Moment, expires_at: Moment }
+
+// How long after a reservation was held its deadline is.
+pub fn Desk.length_of(self, reservation: Int) -> Duration {
+  dates = json.decode<Dates>(@reservation(reservation).body)
+  dates.expires_at - dates.held_at
+}
 
 // The member, the room and the bed's number, for each of a reservation's places.
 pub fn beds_in(reply: Reply) -> List<(Int, Int, Int)> {

@@ -6,8 +6,8 @@ import ./desk { Change, Desk, add_account, add_exercise, admin, with_server }
 
 with scenarios
 
-const managers_routes: Str =
-  "/exercises /exercises/:id/end /shelters /shelters/:id /shelters/:id/rooms /rooms/* /beds/*"
+const managers_routes: Text = "/exercises /exercises/:id /exercises/:id/end "
+  + "/shelters /shelters/:id /shelters/:id/rooms /rooms/* /beds/*"
 
 const coordinators_routes: Str =
   "/exercises/:id/households /households/* /reservations/* /shelters/:id/empty"
@@ -25,6 +25,7 @@ fn set_up_team(name: Str, names_members: Bool) -> Customer {
   _ = desk.confirm(desk.hold(desk.add_household("{name} arrived", 1, 1), hall).int_at("id"))
   coming = desk.hold(desk.add_household("{name} coming", 0, 1), hall).int_at("id")
   _ = desk.change(coming, Change { add: (0, 1), shelter_id: hall })
+  _ = desk.set_hold_seconds(900)
   if names_members {
     changing = desk.hold(desk.add_household("{name} changing", 0, 4), hall)
     ids = [0, 1, 2, 3].map(at => changing.int_at("places.{at}.member_id"))

@@ -19,6 +19,7 @@ pub const all: List<Write> = [
   Write(:admin, "POST", "/accounts/3/token"),
   Write(:admin, "DELETE", "/accounts/3/token"),
   Write(:manager, "POST", "/exercises", `{"name":"Storm"}`),
+  Write(:manager, "PATCH", "/exercises/1", `{"hold_seconds":900}`),
   Write(:manager, "POST", "/exercises/1/end"),
   Write(:manager, "POST", "/shelters", "\{\"name\":\"Church\",{limits}}"),
   Write(:manager, "PATCH", "/shelters/1", `{"limits":{"toilets":1}}`),
