@@ -90,6 +90,13 @@ table Spacing | hundredths: Int {
   wide        | 700
 }
 
+table Length | minutes: Int {
+  five       | 5
+  ten        | 10
+  fifteen    | 15
+  thirty     | 30
+}
+
 // What happens to one of a household's first members.
 type Fate = stays | leaves | is_renamed | needs_the_other_kind
 type One = Int where 0 <= it <= 1
@@ -104,6 +111,7 @@ type Action =
   | move(Recent, Edit, ShelterId)
   | five_minutes_pass
   | correct(HouseholdId, Members)
+  | set_length(ExerciseId, Length)
   | end_exercise(ExerciseId)
   | set_toilets(ShelterId, Few, Several)
   | set_spacing(ShelterId, Spacing)
@@ -143,6 +151,10 @@ fn act(desk: Desk, edit model: Model, action: Action) -> Text {
     :correct(id, size) => (
       desk.correct(id, size.accessible, size.standard),
       model.correct(id, size.accessible, size.standard),
+    )
+    :set_length(id, length) => (
+      Desk { ..copy desk, exercise: id }.set_hold_seconds(length.minutes * 60),
+      model.set_hold_minutes(id, length.minutes),
     )
     :end_exercise(id) => (desk.manager.post("/exercises/{id}/end", ""), model.end_exercise(id))
     :set_toilets(id, toilets, people) => (
@@ -264,6 +276,9 @@ fn ranking(model: Model, household: Int) -> Ranking {
   Ranking { suitable, unsuitable, reservation_id: model.live_booking(household) }
 }
 
+data Listed is Json { status: Text, held_at: Moment, expires_at: Moment }
+data Listing is Json { items: List<Listed> }
+
 fn compare(desk: Desk, model: Model, household: Int) {
   ranked = desk.observer.get("/households/{household}/shelters")
   if model.has_ended(household) {
@@ -277,9 +292,9 @@ fn compare(desk: Desk, model: Model, household: Int) {
     expect json.decode<Occupancy>(shown.body) == occupancy(model, shelter)
   }
 
-  listed = desk.observer.get("/reservations")
-  expect List.filled_by(listed.int_at("items.size"), at => listed.text_at("items.{at}.status"))
-    == model.bookings.map(booking => copy booking.status)
+  listed = json.decode<Listing>(desk.observer.get("/reservations").body).items
+  expect listed.map(item => (copy item.status, item.expires_at - item.held_at))
+    == model.bookings.map(booking => (copy booking.status, 1m * booking.minutes_given))
 
   // Nobody is in another bed than the model has them in.
   saved = test_db.rows("""
@@ -344,6 +359,25 @@ test "the server agrees with the model on emptying, and leaves nobody who could 
   })
 }
 
+data Delay { household: HouseholdId, shelter: ShelterId, length: Length, is_time_passing: Bool }
+
+// Few of the steps above change the length of an exercise that has holds, and all of these do.
+test "the server agrees with the model on deadlines, as lengths change and time passes" (
+  delays: [Delay; 8],
+) {
+  set_time_limit(120s)
+  with_desk(desk => {
+    var model = set_up(desk)
+    for delay in delays {
+      exercise = model.households[delay.household - 1].exercise
+      _ = act(desk, edit model, :hold(delay.household, delay.shelter))
+      if delay.is_time_passing { _ = act(desk, edit model, :five_minutes_pass) }
+      _ = act(desk, edit model, :set_length(exercise, delay.length))
+      compare(desk, model, delay.household)
+    }
+  })
+}
+
 // Generated steps may miss a rare outcome, so this has each of them.
 const tour: List<(Action, Text)> = [
   (:hold(6, 3), "too_few_accessible_beds"),
@@ -374,7 +408,9 @@ const tour: List<(Action, Text)> = [
   (:release(1), "released"),
   (:confirm(1), "already_released"),
   (:hold(4, 2), "held"),
+  (:set_length(1, :thirty), "200"),
   (:end_exercise(3), "200"),
+  (:set_length(3, :thirty), "exercise_ended"),
   (:hold(6, 1), "exercise_ended"),
   (:correct(6, :single), "exercise_ended"),
   (:set_spacing(1, :wide), "200"),

@@ -16,7 +16,16 @@ pub data Exercise { hold_minutes: Int, has_ended: Bool = false }
 
 // `needs` says which members need an accessible bed. A booking's beds are in the same order.
 pub data Household { exercise: Int, needs: List<Bool> }
-pub data Booking { id: Int, household: Int, beds: List<Bed>, status: Text, minutes_left: Int }
+
+// `minutes_given` is from when it was held to its deadline.
+pub data Booking {
+  id: Int,
+  household: Int,
+  beds: List<Bed>,
+  status: Text,
+  minutes_given: Int,
+  minutes_old: Int = 0,
+}
 
 pub data Model {
   shelters: List<Shelter>,
@@ -164,8 +173,8 @@ pub fn Model.hold(edit self, household: Int, shelter: Int, id: Int, bed_ids: [In
   }
 
   beds = @allowed(household, bed_ids, choices) else return "held, in one of {choices}"
-  minutes_left = @exercises[@households[household - 1].exercise - 1].hold_minutes
-  @bookings.push(Booking { id, household, beds, status: "held", minutes_left })
+  minutes_given = @exercises[@households[household - 1].exercise - 1].hold_minutes
+  @bookings.push(Booking { id, household, beds, status: "held", minutes_given })
   "held"
 }
 
@@ -274,9 +283,23 @@ pub fn Model.release(edit self, id: Int) -> Text {
 
 pub fn Model.pass_minutes(edit self, minutes: Int) {
   for edit booking in @bookings {
-    booking.minutes_left -= minutes
-    if booking.status == "held" and booking.minutes_left <= 0 { booking.status = "expired" }
+    booking.minutes_old += minutes
+    if booking.status == "held" and booking.minutes_old >= booking.minutes_given {
+      booking.status = "expired"
+    }
   }
+}
+
+pub fn Model.set_hold_minutes(edit self, exercise: Int, minutes: Int) -> Text {
+  if @exercises[exercise - 1].has_ended { return "exercise_ended" }
+  @exercises[exercise - 1].hold_minutes = minutes
+  for edit booking in @bookings {
+    if booking.status == "held" and @households[booking.household - 1].exercise == exercise {
+      booking.minutes_given = max(booking.minutes_given, minutes)
+    }
+  }
+
+  "200"
 }
 
 pub fn Model.correct(edit self, household: Int, accessible: Size, standard: Size) -> Text {
