@@ -1,5 +1,6 @@
 // A manager changes how long an exercise's holds last.
 import server/scenarios { move_clock }
+import server/test_db
 import ./desk { Change, Desk, add_exercise, beds_in, outcome, with_desk }
 
 with scenarios
@@ -156,5 +157,21 @@ test "more time doesn't bring back a hold that has expired, even if its beds are
     expect desk.reservation(lapsed).body == before.body and desk.occupants(school) == 0
     expect outcome(desk.confirm(lapsed)) == "hold_expired"
     expect outcome(desk.hold(abbott, school)) == "held"
+  })
+}
+
+test "whatever fails, the exercise and all of its holds get the new length, or none does" {
+  set_time_limit(120s)
+  with_exercise(3600, desk => {
+    school = desk.add_hall("School", 0, 9)
+    for name in ["P", "Q"] { _ = desk.hold_new(name, 0, 2, school) }
+    reply = simulate(() => desk.set_hold_seconds(7200))
+
+    lengths = test_db.rows("""
+      select hold_seconds, (expires_at - held_at)::text, count(*) from exercise, reservation
+      where exercise.id = 2 group by 1, 2
+      """)
+    expect lengths == [["7200", "02:00:00", "2"]]
+      or (lengths == [["3600", "01:00:00", "2"]] and reply.end is not :status(200))
   })
 }

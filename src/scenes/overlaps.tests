@@ -218,3 +218,62 @@ test "a hold comes before a shelter is emptied or after, and never in the middle
     expect seen == ["1 moved, held", "2 moved, too_few_standard_beds"]
   })
 }
+
+test "a hold that races a new length never has less time than its exercise then gives" {
+  set_time_limit(120s)
+  seconds = each(300, 900)
+  with_desk(desk => {
+    seen = endings((name, lead) => {
+      drill = Desk { ..copy desk, exercise: add_exercise(desk.manager, name) }
+      (hall, household) = (desk.add_hall(name, 0, 2), drill.add_household(name, 0, 2))
+      (held, set) =
+        overlap(lead, () => desk.hold(household, hall), () => drill.set_hold_seconds(seconds))
+      expect set.status() == 200
+      "{desk.length_of(held.int_at("id")).seconds()}"
+    })
+
+    expect seen.join(" or ") == if seconds == 300 { "300 or 600" } else { "900" }
+  })
+}
+
+test "a confirmation that races a longer length keeps the dates that it was told" {
+  set_time_limit(120s)
+  with_desk(desk => {
+    seen = endings((name, lead) => {
+      drill = Desk { ..copy desk, exercise: add_exercise(desk.manager, name) }
+      id = drill.hold_new(name, 0, 2, desk.add_hall(name, 0, 2))
+      (confirmed, set) = overlap(lead, () => desk.confirm(id), () => drill.set_hold_seconds(900))
+      expect set.status() == 200 and desk.reservation(id).body == confirmed.body
+      "{outcome(confirmed)} with {desk.length_of(id).seconds()}"
+    })
+
+    expect seen == ["confirmed with 600", "confirmed with 900"]
+  })
+}
+
+test "more time at the deadline either keeps a hold's beds, or leaves it expired for good" {
+  set_time_limit(120s)
+  with_desk(desk => {
+    seen = endings((name, lead) => {
+      drill = Desk { ..copy desk, exercise: add_exercise(desk.manager, name) }
+      (hall, rival) = (desk.add_hall(name, 0, 2), desk.add_household(name, 0, 1))
+      id = drill.hold_new(name, 0, 2, hall)
+      move_clock(590s)
+      (set, held) = overlap(
+        lead,
+        () => drill.set_hold_seconds(900),
+        () => {
+          move_clock(20s)
+          desk.hold(rival, hall)
+        },
+      )
+      expect set.status() == 200
+      "{outcome(held)}: {aftermath(desk, id)}, with {desk.length_of(id).seconds()}"
+    })
+
+    expect seen == [
+      "held: absent and expired, leaving 1, with 600",
+      "too_few_standard_beds: absent and held, leaving 2, with 900",
+    ]
+  })
+}

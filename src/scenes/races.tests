@@ -129,3 +129,15 @@ test "two households grow into the last bed, and the one that's refused keeps it
     }
   })
 }
+
+test "three managers set lengths at once, and a hold keeps the longest" {
+  with_desk(desk => {
+    id = desk.hold_new("Abbott", 0, 2, desk.add_hall("School", 0, 2))
+    lengths = [300, 1200, 900]
+    set = simulate(only: [], () => {
+      tasks.map_index(3, i => desk.set_hold_seconds(lengths[i]).int_at("hold_seconds"))
+    })
+
+    expect set == lengths and desk.length_of(id) == 1200s
+  })
+}

@@ -62,3 +62,26 @@ test "a confirmation that began in time isn't made late by another write" {
     }
   })
 }
+
+test "more time that was asked for before the deadline isn't made late by another write" {
+  set_time_limit(120s)
+  with_desk(desk => {
+    for round in 0..12 {
+      drill = Desk { ..copy desk, exercise: add_exercise(desk.manager, "Drill {round}") }
+      id = drill.hold_new("First", 0, 1, desk.add_hall("Hall {round}", accessible: 0, standard: 1))
+      lead = 250ms * round
+      move_clock(598s - lead)
+
+      set_peer("sql", :slow(400ms))
+      _ = tasks.all(
+        () => desk.add_household("Other {round}", 0, 1),
+        () => {
+          wait(lead)
+          drill.set_hold_seconds(900)
+        },
+      )
+      set_peer("sql", :ok)
+      expect desk.status_of(id) == "held" and desk.length_of(id) == 900s
+    }
+  })
+}
