@@ -2,8 +2,9 @@
 
 An HTTP service on Postgres that holds shelter places for whole households during evacuation
 exercises, within each shelter's beds, floor space and toilets. Managers set up shelters and
-exercises. Coordinators hold places, and confirm them before the holds expire. They also change and
-move households, and empty shelters that have closed. Observers only read.
+exercises, and can give an exercise's holds more time. Coordinators hold places, and confirm them
+before the holds expire. They also change and move households, and empty shelters that have closed.
+Observers only read.
 NOTES.md has the rules, including those that SPEC.md left open.
 
 ## Running it
@@ -63,6 +64,10 @@ In another shell with the same `ADMIN_TOKEN`:
 A list has up to 100 `items`, and a `next` to send back as `?after=` if there are more. A reservation
 is `held`, `confirmed`, `expired` or `released`. Send an `idempotency-key` header to make a retry safe.
 
+When an exercise's `hold_seconds` changes, each of its reservations that's still `held` has its
+`expires_at` moved to its `held_at` plus the new length, if that's later. A hold that has already
+expired stays so, and a shorter length only affects later holds.
+
 Suitable shelters are ranked by the fewest rooms that the household would be given, then the most
 places left afterward, and then the lowest id.
 
@@ -73,7 +78,8 @@ A refusal is a 409, with a sentence in `error`. For a hold, its `code` is the fi
 `exercise_ended`, `already_placed`, `shelter_closed`, `too_few_accessible_beds`,
 `too_few_standard_beds`, `too_little_floor_space` and `too_few_toilets`. For a confirmation it's
 `hold_expired` or `already_released`. A change has those two, and then a hold's from `shelter_closed`
-on. Emptying an open shelter gets `shelter_open`.
+on. Emptying an open shelter gets `shelter_open`, and changing an exercise that has ended gets
+`exercise_ended`.
 
 ## Which rooms a household gets
 A household of **up to 20 members** gets, of all the ways to share it among a shelter's free beds,
@@ -129,6 +135,8 @@ tested:
   counts as open to those who are already in it (src/moves.stet).
 - Emptying: its order, where each household goes, its running count of what's free, and that it
   leaves nobody who could be taken (src/emptying.stet).
+- That a new length reaches every live hold in its exercise, and changes no bed and nothing in
+  another exercise (src/exercises.stet).
 - Finding a token's role and whether it's been revoked, and which check each route uses.
 - That only one write has the turn at a time.
 
@@ -140,10 +148,12 @@ and of the right room and kind. That nobody else has them is left to the databas
 - A household has at most one live reservation. That has a bed in its shelter for every member, and
   one that's recorded as ended has none.
 - A bed is accessible exactly if its member needs that.
-- A reservation begins as a hold, whose deadline is as far off as its exercise says, and never moves.
-- A hold can only be confirmed, moved or released before its deadline, and only be recorded as expired
-  from then on. A confirmation has its true date. Each goes by the database's clock when the
-  transaction began.
+- A reservation begins as a hold, whose deadline is as far off as its exercise says.
+- A deadline is never brought forward. It only moves while its reservation is held, and only to its
+  `held_at` plus its own exercise's length.
+- A hold can only be confirmed, moved, extended or released before its deadline, and only be recorded
+  as expired from then on. A confirmation has its true date. Each goes by the database's clock when
+  the transaction began.
 - A move doesn't change a reservation's household, status or dates.
 - No reservation begins in a closed shelter, or moves to one.
 - A confirmed reservation never expires, one that's recorded as ended stays so, and none is deleted.
@@ -156,12 +166,13 @@ protecting an accessible bed works; the values of `rooms` and `places_left`, and
 retries; and that accounts and tokens don't leak.
 src/placement.tests compares drawn shelters with a list of every way to use them. In src/scenes/:
 - agreement.tests takes generated steps on the server and on a plain model, across three exercises,
-  with changes to limits, beds and households, and with moves, closing and emptying. It compares each
-  outcome, everyone's bed, the occupancy and the ranking.
+  with changes to limits, beds, households and the length of holds, and with moves, closing and
+  emptying. It compares each outcome, everyone's bed and deadline, the occupancy and the ranking.
 - races.tests and overlaps.tests race holds against each other, a correction, the removal of a bed, a
   cut in floor or toilets, a change, a move, an emptying and the end of an exercise. They race two
-  changes, and a confirmation against the deadline, a release and the end of an exercise.
-- holds.tests, moves.tests and emptying.tests inject faults.
+  changes, and a confirmation against the deadline, a release and the end of an exercise. They race a
+  new length against a hold, a confirmation, the deadline and other managers.
+- holds.tests, moves.tests, emptying.tests and extensions.tests inject faults.
 - traffic.tests sends each kind of write to a slow database, while other writes go on, and
   accounts.tests revokes its token while it's being sent.
 - database.tests sends bad writes around the routes, and roles.tests tries each role on every write.
@@ -180,3 +191,7 @@ test/emptying.py requires under ten seconds to empty 1,000 households of 1 to 8 
 20 rooms, which took 2 to 3 s. Larger households take longer, mostly in the database. With 20 in each
 it took 7.5 s, but 10.7 s in one run of three, and with 200 in each it took 24 s. Other writes wait
 meanwhile.
+
+test/extending.py gives 1,000 holds more time while another exercise is in use. For 10,000 holds that
+took 0.9 s. Any of the exercise's holds that have lapsed have their places freed first, which takes as
+long as it does when an exercise ends. Other writes wait meanwhile.
