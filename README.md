@@ -107,32 +107,35 @@ or the toilets, and someone who needs that bed is refused while it's empty. Nobo
 household is given an extra room, to prevent that.
 
 ## What's proved, checked and tested
-**Proved,** given the counts of what's taken and free that were read from the database:
-- Each member of a household that's accepted gets one bed, of the kind that they need, in that
-  shelter, and no two of them get the same one. No room is given more people than its free beds or
-  its floor allow, and the shelter no more than its toilets allow (src/allotment.stet).
-- An open shelter only refuses a household if there's no way to share it among the rooms within
-  those limits. The reason is true, and is the first that applies of the four `too_` codes above.
-  A closed one always refuses with `shelter_closed`, and its `free_places` is 0 (src/placement.stet).
-- For a household of up to 20, no way to share it among the rooms is better than the one it gets,
-  by the three rules above and the number who can keep their beds (src/placement.stet,
-  src/splitting.stet). Counting its own beds, and giving each back to its member, are only tested.
-- No household that's larger than an open shelter's `free_places` fits. At each size up to it, some
+**Proved,** given the counts of what's taken and free:
+- **A household that's accepted fits.** Each member gets a bed of their own in that shelter, of the
+  kind that they need. No room gets more people than its free beds or its floor allow, and the shelter
+  no more than its toilets allow (src/allotment.stet). This relies on the check on beds below.
+- **A refusal is true.** An open shelter only refuses a household if there's no way to fit it within
+  those limits, and gives the first of the four `too_` codes that applies. A closed shelter's reason
+  is `shelter_closed`, and its `free_places` is 0 (src/placement.stet).
+- **The best rooms are chosen** for a household of up to 20, by the rules under "Which rooms a
+  household gets" (src/splitting.stet). That its beds are then in those rooms is only tested.
+- **`free_places` is the most people that an open shelter could take.** At each size up to that, some
   mix of needs is accepted, though another mix may be refused.
-- A ranking offers exactly the open shelters that have room for the household, in order of `rooms`
-  and then `places_left`, and lists each other one with its reason (src/suitability.stet).
+- **A ranking offers exactly the open shelters that have room,** and lists each other one with its
+  reason. It's sorted by `rooms` and then `places_left` (src/suitability.stet). That those two numbers
+  are right, and the order of ties, are only tested.
 
-It's also proved that the check for a manager, or for a coordinator, refuses every other role, and
-lets that one on to have its token checked. And nothing is written before its transaction has asked
-for its turn (src/main.stet).
+It's also proved that the check for a manager refuses every other role, as does the check for a
+coordinator. Each lets its own role in, once the token has been checked (src/access.stet). And a
+transaction always asks for its turn before it writes (src/main.stet).
 
-**The proofs stop** at the SQL and at the routes, and say nothing of a call that fails or panics.
-They take it that a shelter's rooms have different ids, which are a primary key. These are only
-tested:
+**The proofs stop** at the SQL and at the routes. They don't say that a request gets an answer, since
+it may still fail, panic or time out. They assume that a shelter's rooms have different ids, which
+the database ensures. These are only tested:
 - The statements that count what's taken and free.
 - That each route passes on what it read, and that a hold or a change saves the beds that were chosen.
-- Who needs a new bed after a change, that its own places count as free, and that a closed shelter
-  counts as open to those who are already in it (src/moves.stet).
+- Changing a household: who needs a new bed, that its own places count as free, and that those who
+  can keep their own beds do. If only its newcomers are given beds, the proofs cover only them
+  (src/moves.stet).
+- That a closed shelter counts as open to a household that's already in it. The database checks that
+  no other household gets in.
 - Emptying: its order, where each household goes, its running count of what's free, and that it
   leaves nobody who could be taken (src/emptying.stet).
 - That a new length reaches every live hold in its exercise, and changes no bed and nothing in
@@ -162,8 +165,8 @@ and of the right room and kind. That nobody else has them is left to the databas
 **Also only tested:** that a hold's places show as free from its deadline, before its expiry is
 recorded; that nobody is moved for another household; that a refused change leaves everything as it
 was; the choice between equally good rooms, and of the rooms for a household of over 20; that
-protecting an accessible bed works; the values of `rooms` and `places_left`, and the order of ties;
-retries; and that accounts and tokens don't leak.
+protecting an accessible bed works; retries; and that accounts and tokens don't leak.
+
 src/placement.tests compares drawn shelters with a list of every way to use them. In src/scenes/:
 - agreement.tests takes generated steps on the server and on a plain model, across three exercises,
   with changes to limits, beds, households and the length of holds, and with moves, closing and
