@@ -72,3 +72,70 @@ README.md or NOTES.md allows each of these. I saw each happen, and each could hu
 - A shelter of 40,000 rooms, where README.md warns of a 500. A ranking and a hold both worked.
 
 Not tried: setting the database's clock back, and a copy that freezes.
+
+## 2027-01-07, at 30728d9
+This looks where the review above didn't, and its two bugs are still open. I found two more. Neither
+overbooks a shelter or loses a place. Times are on four cores and Postgres 15.
+
+### Bugs
+**1. A hold or a change that has been saved gets a 500, because of writes that came after it.**
+- Input: one copy of the server. A closed shelter of 1,000 rooms has 1,000 households of 20 accessible
+  and 180 standard members, and there are 50 open shelters of 20 rooms. Each of those rooms has 25
+  accessible and 190 standard beds, and floor for 210. That's `test/emptying.py largest`, with every
+  reservation left as a hold. 24 callers make holds for couples, one after another, each in a small
+  shelter of their own. A second after they begin, send `POST /shelters/:id/empty`.
+- Right answer: a 201, at once, for each hold that had its turn before the emptying. Rule 9 in
+  NOTES.md says that the writes that come after one can't make it fail. NOTES.md lets a request give
+  up when it's *behind* a slow write, but these were ahead of it, and had been saved.
+- What it did: the emptying took 30.4 s. **8 holds were saved, waited 30 s, and then got a 500,** "it
+  may have been done, so check before you try again". Their callers weren't told the reservation,
+  beds or deadline, while the holds' time ran. The other 16 got a 503 and weren't saved, as documented.
+- A change does the same. I queued these in order: an emptying of 0.7 s, a hold and a change that adds
+  one member, the large emptying (35 s), and 39 more holds. The first hold was in the database when
+  I looked after 5 s, yet it and the change got that 500 at 30 s. The member had been added.
+
+**2. In a household of over 20, a newcomer can be put alone in a room that the household has just left.**
+- Input: a shelter has a hall of 2 accessible and 30 standard beds with floor for 30, and an office of
+  1 + 1 with floor for 2. Hold a household of 10 standard members, and then one of 21, which gets 20
+  beds in the hall and 1 in the office. Release the first. In one change to the second, `remove` the
+  member in the office, and `add` one who needs an accessible bed.
+- Right answer: an accessible bed in the hall, with the other 20, none of whom has to change bed.
+  NOTES.md says that a household gets one room if any can take it. README.md puts a newcomer in the
+  household's "present rooms", and nobody of it is still in the office.
+- What it did: **the wheelchair user was put alone in the office,** while the hall had 2 free
+  accessible beds and floor for 10 more. This is minor, and if "present rooms" is meant as those before
+  the change, it's a matter for the owner instead.
+
+### For the owner to decide
+README.md or NOTES.md allows each of these. I saw each happen, and each could hurt a user.
+1. **One busy copy that freezes stops writes on every copy, for 30 s or more.** I froze one that had
+   16 callers writing. A write to the other copy got a 503 after 30 s, and the next one passed.
+   The 3 s in README.md is for each write that has begun, and they add up.
+2. **A hold's time runs while it waits for its turn, so a 201 can say `expired`.** I saw that with a
+   hold of 1 s, behind an emptying of 2.7 s. Should its time count from when it gets its places?
+3. **Setting the database's clock back revives a hold that was only read as expired.** One was then
+   confirmed, with a `confirmed_at` before its `held_at`. A hold whose beds had been given to others
+   stayed expired. I stood in for the clock by moving every reservation's times 60 s later.
+
+### Also tried, with no fault
+- Cutting every database connection four times a second, during 12 callers' changes. With idempotency
+  keys, each of 720 was applied exactly once. Without them, none of 645 that were answered "it can't
+  be done now" had been saved, and all 537 that got a 200 had. The other 18 said that they may have been.
+- During an emptying: a cut connection, a frozen copy, and a caller who hangs up and retries. None
+  left it half done. With one write under way, a frozen copy held up the other for 3 s at most.
+- Starting this version on a database that ce8ccf0 had filled, with that copy still running.
+  Reservations read the same, and could be extended and moved. The old copy couldn't hold in a
+  closed shelter, though it said so with a 500.
+- A database role with other defaults for dates, intervals and isolation, and a time zone whose
+  clocks change during a hold. Deadlines were exact, and 30 holds at once got just the 6 beds.
+- 25,000 ordinary households in 500 shelters, with 105,000 places. A ranking took up to 0.3 s, more
+  time for every hold 1.8 s, and ending the exercise 6.8 s. Early in the next exercise a ranking took
+  1.8 s and then recovered, as the review above saw.
+- Emptying 1,000 ordinary households into 500 shelters (2.6 s, or 3.3 s while 8 callers ranked), one
+  shelter of 1,000 rooms (4.3 s), and a hotel of 3,000 rooms for two (7.5 s).
+- 2,500 holds that had all lapsed in one hall. The next hold there took 0.6 s.
+- Cutting floor to exactly what's taken and just under, closing a shelter together with a cut that's
+  refused, malformed changes, ten copies of one keyed change at once, and finding references that
+  have `+`, `%`, `&` or a newline in them.
+
+Not tried: a connection pooler, a failover to a standby, and a full disk.
