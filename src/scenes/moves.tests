@@ -237,3 +237,19 @@ test "a large household is placed again if that's the only way to take a newcome
       == before[..20] + [(21, 2, 1), (29, 1, 1)]
   })
 }
+
+test "a wheelchair user joins a large household in its hall, and not the room that it has just left" {
+  has_hall_space = each(true, false)
+  with_desk(desk => {
+    school = desk.add_shelter("School")
+    hall = desk.add_room(school, "Hall", 105, accessible: 2, standard: 30)
+    office = desk.add_room(school, "Office", 7, accessible: 1, standard: 1)
+    (first, id) = (desk.hold_new("Abbott", 0, 10, school), desk.hold_new("Baker", 0, 21, school))
+    before = beds_in(desk.reservation(id))
+    expect before[..20].all(((_, room, _)) => room == hall) and before[20] == (31, office, 2)
+
+    if has_hall_space { _ = desk.release(first) }
+    expect beds_in(desk.change(id, Change { add: (1, 0), remove: [31] }))
+      == before[..20] + [(32, if has_hall_space { hall } else { office }, 1)]
+  })
+}
