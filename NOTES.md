@@ -22,7 +22,8 @@ None.
 12. Someone in it who needs an accessible bed is then only left alone if no way with that few rooms
     leaves fewer alone. After that, as few of its members as possible change bed.
 13. If nobody needs a new bed, nobody changes bed, even if fewer rooms would now do. Nor does anyone
-    in a household of over 20, if its newcomers fit in its present rooms.
+    in a household of over 20, if those who need a bed fit around them. They go first to the rooms
+    where someone of it keeps a bed.
 14. A change or a move never costs a household its places. It gets all the new ones or keeps exactly
     the old ones, even when coordinators compete.
 15. Changing one household never moves another, and never alters a reservation's status or dates.

@@ -97,9 +97,10 @@ may take more rooms than it needs, or leave someone alone. A ranking's `rooms` i
 up to 20 is placed again as above, with its own places counted as free, and with one more rule between
 2 and 3: the fewest members who change bed.
 
-In a larger household, everyone else keeps their bed if those who need one fit around them: in its
-present rooms, or else anywhere in the shelter. Only if they don't is it all placed again as a hold
-would be, and those who stay in a room still keep their beds.
+In a larger household, everyone else keeps their bed if those who need one fit around them: in the
+rooms where someone keeps a bed, or else in those that it had before the change, or else anywhere in
+the shelter. Only if they don't is it all placed again as a hold would be, and those who stay in a
+room still keep their beds.
 
 **Managers: to protect an accessible bed,** give its room no more beds than its floor allows, and its
 shelter no more beds than its toilets allow. Otherwise people in standard beds can use up the floor
@@ -171,6 +172,7 @@ src/placement.tests compares drawn shelters with a list of every way to use them
 - agreement.tests takes generated steps on the server and on a plain model, across three exercises,
   with changes to limits, beds, households and the length of holds, and with moves, closing and
   emptying. It compares each outcome, everyone's bed and deadline, the occupancy and the ranking.
+- newcomers.tests draws changes to a household of over 20, and checks which rooms they use.
 - races.tests and overlaps.tests race holds against each other, a correction, the removal of a bed, a
   cut in floor or toilets, a change, a move, an emptying and the end of an exercise. They race two
   changes, and a confirmation against the deadline, a release and the end of an exercise. They race a

@@ -142,7 +142,7 @@ fn find_beds(
   if household.members.size > placement.max_searched {
     waiting = household.members.filter(member => own_place(member, taken) is none)
     vacancy = vacancy_at_home(edit tx, reservation)
-    if fit_in(edit tx, Household { ..household, members: waiting }, vacancy, taken)
+    if fit_in(edit tx, Household { ..household, members: waiting }, vacancy, own, taken)
         is :placed(places) {
       return holds.save_places(coordinator, edit tx, reservation, places)
     }
@@ -161,26 +161,25 @@ fn find_beds(
   holds.save_places(coordinator, edit tx, reservation, places)
 }
 
-// A household that's too large to search keeps its beds, if those waiting fit around them. They
-// try its present rooms first, and then the whole shelter.
+// A household that's too large to search keeps its beds, if those waiting fit around them. They try
+// the rooms where someone keeps a bed, then those that it had before, and then the whole shelter.
 fn fit_in(
   edit tx: Tx,
   waiting: Household,
   vacancy: placement.Shelter,
+  own: [Place],
   taken: [Taken],
 ) -> Allotment {
-  nearby = vacancy.rooms.map(room => {
-    if taken.any(each => each.bed.room_id == room.id) {
-      room
-    } else {
-      Room { ..room, free_accessible: 0, free_standard: 0 }
-    }
-  })
+  for room_ids in [own.map(place => place.bed.room_id), taken.map(each => each.bed.room_id)] {
+    nearby = vacancy.rooms.map(room => {
+      if room_ids.has(room.id) { room } else { Room { ..room, free_accessible: 0, free_standard: 0 } }
+    })
 
-  match allotment.allot(edit tx, waiting, placement.Shelter { ..vacancy, rooms: nearby }, []) {
-    :placed(places) => :placed(places)
-    :refused(_) => allotment.allot(edit tx, waiting, vacancy, [])
+    allotted = allotment.allot(edit tx, waiting, placement.Shelter { ..vacancy, rooms: nearby }, [])
+    if allotted is :placed(_) { return allotted }
   }
+
+  allotment.allot(edit tx, waiting, vacancy, [])
 }
 
 // A shelter is never closed to those who are already there.
