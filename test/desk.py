@@ -83,3 +83,26 @@ def add_household(coordinator, exercise, reference, accessible, standard, name="
     members = [{"name": name, "needs_accessible_bed": at < accessible} for at in range(accessible + standard)]
     body = {"reference": reference, "members": members}
     return coordinator.must("POST", f"/exercises/{exercise}/households", body)["id"]
+
+
+def add_arena(manager, name, accessible, standard):
+    """One room, where only the beds are short. A request adds up to 5,000 of each kind."""
+    shelter = add_shelter(manager, name, 10_000, 100, [(1_000_000, accessible, min(standard, 5000))])
+    room = manager.must("GET", f"/shelters/{shelter}/rooms")["items"][0]["id"]
+    for added in range(5000, standard, 5000):
+        manager.must("POST", f"/rooms/{room}/beds", {"standard_beds": min(standard - added, 5000)})
+    return shelter
+
+
+def hold_new(coordinator, exercise, shelter, accessible, standard):
+    household = add_household(coordinator, exercise, secrets.token_hex(8), accessible, standard)
+    return coordinator.must("POST", "/reservations", {"household_id": household, "shelter_id": shelter})
+
+
+def psql(statement):
+    subprocess.run(["psql", "-Xqc", statement, os.environ["DATABASE_URL"]], check=True, capture_output=True)
+
+
+def analyze():
+    """Postgres plans by statistics, which it would gather by itself within a minute or so."""
+    psql("analyze")
