@@ -10,11 +10,16 @@ import ./access { Places, Reservations }
 
 pub const has_lapsed: Sql = "reservation.status = 'held' and reservation.expires_at <= now()"
 
-pub fn live_places() -> sql.Rows<Places> {
-  access.places().where("""
-    not exists (
-      select 1 from {access.reservations()} where reservation.id = place.reservation_id and {has_lapsed})
-    """)
+// Those of one shelter, or else of all. Postgres finds the list for a `not in` once, where for a
+// `not exists` it may find it again for each place.
+pub fn live_places(shelter_id: Int? = none) -> sql.Rows<Places> {
+  var places = access.places(), lapsed = access.reservations().where("{has_lapsed}")
+  if shelter_id is some(id) {
+    places = places.where("place.shelter_id = {id}")
+    lapsed = lapsed.where("reservation.shelter_id = {id}")
+  }
+
+  places.where("place.reservation_id not in (select reservation.id from {lapsed})")
 }
 
 // Which reservations to end.

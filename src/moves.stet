@@ -172,7 +172,11 @@ fn fit_in(
 ) -> Allotment {
   for room_ids in [own.map(place => place.bed.room_id), taken.map(each => each.bed.room_id)] {
     nearby = vacancy.rooms.map(room => {
-      if room_ids.has(room.id) { room } else { Room { ..room, free_accessible: 0, free_standard: 0 } }
+      if room_ids.has(room.id) {
+        room
+      } else {
+        Room { ..room, free_accessible: 0, free_standard: 0 }
+      }
     })
 
     allotted = allotment.allot(edit tx, waiting, placement.Shelter { ..vacancy, rooms: nearby }, [])

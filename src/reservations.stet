@@ -69,13 +69,17 @@ pub fn refuse_if_placed(edit tx: Tx, household_id: Int) {
 
 pub fn with_places(edit tx: Tx, id: Int) -> WithPlaces {
   reservation = find(edit tx, id)
-  places = tx.all<Place>("""
+  places = if reservation.status == :expired { [] } else { places_of(edit tx, id) }
+  WithPlaces { reservation: format.Flat(reservation), places }
+}
+
+fn places_of(edit tx: Tx, id: Int) -> List<Place> {
+  tx.all<Place>("""
     select place.member_id, place.room_id, place.bed_id, bed.number as bed_number,
       place.is_accessible
-    from {endings.live_places()} join {access.beds()} on bed.id = place.bed_id
+    from {access.places()} join {access.beds()} on bed.id = place.bed_id
     where place.reservation_id = {id} order by place.member_id
     """)
-  WithPlaces { reservation: format.Flat(reservation), places }
 }
 
 fn show_reservation(_: SignedIn<Bearer>, edit tx: Tx, id: Int) -> WithPlaces {

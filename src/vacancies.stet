@@ -5,7 +5,7 @@ import server/db { Tx }
 import server/http { SignedIn }
 import server/row_ids { Id }
 import server/verbs { Verbs }
-import ./access { Bearer, Shelters }
+import ./access { Bearer, Beds, Places, Rooms, Shelters }
 import ./endings
 import ./placement
 import ./shelters { Shelter }
@@ -28,26 +28,36 @@ fn show_occupancy(_: SignedIn<Bearer>, edit tx: Tx, id: Int) -> Occupancy {
 
 data RoomInShelter is Row { shelter_id: Id<Shelters>, room: placement.Room }
 
-fn rooms_now() -> sql.Rows<RoomInShelter> {
+// Each table is counted once, and the counts are added up with no join. Postgres plans by the
+// average room, so beside one crowded hall it could otherwise read a whole table for every room.
+fn counted(
+  rooms: sql.Rows<Rooms>,
+  beds: sql.Rows<Beds>,
+  places: sql.Rows<Places>,
+) -> sql.Rows<RoomInShelter> {
   """
-    select room.shelter_id, room.id, room.floor_area,
-      taken.accessible + taken.standard as occupants,
-      beds.accessible - taken.accessible as free_accessible,
-      beds.standard - taken.standard as free_standard
-    from {access.rooms()},
-      lateral (
-        select count(*) filter (where bed.is_accessible) as accessible,
-          count(*) filter (where not bed.is_accessible) as standard
-        from {access.beds()} where bed.room_id = room.id) beds,
-      lateral (
-        select count(*) filter (where place.is_accessible) as accessible,
-          count(*) filter (where not place.is_accessible) as standard
-        from {endings.live_places()} where place.room_id = room.id) taken
+    select id, max(shelter_id) as shelter_id, max(floor_area) as floor_area,
+      sum(occupants)::bigint as occupants, sum(accessible)::bigint as free_accessible,
+      sum(standard)::bigint as free_standard
+    from (
+      select room.id, room.shelter_id, room.floor_area, 0 as occupants, 0 as accessible, 0 as standard
+      from {rooms}
+      union all
+      select bed.room_id, null, null, 0, count(*) filter (where bed.is_accessible),
+        count(*) filter (where not bed.is_accessible)
+      from {beds} group by bed.room_id
+      union all
+      select place.room_id, null, null, count(*), -count(*) filter (where place.is_accessible),
+        -count(*) filter (where not place.is_accessible)
+      from {places} group by place.room_id) counts
+    group by id
     """
 }
 
 pub fn of_shelter(edit tx: Tx, shelter: Shelter) -> placement.Shelter {
-  rows = rooms_now().where("shelter_id = {shelter.id}")
+  rooms = access.rooms().where("room.shelter_id = {shelter.id}")
+  beds = access.beds().where("bed.room_id in (select room.id from {rooms})")
+  rows = counted(rooms, beds, endings.live_places(shelter.id.value))
   placement.Shelter {
     limits: shelter.limits,
     rooms: tx.all<placement.Room>("select * from {rows} order by id"),
@@ -58,7 +68,8 @@ pub fn of_shelter(edit tx: Tx, shelter: Shelter) -> placement.Shelter {
 // In order of id.
 pub fn of_every_shelter(edit tx: Tx) -> List<(Shelter, placement.Shelter)> {
   var rooms = Map<Id<Shelters>, List<placement.Room>>()
-  for found in tx.all<RoomInShelter>("select * from {rooms_now()}") {
+  rows = counted(access.rooms(), access.beds(), endings.live_places())
+  for found in tx.all<RoomInShelter>("select * from {rows}") {
     rooms.get_or_insert(found.shelter_id, []).push(found.room)
   }
 
