@@ -99,6 +99,16 @@ def hold_new(coordinator, exercise, shelter, accessible, standard):
     return coordinator.must("POST", "/reservations", {"household_id": household, "shelter_id": shelter})
 
 
+def close_full_hall(manager, coordinator, exercise):
+    """Returns a closed hall with 1,000 households of 1 to 7. The next shelter has room for them all."""
+    hall, _ = (add_arena(manager, name, 500, 5000) for name in ["Hall A", "Hall B"])
+    for at in range(1000):
+        accessible = int(at % 5 == 0)
+        hold_new(coordinator, exercise, hall, accessible, at % 7 + 1 - accessible)
+    manager.must("PATCH", f"/shelters/{hall}", {"closed": True})
+    return hall
+
+
 def psql(statement):
     subprocess.run(["psql", "-Xqc", statement, os.environ["DATABASE_URL"]], check=True, capture_output=True)
 
