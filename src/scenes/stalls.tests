@@ -1,0 +1,56 @@
+// Helpers that make a write slow. A statement takes none of a scene's time, so these lock what the
+// write needs, from a connection of the scene's own.
+import tasks
+import server/db
+import server/scenarios { Reply, wait }
+import server/test_db
+import ../access
+import ./desk { Desk, add_exercise }
+
+// - `turn` stands in for a slow write that another copy of the server is making.
+// - `places` stops a write that moves or frees that reservation's, partway through its work.
+pub type Lock = turn | places(Int)
+
+pub fn keep(lock: Lock, time: Duration) {
+  var database = test_db.of_scene()
+  database.idle_transaction_timeout = none
+  with db.Pool = db.new_pool(), db.Db = database {
+    db.transaction_no_retry(tx => {
+      match lock {
+        :turn => access.take_turn(edit tx)
+        :places(id) => _ = tx.execute_all<Int>(
+          db.unchecked("select bed_id from place where reservation_id = {id} for update")
+        )
+      }
+
+      wait(time)
+    })
+  }
+}
+
+// Sends a request after a while, and says how long its reply then took.
+pub fn timed(after: Duration, request: fn() -> Reply) -> (Reply, Duration) {
+  wait(after)
+  start = Clock.monotonic()
+  reply = request()
+  (reply, Clock.monotonic() - start)
+}
+
+// Households that each have a bed waiting for them, in an exercise of their own.
+pub data Crowd { desk: Desk, shelter: Int, households: List<Int> }
+
+pub fn crowd(desk: Desk, size: Size) -> Crowd {
+  own = Desk { ..copy desk, exercise: add_exercise(desk.manager, "Crowd") }
+  Crowd {
+    shelter: own.add_hall("Crowd", 0, size + 1),
+    households: List.filled_by(size, at => own.add_household("Crowd {at}", 0, 1)),
+    desk: own,
+  }
+}
+
+// Sends a hold for each of them at once, which is more than the server has connections for.
+pub fn Crowd.hold_all(self, after: Duration) {
+  wait(after)
+  statuses = tasks.map_index(@households.size, at => @desk.hold(@households[at], @shelter).status())
+  expect statuses.all(status => status == 201)
+}
