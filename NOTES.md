@@ -15,7 +15,8 @@ None.
 7. An exercise that has ended stays so, and has no live reservation.
 8. Only managers set up and close shelters and say how long holds last, only coordinators reserve
    and move households, and observers change nothing. A coordinator can't choose or change a deadline.
-9. Writes take turns, so however long one takes, those that come after it can't make it fail.
+9. However long a write takes, those that come after it can't make it fail. Once it has been saved,
+   it gets its reply without waiting for them.
 10. Once the admin has been told that a token is revoked or replaced, no write is saved with it.
 11. Whenever a household of up to 20 is given a new bed, it gets no more rooms than it needs in its
     shelter.
@@ -57,9 +58,8 @@ None.
 - An exercise ends all at once, and every write waits meanwhile, for about 6 s for each 100,000
   places. Near 500,000 the waiting requests would give up. They also wait while a shelter is emptied,
   and while an exercise's holds are given more time.
-- Behind a slow write, reads wait too, once the waiting writes have every connection. A request gives
-  up after 30 s, apart from changing or ending an exercise and emptying a shelter, which have ten
-  minutes.
+- A write that's behind a slow one gives up after 30 s, unsaved and with a 503. Changing or ending an
+  exercise and emptying a shelter have ten minutes.
 - Emptying 1,000 households of ordinary size takes under ten seconds. Larger ones may take longer.
 - Confirming twice, or releasing a reservation that has ended, changes nothing and isn't an error.
 - A reservation that has ended no longer shows which beds it had.

@@ -9,3 +9,6 @@ limits src/main.stet
   only src/access may use server/tables
   only src/endings may use src/access.reservations_to_end, src/access.places_to_free
   nobody may use db.unchecked
+
+  // A write waits in line and makes its reply in its own transaction, which these wouldn't.
+  nobody may use verbs.Verbs.change, verbs.Verbs.change_then, verbs.Verbs.change_after, verbs.Verbs.write

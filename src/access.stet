@@ -70,6 +70,8 @@ pub check Manager {}
 pub Manager is verbs.Caller<Bearer> {
   checks = ["manager"]
 
+  fn enter(by: SignedIn<Bearer>, _request: http.Request) { require_role(by.role, :manager) }
+
   fn admit(take by: SignedIn<Bearer>, _given: (), edit tx: Tx) -> Manager {
     claim ((old by).role == Int(Role.manager)) == (let_in called)
     claim succeeds == (let_in returned _)
@@ -84,6 +86,8 @@ pub check Coordinator {}
 
 pub Coordinator is verbs.Caller<Bearer> {
   checks = ["coordinator"]
+
+  fn enter(by: SignedIn<Bearer>, _request: http.Request) { require_role(by.role, :coordinator) }
 
   fn admit(take by: SignedIn<Bearer>, _given: (), edit tx: Tx) -> Coordinator {
     claim ((old by).role == Int(Role.coordinator)) == (let_in called)

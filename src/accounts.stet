@@ -8,14 +8,15 @@ import server/row
 import server/verbs { Verbs }
 import ./access { Admin, Bearer, Role }
 import ./fields { Name, Paging }
+import ./turns
 
 pub fn add_routes(edit router: http.Router<Bearer>) {
   router.read("GET /accounts", list_accounts)
-  router.change("POST /accounts", add_account)
-  router.change("DELETE /accounts/:id/token", revoke_token)
+  turns.change(edit router, "POST /accounts", add_account)
+  turns.change(edit router, "DELETE /accounts/:id/token", revoke_token)
 
   // A token is never stored, so a retry can't be sent the same one. It gets a new one.
-  router.change("POST /accounts/:id/token", replace_token, key: :ignored)
+  turns.change(edit router, "POST /accounts/:id/token", replace_token, key: :ignored)
 }
 
 data Account is Json, Row { id: Int, name: Text, role: Role }

@@ -4,7 +4,6 @@ import error
 import json { Json }
 import server/db { Tx }
 import server/http
-import server/verbs { Verbs }
 import ./access { Bearer, Coordinator }
 import ./allotment { Place }
 import ./endings
@@ -15,12 +14,13 @@ import ./reservations { Reservation }
 import ./shelters { Shelter }
 import ./suitability { Preference }
 import ./vacancies
+import ./turns
 
 pub fn add_routes(edit router: http.Router<Bearer>) {
   // Like the end of an exercise, this takes as long as there are places. Unlike a ranking, it can't
   // pause between shelters.
   router.with(http.Options { time_limit: 10m, cpu: 3s }, slow => {
-    slow.change("POST /shelters/:id/empty", empty_shelter)
+    turns.change(edit slow, "POST /shelters/:id/empty", empty_shelter)
   })
 }
 

@@ -11,17 +11,18 @@ import server/verbs { Verbs }
 import ./access { Bearer, Exercises, Manager }
 import ./endings
 import ./fields { Name, Paging }
+import ./turns
 
 pub fn add_routes(edit router: http.Router<Bearer>) {
   router.read("GET /exercises", list_exercises)
   router.query("GET /exercises/:id", show_exercise)
-  router.change("POST /exercises", add_exercise)
+  turns.change(edit router, "POST /exercises", add_exercise)
 
   // The database checks its rules for each hold that's extended, and for each place that's freed,
   // which takes about 6 s for 100,000.
   router.with(http.Options { time_limit: 10m }, slow => {
-    slow.change("PATCH /exercises/:id", change_exercise)
-    slow.change("POST /exercises/:id/end", end_exercise)
+    turns.change(edit slow, "PATCH /exercises/:id", change_exercise)
+    turns.change(edit slow, "POST /exercises/:id/end", end_exercise)
   })
 }
 

@@ -7,7 +7,6 @@ import server/db { Tx }
 import server/http { Attempt, Created }
 import server/row
 import server/row_ids { Id }
-import server/verbs { Verbs }
 import ./access { Bearer, Coordinator, Members }
 import ./allotment { Place }
 import ./endings
@@ -17,14 +16,15 @@ import ./placement
 import ./reservations { Reservation, WithPlaces }
 import ./shelters
 import ./vacancies
+import ./turns
 
 pub fn add_routes(edit router: http.Router<Bearer>) {
   // A repeat shows the reservation as it is by then, so it never calls an expired hold live.
-  router.change_then("POST /reservations", hold, show_hold)
+  turns.change_and_show(edit router, "POST /reservations", hold, show_hold)
 
   // These are safe to repeat as they are, and a stored reply could be out of date.
-  router.change("POST /reservations/:id/confirm", confirm, key: :ignored)
-  router.change("POST /reservations/:id/release", release, key: :ignored)
+  turns.change(edit router, "POST /reservations/:id/confirm", confirm, key: :ignored)
+  turns.change(edit router, "POST /reservations/:id/release", release, key: :ignored)
 }
 
 // ## Holding
@@ -32,7 +32,7 @@ pub fn add_routes(edit router: http.Router<Bearer>) {
 data NewHold is Json { household_id: Int, shelter_id: Int }
 
 // Returns the new reservation's id.
-fn hold(coordinator: Coordinator, edit tx: Tx, new: NewHold) -> http.Noted<db.NoNote, Int> {
+fn hold(coordinator: Coordinator, edit tx: Tx, new: NewHold) -> Int {
   household = households.find(edit tx, new.household_id)
   shelter = shelters.find(edit tx, new.shelter_id)
   exercise = exercises.find_running(edit tx, household.exercise_id)
@@ -51,10 +51,10 @@ fn hold(coordinator: Coordinator, edit tx: Tx, new: NewHold) -> http.Noted<db.No
     returning *
     """))
   save_places(coordinator, edit tx, reservation, places)
-  http.Noted { note: (), reply: reservation.id }
+  reservation.id
 }
 
-fn show_hold(_: Coordinator, edit tx: Tx, id: Int) -> Created<WithPlaces>? {
+fn show_hold(_: Coordinator, edit tx: Tx, id: Int) -> Created<WithPlaces> {
   Created(reservations.with_places(edit tx, id))
 }
 

@@ -12,12 +12,13 @@ import ./exercises
 import ./fields { Name, Paging }
 import ./placement { Need }
 import ./reservations
+import ./turns
 
 pub fn add_routes(edit router: http.Router<Bearer>) {
   router.query("GET /exercises/:id/households", list_households)
   router.query("GET /households/:id", show_household)
-  router.change("POST /exercises/:id/households", add_household)
-  router.change("PUT /households/:id/members", replace_members)
+  turns.change(edit router, "POST /exercises/:id/households", add_household)
+  turns.change(edit router, "PUT /households/:id/members", replace_members)
 }
 
 pub data Member is Json, Row { id: Id<Members>, name: Text, needs_accessible_bed: Bool }

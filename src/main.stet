@@ -8,6 +8,7 @@ import system
 import server/config
 import server/db { Db, Tx }
 import server/http
+import server/kept_replies
 import ./access { Bearer }
 import ./accounts
 import ./database
@@ -21,6 +22,7 @@ import ./rooms
 import ./shelters
 import ./suitability
 import ./vacancies
+import ./turns
 
 // Nothing is written before its transaction has the turn.
 claim before Db.write inside db.change { access.take_turn returned _ }
@@ -37,6 +39,7 @@ fn add_routes(edit router: http.Router<Bearer>) {
   reservations.add_routes(edit router)
   suitability.add_routes(edit router)
   vacancies.add_routes(edit router)
+  kept_replies.delete_when_expired(edit router)
   router.health("/healthz", () => true)
 }
 
@@ -66,16 +69,18 @@ fn main() {
   // Up to four cores serve requests. They share what's created above, and the database's
   // connections. Each has its own copy of anything that's created inside this call
   // (`stet doc SERVICE.cores`).
-  cores.each(config.core_count(port), _ => {
-    with Db = opened {
-      http.serve(
-        host,
-        port,
-        http_config,
-        request => access.sign_in(request, admin_token),
-        http.json_errors,
-        add_routes,
-      )
-    }
-  })
+  with turns.Line = turns.new_line() {
+    cores.each(config.core_count(port), _ => {
+      with Db = opened {
+        http.serve(
+          host,
+          port,
+          http_config,
+          request => access.sign_in(request, admin_token),
+          http.json_errors,
+          add_routes,
+        )
+      }
+    })
+  }
 }

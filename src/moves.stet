@@ -6,7 +6,6 @@ import sql { Row }
 import server/db { Tx }
 import server/http { Attempt }
 import server/row_ids { Id }
-import server/verbs { Verbs }
 import ./access { Bearer, Coordinator, Members }
 import ./allotment { Allotment, Place }
 import ./endings
@@ -17,10 +16,16 @@ import ./placement { Need, Room }
 import ./reservations { Reservation, WithPlaces }
 import ./shelters
 import ./vacancies { FreeBed }
+import ./turns
 
 pub fn add_routes(edit router: http.Router<Bearer>) {
   // A repeat shows the reservation as it is by then, as a hold's does.
-  router.change_then("POST /reservations/:id/change", change_reservation, show_change)
+  turns.change_and_show(
+    edit router,
+    "POST /reservations/:id/change",
+    change_reservation,
+    show_change,
+  )
 }
 
 data Update is Json { id: Id<Members>, name: Name, needs_accessible_bed: Bool }
@@ -36,17 +41,12 @@ data Change is Json {
 type Outcome = changed(Int) | too_late
 Outcome is Json
 
-fn change_reservation(
-  coordinator: Coordinator,
-  edit tx: Tx,
-  id: Int,
-  change: Change,
-) -> http.Noted<db.NoNote, Outcome> {
+fn change_reservation(coordinator: Coordinator, edit tx: Tx, id: Int, change: Change) -> Outcome {
   endings.expire_lapsed(edit tx, :only(id))
   reservation = reservations.find(edit tx, id)
   match reservation.status {
     :held | :confirmed => {}
-    :expired => return http.Noted { note: (), reply: :too_late }
+    :expired => return :too_late
     :released => fail holds.already_released()
   }
 
@@ -63,13 +63,13 @@ fn change_reservation(
     find_beds(coordinator, edit tx, reservation, household, taken)
   }
 
-  http.Noted { note: (), reply: :changed(id) }
+  :changed(id)
 }
 
-fn show_change(_: Coordinator, edit tx: Tx, outcome: Outcome) -> Attempt<WithPlaces>? {
+fn show_change(_: Coordinator, edit tx: Tx, outcome: Outcome) -> Attempt<WithPlaces> {
   match outcome {
-    :changed(id) => some(:passed(reservations.with_places(edit tx, id)))
-    :too_late => some(:refused(holds.hold_expired()))
+    :changed(id) => :passed(reservations.with_places(edit tx, id))
+    :too_late => :refused(holds.hold_expired())
   }
 }
 

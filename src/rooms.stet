@@ -12,14 +12,15 @@ import ./endings
 import ./fields { Name, Paging }
 import ./placement { Area }
 import ./shelters
+import ./turns
 
 pub fn add_routes(edit router: http.Router<Bearer>) {
   router.query("GET /shelters/:id/rooms", list_rooms)
-  router.change("POST /shelters/:id/rooms", add_room)
-  router.change("PATCH /rooms/:id", change_room)
+  turns.change(edit router, "POST /shelters/:id/rooms", add_room)
+  turns.change(edit router, "PATCH /rooms/:id", change_room)
   router.query("GET /rooms/:id/beds", list_beds)
-  router.change("POST /rooms/:id/beds", add_beds)
-  router.change("DELETE /beds/:id", remove_bed)
+  turns.change(edit router, "POST /rooms/:id/beds", add_beds)
+  turns.change(edit router, "DELETE /beds/:id", remove_bed)
 }
 
 data Room is Json, Row {

@@ -10,12 +10,13 @@ import ./access { Bearer, Manager, Shelters }
 import ./endings
 import ./fields { Name, Paging }
 import ./placement { Limits }
+import ./turns
 
 pub fn add_routes(edit router: http.Router<Bearer>) {
   router.read("GET /shelters", list_shelters)
   router.query("GET /shelters/:id", show_shelter)
-  router.change("POST /shelters", add_shelter)
-  router.change("PATCH /shelters/:id", change_shelter)
+  turns.change(edit router, "POST /shelters", add_shelter)
+  turns.change(edit router, "PATCH /shelters/:id", change_shelter)
 }
 
 pub data Shelter is Json, Row { id: Id<Shelters>, name: Text, limits: Limits, closed: Bool }

@@ -42,7 +42,7 @@ pub data Crowd { desk: Desk, shelter: Int, households: List<Int> }
 pub fn crowd(desk: Desk, size: Size) -> Crowd {
   own = Desk { ..copy desk, exercise: add_exercise(desk.manager, "Crowd") }
   Crowd {
-    shelter: own.add_hall("Crowd", 0, size + 1),
+    shelter: own.add_hall("Crowd", 0, size + 5),  // An emptying may send others there too.
     households: List.filled_by(size, at => own.add_household("Crowd {at}", 0, 1)),
     desk: own,
   }

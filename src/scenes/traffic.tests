@@ -38,11 +38,17 @@ test "every kind of write gets through while others go on" {
   })
 }
 
+// Connecting to the slow database would take longer than these tests leave before a deadline.
+fn open_connections(desk: Desk) {
+  _ = tasks.map_index(8, _ => desk.observer.get("/exercises/{desk.exercise}"))
+}
+
 // The confirmation's transaction begins in time, and ends late. Round by round, it's sent later
 // into another write.
 test "a confirmation that began in time isn't made late by another write" {
   set_time_limit(120s)
   with_desk(desk => {
+    open_connections(desk)
     for round in 0..12 {
       hall = desk.add_hall("Hall {round}", accessible: 0, standard: 1)
       id = desk.hold(desk.add_household("First {round}", 0, 1), hall).int_at("id")
@@ -66,6 +72,7 @@ test "a confirmation that began in time isn't made late by another write" {
 test "more time that was asked for before the deadline isn't made late by another write" {
   set_time_limit(120s)
   with_desk(desk => {
+    open_connections(desk)
     for round in 0..12 {
       drill = Desk { ..copy desk, exercise: add_exercise(desk.manager, "Drill {round}") }
       id = drill.hold_new("First", 0, 1, desk.add_hall("Hall {round}", accessible: 0, standard: 1))
