@@ -6,6 +6,7 @@ import os
 import secrets
 import subprocess
 import time
+from datetime import datetime
 
 ADMIN_TOKEN = secrets.token_hex(16)
 PORT = int(os.environ["PORT"])
@@ -69,6 +70,10 @@ def account(role):
     return Client(Client(ADMIN_TOKEN).must("POST", "/accounts", {"name": role, "role": role})["token"])
 
 
+def add_exercise(manager, hold_seconds=1800):
+    return manager.must("POST", "/exercises", {"name": "Drill", "hold_seconds": hold_seconds})["id"]
+
+
 def add_shelter(manager, name, toilets, people_per_toilet, rooms):
     """Each room is its floor area, accessible beds and standard beds. A person needs 3.5 m²."""
     limits = {"area_per_person": 3.5, "toilets": toilets, "people_per_toilet": people_per_toilet}
@@ -97,6 +102,11 @@ def add_arena(manager, name, accessible, standard):
 def hold_new(coordinator, exercise, shelter, accessible, standard):
     household = add_household(coordinator, exercise, secrets.token_hex(8), accessible, standard)
     return coordinator.must("POST", "/reservations", {"household_id": household, "shelter_id": shelter})
+
+
+def wait_for(reservation, offset):
+    """Sleeps until `offset` seconds after its deadline."""
+    time.sleep(max(datetime.fromisoformat(reservation["expires_at"]).timestamp() + offset - time.time(), 0))
 
 
 def close_full_hall(manager, coordinator, exercise):
