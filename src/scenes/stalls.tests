@@ -1,6 +1,7 @@
 // Helpers that make a write slow. A statement takes none of a scene's time, so these lock what the
 // write needs, from a connection of the scene's own.
 import tasks
+import time
 import server/db
 import server/scenarios { Reply, wait }
 import server/test_db
@@ -9,9 +10,24 @@ import ./desk { Desk, add_exercise }
 
 // - `turn` stands in for a slow write that another copy of the server is making.
 // - `places` stops a write that moves or frees that reservation's, partway through its work.
-pub type Lock = turn | places(Int)
+// - `commits` stops a write that has changed a reservation, once it has nothing left to decide.
+pub type Lock = turn | places(Int) | commits
 
-pub fn keep(lock: Lock, time: Duration) {
+// A scene has to call this before it keeps `commits`.
+pub fn let_commits_be_stopped() {
+  with db.Pool = db.new_pool(), db.Db = test_db.of_scene() {
+    _ = db.execute(db.unchecked("""
+      create function stall() returns trigger language plpgsql
+        as 'begin perform pg_advisory_xact_lock_shared(-1); return null; end'
+      """))
+    _ = db.execute(db.unchecked("""
+      create constraint trigger stall after update on reservation initially deferred
+        for each row execute function stall()
+      """))
+  }
+}
+
+pub fn keep(lock: Lock, how_long: Duration) {
   var database = test_db.of_scene()
   database.idle_transaction_timeout = none
   with db.Pool = db.new_pool(), db.Db = database {
@@ -21,9 +37,10 @@ pub fn keep(lock: Lock, time: Duration) {
         :places(id) => _ = tx.execute_all<Int>(
           db.unchecked("select bed_id from place where reservation_id = {id} for update")
         )
+        :commits => _ = tx.one<Int>("select 1 from pg_advisory_xact_lock(-1)")
       }
 
-      wait(time)
+      wait(how_long)
     })
   }
 }
@@ -34,6 +51,12 @@ pub fn timed(after: Duration, request: fn() -> Reply) -> (Reply, Duration) {
   start = Clock.monotonic()
   reply = request()
   (reply, Clock.monotonic() - start)
+}
+
+// Waits until `offset` after the deadline in a reply.
+pub fn wait_for_deadline(held: Reply, offset: Duration) {
+  deadline = time.parse(held.text_at("expires_at")) else panic("a deadline is a time")
+  wait(max(deadline + offset - Clock.now(), 0s))
 }
 
 // Households that each have a bed waiting for them, in an exercise of their own.
