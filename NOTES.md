@@ -10,7 +10,8 @@ None.
 3. An accessible bed only goes to someone recorded as needing one, and they never get another kind.
 4. A household is never turned away from an open shelter that could take it, however it has to be
    split, and a refusal says why. For a change, its own places count as free.
-5. When a hold expires, all of its places are free at once, and nothing brings it back.
+5. When a hold expires, all of its places are free at once, and nothing brings it back. Once any
+   reply has shown it as expired, or its places as free, it stays so, unless the clock is set back.
 6. A household that was confirmed in time has places until it's released or its exercise ends.
 7. An exercise that has ended stays so, and has no live reservation.
 8. Only managers set up and close shelters and say how long holds last, only coordinators reserve
@@ -49,9 +50,9 @@ None.
   A read that was under way when its token was revoked may still be answered.
 - Time is the database's. A hold has expired from the instant of `expires_at`, and from then on gets
   no extra time, even if its exercise's new length would have covered it (rule 5).
-- A write counts from when it gets a database connection, and then waits for its turn. So a
-  confirmation or a longer `hold_seconds` that began in time may finish after a read has shown the
-  hold as expired, but never once anyone else has been given its places.
+- A write is in time for a hold if it has its turn before the deadline. If that passes before the
+  write has ended, reads of reservations, occupancy and rankings wait for its outcome. So they can
+  wait for as long as an exercise takes to end, or to be given more time.
 - Of an exercise, only `hold_seconds` can be changed. A PATCH that leaves it out keeps it as it is.
 - If the database's clock is set back, a hold that was only read as expired is held again, and can be
   confirmed. One whose expiry a write has recorded stays so, and no bed is given twice.
@@ -71,7 +72,8 @@ None.
   some of those in a room can keep their beds, the ones with the lowest ids do.
 - A household that's in a closed shelter can grow there, but can't come back once it has moved out.
 - A closed shelter's occupancy still counts each room's free beds, though its `free_places` is 0.
-- Emptying a shelter leaves it closed. A hold that has expired is in neither of the reply's lists.
+- Emptying a shelter leaves it closed. A hold that had expired when it began is in neither of the
+  reply's lists. One that expires meanwhile is listed, and is expired wherever it ends up.
 - A household needn't share one room, but it gets one if any can take it.
 - A room is *tight* if it has a free bed of each kind, and floor for someone but not for all of its
   free beds. So a household that needs no accessible bed could use up the floor that one depends on.

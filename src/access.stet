@@ -127,6 +127,11 @@ pub fn take_turn(edit tx: Tx) { tx.lock(owned.any_tenant<Desk>("desk")) }
 // Anyone who is signed in may read all but the accounts. A line for `row_ids.Table` allows an `Id`,
 // which a change needs in order to reply with a row's text.
 
+// A statement may also call these, which only use the clock and Postgres's locks.
+pub const functions = tables.views_and_functions(["announce_deadline", "settled_time"])
+
+pub fn allow_functions() { tables.any_views_and_functions() }
+
 pub type Accounts {}
 
 Accounts is tables.OfMember {

@@ -2,12 +2,15 @@
 import server/db
 import server/db_rules
 import server/idempotency_sql
+import ./access
 
 pub type Migrations {}
 
 // At startup the server runs any of these that it hasn't run before. To change a table, add a step
 // at the end, and never edit one that has run.
 pub Migrations is db.Schema {
+  plain = access.functions
+
   steps = [
     // Another app has another id, so neither starts on the other's database.
     db.app_id("74f4c541ba8c4213"),
@@ -263,5 +266,38 @@ pub Migrations is db.Schema {
         """,
     ),
     db_rules.drop("reservation_status_only_moves_on"),
+    // deadlines.stet says what these are for. An announcement is an advisory lock, which others see
+    // at once, and which ends with its transaction. Its keys are the deadline's second and that
+    // transaction, so no two are the same. No write lasts a day, so a lower key is some other lock,
+    // such as the turn.
+    db.step(
+      "announce_deadlines",
+      """
+        create function second_of(at timestamptz) returns integer language sql strict
+          return floor(extract(epoch from at - timestamptz '2025-01-01 00:00Z'));
+        create function announce_deadline(deadline timestamptz) returns void language sql strict
+          return pg_advisory_xact_lock(second_of(deadline), (txid_current() % 2147483648)::integer);
+        create function settled_time() returns timestamptz language plpgsql as $$
+          declare at timestamptz := clock_timestamp();
+          begin
+            perform pg_advisory_xact_lock_shared(classid::integer, objid::integer) from pg_locks
+            where locktype = 'advisory' and objsubid = 2 and mode = 'ExclusiveLock'
+              and database = (select oid from pg_database where datname = current_database())
+              and classid::integer between second_of(at - interval '1 day') and second_of(at);
+            return at;
+          end $$
+        """,
+    ),
+    // A write records the expiry of a hold that lapsed while it waited for its turn, which the rule
+    // that's dropped here forbade.
+    db_rules.on_update(
+      "hold_only_ends_by_the_clock",
+      "reservation",
+      """
+        old.status <> 'held' or case when new.status = 'expired'
+          then old.expires_at <= clock_timestamp() else old.expires_at > now() end
+        """,
+    ),
+    db_rules.drop("hold_ends_by_the_clock"),
   ]
 }

@@ -15,6 +15,7 @@ import ./shelters { Shelter }
 import ./suitability { Preference }
 import ./vacancies
 import ./turns
+import ./deadlines
 
 pub fn add_routes(edit router: http.Router<Bearer>) {
   // Like the end of an exercise, this takes as long as there are places. Unlike a ranking, it can't
@@ -34,9 +35,10 @@ fn empty_shelter(coordinator: Coordinator, edit tx: Tx, id: Int) -> Emptied {
     fail error.conflict("a shelter has to be closed before it's emptied", code: "shelter_open")
   }
 
-  endings.expire_lapsed(edit tx, :in_shelter(id))
-  var candidates =
-    vacancies.of_every_shelter(edit tx).map(((shelter, vacancy)) => Candidate { shelter, vacancy })
+  now = deadlines.settle(edit tx)
+  endings.expire_lapsed(edit tx, :in_shelter(id), now)
+  var candidates = vacancies.of_every_shelter(edit tx, now)
+    .map(((shelter, vacancy)) => Candidate { shelter, vacancy })
   var emptied = Emptied {}
   for reservation in in_turn(edit tx, id) {
     household = households.find(edit tx, reservation.household_id)
@@ -47,7 +49,8 @@ fn empty_shelter(coordinator: Coordinator, edit tx: Tx, id: Int) -> Emptied {
 
     edit chosen = candidates[best]
     shelter_id = chosen.shelter.id.value
-    places = moves.move(coordinator, edit tx, reservation, household, shelter_id, chosen.vacancy)
+    places =
+      moves.move(coordinator, edit tx, reservation, household, shelter_id, chosen.vacancy, now)
     chosen.count_as_taken(places)
     emptied.moved.push(Moved { reservation_id: reservation.id, shelter_id })
   }

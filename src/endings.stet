@@ -1,19 +1,16 @@
 // How a reservation ends, and frees all of its places at once.
 //
-// A hold lapses at its deadline, by the database's clock, with no job to wait for. Its rows stay
-// as they were until a write needs them, so a read has to go by `has_lapsed`. A write calls
-// `expire_lapsed` first, which records the expiry. Writes take turns, so a confirmation either has
-// been saved by then, or will find the hold expired.
-import sql { Sql }
+// A hold lapses with no job to wait for. Its rows stay as they were until a write needs them, so a
+// read has to go by `has_lapsed`. A write calls `expire_lapsed` first, which records the expiry.
+import sql
 import server/db { Tx }
 import ./access { Places, Reservations }
-
-pub const has_lapsed: Sql = "reservation.status = 'held' and reservation.expires_at <= now()"
+import ./deadlines { Now, has_lapsed }
 
 // Those of one shelter, or else of all. Postgres finds the list for a `not in` once, where for a
 // `not exists` it may find it again for each place.
-pub fn live_places(shelter_id: Int? = none) -> sql.Rows<Places> {
-  var places = access.places(), lapsed = access.reservations().where("{has_lapsed}")
+pub fn live_places(now: Now, shelter_id: Int? = none) -> sql.Rows<Places> {
+  var places = access.places(), lapsed = access.reservations().where("{has_lapsed(now)}")
   if shelter_id is some(id) {
     places = places.where("place.shelter_id = {id}")
     lapsed = lapsed.where("reservation.shelter_id = {id}")
@@ -37,20 +34,30 @@ fn Scope.rows(self) -> sql.Writable<Reservations, sql.Everyone> {
   })
 }
 
-pub fn expire_lapsed(edit tx: Tx, scope: Scope) {
+pub fn expire_lapsed(edit tx: Tx, scope: Scope, now: Now) {
   ended = tx.execute_all<Int>("""
-    update {scope.rows()} set status = 'expired' where {has_lapsed} returning id
+    update {scope.rows()} set status = 'expired' where {has_lapsed(now)} returning id
     """)
   free_places(edit tx, ended)
 }
 
+// A write that could save a hold from expiring begins with this. Those that are still held
+// afterward are in time, and nobody is told otherwise before the write has ended.
+pub fn stop_the_clock(edit tx: Tx, scope: Scope) -> Now {
+  deadlines.announce(edit tx, scope.rows().read_only())
+  now = deadlines.settle(edit tx)
+  expire_lapsed(edit tx, scope, now)
+  now
+}
+
 // Ends holds and confirmed places alike. A hold that has already lapsed stays expired.
-pub fn release(edit tx: Tx, scope: Scope) {
-  expire_lapsed(edit tx, scope)
+pub fn release(edit tx: Tx, scope: Scope) -> Now {
+  now = stop_the_clock(edit tx, scope)
   ended = tx.execute_all<Int>("""
     update {scope.rows()} set status = 'released' where status in ('held', 'confirmed') returning id
     """)
   free_places(edit tx, ended)
+  now
 }
 
 fn free_places(edit tx: Tx, reservation_ids: [Int]) {

@@ -80,7 +80,7 @@ fn change_exercise(
   after = Exercise { ..copy before, hold_seconds: wanted.hold_seconds }
   tx.save(access.exercises_for(manager), before, after)
 
-  endings.expire_lapsed(edit tx, :of_exercise(id))
+  _ = endings.stop_the_clock(edit tx, :of_exercise(id))
   length = Duration.from_seconds(after.hold_seconds)
   tx.execute("""
     update {access.holds_to_extend(manager)} set expires_at = held_at + {length}
@@ -95,6 +95,6 @@ fn end_exercise(manager: Manager, edit tx: Tx, id: Int) -> Exercise {
   tx.execute("""
     update {access.exercises_for(manager)} set ended_at = now() where id = {id} and ended_at is null
     """)
-  endings.release(edit tx, :of_exercise(id))
+  _ = endings.release(edit tx, :of_exercise(id))
   find(edit tx, id)
 }

@@ -17,6 +17,7 @@ import ./reservations { Reservation, WithPlaces }
 import ./shelters
 import ./vacancies
 import ./turns
+import ./deadlines { Now }
 
 pub fn add_routes(edit router: http.Router<Bearer>) {
   // A repeat shows the reservation as it is by then, so it never calls an expired hold live.
@@ -32,15 +33,16 @@ pub fn add_routes(edit router: http.Router<Bearer>) {
 data NewHold is Json { household_id: Int, shelter_id: Int }
 
 // Returns the new reservation's id.
-fn hold(coordinator: Coordinator, edit tx: Tx, new: NewHold) -> Int {
+fn hold(coordinator: Coordinator, edit tx: Tx, new: NewHold) -> (Int, Now) {
   household = households.find(edit tx, new.household_id)
   shelter = shelters.find(edit tx, new.shelter_id)
   exercise = exercises.find_running(edit tx, household.exercise_id)
-  reservations.refuse_if_placed(edit tx, new.household_id)
+  now = deadlines.settle(edit tx)
+  reservations.refuse_if_placed(edit tx, new.household_id, now)
 
-  endings.expire_lapsed(edit tx, :of_household(new.household_id))
-  endings.expire_lapsed(edit tx, :in_shelter(new.shelter_id))
-  vacancy = vacancies.of_shelter(edit tx, shelter)
+  endings.expire_lapsed(edit tx, :of_household(new.household_id), now)
+  endings.expire_lapsed(edit tx, :in_shelter(new.shelter_id), now)
+  vacancy = vacancies.of_shelter(edit tx, shelter, now)
   places = allot_or_refuse(edit tx, household, vacancy)
 
   reservation = row.required(tx.execute_one<Reservation>("""
@@ -51,11 +53,11 @@ fn hold(coordinator: Coordinator, edit tx: Tx, new: NewHold) -> Int {
     returning *
     """))
   save_places(coordinator, edit tx, reservation, places)
-  reservation.id
+  (reservation.id, now)
 }
 
-fn show_hold(_: Coordinator, edit tx: Tx, id: Int) -> Created<WithPlaces> {
-  Created(reservations.with_places(edit tx, id))
+fn show_hold(edit tx: Tx, id: Int, now: Now) -> Created<WithPlaces> {
+  Created(reservations.with_places(edit tx, id, now))
 }
 
 pub fn allot_or_refuse(
@@ -107,8 +109,8 @@ fn row_of(place: Place, reservation: Reservation) -> PlaceRow {
 // A refusal is an Attempt so that the expiry is saved. Once a coordinator has been told that it's
 // too late, the hold then stays expired even if the database's clock is set back.
 fn confirm(coordinator: Coordinator, edit tx: Tx, id: Int) -> Attempt<WithPlaces> {
-  endings.expire_lapsed(edit tx, :only(id))
-  match reservations.find(edit tx, id).status {
+  now = endings.stop_the_clock(edit tx, :only(id))
+  match reservations.find(edit tx, id, now).status {
     :held => tx.must_change("""
       update {access.reservations_for(coordinator)} set status = 'confirmed', confirmed_at = now()
       where id = {id}
@@ -118,7 +120,7 @@ fn confirm(coordinator: Coordinator, edit tx: Tx, id: Int) -> Attempt<WithPlaces
     :released => fail already_released()
   }
 
-  :passed(reservations.with_places(edit tx, id))
+  :passed(reservations.with_places(edit tx, id, now))
 }
 
 pub fn hold_expired() -> error.Error {
@@ -131,6 +133,6 @@ pub fn already_released() -> error.Error {
 
 // For a household that isn't coming, or has left. A reservation that has ended stays as it is.
 fn release(_: Coordinator, edit tx: Tx, id: Int) -> WithPlaces {
-  endings.release(edit tx, :only(id))
-  reservations.with_places(edit tx, id)
+  now = endings.release(edit tx, :only(id))
+  reservations.with_places(edit tx, id, now)
 }

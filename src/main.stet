@@ -23,9 +23,13 @@ import ./shelters
 import ./suitability
 import ./vacancies
 import ./turns
+import ./deadlines
 
 // Nothing is written before its transaction has the turn.
 claim before Db.write inside db.change { access.take_turn returned _ }
+
+// A time is never settled in a snapshot, where that would be too late.
+claim before deadlines.settle inside db.snapshot { false }
 
 fn add_routes(edit router: http.Router<Bearer>) {
   accounts.add_routes(edit router)
@@ -61,15 +65,21 @@ fn main() {
   // Check the settings first, since a migration can't be undone.
   http_config.validate(host)
 
+  access.allow_functions()
+
   // Writes take turns, so each has to see what was committed while it waited.
   // Postgres's JIT is off, since it took half a second to compile a ranking that runs in 30 ms.
-  var opened = db.open(database_url.with_setting("jit", "off"), db.all_read_committed())
+  var opened = db.open(
+    database_url.with_setting("jit", "off"),
+    db.all_read_committed(),
+    plain: db.plain_of<database.Migrations>,
+  )
   opened.migrate<database.Migrations>()
 
   // Up to four cores serve requests. They share what's created above, and the database's
   // connections. Each has its own copy of anything that's created inside this call
   // (`stet doc SERVICE.cores`).
-  with turns.Line = turns.new_line() {
+  with turns.Line = turns.new_line(), deadlines.Readers = deadlines.new_readers() {
     cores.each(config.core_count(port), _ => {
       with Db = opened {
         http.serve(

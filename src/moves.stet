@@ -8,6 +8,7 @@ import server/http { Attempt }
 import server/row_ids { Id }
 import ./access { Bearer, Coordinator, Members }
 import ./allotment { Allotment, Place }
+import ./deadlines { Now }
 import ./endings
 import ./fields { Name }
 import ./holds
@@ -41,12 +42,17 @@ data Change is Json {
 type Outcome = changed(Int) | too_late
 Outcome is Json
 
-fn change_reservation(coordinator: Coordinator, edit tx: Tx, id: Int, change: Change) -> Outcome {
-  endings.expire_lapsed(edit tx, :only(id))
-  reservation = reservations.find(edit tx, id)
+fn change_reservation(
+  coordinator: Coordinator,
+  edit tx: Tx,
+  id: Int,
+  change: Change,
+) -> (Outcome, Now) {
+  now = endings.stop_the_clock(edit tx, :only(id))
+  reservation = reservations.find(edit tx, id, now)
   match reservation.status {
     :held | :confirmed => {}
-    :expired => return :too_late
+    :expired => return (:too_late, now)
     :released => fail holds.already_released()
   }
 
@@ -57,18 +63,18 @@ fn change_reservation(coordinator: Coordinator, edit tx: Tx, id: Int, change: Ch
   household.members = households.members_of(edit tx, reservation.household_id)
 
   if change.shelter_id is some(shelter_id) and shelter_id != reservation.shelter_id {
-    vacancy = vacancies.of_shelter(edit tx, shelters.find(edit tx, shelter_id))
-    _ = move(coordinator, edit tx, reservation, household, shelter_id, vacancy)
+    vacancy = vacancies.of_shelter(edit tx, shelters.find(edit tx, shelter_id), now)
+    _ = move(coordinator, edit tx, reservation, household, shelter_id, vacancy, now)
   } else {
-    find_beds(coordinator, edit tx, reservation, household, taken)
+    find_beds(coordinator, edit tx, reservation, household, taken, now)
   }
 
-  :changed(id)
+  (:changed(id), now)
 }
 
-fn show_change(_: Coordinator, edit tx: Tx, outcome: Outcome) -> Attempt<WithPlaces> {
+fn show_change(edit tx: Tx, outcome: Outcome, now: Now) -> Attempt<WithPlaces> {
   match outcome {
-    :changed(id) => :passed(reservations.with_places(edit tx, id))
+    :changed(id) => :passed(reservations.with_places(edit tx, id, now))
     :too_late => :refused(holds.hold_expired())
   }
 }
@@ -116,8 +122,9 @@ pub fn move(
   household: Household,
   shelter_id: Int,
   vacancy: placement.Shelter,
+  now: Now,
 ) -> List<Place> {
-  endings.expire_lapsed(edit tx, :in_shelter(shelter_id))
+  endings.expire_lapsed(edit tx, :in_shelter(shelter_id), now)
   places = holds.allot_or_refuse(edit tx, household, vacancy)
   give_up_places(coordinator, edit tx, reservation)
   tx.must_change("""
@@ -134,14 +141,15 @@ fn find_beds(
   reservation: Reservation,
   household: Household,
   taken: [Taken],
+  now: Now,
 ) {
   own = household.members.filter_map(member => own_place(member, taken))
   if own.size == household.members.size { return }
 
-  endings.expire_lapsed(edit tx, :in_shelter(reservation.shelter_id))
+  endings.expire_lapsed(edit tx, :in_shelter(reservation.shelter_id), now)
   if household.members.size > placement.max_searched {
     waiting = household.members.filter(member => own_place(member, taken) is none)
-    vacancy = vacancy_at_home(edit tx, reservation)
+    vacancy = vacancy_at_home(edit tx, reservation, now)
     if fit_in(edit tx, Household { ..household, members: waiting }, vacancy, own, taken)
         is :placed(places) {
       return holds.save_places(coordinator, edit tx, reservation, places)
@@ -149,7 +157,7 @@ fn find_beds(
   }
 
   give_up_places(coordinator, edit tx, reservation)
-  var vacancy = vacancy_at_home(edit tx, reservation)
+  var vacancy = vacancy_at_home(edit tx, reservation, now)
   for edit room in vacancy.rooms {
     room.own = Need {
       accessible: own.count(place => place.bed.room_id == room.id and place.bed.is_accessible),
@@ -187,9 +195,9 @@ fn fit_in(
 }
 
 // A shelter is never closed to those who are already there.
-fn vacancy_at_home(edit tx: Tx, reservation: Reservation) -> placement.Shelter {
+fn vacancy_at_home(edit tx: Tx, reservation: Reservation, now: Now) -> placement.Shelter {
   shelter = shelters.find(edit tx, reservation.shelter_id)
-  placement.Shelter { ..vacancies.of_shelter(edit tx, shelter), is_closed: false }
+  placement.Shelter { ..vacancies.of_shelter(edit tx, shelter, now), is_closed: false }
 }
 
 data Taken is Row { member_id: Id<Members>, bed: FreeBed }

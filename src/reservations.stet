@@ -7,12 +7,12 @@ import server/db { Page, Tx }
 import server/http { SignedIn }
 import server/verbs { Verbs }
 import ./access { Bearer }
-import ./endings { has_lapsed }
+import ./deadlines { Now, has_lapsed }
 import ./fields { Paging }
 
 pub fn add_routes(edit router: http.Router<Bearer>) {
   router.read("GET /reservations", list_reservations)
-  router.query("GET /reservations/:id", show_reservation)
+  router.read("GET /reservations/:id", show_reservation)
 }
 
 pub type Status = held | confirmed | expired | released
@@ -40,35 +40,34 @@ pub data Place is Json, Row {
 pub data WithPlaces is Json { reservation: format.Flat<Reservation>, places: List<Place> }
 
 // A hold that has lapsed is expired, whether or not that has been recorded yet.
-fn reservations_now() -> sql.Rows<Reservation> {
+fn as_of(now: Now) -> sql.Rows<Reservation> {
   """
     select id, household_id, shelter_id, held_at, expires_at, confirmed_at,
-      case when {has_lapsed} then 'expired' else status end as status
+      case when {has_lapsed(now)} then 'expired' else status end as status
     from {access.reservations()}
     """
 }
 
-pub fn find(edit tx: Tx, id: Int) -> Reservation {
-  tx.find<Reservation>(reservations_now(), id)
-    else fail error.not_found("there's no such reservation")
+pub fn find(edit tx: Tx, id: Int, now: Now) -> Reservation {
+  tx.find<Reservation>(as_of(now), id) else fail error.not_found("there's no such reservation")
 }
 
 // A household has at most one reservation that's held or confirmed.
-pub fn live_one_of(edit tx: Tx, household_id: Int) -> Reservation? {
+pub fn live_one_of(edit tx: Tx, household_id: Int, now: Now) -> Reservation? {
   tx.one<Reservation>("""
     select * from {access.reservations()}
-    where household_id = {household_id} and status in ('held', 'confirmed') and not ({has_lapsed})
+    where household_id = {household_id} and status in ('held', 'confirmed') and not ({has_lapsed(now)})
     """)
 }
 
-pub fn refuse_if_placed(edit tx: Tx, household_id: Int) {
-  if live_one_of(edit tx, household_id) is some(live) {
+pub fn refuse_if_placed(edit tx: Tx, household_id: Int, now: Now) {
+  if live_one_of(edit tx, household_id, now) is some(live) {
     fail error.conflict("the household already has reservation {live.id}", code: "already_placed")
   }
 }
 
-pub fn with_places(edit tx: Tx, id: Int) -> WithPlaces {
-  reservation = find(edit tx, id)
+pub fn with_places(edit tx: Tx, id: Int, now: Now) -> WithPlaces {
+  reservation = find(edit tx, id, now)
   places = if reservation.status == :expired { [] } else { places_of(edit tx, id) }
   WithPlaces { reservation: format.Flat(reservation), places }
 }
@@ -82,8 +81,8 @@ fn places_of(edit tx: Tx, id: Int) -> List<Place> {
     """)
 }
 
-fn show_reservation(_: SignedIn<Bearer>, edit tx: Tx, id: Int) -> WithPlaces {
-  with_places(edit tx, id)
+fn show_reservation(_: SignedIn<Bearer>, id: Int) -> WithPlaces {
+  deadlines.read((tx, now) => with_places(edit tx, id, now))
 }
 
 data Filter is http.Query {
@@ -94,15 +93,19 @@ data Filter is http.Query {
 }
 
 fn list_reservations(_: SignedIn<Bearer>, filter: Filter, paging: Paging) -> Page<Reservation> {
-  var rows = reservations_now()
-  if filter.exercise_id is some(id) {
+  deadlines.read((tx, now) => tx.page<Reservation>(filter.apply(as_of(now)), "id", paging.page()))
+}
+
+fn Filter.apply(self, take all: sql.Rows<Reservation>) -> sql.Rows<Reservation> {
+  var rows = all
+  if @exercise_id is some(id) {
     rows = rows.where(
       "household_id in (select household.id from {access.households()} where household.exercise_id = {id})"
     )
   }
 
-  if filter.shelter_id is some(id) { rows = rows.where("shelter_id = {id}") }
-  if filter.household_id is some(id) { rows = rows.where("household_id = {id}") }
-  if filter.status is some(status) { rows = rows.where("status = {status}") }
-  db.page<Reservation>(rows, "id", paging.page())
+  if @shelter_id is some(id) { rows = rows.where("shelter_id = {id}") }
+  if @household_id is some(id) { rows = rows.where("household_id = {id}") }
+  if @status is some(status) { rows = rows.where("status = {status}") }
+  rows
 }

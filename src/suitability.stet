@@ -2,7 +2,6 @@
 import error
 import json { Json }
 import tasks
-import server/db { Tx }
 import server/http { SignedIn }
 import server/row_ids { Id }
 import server/verbs { Verbs }
@@ -13,11 +12,12 @@ import ./placement { Need, Refusal }
 import ./reservations
 import ./shelters { Shelter }
 import ./vacancies
+import ./deadlines
 
 pub fn add_routes(edit router: http.Router<Bearer>) {
   // With a time limit of its own, a ranking isn't stopped for the CPU time that it uses in all.
   router.with(http.Options { time_limit: 30s }, group => {
-    group.query("GET /households/:id/shelters", rank_shelters)
+    group.read("GET /households/:id/shelters", rank_shelters)
   })
 }
 
@@ -33,12 +33,16 @@ data Ranking is Json {
   reservation_id: Int?,
 }
 
-fn rank_shelters(_: SignedIn<Bearer>, edit tx: Tx, id: Int) -> Ranking {
-  household = households.find(edit tx, id)
-  _ = exercises.find_running(edit tx, household.exercise_id)
+fn rank_shelters(_: SignedIn<Bearer>, id: Int) -> Ranking {
+  (need, all, live) = deadlines.read((tx, now) => {
+    household = households.find(edit tx, id)
+    _ = exercises.find_running(edit tx, household.exercise_id)
+    all = vacancies.of_every_shelter(edit tx, now)
+    (household.need(), all, reservations.live_one_of(edit tx, id, now))
+  })
 
-  (suitable, unsuitable) = rank(vacancies.of_every_shelter(edit tx), household.need())
-  Ranking { suitable, unsuitable, reservation_id: reservations.live_one_of(edit tx, id)?.id }
+  (suitable, unsuitable) = rank(all, need)
+  Ranking { suitable, unsuitable, reservation_id: live?.id }
 }
 
 fn rank(all: [(Shelter, placement.Shelter)], need: Need) -> (List<Suitable>, List<Unsuitable>) {

@@ -13,6 +13,7 @@ import server/repeats
 import server/row_ids
 import server/verbs { Caller }
 import ./access { Bearer, Coordinator }
+import ./deadlines { Now }
 
 pub type Router = http.Router<Bearer>
 
@@ -45,7 +46,8 @@ pub fn change<W: Caller<Bearer>, A: record of Input, R: row_ids.Searchable + ver
   })
 }
 
-// A repeat skips `handler`, and `show` makes it a new reply from what that first returned.
+// `handler` returns what `show` needs to make the reply. A repeat skips it, and is shown what it
+// first returned as that is by then.
 pub fn change_and_show<A: record of Input, K: Json + Owned, R: Reply + Owned>(
   edit router: Router,
   route: Route<Coordinator, A>,
@@ -53,8 +55,8 @@ pub fn change_and_show<A: record of Input, K: Json + Owned, R: Reply + Owned>(
     Coordinator,
     edit Tx,
     ..A,
-  ) -> K fails error.Error | json.Error allowing marks.InTx,
-  show: pure fn(Coordinator, edit Tx, K) -> R fails error.Error allowing marks.InTx,
+  ) -> (K, Now) fails error.Error | json.Error allowing marks.InTx,
+  show: pure fn(edit Tx, K, Now) -> R fails error.Error allowing marks.InTx,
 ) {
   from handler, show
 
@@ -67,15 +69,18 @@ pub fn change_and_show<A: record of Input, K: Json + Owned, R: Reply + Owned>(
         tx.record<db.NoNote>(())
         match tx.claim_key(sent) {
           :first | :lapsed => {}
-          :same(kept) => return (show(caller, edit tx, recall<K>(edit tx, kept)), true)
+          :same(kept) => {
+            (saved, now) = (recall<K>(edit tx, kept), deadlines.settle(edit tx))
+            return (show(edit tx, saved, now), true)
+          }
           :different(reused) => fail reused
           :running => fail repeats.still_running()
           :unsettled => fail repeats.unsettled()
         }
 
-        saved = handler(caller, edit tx, ..inputs)
+        (saved, now) = handler(caller, edit tx, ..inputs)
         remember(edit tx, json.encode(saved))
-        (show(caller, edit tx, saved), false)
+        (show(edit tx, saved, now), false)
       })
 
       if is_repeat { reply.respond().as_repeat() } else { reply.respond() }

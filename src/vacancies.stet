@@ -6,19 +6,19 @@ import server/http { SignedIn }
 import server/row_ids { Id }
 import server/verbs { Verbs }
 import ./access { Bearer, Beds, Places, Rooms, Shelters }
+import ./deadlines { Now }
 import ./endings
 import ./placement
 import ./shelters { Shelter }
 
 pub fn add_routes(edit router: http.Router<Bearer>) {
-  router.query("GET /shelters/:id/occupancy", show_occupancy)
+  router.read("GET /shelters/:id/occupancy", show_occupancy)
 }
 
 data Occupancy is Json { occupants: Int, free_places: Int, rooms: List<placement.Room> }
 
-fn show_occupancy(_: SignedIn<Bearer>, edit tx: Tx, id: Int) -> Occupancy {
-  shelter = shelters.find(edit tx, id)
-  vacancy = of_shelter(edit tx, shelter)
+fn show_occupancy(_: SignedIn<Bearer>, id: Int) -> Occupancy {
+  vacancy = deadlines.read((tx, now) => of_shelter(edit tx, shelters.find(edit tx, id), now))
   Occupancy {
     occupants: vacancy.occupants(),
     free_places: vacancy.free_places(),
@@ -54,10 +54,10 @@ fn counted(
     """
 }
 
-pub fn of_shelter(edit tx: Tx, shelter: Shelter) -> placement.Shelter {
+pub fn of_shelter(edit tx: Tx, shelter: Shelter, now: Now) -> placement.Shelter {
   rooms = access.rooms().where("room.shelter_id = {shelter.id}")
   beds = access.beds().where("bed.room_id in (select room.id from {rooms})")
-  rows = counted(rooms, beds, endings.live_places(shelter.id.value))
+  rows = counted(rooms, beds, endings.live_places(now, shelter.id.value))
   placement.Shelter {
     limits: shelter.limits,
     rooms: tx.all<placement.Room>("select * from {rows} order by id"),
@@ -66,9 +66,9 @@ pub fn of_shelter(edit tx: Tx, shelter: Shelter) -> placement.Shelter {
 }
 
 // In order of id.
-pub fn of_every_shelter(edit tx: Tx) -> List<(Shelter, placement.Shelter)> {
+pub fn of_every_shelter(edit tx: Tx, now: Now) -> List<(Shelter, placement.Shelter)> {
   var rooms = Map<Id<Shelters>, List<placement.Room>>()
-  rows = counted(access.rooms(), access.beds(), endings.live_places())
+  rows = counted(access.rooms(), access.beds(), endings.live_places(now))
   for found in tx.all<RoomInShelter>("select * from {rows}") {
     rooms.get_or_insert(found.shelter_id, []).push(found.room)
   }

@@ -163,9 +163,10 @@ test "the database doesn't let a hold expire early" {
 test "the database refuses a late confirmation or release, whatever it's dated" {
   with_rows(() => {
     move_clock(10m)
-    expect_refused("by_the_clock", [
+    expect_refused("true_dates", [
       "update reservation set status = 'confirmed', confirmed_at = held_at",
     ])
+    expect_refused("in_time", ["update reservation set status = 'confirmed', confirmed_at = now()"])
     expect_refused("by_the_clock", [
       "update reservation set status = 'released'",
       "delete from place",

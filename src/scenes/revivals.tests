@@ -57,7 +57,7 @@ fn Hold.ending(self, write: Write, reply: Reply, look: Look, seemed_over: Bool) 
   match write {
     :confirm => expect outcome(reply) == if status == "expired" { "hold_expired" } else { status }
     :release => expect outcome(reply) == status
-    :change => expect status == "expired" and outcome(reply) is "held" | "expired" | "hold_expired"
+    :change => expect status == "expired" and outcome(reply) is "held" | "hold_expired"
     :extend | :end_exercise => expect reply.status() == 200
   }
 
@@ -83,7 +83,12 @@ test "no reply is contradicted by a write that's stuck as the deadline passes" {
           hold.seems_over(look)
         },
       )
-      _ = hold.ending(write, reply, look, seemed_over)
+      status = hold.ending(write, reply, look, seemed_over)
+
+      // One that has had its turn in time isn't made late by being slow, or by a later write.
+      if lock == :commits {
+        expect if write == :change { outcome(reply) == "held" } else { status != "expired" }
+      }
     }
   })
 }
@@ -109,7 +114,7 @@ test "no read is contradicted by a write that's sent at the deadline" {
       endings.add("{outcome(reply)}, {hold.ending(write, reply, :shown, seemed_over)}")
     }
 
-    expect endings.size > 1  // Otherwise the rounds have missed the moment that matters.
+    expect endings.size == 2  // Otherwise the rounds have missed the moment that matters.
   })
 }
 

@@ -38,7 +38,7 @@ test "every kind of write gets through while others go on" {
   })
 }
 
-// Connecting to the slow database would take longer than these tests leave before a deadline.
+// Connecting to the slow database would take longer than the test leaves before a deadline.
 fn open_connections(desk: Desk) {
   _ = tasks.map_index(8, _ => desk.observer.get("/exercises/{desk.exercise}"))
 }
@@ -65,30 +65,6 @@ test "a confirmation that began in time isn't made late by another write" {
       )
       set_peer("sql", :ok)
       expect confirmation == "confirmed"
-    }
-  })
-}
-
-test "more time that was asked for before the deadline isn't made late by another write" {
-  set_time_limit(120s)
-  with_desk(desk => {
-    open_connections(desk)
-    for round in 0..12 {
-      drill = Desk { ..copy desk, exercise: add_exercise(desk.manager, "Drill {round}") }
-      id = drill.hold_new("First", 0, 1, desk.add_hall("Hall {round}", accessible: 0, standard: 1))
-      lead = 250ms * round
-      move_clock(598s - lead)
-
-      set_peer("sql", :slow(400ms))
-      _ = tasks.all(
-        () => desk.add_household("Other {round}", 0, 1),
-        () => {
-          wait(lead)
-          drill.set_hold_seconds(900)
-        },
-      )
-      set_peer("sql", :ok)
-      expect desk.status_of(id) == "held" and desk.length_of(id) == 900s
     }
   })
 }
