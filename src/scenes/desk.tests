@@ -49,6 +49,10 @@ pub fn add_exercise(manager: TestClient, name: Str, hold_seconds: Int = 600) -> 
   manager.post("/exercises", body).int_at("id")
 }
 
+pub fn Desk.in_new_exercise(self, hold_seconds: Int) -> Desk {
+  Desk { ..copy self, exercise: add_exercise(@manager, "Drill", hold_seconds) }
+}
+
 pub fn Desk.set_hold_seconds(self, seconds: Int) -> Reply {
   @manager.patch("/exercises/{@exercise}", json.object().put("hold_seconds", seconds).finish())
 }

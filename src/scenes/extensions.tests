@@ -5,10 +5,6 @@ import ./desk { Change, Desk, add_exercise, beds_in, outcome, with_desk }
 
 with scenarios
 
-fn Desk.in_new_exercise(self, hold_seconds: Int) -> Desk {
-  Desk { ..copy self, exercise: add_exercise(@manager, "Drill", hold_seconds) }
-}
-
 fn with_exercise(hold_seconds: Int, scene: fn(Desk)) {
   with_desk(desk => scene(desk.in_new_exercise(hold_seconds)))
 }

@@ -2,7 +2,7 @@
 import tasks
 import server/scenarios { Reply, wait }
 import ./desk { Change, Desk, add_exercise, outcome, with_desk }
-import ./stalls { Lock, keep, let_commits_be_stopped, timed, wait_for_deadline }
+import ./stalls { keep, let_commits_be_stopped, timed, wait_for_deadline }
 
 with scenarios
 
@@ -10,7 +10,7 @@ with scenarios
 data Hold { desk: Desk, held: Reply, id: Int, hall: Int, rival: Int }
 
 fn Hold.new(desk: Desk, name: Str) -> Hold {
-  drill = Desk { ..copy desk, exercise: add_exercise(desk.manager, name, hold_seconds: 3) }
+  drill = desk.in_new_exercise(3)
   (hall, rival) = (desk.add_hall(name, 0, 1), desk.add_household(name, 0, 1))
   held = drill.hold(drill.add_household(name, 0, 1), hall)
   Hold { desk: drill, id: held.int_at("id"), held, hall, rival }
@@ -66,14 +66,14 @@ fn Hold.ending(self, write: Write, reply: Reply, look: Look, seemed_over: Bool) 
 
 test "no reply is contradicted by a write that's stuck as the deadline passes" {
   set_time_limit(120s)
-  (write, lock) = (each(Write.all), each(Lock.turn, Lock.commits))
+  (write, has_had_turn) = (each(Write.all), each(false, true))
   with_desk(desk => {
     let_commits_be_stopped()
     for look in Look.all {
       hold = Hold(desk, look.name)
       wait_for_deadline(hold.held, -1s)
       (_, reply, seemed_over) = tasks.all(
-        () => keep(lock, 2s),
+        () => keep(if has_had_turn { :commit(hold.id) } else { :turn }, 2s),
         () => {
           wait(300ms)
           hold.send(write)
@@ -86,7 +86,7 @@ test "no reply is contradicted by a write that's stuck as the deadline passes" {
       status = hold.ending(write, reply, look, seemed_over)
 
       // One that has had its turn in time isn't made late by being slow, or by a later write.
-      if lock == :commits {
+      if has_had_turn {
         expect if write == :change { outcome(reply) == "held" } else { status != "expired" }
       }
     }

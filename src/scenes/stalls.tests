@@ -10,15 +10,15 @@ import ./desk { Desk, add_exercise }
 
 // - `turn` stands in for a slow write that another copy of the server is making.
 // - `places` stops a write that moves or frees that reservation's, partway through its work.
-// - `commits` stops a write that has changed a reservation, once it has nothing left to decide.
-pub type Lock = turn | places(Int) | commits
+// - `commit` stops a write that has changed that reservation, at the very end of its commit.
+pub type Lock = turn | places(Int) | commit(Int)
 
-// A scene has to call this before it keeps `commits`.
+// A scene has to call this before it keeps a `commit`.
 pub fn let_commits_be_stopped() {
   with db.Pool = db.new_pool(), db.Db = test_db.of_scene() {
     _ = db.execute(db.unchecked("""
       create function stall() returns trigger language plpgsql
-        as 'begin perform pg_advisory_xact_lock_shared(-1); return null; end'
+        as 'begin perform pg_advisory_xact_lock_shared(-new.id); return null; end'
       """))
     _ = db.execute(db.unchecked("""
       create constraint trigger stall after update on reservation initially deferred
@@ -37,7 +37,7 @@ pub fn keep(lock: Lock, how_long: Duration) {
         :places(id) => _ = tx.execute_all<Int>(
           db.unchecked("select bed_id from place where reservation_id = {id} for update")
         )
-        :commits => _ = tx.one<Int>("select 1 from pg_advisory_xact_lock(-1)")
+        :commit(id) => _ = tx.one<Int>("select 1 from pg_advisory_xact_lock({-id})")
       }
 
       wait(how_long)
@@ -63,7 +63,7 @@ pub fn wait_for_deadline(held: Reply, offset: Duration) {
 pub data Crowd { desk: Desk, shelter: Int, households: List<Int> }
 
 pub fn crowd(desk: Desk, size: Size) -> Crowd {
-  own = Desk { ..copy desk, exercise: add_exercise(desk.manager, "Crowd") }
+  own = desk.in_new_exercise(600)
   Crowd {
     shelter: own.add_hall("Crowd", 0, size + 5),  // An emptying may send others there too.
     households: List.filled_by(size, at => own.add_household("Crowd {at}", 0, 1)),
