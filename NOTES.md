@@ -12,7 +12,9 @@ None.
    split, and a refusal says why. For a change, its own places count as free.
 5. When a hold expires, all of its places are free at once, and nothing brings it back. Once any
    reply has shown it as expired, or its places as free, it stays so, unless the clock is set back.
-6. A household that was confirmed in time has places until it's released or its exercise ends.
+6. A household that was confirmed in time has places until it's released or its exercise ends. A
+   confirmation that's sent a second before its deadline is in time, even while another shelter is
+   being emptied, or another exercise is being ended or given more time.
 7. An exercise that has ended stays so, and has no live reservation.
 8. Only managers set up and close shelters and say how long holds last, only coordinators reserve
    and move households, and observers change nothing. A coordinator can't choose or change a deadline.
@@ -50,13 +52,14 @@ None.
   A read that was under way when its token was revoked may still be answered.
 - Time is the database's. A hold has expired from the instant of `expires_at`, and from then on gets
   no extra time, even if its exercise's new length would have covered it (rule 5).
-- A write is in time for a hold if it has its turn before the deadline. If that passes before the
-  write has ended, reads of reservations, occupancy and rankings wait for its outcome. So they can
+- A confirmation doesn't wait for its turn (README.md has the exceptions). Any other write is in time
+  for a hold if it has its turn before the deadline. If that passes before the write has ended,
+  reads of reservations, occupancy and rankings wait for its outcome. So they can
   wait for as long as an exercise takes to end, or to be given more time.
 - Of an exercise, only `hold_seconds` can be changed. A PATCH that leaves it out keeps it as it is.
 - If the database's clock is set back, a hold that was only read as expired is held again, and can be
   confirmed. One whose expiry a write has recorded stays so, and no bed is given twice.
-- An exercise ends all at once, and every write waits meanwhile, for about 6 s for each 100,000
+- An exercise ends all at once, and other writes wait meanwhile, for about 6 s for each 100,000
   places. Near 500,000 the waiting requests would give up. They also wait while a shelter is emptied,
   and while an exercise's holds are given more time.
 - A write that's behind a slow one gives up after 30 s, unsaved and with a 503. Changing or ending an

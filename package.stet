@@ -8,6 +8,7 @@ limits src/main.stet
   // One file says which rows a statement can reach. Plain SQL can reach any (stet doc POSTGRES).
   only src/access may use server/tables
   only src/endings may use src/access.reservations_to_end, src/access.places_to_free
+  only src/turns may use src/access.admit_greeter
   nobody may use db.unchecked
 
   // A write waits in line and makes its reply in its own transaction, which these wouldn't.

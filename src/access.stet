@@ -53,7 +53,8 @@ pub fn sign_in(request: http.SignInRequest, admin_token: keys.Key) -> auth.SignI
   )
 }
 
-// Only an Admin, a Manager or a Coordinator can write, and admitting one waits for its turn.
+// Admitting an Admin, a Manager or a Coordinator waits for its turn. Only they and a Greeter can
+// write.
 pub check Admin { staff: Staff<Bearer> }
 
 pub Admin is verbs.Caller<Bearer> {
@@ -99,14 +100,42 @@ pub Coordinator is verbs.Caller<Bearer> {
   }
 }
 
+// A coordinator who hasn't waited for the turn, and so can only confirm a hold.
+pub check Greeter {}
+
+pub fn admit_greeter(edit tx: Tx, by: SignedIn<Bearer>) -> Greeter {
+  claim (by.role == Int(Role.coordinator)) == (let_in_out_of_turn called)
+  claim succeeds == (let_in_out_of_turn returned _)
+
+  require_role(by.role, :coordinator)
+  let_in_out_of_turn(edit tx, by)
+  Greeter {}
+}
+
 fn require_role(callers_role: Int, needed: Role) {
   if callers_role != Int(needed) { fail error.forbidden("only a {needed} may do that") }
 }
 
-// A token may have been revoked since its request signed in. Revoking one takes a turn too, so one
-// that's still good here stays so until the commit.
+// Revoking a token takes a turn too, so one that's still good here stays so until the commit.
 fn let_in(edit tx: Tx, by: SignedIn<Bearer>) {
   take_turn(edit tx)
+  require_token(edit tx, by)
+}
+
+// The token stays good until the commit here too, since `wait_for_greeters` needs the same lock.
+fn let_in_out_of_turn(edit tx: Tx, by: SignedIn<Bearer>) {
+  account = by.id.account.to_int() else panic("an account is known by its id")
+  _ = tx.one<Int>("select 1 from pg_advisory_xact_lock_shared({account})")
+  require_token(edit tx, by)
+}
+
+// Revoking a token waits for the confirmations that are using it, and later ones wait for that.
+pub fn wait_for_greeters(_: Admin, edit tx: Tx, account: Int) {
+  tx.execute("select pg_advisory_xact_lock({account})")
+}
+
+// A token may have been revoked since its request signed in.
+fn require_token(edit tx: Tx, by: SignedIn<Bearer>) {
   hash = by.id.token_hash else panic("an account signs in by a stored token")
   if tx.one<Int>("select id from {Accounts.readable(by.owner())} where token_hash = {hash}")
       is none {
@@ -119,8 +148,8 @@ type Desk {}
 Desk is auth.TenantKind { name = "desk" }
 
 // Writes run one at a time, across all copies of the server. So what one has read stays true until
-// it commits, and a slow one can't be overtaken. In a transaction that only reads, this does
-// nothing.
+// it commits, except that a live hold may be confirmed, and a slow one can't be overtaken. In a
+// transaction that only reads, this does nothing.
 pub fn take_turn(edit tx: Tx) { tx.lock(owned.any_tenant<Desk>("desk")) }
 
 // ## Tables
@@ -214,6 +243,10 @@ pub fn reservations() -> sql.Rows<Reservations> { Reservations.rows().read_only(
 
 pub fn reservations_for(_: Coordinator) -> sql.Writable<Reservations, sql.Everyone> {
   Reservations.rows()
+}
+
+pub fn reservations_to_confirm(_: Greeter) -> sql.Writable<Reservations, sql.Everyone> {
+  Reservations.rows().where("reservation.is_live")
 }
 
 pub fn holds_to_extend(_: Manager) -> sql.Writable<Reservations, sql.Everyone> {

@@ -299,5 +299,71 @@ pub Migrations is db.Schema {
         """,
     ),
     db_rules.drop("hold_ends_by_the_clock"),
+    // Commits take turns to check any rule that has a subquery, which can take seconds. So that a
+    // confirmation never waits for that, the four that it set off are replaced by ones that say the
+    // same, and that it doesn't. These two read a column that it leaves as it is.
+    db.step(
+      "add_is_live",
+      """
+        alter table reservation
+          add is_live boolean not null generated always as (status in ('held', 'confirmed')) stored
+        """,
+    ),
+    db_rules.always(
+      "placed_whole_while_live",
+      "reservation",
+      """
+        (select count(*) from place where place.reservation_id = reservation.id)
+          = case when is_live
+            then (select count(*) from member where member.household_id = reservation.household_id)
+            else 0 end
+        """,
+    ),
+    db_rules.always(
+      "no_live_reservation_once_exercise_ends",
+      "reservation",
+      """
+        not is_live or not exists (
+          select 1 from household join exercise on exercise.id = household.exercise_id
+          where household.id = reservation.household_id and exercise.ended_at is not null)
+        """,
+    ),
+    // These two are plain triggers, since `on_update` would check every update. They fail with the
+    // same code as a rule.
+    db.step(
+      "check_only_moves_and_extensions",
+      """
+        create function check_move() returns trigger language plpgsql as $$
+          begin
+            if (select closed from shelter where shelter.id = new.shelter_id) then
+              raise using errcode = '23R01', constraint = 'no_move_to_a_closed_shelter';
+            end if;
+            return null;
+          end $$;
+        create constraint trigger no_move_to_a_closed_shelter after update on reservation
+          initially deferred for each row when (new.shelter_id <> old.shelter_id)
+          execute function check_move();
+
+        create function check_extension() returns trigger language plpgsql as $$
+          begin
+            if (new.expires_at > old.expires_at and new.status = 'held'
+              and new.shelter_id = old.shelter_id
+              and new.expires_at = new.held_at + interval '1 second' * (
+                select exercise.hold_seconds
+                from household join exercise on exercise.id = household.exercise_id
+                where household.id = new.household_id)) is not true then
+              raise using errcode = '23R01', constraint = 'deadline_only_extends_with_exercise';
+            end if;
+            return null;
+          end $$;
+        create constraint trigger deadline_only_extends_with_exercise after update on reservation
+          initially deferred for each row when (new.expires_at <> old.expires_at)
+          execute function check_extension()
+        """,
+    ),
+    db_rules.drop("placed_whole_or_not_at_all"),
+    db_rules.drop("ended_exercise_has_no_live_reservation"),
+    db_rules.drop("no_move_to_a_closed_shelter"),
+    db_rules.drop("deadline_only_extends_with_exercise"),
   ]
 }

@@ -23,11 +23,11 @@ pub fn has_lapsed(now: Now) -> sql.Fragment<Lapsed> {
   "reservation.status = 'held' and reservation.expires_at <= {now.at}"
 }
 
-// Makes others wait for this transaction from the first of these reservations' deadlines on.
+// Makes others wait for this transaction from the first of these holds' deadlines on.
 pub fn announce(edit tx: Tx, reservations: sql.Rows<Reservations>) {
   tx.execute("""
     select announce_deadline(min(reservation.expires_at)) from {reservations}
-    where reservation.status = 'held' and reservation.expires_at > clock_timestamp()
+    where reservation.status = 'held'
     """)
 }
 

@@ -44,7 +44,8 @@ pub fn expire_lapsed(edit tx: Tx, scope: Scope, now: Now) {
 // A write that could save a hold from expiring begins with this. Those that are still held
 // afterward are in time, and nobody is told otherwise before the write has ended.
 pub fn stop_the_clock(edit tx: Tx, scope: Scope) -> Now {
-  deadlines.announce(edit tx, scope.rows().read_only())
+  in_time = scope.rows().read_only().where("reservation.expires_at > clock_timestamp()")
+  deadlines.announce(edit tx, in_time)
   now = deadlines.settle(edit tx)
   expire_lapsed(edit tx, scope, now)
   now

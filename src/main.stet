@@ -25,11 +25,13 @@ import ./vacancies
 import ./turns
 import ./deadlines
 
-// Nothing is written before its transaction has the turn.
-claim before Db.write inside db.change { access.take_turn returned _ }
+// Nothing is written before its transaction has the turn, unless that's a Greeter's.
+claim before Db.write inside db.change {
+  access.take_turn returned _ or access.admit_greeter returned _
+}
 
-// A time is never settled in a snapshot, where that would be too late.
-claim before deadlines.settle inside db.snapshot { false }
+// Only a write that has the turn calls this. In a snapshot it would be too late.
+claim before deadlines.settle inside db.change { access.take_turn returned _ }
 
 fn add_routes(edit router: http.Router<Bearer>) {
   accounts.add_routes(edit router)

@@ -67,18 +67,22 @@ pub fn refuse_if_placed(edit tx: Tx, household_id: Int, now: Now) {
 }
 
 pub fn with_places(edit tx: Tx, id: Int, now: Now) -> WithPlaces {
-  reservation = find(edit tx, id, now)
-  places = if reservation.status == :expired { [] } else { places_of(edit tx, id) }
-  WithPlaces { reservation: format.Flat(reservation), places }
+  find(edit tx, id, now).with_places(edit tx)
 }
 
-fn places_of(edit tx: Tx, id: Int) -> List<Place> {
-  tx.all<Place>("""
+// A hold that has lapsed may still have rows for its places.
+pub fn Reservation.with_places(self, edit tx: Tx) -> WithPlaces {
+  if @status == :expired {
+    return WithPlaces { reservation: format.Flat(self), places: [] }
+  }
+
+  places = tx.all<Place>("""
     select place.member_id, place.room_id, place.bed_id, bed.number as bed_number,
       place.is_accessible
     from {access.places()} join {access.beds()} on bed.id = place.bed_id
-    where place.reservation_id = {id} order by place.member_id
+    where place.reservation_id = {@id} order by place.member_id
     """)
+  WithPlaces { reservation: format.Flat(self), places }
 }
 
 fn show_reservation(_: SignedIn<Bearer>, id: Int) -> WithPlaces {

@@ -6,13 +6,13 @@ import semaphore
 import tasks
 import type_parts
 import server/db { Tx }
-import server/http { Input, Reply }
+import server/http { Attempt, Input, Reply }
 import server/kept_replies
 import server/marks
 import server/repeats
 import server/row_ids
 import server/verbs { Caller }
-import ./access { Bearer, Coordinator }
+import ./access { Bearer, Coordinator, Greeter }
 import ./deadlines { Now }
 
 pub type Router = http.Router<Bearer>
@@ -43,6 +43,35 @@ pub fn change<W: Caller<Bearer>, A: record of Input, R: row_ids.Searchable + ver
     in_line(() => verbs.change_once<Router, W, A, R>(call, sent, key, (caller, tx) => {
       handler(caller, edit tx, ..call.inputs<A>())
     }))
+  })
+}
+
+// Tries `at_once` without the turn, and only waits in line for `handler` if that returns none. It
+// ignores idempotency keys.
+pub fn change_unless<A: record of Input, R: row_ids.Searchable + Reply + Owned>(
+  edit router: Router,
+  route: Route<Coordinator, A>,
+  at_once: pure fn(Greeter, edit Tx, ..A) -> R? fails error.Error allowing marks.InTx,
+  handler: pure fn(Coordinator, edit Tx, ..A) -> Attempt<R> fails error.Error allowing marks.InTx,
+) {
+  from at_once, handler
+
+  add(edit router, route, call => {
+    done = db.change(tx => {
+      greeter = access.admit_greeter(edit tx, call.by)
+      tx.record<db.NoNote>(())
+      at_once(greeter, edit tx, ..call.inputs<A>())
+    })
+
+    if take done is some(reply) { return reply.respond() }
+    in_line(
+      () => verbs.change_once<Router, Coordinator, A, Attempt<R>>(
+        call,
+        none,
+        :ignored,
+        (caller, tx) => { handler(caller, edit tx, ..call.inputs<A>()) },
+      )
+    )
   })
 }
 

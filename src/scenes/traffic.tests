@@ -4,6 +4,7 @@
 import tasks
 import server/scenarios { Reply, move_clock, set_peer, wait }
 import ./desk { Desk, add_exercise, household_json, outcome, with_desk }
+import ./stalls { wait_for_deadline }
 import ./writes
 
 with scenarios
@@ -43,24 +44,26 @@ fn open_connections(desk: Desk) {
   _ = tasks.map_index(8, _ => desk.observer.get("/exercises/{desk.exercise}"))
 }
 
-// The confirmation's transaction begins in time, and ends late. Round by round, it's sent later
-// into another write.
-test "a confirmation that began in time isn't made late by another write" {
+// On a connection that hasn't made one before, a confirmation takes ten round trips to read the
+// clock, so this leaves no time to wait. Round by round, it's sent later into another write.
+test "a confirmation that's a second early isn't made late by another write" {
   set_time_limit(120s)
   with_desk(desk => {
     open_connections(desk)
     for round in 0..12 {
       hall = desk.add_hall("Hall {round}", accessible: 0, standard: 1)
-      id = desk.hold(desk.add_household("First {round}", 0, 1), hall).int_at("id")
-      lead = 250ms * round
-      move_clock(598s - lead)
+      held = desk.hold(desk.add_household("First {round}", 0, 1), hall)
+      move_clock(590s)
 
-      set_peer("sql", :slow(400ms))
+      set_peer("sql", :slow(80ms))
       (_, confirmation) = tasks.all(
-        () => desk.add_household("Other {round}", 0, 1),
         () => {
-          wait(lead)
-          outcome(desk.confirm(id))
+          wait_for_deadline(held, -1s - 60ms * round)
+          desk.add_household("Other {round}", 0, 1)
+        },
+        () => {
+          wait_for_deadline(held, -1s)
+          outcome(desk.confirm(held.int_at("id")))
         },
       )
       set_peer("sql", :ok)
