@@ -47,10 +47,10 @@ pub fn read<R: Owned>(
 ) -> R {
   from look
 
-  at = semaphore.with_permit(
-    Readers,
-    () => db.one<Moment>("select settled_time()"),
-  ) catch tasks.CancelReason(_) {
+  // A read that's in no snapshot may share its round trip with a sign-in, and would hold that up.
+  at = semaphore.with_permit(Readers, () => {
+    db.snapshot(tx => tx.one<Moment>("select settled_time()"))
+  }) catch tasks.CancelReason(_) {
     fail error.unavailable("it waited too long to learn whether a hold has expired")
   }
 
