@@ -1,7 +1,8 @@
 # Notes
 
 ## Open questions
-None.
+- In a household of over 20, if those who need a bed don't fit where someone of it keeps one, should
+  they still prefer a room that the same change has emptied? They do, before the rest of the shelter.
 
 ## Rules that must always hold
 1. A shelter never takes more people than its beds, its floor space or its toilets allow, counting
@@ -50,12 +51,11 @@ None.
 - Everyone who is signed in can read everything but the accounts, including members' names and needs.
 - Only the admin, whose token is a setting, hands out accounts. An account's role never changes.
   A read that was under way when its token was revoked may still be answered.
-- Time is the database's. A hold has expired from the instant of `expires_at`, and from then on gets
-  no extra time, even if its exercise's new length would have covered it (rule 5).
+- Time is the database's. A hold has expired from the instant of `expires_at`, unless a write was in
+  time for it. It then gets no extra time, even if its exercise's new length would have covered it.
 - A confirmation doesn't wait for its turn (README.md has the exceptions). Any other write is in time
   for a hold if it has its turn before the deadline. If that passes before the write has ended,
-  reads of reservations, occupancy and rankings wait for its outcome. So they can
-  wait for as long as an exercise takes to end, or to be given more time.
+  reads of reservations, occupancy and rankings wait for its outcome.
 - Of an exercise, only `hold_seconds` can be changed. A PATCH that leaves it out keeps it as it is.
 - If the database's clock is set back, a hold that was only read as expired is held again, and can be
   confirmed. One whose expiry a write has recorded stays so, and no bed is given twice.

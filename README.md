@@ -16,6 +16,8 @@ Postgres 14 or later has to be installed. This serves http://127.0.0.1:8080, on 
 `stet release` builds it into out/, to run on the Postgres that `DATABASE_URL` names. It also reads
 `HOST`, `PORT` and `HOSTS`, the names that it answers to. Any number of copies can share a database.
 Have a health check kill one that freezes, since each write that it has begun holds up the rest for 3 s.
+To upgrade, stop the old copies first. Their reads don't wait for a hold's outcome, and a migration
+rewrites the table of reservations.
 
 In another shell with the same `ADMIN_TOKEN`:
 
@@ -81,6 +83,27 @@ A refusal is a 409, with a sentence in `error`. For a hold, its `code` is the fi
 on. Emptying an open shelter gets `shelter_open`, and changing an exercise that has ended gets
 `exercise_ended`.
 
+## What waits for what
+Writes take turns, apart from confirmations. One that's behind a slow write waits for up to 30 s, and
+then gets a 503, unsaved. Changing or ending an exercise and emptying a shelter have ten minutes. A
+write that has been saved is answered at once.
+
+**A confirmation is in time if it reaches the database before the deadline,** which usually takes a few
+milliseconds. It doesn't wait for other shelters to be emptied, for other exercises, or for the
+writes that are lined up behind those. It can still be made late in these ways:
+- Its own reservation is being written: it has been moved by an emptying that's still going on, its
+  exercise is being ended or given more time, or another request is moving, releasing or confirming
+  it. It then waits for its turn like any write, and is in time if it gets that before the deadline.
+- The server is overloaded. A copy runs up to 512 requests at once, counting writes that are waiting,
+  and has 16 database connections. Waiting writes and reads take four of those each, at most.
+
+A confirmation that's too late also waits for its turn, to record the expiry.
+
+**A hold that has been shown as expired stays so,** unless the database's clock is set back. So if
+its deadline passes while it's being confirmed, changed, released or given more time, every read of
+reservations, occupancy or a ranking waits for that write to end. That's milliseconds, unless a whole
+exercise is being ended or given more time. Such a wait may begin up to a second before the deadline.
+
 ## Which rooms a household gets
 A household of **up to 20 members** gets, of all the ways to share it among a shelter's free beds,
 one with:
@@ -123,9 +146,10 @@ household is given an extra room, to prevent that.
   reason. It's sorted by `rooms` and then `places_left` (src/suitability.stet). That those two numbers
   are right, and the order of ties, are only tested.
 
-It's also proved that the check for a manager refuses every other role, as does the check for a
-coordinator. Each lets its own role in, once the token has been checked (src/access.stet). And a
-transaction always asks for its turn before it writes (src/main.stet).
+It's also proved that the check for a manager refuses every other role, as do the two for a
+coordinator. Each lets its own role in, once the token has been checked (src/access.stet). And before
+it writes, a transaction always either asks for its turn or passes the check for a confirmation
+(src/main.stet).
 
 **The proofs stop** at the SQL and at the routes. They don't say that a request gets an answer, since
 it may still fail, panic or time out. They assume that a shelter's rooms have different ids, which
@@ -142,7 +166,8 @@ the database ensures. These are only tested:
 - That a new length reaches every live hold in its exercise, and changes no bed and nothing in
   another exercise (src/exercises.stet).
 - Finding a token's role and whether it's been revoked, and which check each route uses.
-- That only one write has the turn at a time.
+- That only one write has the turn at a time, and that one without it only confirms a hold.
+- All of "What waits for what" (src/turns.stet and src/deadlines.stet).
 
 **Checked whenever beds are given:** as many free beds were found as were counted, all different,
 and of the right room and kind. That nobody else has them is left to the database's rules.
@@ -156,8 +181,8 @@ and of the right room and kind. That nobody else has them is left to the databas
 - A deadline is never brought forward. It only moves while its reservation is held, and only to its
   `held_at` plus its own exercise's length.
 - A hold can only be confirmed, moved, extended or released before its deadline, and only be recorded
-  as expired from then on. A confirmation has its true date. Each goes by the database's clock when
-  the transaction began.
+  as expired from then on. A confirmation has its true date. An expiry goes by the database's clock
+  as it's recorded, and the rest by that clock when the transaction began.
 - A move doesn't change a reservation's household, status or dates.
 - No reservation begins in a closed shelter, or moves to one.
 - A confirmed reservation never expires, one that's recorded as ended stays so, and none is deleted.
@@ -180,10 +205,15 @@ src/placement.tests compares drawn shelters with a list of every way to use them
 - holds.tests, moves.tests, emptying.tests and extensions.tests inject faults.
 - traffic.tests sends each kind of write to a slow database, while other writes go on, and
   accounts.tests revokes its token while it's being sent.
+- doors.tests confirms holds behind each slow write, while other requests fill the server.
+  revivals.tests reads a hold in every way while each write that could save it is stuck at the
+  deadline, and replies.tests sends each kind of write just ahead of a slow one.
 - database.tests sends bad writes around the routes, and roles.tests tries each role on every write.
 
 Through two real copies, test/compete.py races 32 coordinators, test/moves.py races changes and moves,
-and test/churn.py races a mix of other writes as holds expire.
+and test/churn.py races a mix of other writes as holds expire. test/deadlines.py reads holds as they're
+confirmed or given more time at their deadlines, and test/replies.py makes holds as an emptying begins.
+test/arrivals.py confirms thirty holds during real emptyings and an ending.
 
 test/largest.py sends the largest requests, and test/busy.py ends an exercise
 of 100,000 places while another is in use. On four cores, with 1,000 shelters and 500,000 beds, a
@@ -191,6 +221,10 @@ ranking took under half a second, and a hold about a tenth or less. test/ranking
 second for 500 shelters of 20 rooms and one of 1,000, where the slowest household took 0.15 s.
 One shelter's search can't pause, and took 0.15 s for 20,000 rooms. So from about 35,000 rooms in one
 shelter, a household near 20 with mixed needs may pass the server's CPU limit, and get a 500.
+
+test/arena.py requires under a second to rank 500 shelters and an arena with up to 49,800 people in
+one room, which took under a tenth. test/crowds.py requires the same of other requests beside such a
+room, while Postgres's statistics mislead it. Both need `psql`.
 
 test/emptying.py requires under ten seconds to empty 1,000 households of 1 to 8 into 50 shelters of
 20 rooms, which took 2 to 3 s. Larger households take longer, mostly in the database. With 20 in each

@@ -1,5 +1,6 @@
-// Coordinators hold places for households, confirm them on arrival, and release them. Writes take
-// turns (access.take_turn), so what a route read to be free is still free when it commits.
+// Coordinators hold places for households, confirm them on arrival, and release them. Writes that
+// change places take turns (access.take_turn), so what one read to be free still is when it
+// commits.
 import error
 import json { Json }
 import sql { Row }

@@ -1,5 +1,5 @@
-// The routes that write. Each is one transaction, which waits for its turn and makes its own reply,
-// so nothing that comes after its commit can delay that or spoil it.
+// The routes that write. Each waits for its turn, unless it's a confirmation that needn't. It makes
+// its reply before it commits, so no later write can delay that or spoil it.
 import error
 import json { Json }
 import semaphore
