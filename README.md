@@ -213,7 +213,7 @@ src/placement.tests compares drawn shelters with a list of every way to use them
 Through two real copies, test/compete.py races 32 coordinators, test/moves.py races changes and moves,
 and test/churn.py races a mix of other writes as holds expire. test/deadlines.py reads holds as they're
 confirmed or given more time at their deadlines, and test/replies.py makes holds as an emptying begins.
-test/arrivals.py confirms thirty holds during real emptyings and an ending.
+slow/arrivals.py confirms thirty holds during real emptyings and an ending.
 
 test/largest.py sends the largest requests, and test/busy.py ends an exercise
 of 100,000 places while another is in use. On four cores, with 1,000 shelters and 500,000 beds, a
@@ -222,9 +222,12 @@ second for 500 shelters of 20 rooms and one of 1,000, where the slowest househol
 One shelter's search can't pause, and took 0.15 s for 20,000 rooms. So from about 35,000 rooms in one
 shelter, a household near 20 with mixed needs may pass the server's CPU limit, and get a 500.
 
-test/arena.py requires under a second to rank 500 shelters and an arena with up to 49,800 people in
-one room, which took under a tenth. test/crowds.py requires the same of other requests beside such a
+slow/arena.py requires under a second to rank 500 shelters and an arena with up to 49,800 people in
+one room, which took about a tenth. test/crowds.py requires the same of other requests beside such a
 room, while Postgres's statistics mislead it. Both need `psql`.
+
+The scripts in slow/ take over a minute, so `stet test --scripts` leaves them out. To run one, set
+`PROGRAM` to the built program, `PORT` to a free port and `DATABASE_URL` to an empty database.
 
 test/emptying.py requires under ten seconds to empty 1,000 households of 1 to 8 into 50 shelters of
 20 rooms, which took 2 to 3 s. Larger households take longer, mostly in the database. With 20 in each

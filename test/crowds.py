@@ -3,10 +3,15 @@
 
 It plans by statistics, which make every room look like the arena, or the tables look empty. So this
 times each request that counts beds or places, as the statistics are misled in one way after another.
+
+Pass a number for that many people in the arena.
 """
+import sys
 import time
 
 from desk import account, add_arena, add_household, add_shelter, analyze, hold_new, psql, server
+
+PEOPLE = int(sys.argv[1]) if len(sys.argv) > 1 else 16_000
 
 
 def seconds_for(request):
@@ -41,7 +46,7 @@ def time_requests(state):
 
 
 def fill_arena(exercise):
-    for _ in range(200):
+    for _ in range(PEOPLE // 200):
         hold_new(coordinator, exercise, arena, 0, 200)
 
 
@@ -53,7 +58,7 @@ with server():
     unplaced = add_household(coordinator, lasting, "Unplaced", 0, 4)
     areas, slow = (1 + at / 100 for at in range(100)), []
 
-    arena = add_arena(manager, "Arena", 0, 50_000)
+    arena = add_arena(manager, "Arena", 0, PEOPLE * 5 // 4)
     fill_arena(ending)
     analyze()
     campus = add_shelter(manager, "Campus", 1000, 20, [(35, 1, 4)] * 2000)

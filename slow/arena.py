@@ -1,7 +1,10 @@
 #!/usr/bin/env python3
 """Ranks 500 shelters and an arena in under a second, however full the arena is."""
+import os
+import sys
 import time
 
+sys.path.insert(0, os.path.join(os.path.dirname(__file__), "..", "test"))
 from desk import account, add_arena, add_household, add_shelter, analyze, hold_new, server
 
 

@@ -1,8 +1,11 @@
 #!/usr/bin/env python3
 """Thirty households arrive just before their deadlines, during a slow write that has nothing to do with them."""
+import os
+import sys
 import time
 from concurrent.futures import ThreadPoolExecutor
 
+sys.path.insert(0, os.path.join(os.path.dirname(__file__), "..", "test"))
 from desk import account, add_arena, add_exercise, add_household, close_full_hall, hold_new, server, wait_for
 
 
