@@ -1,8 +1,7 @@
 # Notes
 
 ## Open questions
-- In a household of over 20, if those who need a bed don't fit where someone of it keeps one, should
-  they still prefer a room that the same change has emptied? They do, before the rest of the shelter.
+None.
 
 ## Rules that must always hold
 1. A shelter never takes more people than its beds, its floor space or its toilets allow, counting
@@ -28,7 +27,8 @@
     leaves fewer alone. After that, as few of its members as possible change bed.
 13. If nobody needs a new bed, nobody changes bed, even if fewer rooms would now do. Nor does anyone
     in a household of over 20, if those who need a bed fit around them. They go first to the rooms
-    where someone of it keeps a bed.
+    where someone of it keeps a bed, then to a room that the same change has emptied, and then to the
+    rest of the shelter.
 14. A change or a move never costs a household its places. It gets all the new ones or keeps exactly
     the old ones, even when coordinators compete.
 15. Changing one household never moves another, and never alters a reservation's status or dates.
