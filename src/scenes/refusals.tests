@@ -1,0 +1,88 @@
+// A write that saves nothing says so, whether it's refused or gives up behind a slow one.
+import tasks
+import server/scenarios { Reply, wait }
+import ./desk { Desk, moves_in, outcome, with_desk }
+import ./stalls { keep, timed }
+
+with scenarios
+
+fn gave_up(reply: Reply) -> Bool {
+  reply.status() == 503 and reply.contains("retry-after") and not reply.contains("x-partly-done")
+}
+
+// Emptying `from` takes each of `moved` to `to`, and then `last`. The others are in a third
+// shelter, where `lapsed` has expired.
+data Evacuation { from: Int, to: Int, moved: List<Int>, last: Int, lapsed: Int, r: Int, s: Int }
+
+fn Desk.evacuation(self, moved: Size) -> Evacuation {
+  (from, to, third) = (@add_hall("From", 0, 30), @add_hall("To", 0, 40), @add_hall("Third", 0, 3))
+  ids = List.filled_by(moved, at => @hold_new("P{at}", 0, 1, from))
+  last = @hold_new("Last", 0, 1, from)
+  (r, s) = (@hold_new("R", 0, 1, third), @hold_new("S", 0, 1, third))
+  lapsed = @in_new_exercise(1).hold_new("Q", 0, 1, third)
+  _ = @set_closed(from, true)
+  wait(1s)
+  Evacuation { from, to, moved: ids, last, lapsed, r, s }
+}
+
+fn Evacuation.empty_slowly(self, desk: Desk, how_long: Duration) {
+  (_, (reply, _)) =
+    tasks.all(() => keep(:places(@last), how_long), () => timed(200ms, () => desk.empty(@from)))
+  expect moves_in(reply).0 == (@moved + [@last]).map(id => (id, @to))
+}
+
+// Five seconds into the emptying, this confirms one that has moved, `lapsed` and `r`, and releases
+// `s`. It returns their replies in that order.
+fn Evacuation.arrive(self, desk: Desk, emptying_takes: Duration) -> List<(Reply, Duration)> {
+  (_, replies) = tasks.all(
+    () => @empty_slowly(desk, emptying_takes),
+    () => tasks.map([@moved[0], @lapsed, @r, @s], id => timed(after: 5s, () => if id == @s {
+      desk.release(id)
+    } else {
+      desk.confirm(id)
+    })),
+  )
+  replies
+}
+
+test "a confirmation that gives up behind an emptying isn't saved, and says so" {
+  with_desk(desk => {
+    all = desk.evacuation(moved: 1)
+    replies = all.arrive(desk, emptying_takes: 40s)
+    expect outcome(replies[2].0) == "confirmed" and replies[2].1 < 1s
+    for (reply, took) in [replies[0], replies[1], replies[3]] {
+      expect gave_up(reply) and 30s <= took < 31s
+    }
+
+    p = all.moved[0]
+    expect [p, all.lapsed, all.r, all.s].map(id => desk.status_of(id))
+      == ["held", "expired", "confirmed", "held"]
+    expect desk.reservation(p).int_at("shelter_id") == all.to
+    expect outcome(desk.confirm(p)) == "confirmed"
+    expect outcome(desk.confirm(all.lapsed)) == "hold_expired"
+  })
+}
+
+test "twenty confirmations that give up together each say so" {
+  with_desk(desk => {
+    all = desk.evacuation(moved: 20)
+    (_, replies) = tasks.all(
+      () => all.empty_slowly(desk, 40s),
+      () => tasks.map(all.moved, id => timed(after: 5s, () => desk.confirm(id)).0),
+    )
+    expect replies.all(gave_up) and all.moved.all(id => desk.status_of(id) == "held")
+  })
+}
+
+test "confirmations that wait for a shorter emptying are answered when it ends" {
+  with_desk(desk => {
+    all = desk.evacuation(moved: 1)
+    replies = all.arrive(desk, emptying_takes: 10s)
+    expect replies.map(((reply, _)) => outcome(reply))
+      == ["confirmed", "hold_expired", "confirmed", "released"]
+    expect replies.map(((_, took)) => 4s < took < 6s) == [true, true, false, true]
+
+    (p, _) = replies[0]
+    expect p.int_at("shelter_id") == all.to and p.int_at("places.0.room_id") == 2
+  })
+}
