@@ -1,14 +1,18 @@
 // A write that saves nothing says so, whether it's refused or gives up behind a slow one.
 import tasks
 import server/scenarios { Reply, wait }
+import server/test_db
 import ./desk { Desk, moves_in, outcome, with_desk }
 import ./stalls { keep, timed }
+import ./writes { Write }
 
 with scenarios
 
 fn gave_up(reply: Reply) -> Bool {
   reply.status() == 503 and reply.contains("retry-after") and not reply.contains("x-partly-done")
 }
+
+// ## Behind an emptying
 
 // Emptying `from` takes each of `moved` to `to`, and then `last`. The others are in a third
 // shelter, where `lapsed` has expired.
@@ -84,5 +88,62 @@ test "confirmations that wait for a shorter emptying are answered when it ends" 
 
     (p, _) = replies[0]
     expect p.int_at("shelter_id") == all.to and p.int_at("places.0.room_id") == 2
+  })
+}
+
+// ## Every kind of write
+
+fn everything_saved() -> List<List<Text?>> {
+  test_db.rows("""
+    select account::text from account union all select exercise::text from exercise
+    union all select shelter::text from shelter union all select room::text from room
+    union all select bed::text from bed union all select household::text from household
+    union all select member::text from member union all select reservation::text from reservation
+    union all select place::text from place order by 1
+    """)
+}
+
+// Sets up the desk, and returns each kind of write. Those for a reservation are also for one that
+// has lapsed, is confirmed, is released or doesn't exist.
+fn Desk.every_write(self) -> List<Write> {
+  writes.set_up(self)
+  hall = @add_hall("Annex", 0, 2)
+  (confirmed, released) = (@hold_new("Evans", 0, 1, hall), @hold_new("Fox", 0, 1, hall))
+  _ = (@confirm(confirmed), @release(released))
+  others = writes.all
+    .filter(write => write.path.starts_with("/reservations/2/"))
+    .flat_map(write => {
+      [1, confirmed, released, 999].map(id => Write {
+        ..copy write,
+        path: write.path.replace("2", "{id}"),
+      })
+    })
+
+  writes.all + others
+}
+
+fn Desk.send(self, write: Write, key: Text?) -> Reply {
+  sender = write.sender(self).with_timeout(11m)  // The slow routes have ten minutes.
+  write.send(if key is some(text) { sender.with_header("idempotency-key", text) } else { sender })
+}
+
+// Alone, a write gives up in the database. In a crowd, most give up in the server's own line.
+test "every kind of write that gives up has saved nothing, and says so" {
+  set_time_limit(120s)
+  (is_crowd, has_key) = (each(false, true), each(false, true))
+  with_desk(desk => {
+    all = desk.every_write()
+    before = everything_saved()
+    for group in all.chunks(if is_crowd { all.size } else { 1 }) {
+      (_, replies) = tasks.all(
+        () => keep(:reservations, 11m),
+        () => tasks.map_index(group.size, at => {
+          timed(after: 1s, () => desk.send(group[at], if has_key { "key {at}" } else { none })).0
+        }),
+      )
+      for reply in replies { expect gave_up(reply) }
+    }
+
+    expect everything_saved() == before
   })
 }

@@ -9,9 +9,10 @@ import ../access
 import ./desk { Desk, add_exercise }
 
 // - `turn` stands in for a slow write that another copy of the server is making.
+// - `reservations` stands in for one that has changed them all, so that a confirmation waits too.
 // - `places` stops a write that moves or frees that reservation's, partway through its work.
 // - `commit` stops a write that has changed that reservation, at the very end of its commit.
-pub type Lock = turn | places(Int) | commit(Int)
+pub type Lock = turn | reservations | places(Int) | commit(Int)
 
 // A scene has to call this before it keeps a `commit`.
 pub fn let_commits_be_stopped() {
@@ -34,6 +35,10 @@ pub fn keep(lock: Lock, how_long: Duration) {
     db.transaction_no_retry(tx => {
       match lock {
         :turn => access.take_turn(edit tx)
+        :reservations => {
+          access.take_turn(edit tx)
+          _ = tx.execute_all<Int>(db.unchecked("select id from reservation for update"))
+        }
         :places(id) => _ = tx.execute_all<Int>(
           db.unchecked("select bed_id from place where reservation_id = {id} for update")
         )
