@@ -12,6 +12,21 @@ fn gave_up(reply: Reply) -> Bool {
   reply.status() == 503 and reply.contains("retry-after") and not reply.contains("x-partly-done")
 }
 
+test "a confirmation that's refused isn't marked as partly done" {
+  has_key = each(false, true)
+  with_desk(desk => {
+    id = desk.hold_new("Abbott", 0, 1, desk.add_hall("School", 0, 1))
+    _ = desk.release(id)
+    var client = copy desk.coordinator
+    if has_key { client = client.with_header("idempotency-key", "k") }
+
+    released = client.post("/reservations/{id}/confirm", "")
+    missing = client.post("/reservations/999/confirm", "")
+    expect not released.contains("x-partly-done") and not missing.contains("x-partly-done")
+    expect outcome(released) == "already_released" and missing.status() == 404
+  })
+}
+
 // ## Behind an emptying
 
 // Emptying `from` takes each of `moved` to `to`, and then `last`. The others are in a third
