@@ -162,3 +162,23 @@ test "every kind of write that gives up has saved nothing, and says so" {
     expect everything_saved() == before
   })
 }
+
+// Most are refused the second time, or once the exercise has ended, or for an id that's unknown.
+test "no kind of refusal saves anything, or says that it may have, unless a hold has expired" {
+  set_time_limit(120s)
+  (has_ended, has_key) = (each(false, true), each(false, true))
+  with_desk(desk => {
+    all = desk.every_write()
+    if has_ended { _ = desk.manager.post("/exercises/1/end", "") }
+    unknown = all.map(write => Write { ..copy write, path: write.path.replace("/1", "/999") })
+
+    // The exercise's end comes early in the list, and would decide all that follow.
+    for at, write in (unknown + all + all).filter(write => write.path != "/exercises/1/end") {
+      before = everything_saved()
+      reply = desk.send(write, if has_key { "key {at}" } else { none })
+      has_expired = outcome(reply) == "hold_expired"
+      expect reply.contains("x-partly-done") == has_expired
+      expect reply.status() < 400 or has_expired or everything_saved() == before
+    }
+  })
+}
