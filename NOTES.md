@@ -39,6 +39,8 @@ None.
     been confirmed or has ended keeps its dates.
 19. Changing how long an exercise's holds last moves nobody to another bed, and alters nothing in
     another exercise. All of its live holds get the extra time at once.
+20. A write that gives up while it waits behind another has saved nothing, and its reply says so. Nor
+    does a refusal save anything, or have `x-partly-done`, unless it's `hold_expired`.
 
 ## Other rules
 - Exercises share shelters, so the live reservations of every exercise count against one.
@@ -62,8 +64,8 @@ None.
 - An exercise ends all at once, and other writes wait meanwhile, for about 6 s for each 100,000
   places. Near 500,000 the waiting requests would give up. They also wait while a shelter is emptied,
   and while an exercise's holds are given more time.
-- A write that's behind a slow one gives up after 30 s, unsaved and with a 503. Changing or ending an
-  exercise and emptying a shelter have ten minutes.
+- A write that's behind a slow one gives up after 30 s, with a 503 and `retry-after`. Changing or
+  ending an exercise and emptying a shelter have ten minutes.
 - Emptying 1,000 households of ordinary size takes under ten seconds. Larger ones may take longer.
 - Confirming twice, or releasing a reservation that has ended, changes nothing and isn't an error.
 - A reservation that has ended no longer shows which beds it had.

@@ -81,12 +81,14 @@ A refusal is a 409, with a sentence in `error`. For a hold, its `code` is the fi
 `too_few_standard_beds`, `too_little_floor_space` and `too_few_toilets`. For a confirmation it's
 `hold_expired` or `already_released`. A change has those two, and then a hold's from `shelter_closed`
 on. Emptying an open shelter gets `shelter_open`, and changing an exercise that has ended gets
-`exercise_ended`.
+`exercise_ended`. A refusal saves nothing, except that `hold_expired` records the expiry, and so has
+the header `x-partly-done`.
 
 ## What waits for what
 Writes take turns, apart from confirmations. One that's behind a slow write waits for up to 30 s, and
-then gets a 503, unsaved. Changing or ending an exercise and emptying a shelter have ten minutes. A
-write that has been saved is answered at once.
+then gets a 503 with `retry-after`, unsaved. So does a confirmation that has to wait. Changing or
+ending an exercise and emptying a shelter have ten minutes. A write that has been saved is answered
+at once.
 
 **A confirmation is in time if it reaches the database before the deadline,** which usually takes a few
 milliseconds. It doesn't wait for other shelters to be emptied, for other exercises, or for the
@@ -208,6 +210,7 @@ src/placement.tests compares drawn shelters with a list of every way to use them
 - doors.tests confirms holds behind each slow write, while other requests fill the server.
   revivals.tests reads a hold in every way while each write that could save it is stuck at the
   deadline, and replies.tests sends each kind of write just ahead of a slow one.
+- refusals.tests has each kind of write give up or be refused, and compares its reply with what it saved.
 - database.tests sends bad writes around the routes, and roles.tests tries each role on every write.
 
 Through two real copies, test/compete.py races 32 coordinators, test/moves.py races changes and moves,

@@ -60,7 +60,12 @@ pub fn change_unless<A: record of Input, R: row_ids.Searchable + Reply + Owned>(
     done = db.change(tx => {
       greeter = access.admit_greeter(edit tx, call.by)
       tx.record<db.NoNote>(())
-      at_once(greeter, edit tx, ..call.inputs<A>())
+      reply = at_once(greeter, edit tx, ..call.inputs<A>())
+
+      // After a commit, even of nothing, a failure would tell the caller that it may have been
+      // saved.
+      if reply is none { tx.rollback() }
+      reply
     })
 
     if take done is some(reply) { return reply.respond() }
