@@ -109,18 +109,44 @@ def wait_for(reservation, offset):
     time.sleep(max(datetime.fromisoformat(reservation["expires_at"]).timestamp() + offset - time.time(), 0))
 
 
-def close_full_hall(manager, coordinator, exercise):
-    """Returns a closed hall with 1,000 households of 1 to 7. The next shelter has room for them all."""
-    hall, _ = (add_arena(manager, name, 500, 5000) for name in ["Hall A", "Hall B"])
+def fill_hall(coordinator, exercise, hall):
+    """Holds 1,000 households of 1 to 7. That's 3,997 people, of whom 200 need an accessible bed."""
     for at in range(1000):
         accessible = int(at % 5 == 0)
         hold_new(coordinator, exercise, hall, accessible, at % 7 + 1 - accessible)
+
+
+def close_full_hall(manager, coordinator, exercise):
+    """Returns a closed hall with 1,000 households of 1 to 7. The next shelter has room for them all."""
+    hall, _ = (add_arena(manager, name, 500, 5000) for name in ["Hall A", "Hall B"])
+    fill_hall(coordinator, exercise, hall)
     manager.must("PATCH", f"/shelters/{hall}", {"closed": True})
     return hall
 
 
+def empty_hall(manager, coordinator, hall, into):
+    """Moves `fill_hall`'s households in under ten seconds, and returns their reservations in that order."""
+    manager.must("PATCH", f"/shelters/{hall}", {"closed": True})
+    manager.must("PATCH", f"/shelters/{into}", {"closed": False})
+    before = occupants(manager, into)
+    start = time.monotonic()
+    emptied = coordinator.must("POST", f"/shelters/{hall}/empty")
+    seconds = time.monotonic() - start
+    print(f"{seconds:6.2f} s  emptying shelter {hall} into {into}", flush=True)
+    assert seconds < 10
+    assert [each["shelter_id"] for each in emptied["moved"]] == [into] * 1000
+    assert (occupants(manager, hall), occupants(manager, into)) == (0, before + 3997)
+    return [each["reservation_id"] for each in emptied["moved"]]
+
+
+def occupants(client, shelter):
+    return client.must("GET", f"/shelters/{shelter}/occupancy")["occupants"]
+
+
 def psql(statement):
-    subprocess.run(["psql", "-Xqc", statement, os.environ["DATABASE_URL"]], check=True, capture_output=True)
+    """Returns its rows, with a line for each."""
+    command = ["psql", "-XqAtc", statement, os.environ["DATABASE_URL"]]
+    return subprocess.run(command, check=True, capture_output=True, text=True).stdout.splitlines()
 
 
 def analyze():
