@@ -1,7 +1,7 @@
 import tasks
 import server/scenarios { move_clock, wait }
 import server/test_db
-import ./desk { Desk, add_exercise, moves_in, outcome, with_desk }
+import ./desk { Desk, add_exercise, beds_in, moves_in, outcome, with_desk }
 
 with scenarios
 
@@ -56,6 +56,47 @@ test "each household of every exercise is ranked as things then are, and a lapse
 
     expect moves_in(desk.empty(a)) == ([(p, c), (q, b), (r, c)], [])
     expect desk.status_of(late) == "expired" and desk.occupants(a) == 0
+  })
+}
+
+// What has become of someone who was given a bed in the hall that the others move to.
+type Earlier = stays | has_left | has_lapsed
+type Extra = Int where 0 <= it <= 2
+
+test "households get the lowest-numbered free beds in turn, whatever gaps there are" (
+  earlier: [Earlier; 6],
+  households: [(Bool, Extra); 6],
+) {
+  set_time_limit(120s)
+  with_desk(desk => {
+    (from, to) = (desk.add_hall("From", 6, 18), desk.add_hall("To", 8, 22))
+    brief = desk.in_new_exercise(60)
+    var taken = List<Int>(), leaving = List<Int>()
+    for at, fate in earlier {
+      own = if fate == :has_lapsed { brief } else { desk }
+      need = if at < 2 { (1, 0) } else { (0, 1) }
+      held = own.hold(own.add_household("Earlier {at}", need.0, need.1), to)
+      if fate == :stays { taken.push(held.int_at("places.0.bed_number")) }
+      if fate == :has_left { leaving.push(held.int_at("id")) }
+    }
+
+    for id in leaving { _ = desk.release(id) }
+    for at, (needs_access, extra) in households {
+      _ = desk.hold_new("H{at}", Int(needs_access), Int(not needs_access) + extra, from)
+    }
+
+    move_clock(1m)
+    _ = desk.set_closed(from, true)
+    (moved, stayed) = moves_in(desk.empty(from))
+    expect stayed.is_empty()
+    for (id, _) in moved {
+      for (_, _, bed) in beds_in(desk.reservation(id)) {
+        var lowest = if bed <= 8 { 1 } else { 9 }
+        while taken.has(lowest) { lowest += 1 }
+        expect bed == lowest
+        taken.push(bed)
+      }
+    }
   })
 }
 
