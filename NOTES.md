@@ -41,6 +41,8 @@ None.
     another exercise. All of its live holds get the extra time at once.
 20. A write that gives up while it waits behind another has saved nothing, and its reply says so. Nor
     does a refusal save anything, or have `x-partly-done`, unless it's `hold_expired`.
+21. Emptying 1,000 households of ordinary size takes under ten seconds, however the shelters were used
+    before. Larger ones may take longer.
 
 ## Other rules
 - Exercises share shelters, so the live reservations of every exercise count against one.
@@ -66,7 +68,6 @@ None.
   and while an exercise's holds are given more time.
 - A write that's behind a slow one gives up after 30 s, with a 503 and `retry-after`. Changing or
   ending an exercise and emptying a shelter have ten minutes.
-- Emptying 1,000 households of ordinary size takes under ten seconds. Larger ones may take longer.
 - Confirming twice, or releasing a reservation that has ended, changes nothing and isn't an error.
 - A reservation that has ended no longer shows which beds it had.
 - A household can hold again once its reservation has ended. Until then its members can only be

@@ -2,14 +2,20 @@
 import server/db { Tx }
 import ./households { Household, Member }
 import ./placement { Area, Refusal, Room, Share, Shelter }
-import ./vacancies { FreeBed }
+import ./vacancies { FreeBed, Spares }
 
 pub data Place { member: Member, bed: FreeBed }
 pub type Allotment = placed(List<Place>) | refused(Refusal)
 
 // Saves nothing. `shelter` has to have been read in the same transaction. `own` is the places that
 // members have just given up there, and keep if their room still has a share for them.
-pub fn allot(edit tx: Tx, household: Household, shelter: Shelter, own: [Place]) -> Allotment {
+pub fn allot(
+  edit tx: Tx,
+  edit spares: Spares,
+  household: Household,
+  shelter: Shelter,
+  own: [Place],
+) -> Allotment {
   claim if succeeds and result is :refused(reason) {
     shelter.refusal(household.need()) == some(reason)
   }
@@ -37,8 +43,8 @@ pub fn allot(edit tx: Tx, household: Household, shelter: Shelter, own: [Place]) 
   }
 
   own_beds = own.map(place => place.bed)
-  accessible = read_beds(edit tx, shares, own_beds, is_accessible: true)
-  standard = read_beds(edit tx, shares, own_beds, is_accessible: false)
+  accessible = read_beds(edit tx, edit spares, shares, own_beds, is_accessible: true)
+  standard = read_beds(edit tx, edit spares, shares, own_beds, is_accessible: false)
   var places = pair(household.members, accessible, standard)
   give_back(edit places, own)
 
@@ -60,7 +66,13 @@ pub fn allot(edit tx: Tx, household: Household, shelter: Shelter, own: [Place]) 
 }
 
 // Reads as many free beds of one kind from each room as its share counts.
-fn read_beds(edit tx: Tx, shares: [Share], own: [FreeBed], is_accessible: Bool) -> List<FreeBed> {
+fn read_beds(
+  edit tx: Tx,
+  edit spares: Spares,
+  shares: [Share],
+  own: [FreeBed],
+  is_accessible: Bool,
+) -> List<FreeBed> {
   claim if succeeds {
     result.size == shares.sum(share => share.beds(is_accessible))
       and every bed in result { bed.is_accessible == is_accessible }
@@ -89,7 +101,14 @@ fn read_beds(edit tx: Tx, shares: [Share], own: [FreeBed], is_accessible: Bool) 
     }
 
     beds.append(
-      vacancies.free_beds(edit tx, share.room.id, is_accessible, share.beds(is_accessible), own)
+      vacancies.free_beds(
+        edit tx,
+        edit spares,
+        share.room.id,
+        is_accessible,
+        share.beds(is_accessible),
+        own,
+      )
     )
   }
 

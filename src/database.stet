@@ -365,5 +365,15 @@ pub Migrations is db.Schema {
     db_rules.drop("ended_exercise_has_no_live_reservation"),
     db_rules.drop("no_move_to_a_closed_shelter"),
     db_rules.drop("deadline_only_extends_with_exercise"),
+    // When a reservation moves, its foreign key looks for places that were left behind. By the
+    // index that's dropped here, Postgres could read all of the shelter's to do that.
+    db.step(
+      "index_places_by_shelter_and_household",
+      "create index concurrently if not exists place_by_shelter on place (shelter_id, household_id)",
+    ),
+    db.step(
+      "drop_index_of_places_by_shelter",
+      "drop index concurrently if exists place_shelter_id_idx",
+    ),
   ]
 }

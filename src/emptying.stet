@@ -7,13 +7,14 @@ import server/http
 import ./access { Bearer, Coordinator }
 import ./allotment { Place }
 import ./endings
+import ./holds
 import ./households
 import ./moves
 import ./placement { Need }
 import ./reservations { Reservation }
 import ./shelters { Shelter }
 import ./suitability { Preference }
-import ./vacancies
+import ./vacancies { Spares }
 import ./turns
 import ./deadlines
 
@@ -39,7 +40,7 @@ fn empty_shelter(coordinator: Coordinator, edit tx: Tx, id: Int) -> Emptied {
   endings.expire_lapsed(edit tx, :in_shelter(id), now)
   var candidates = vacancies.of_every_shelter(edit tx, now)
     .map(((shelter, vacancy)) => Candidate { shelter, vacancy })
-  var emptied = Emptied {}
+  var emptied = Emptied {}, entered = Set<Int>(), spares = Spares()
   for reservation in in_turn(edit tx, id) {
     household = households.find(edit tx, reservation.household_id)
     best = first_choice(edit candidates, household.need()) else {
@@ -49,8 +50,9 @@ fn empty_shelter(coordinator: Coordinator, edit tx: Tx, id: Int) -> Emptied {
 
     edit chosen = candidates[best]
     shelter_id = chosen.shelter.id.value
-    places =
-      moves.move(coordinator, edit tx, reservation, household, shelter_id, chosen.vacancy, now)
+    if entered.add(shelter_id) { endings.expire_lapsed(edit tx, :in_shelter(shelter_id), now) }
+    places = holds.allot_or_refuse(edit tx, edit spares, household, chosen.vacancy)
+    moves.move(coordinator, edit tx, reservation, shelter_id, places)
     chosen.count_as_taken(places)
     emptied.moved.push(Moved { reservation_id: reservation.id, shelter_id })
   }

@@ -16,7 +16,7 @@ import ./households { Household }
 import ./placement
 import ./reservations { Reservation, WithPlaces }
 import ./shelters
-import ./vacancies
+import ./vacancies { Spares }
 import ./turns
 import ./deadlines { Now }
 
@@ -44,7 +44,8 @@ fn hold(coordinator: Coordinator, edit tx: Tx, new: NewHold) -> (Int, Now) {
   endings.expire_lapsed(edit tx, :of_household(new.household_id), now)
   endings.expire_lapsed(edit tx, :in_shelter(new.shelter_id), now)
   vacancy = vacancies.of_shelter(edit tx, shelter, now)
-  places = allot_or_refuse(edit tx, household, vacancy)
+  var spares = Spares()
+  places = allot_or_refuse(edit tx, edit spares, household, vacancy)
 
   reservation = row.required(tx.execute_one<Reservation>("""
     insert into {access.reservations_for(coordinator)}
@@ -63,11 +64,12 @@ fn show_hold(edit tx: Tx, id: Int, now: Now) -> Created<WithPlaces> {
 
 pub fn allot_or_refuse(
   edit tx: Tx,
+  edit spares: Spares,
   household: Household,
   vacancy: placement.Shelter,
   own: [Place] = [],
 ) -> List<Place> {
-  match allotment.allot(edit tx, household, vacancy, own) {
+  match allotment.allot(edit tx, edit spares, household, vacancy, own) {
     :placed(places) => places
     :refused(reason) =>
       fail error.conflict("the shelter can't take the whole household", code: "{reason}")

@@ -16,7 +16,7 @@ import ./households { Household, Member, NewMember, max_members }
 import ./placement { Need, Room }
 import ./reservations { Reservation, WithPlaces }
 import ./shelters
-import ./vacancies { FreeBed }
+import ./vacancies { FreeBed, Spares }
 import ./turns
 
 pub fn add_routes(edit router: http.Router<Bearer>) {
@@ -64,7 +64,10 @@ fn change_reservation(
 
   if change.shelter_id is some(shelter_id) and shelter_id != reservation.shelter_id {
     vacancy = vacancies.of_shelter(edit tx, shelters.find(edit tx, shelter_id), now)
-    _ = move(coordinator, edit tx, reservation, household, shelter_id, vacancy, now)
+    endings.expire_lapsed(edit tx, :in_shelter(shelter_id), now)
+    var spares = Spares()
+    places = holds.allot_or_refuse(edit tx, edit spares, household, vacancy)
+    move(coordinator, edit tx, reservation, shelter_id, places)
   } else {
     find_beds(coordinator, edit tx, reservation, household, taken, now)
   }
@@ -114,24 +117,19 @@ fn change_members(coordinator: Coordinator, edit tx: Tx, household_id: Int, chan
 
 // ## Beds
 
-// Moves a whole household to another shelter, and returns its new places.
+// Moves a whole household to these places in another shelter.
 pub fn move(
   coordinator: Coordinator,
   edit tx: Tx,
   reservation: Reservation,
-  household: Household,
   shelter_id: Int,
-  vacancy: placement.Shelter,
-  now: Now,
-) -> List<Place> {
-  endings.expire_lapsed(edit tx, :in_shelter(shelter_id), now)
-  places = holds.allot_or_refuse(edit tx, household, vacancy)
+  places: [Place],
+) {
   give_up_places(coordinator, edit tx, reservation)
   tx.must_change("""
     update {access.reservations_for(coordinator)} set shelter_id = {shelter_id} where id = {reservation.id}
     """)
   holds.save_places(coordinator, edit tx, Reservation { ..reservation, shelter_id }, places)
-  places
 }
 
 // If anyone has no bed, this places the household again in the shelter that it's in.
@@ -165,7 +163,8 @@ fn find_beds(
     }
   }
 
-  places = holds.allot_or_refuse(edit tx, household, vacancy, own)
+  var spares = Spares()
+  places = holds.allot_or_refuse(edit tx, edit spares, household, vacancy, own)
   holds.save_places(coordinator, edit tx, reservation, places)
 }
 
@@ -178,6 +177,7 @@ fn fit_in(
   own: [Place],
   taken: [Taken],
 ) -> Allotment {
+  var spares = Spares()
   for room_ids in [own.map(place => place.bed.room_id), taken.map(each => each.bed.room_id)] {
     nearby = vacancy.rooms.map(room => {
       if room_ids.has(room.id) {
@@ -187,11 +187,17 @@ fn fit_in(
       }
     })
 
-    allotted = allotment.allot(edit tx, waiting, placement.Shelter { ..vacancy, rooms: nearby }, [])
+    allotted = allotment.allot(
+      edit tx,
+      edit spares,
+      waiting,
+      placement.Shelter { ..vacancy, rooms: nearby },
+      [],
+    )
     if allotted is :placed(_) { return allotted }
   }
 
-  allotment.allot(edit tx, waiting, vacancy, [])
+  allotment.allot(edit tx, edit spares, waiting, vacancy, [])
 }
 
 // A shelter is never closed to those who are already there.

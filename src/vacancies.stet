@@ -84,10 +84,18 @@ pub fn of_every_shelter(edit tx: Tx, now: Now) -> List<(Shelter, placement.Shelt
 
 pub data FreeBed is Row { id: Int, room_id: Int, is_accessible: Bool }
 
+// The free beds that a write has read and not yet given out, by room and kind. It's only true while
+// no other bed in those rooms is taken or freed, and all that it has given out are saved.
+pub type Spares { rooms: Map<(Int, Bool), Spare> }
+type Spare { beds: Deque<FreeBed> = Deque(), given: Int = 0 }
+
+pub fn Spares.new() -> Spares { Spares { rooms: Map() } }
+
 // Returns some of a room's free beds of one kind: first any that are in `own`, and then the
 // lowest-numbered. A lapsed hold's beds are only among them once its expiry is recorded.
 pub fn free_beds(
   edit tx: Tx,
+  edit spares: Spares,
   room_id: Int,
   is_accessible: Bool,
   wanted: Int,
@@ -100,12 +108,22 @@ pub fn free_beds(
   var beds = own.filter(bed => bed.room_id == room_id and bed.is_accessible == is_accessible)
   beds.truncate(wanted)
   kept = beds.map(bed => bed.id)
-  beds.append(tx.all<FreeBed>("""
-    select bed.id, bed.room_id, bed.is_accessible from {access.beds()}
-    where bed.room_id = {room_id} and bed.is_accessible = {is_accessible} and bed.id <> all({kept})
-      and not exists (select 1 from {access.places()} where place.bed_id = bed.id)
-    order by bed.id limit {wanted - kept.size}
-    """))
+
+  // A read passes over all of the room's taken beds. So each also takes as many as have been given
+  // out so far, and a thousand households in one hall need about ten.
+  edit spare = spares.rooms.get_or_insert((room_id, is_accessible), Spare {})
+  missing = wanted - kept.size
+  if spare.beds.size < missing {
+    spare.beds = Deque.of(tx.all<FreeBed>("""
+      select bed.id, bed.room_id, bed.is_accessible from {access.beds()}
+      where bed.room_id = {room_id} and bed.is_accessible = {is_accessible} and bed.id <> all({kept})
+        and not exists (select 1 from {access.places()} where place.bed_id = bed.id)
+      order by bed.id limit {missing + spare.given}
+      """))
+  }
+
+  while beds.size < wanted { beds.push(spare.beds.pop_front() else break) }
+  spare.given += missing
   if not are_as_asked(beds, room_id, is_accessible, wanted) {
     panic("the room has the free beds that were counted")
   }
