@@ -62,4 +62,15 @@ with server():
         fill_hall(coordinator, exercise, a)
         empty_there_and_back(f"from `{command}` between two exercises")
 
+    # Postgres takes the table of places for all but empty, however many then come. It may keep them in
+    # memory and go through them for each bed, which only the time shows.
+    manager.must("POST", f"/exercises/{exercise}/end")
+    exercise, arena = add_exercise(manager, 3600), add_arena(manager, "Arena", 500, 15_000)
+    hold_new(coordinator, exercise, arena, 0, 3)
+    psql("vacuum (truncate false)")
+    fill_hall(coordinator, exercise, a)
+    for _ in range(50):
+        hold_new(coordinator, exercise, arena, 0, 200)
+    empty_hall(manager, coordinator, a, into=arena)
+
     assert not too_many, too_many
