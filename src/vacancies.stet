@@ -114,10 +114,14 @@ pub fn free_beds(
   edit spare = spares.rooms.get_or_insert((room_id, is_accessible), Spare {})
   missing = wanted - kept.size
   if spare.beds.size < missing {
+    // Postgres can't tell how long an array is, so it always hashes this one. With a join or a
+    // plain subquery, misleading statistics could have it go through every place for each bed.
+    taken =
+      access.places().where("place.room_id = {room_id} and place.is_accessible = {is_accessible}")
     spare.beds = Deque.of(tx.all<FreeBed>("""
       select bed.id, bed.room_id, bed.is_accessible from {access.beds()}
       where bed.room_id = {room_id} and bed.is_accessible = {is_accessible} and bed.id <> all({kept})
-        and not exists (select 1 from {access.places()} where place.bed_id = bed.id)
+        and bed.id not in (select unnest(array(select place.bed_id from {taken})))
       order by bed.id limit {missing + spare.given}
       """))
   }
