@@ -47,11 +47,11 @@ with server():
     full = close_full_hall(manager, coordinator, flood)
     empty = full + 1
 
-    # The same thousand households go back and forth between the halls.
+    # The same households go back and forth between the halls.
     for name, offset, has_queue in [("Emptying", -1.5, False), ("Too late", 0.5, False), ("With a queue", -1.5, True)]:
         emptying = lambda: coordinator.must("POST", f"/shelters/{full}/empty")
         emptied = arrive_during(name, emptying, offset, empty if has_queue else None)
-        assert [each["shelter_id"] for each in emptied["moved"]] == [empty] * 1000
+        assert [each["shelter_id"] for each in emptied["moved"]] == [empty] * 250
         full, empty = empty, full
         manager.must("PATCH", f"/shelters/{full}", {"closed": True})
         manager.must("PATCH", f"/shelters/{empty}", {"closed": False})

@@ -117,9 +117,10 @@ def fill_hall(coordinator, exercise, hall):
 
 
 def close_full_hall(manager, coordinator, exercise):
-    """Returns a closed hall with 1,000 households of 1 to 7. The next shelter has room for them all."""
-    hall, _ = (add_arena(manager, name, 500, 5000) for name in ["Hall A", "Hall B"])
-    fill_hall(coordinator, exercise, hall)
+    """Returns a closed hall whose 250 households of 200 take seconds to move. The next shelter has room."""
+    hall, _ = (add_arena(manager, name, 0, 50_100) for name in ["Hall A", "Hall B"])
+    for _ in range(250):
+        hold_new(coordinator, exercise, hall, 0, 200)
     manager.must("PATCH", f"/shelters/{hall}", {"closed": True})
     return hall
 

@@ -34,7 +34,7 @@ with server(PORT), server(PORT + 1):
         while not emptying.done():
             look()
             time.sleep(0.1)
-        assert len(emptying.result()["moved"]) == 1000
+        assert len(emptying.result()["moved"]) == 250
         for caller in callers:
             caller.result()
 
