@@ -163,8 +163,8 @@ the database ensures. These are only tested:
   (src/moves.stet).
 - That a closed shelter counts as open to a household that's already in it. The database checks that
   no other household gets in.
-- Emptying: its order, where each household goes, its running count of what's free, and that it
-  leaves nobody who could be taken (src/emptying.stet).
+- Emptying: its order, where each household goes, its running count and list of what's free, and
+  that it leaves nobody who could be taken (src/emptying.stet).
 - That a new length reaches every live hold in its exercise, and changes no bed and nothing in
   another exercise (src/exercises.stet).
 - Finding a token's role and whether it's been revoked, and which check each route uses.
@@ -193,7 +193,8 @@ and of the right room and kind. That nobody else has them is left to the databas
 **Also only tested:** that a hold's places show as free from its deadline, before its expiry is
 recorded; that nobody is moved for another household; that a refused change leaves everything as it
 was; the choice between equally good rooms, and of the rooms for a household of over 20; that
-protecting an accessible bed works; retries; and that accounts and tokens don't leak.
+protecting an accessible bed works; retries; that a write which gives up or is refused says truly
+whether it saved anything; and that accounts and tokens don't leak.
 
 src/placement.tests compares drawn shelters with a list of every way to use them. In src/scenes/:
 - agreement.tests takes generated steps on the server and on a plain model, across three exercises,
@@ -233,9 +234,13 @@ The scripts in slow/ take over a minute, so `stet test --scripts` leaves them ou
 `PROGRAM` to the built program, `PORT` to a free port and `DATABASE_URL` to an empty database.
 
 test/emptying.py requires under ten seconds to empty 1,000 households of 1 to 8 into 50 shelters of
-20 rooms, which took 2 to 3 s. Larger households take longer, mostly in the database. With 20 in each
-it took 7.5 s, but 10.7 s in one run of three, and with 200 in each it took 24 s. Other writes wait
-meanwhile.
+20 rooms, which took about 2 s. Larger households take longer, mostly in the database. With 20 in each
+it took 6.5 s, and with 200 in each it took 25 s. Other writes wait meanwhile.
+
+test/halls.py requires the same from one hall into another, back and forth and into a crowded arena,
+which took about 1.5 s. slow/exercises.py does so in one exercise after another, and slow/histories.py
+while Postgres's statistics mislead it. That also limits how many rows are read. The first and last
+need `psql`.
 
 test/extending.py gives 1,000 holds more time while another exercise is in use. For 10,000 holds that
 took 0.9 s. Any of the exercise's holds that have lapsed have their places freed first, which takes as
