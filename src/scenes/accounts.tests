@@ -84,3 +84,21 @@ test "a retry with an account's new token doesn't repeat what its old one did" {
     expect renewed.with_header("idempotency-key", "k").post("/exercises", add).body == first.body
   })
 }
+
+test "a caller in the wrong role is refused before their body is read" {
+  with_desk(desk => {
+    id = desk.hold_new("Abbott", 0, 1, desk.add_hall("School", 0, 1))
+    callers = [desk.observer, desk.manager, desk.coordinator, anonymous()]
+    for path in ["/reservations", "/reservations/{id}/change"] {
+      expect callers.map(caller => caller.post(path, `{`).status()) == [403, 403, 400, 401]
+    }
+  })
+}
+
+test "the health check needs no token, and the admin's is good for reading" {
+  with_desk(desk => {
+    expect anonymous().get("/healthz").status() == 200
+    expect anonymous().get("/shelters").status() == 401
+    expect admin().get("/shelters/{desk.add_shelter("School")}").text_at("name") == "School"
+  })
+}

@@ -44,6 +44,11 @@ pub fn open_desk() -> Desk {
 
 pub fn with_desk(scene: fn(Desk)) { with_server(() => scene(open_desk())) }
 
+// Its coordinator sends this idempotency key with every request.
+pub fn Desk.with_key(self, key: Str) -> Desk {
+  Desk { ..copy self, coordinator: @coordinator.with_header("idempotency-key", key) }
+}
+
 pub fn add_exercise(manager: TestClient, name: Str, hold_seconds: Int = 600) -> Int {
   body = json.object().put("name", name).put("hold_seconds", hold_seconds).finish()
   manager.post("/exercises", body).int_at("id")

@@ -2,6 +2,7 @@ import tasks
 import server/scenarios { move_clock, wait }
 import server/test_db
 import ./desk { Desk, add_exercise, beds_in, moves_in, outcome, with_desk }
+import ./stalls { keep, timed }
 
 with scenarios
 
@@ -56,6 +57,23 @@ test "each household of every exercise is ranked as things then are, and a lapse
 
     expect moves_in(desk.empty(a)) == ([(p, c), (q, b), (r, c)], [])
     expect desk.status_of(late) == "expired" and desk.occupants(a) == 0
+  })
+}
+
+test "a hold that lapses during an emptying is listed as moved, and is expired in its new shelter" {
+  with_desk(desk => {
+    (from, to) = (desk.add_hall("From", 0, 5), desk.add_hall("To", 0, 5))
+    (p, q) = (desk.hold_new("P", 0, 2, from), desk.hold_new("Q", 0, 2, from))
+    brief = desk.in_new_exercise(1).hold_new("Brief", 0, 1, from)
+    _ = desk.set_closed(from, true)
+
+    (_, (emptied, took)) =
+      tasks.all(() => keep(:places(q), 2s), () => timed(after: 200ms, () => desk.empty(from)))
+    expect took > 1s and moves_in(emptied) == ([(p, to), (q, to), (brief, to)], [])
+
+    lapsed = desk.reservation(brief)
+    expect outcome(lapsed) == "expired" and lapsed.int_at("shelter_id") == to
+    expect beds_in(lapsed).is_empty() and desk.occupants(to) == 4
   })
 }
 

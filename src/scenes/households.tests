@@ -1,3 +1,4 @@
+import json
 import server/scenarios { move_clock }
 import ./desk { add_exercise, household_json, outcome, with_desk }
 
@@ -27,6 +28,30 @@ test "a reference is used once in each exercise" {
     expect desk.coordinator.post("/exercises/{fire}/households", twin).status() == 201
     expect desk.observer.get("/exercises/{fire}/households").int_at("items.size") == 1
     expect desk.coordinator.post("/exercises/999/households", twin).status() == 404
+  })
+}
+
+test "a reference is compared exactly as it's written, and has 1 to 100 characters" {
+  with_desk(desk => {
+    path = "/exercises/{desk.exercise}/households"
+    tries: List<(Text, Int)> = [
+      ("H1", 201),
+      ("h1", 201),
+      ("H1 ", 201),
+      ("H1", 409),
+      ("x".repeat(100), 201),
+      ("x".repeat(101), 400),
+      (" ", 400),
+    ]
+    for (reference, status) in tries {
+      // `household_json` would make the member's name too long as well.
+      body = `{"members":[{"name":"Bo","needs_accessible_bed":false}],"reference":`
+        + "{json.quote(reference)}}"
+      expect desk.coordinator.post(path, body).status() == status
+    }
+
+    listed = desk.observer.get("{path}?reference=H1")
+    expect listed.int_at("items.size") == 1 and listed.int_at("items.0.id") == 1
   })
 }
 

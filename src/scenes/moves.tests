@@ -155,6 +155,8 @@ test "a reservation that has ended is refused as a confirmation is, even if the 
     (late, gone) = (desk.hold_new("Late", 0, 1, school), desk.hold_new("Gone", 0, 1, school))
     _ = desk.release(gone)
     expect outcome(desk.change(gone, Change { add: (0, 1) })) == "already_released"
+    unknown = Change { remove: [999_999], shelter_id: 999_999 }
+    expect outcome(desk.change(gone, unknown)) == "already_released"
 
     move_clock(10m)
     refused = desk.change(late, Change { add: (0, 1) })

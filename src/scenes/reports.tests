@@ -42,3 +42,21 @@ test "a shelter's occupancy counts the households of every exercise" {
     expect outcome(fire.hold(fire.add_household("Cruz", 0, 2), school)) == "too_few_toilets"
   })
 }
+
+test "a list gives 100 items at a time, or fewer if that's its limit" {
+  with_desk(desk => {
+    _ = desk.add_hall("School", accessible: 0, standard: 101)
+    first = desk.observer.get("/rooms/1/beds")
+    second = desk.observer.get("/rooms/1/beds?after={first.text_at("next")}")
+    expect ids(first).size == 100 and ids(second) == [101]
+    expect second.int_at("items.0.number") == 101 and not second.body.contains("next")
+
+    for limit in [2, 100] {
+      expect ids(desk.observer.get("/rooms/1/beds?limit={limit}")).size == limit
+    }
+
+    for limit in [0, 101] {
+      expect desk.observer.get("/rooms/1/beds?limit={limit}").status() == 400
+    }
+  })
+}

@@ -52,3 +52,20 @@ test "a name is used once, and a room needs a shelter" {
     expect desk.manager.post("/rooms/999/beds", `{"standard_beds":1}`).status() == 404
   })
 }
+
+test "new beds are numbered on from the highest that's left, up to 5,000 of a kind at a time" {
+  with_desk(desk => {
+    _ = desk.add_hall("School", accessible: 0, standard: 4)
+    for bed in [2, 4] { expect desk.manager.delete("/beds/{bed}").status() == 204 }
+    added = desk.manager.post("/rooms/1/beds", `{"accessible_beds":1,"standard_beds":1}`)
+    expect added.status() == 201
+    expect desk.manager.post("/rooms/1/beds", `{"standard_beds":5001}`).status() == 400
+
+    beds = desk.observer.get("/rooms/1/beds")
+    expect beds.int_at("items.size") == 4
+    for at, number in [1, 3, 4, 5] {
+      expect beds.int_at("items.{at}.number") == number
+      expect beds.json_at("items.{at}.is_accessible") == "{number == 4}"
+    }
+  })
+}
