@@ -11,5 +11,8 @@ limits src/main.stet
   only src/turns may use src/access.admit_greeter
   nobody may use db.unchecked
 
+  // A handler can't get the time without recording the expiries that are due by then.
+  only src/endings, src/turns may use src/deadlines.settle
+
   // A write waits in line and makes its reply in its own transaction, which these wouldn't.
   nobody may use verbs.Verbs.change, verbs.Verbs.change_then, verbs.Verbs.change_after, verbs.Verbs.write

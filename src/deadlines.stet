@@ -31,7 +31,8 @@ pub fn announce(edit tx: Tx, reservations: sql.Rows<Reservations>) {
     """)
 }
 
-// For a write. A snapshot would go on showing the rows from before the wait.
+// For a write, which usually gets this from `endings.expire_lapsed`. A snapshot would go on showing
+// the rows from before the wait.
 pub fn settle(edit tx: Tx) -> Now {
   Now { at: row.required(tx.one<Moment>("select settled_time()")) }
 }

@@ -16,7 +16,6 @@ import ./shelters { Shelter }
 import ./suitability { Preference }
 import ./vacancies { Spares }
 import ./turns
-import ./deadlines
 
 pub fn add_routes(edit router: http.Router<Bearer>) {
   // Like the end of an exercise, this takes as long as there are places. Unlike a ranking, it can't
@@ -36,8 +35,7 @@ fn empty_shelter(coordinator: Coordinator, edit tx: Tx, id: Int) -> Emptied {
     fail error.conflict("a shelter has to be closed before it's emptied", code: "shelter_open")
   }
 
-  now = deadlines.settle(edit tx)
-  endings.expire_lapsed(edit tx, :in_shelter(id), now)
+  now = endings.expire_lapsed(edit tx, :in_shelter(id))
   var candidates = vacancies.of_every_shelter(edit tx, now)
     .map(((shelter, vacancy)) => Candidate { shelter, vacancy })
   var emptied = Emptied {}, entered = Set<Int>(), spares = Spares()
@@ -50,7 +48,10 @@ fn empty_shelter(coordinator: Coordinator, edit tx: Tx, id: Int) -> Emptied {
 
     edit chosen = candidates[best]
     shelter_id = chosen.shelter.id.value
-    if entered.add(shelter_id) { endings.expire_lapsed(edit tx, :in_shelter(shelter_id), now) }
+    if entered.add(shelter_id) {
+      endings.expire_lapsed_by(edit tx, :in_shelter(shelter_id), now)
+    }
+
     places = holds.allot_or_refuse(edit tx, edit spares, household, chosen.vacancy)
     moves.move(coordinator, edit tx, reservation, shelter_id, places)
     chosen.count_as_taken(places)

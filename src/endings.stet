@@ -1,7 +1,13 @@
 // How a reservation ends, and frees all of its places at once.
 //
-// A hold lapses with no job to wait for. Its rows stay as they were until a write needs them, so a
-// read has to go by `has_lapsed`. A write calls `expire_lapsed` first, which records the expiry.
+// A hold lapses with no job to wait for, and keeps its rows until a write records the expiry. So a
+// read goes by `live_places` or `has_lapsed`, and a write begins with one of these:
+// - `expire_lapsed`, if it relies on which places are taken.
+// - `announce_and_expire`, if it confirms, changes, extends or releases a hold, and so has to be in
+//   time for it.
+//
+// Both return the time that the rest of the write goes by. To reach more reservations, it passes
+// that to `expire_lapsed_by`.
 import sql
 import server/db { Tx }
 import ./access { Places, Reservations }
@@ -34,26 +40,31 @@ fn Scope.rows(self) -> sql.Writable<Reservations, sql.Everyone> {
   })
 }
 
-pub fn expire_lapsed(edit tx: Tx, scope: Scope, now: Now) {
+pub fn expire_lapsed(edit tx: Tx, scope: Scope) -> Now {
+  now = deadlines.settle(edit tx)
+  expire_lapsed_by(edit tx, scope, now)
+  now
+}
+
+// The write is in time for those that are still held afterward. It has announced their deadlines,
+// so nobody is told otherwise before it has ended.
+pub fn announce_and_expire(edit tx: Tx, scope: Scope) -> Now {
+  in_time = scope.rows().read_only().where("reservation.expires_at > clock_timestamp()")
+  deadlines.announce(edit tx, in_time)
+  expire_lapsed(edit tx, scope)
+}
+
+// A write keeps to one time. By a later one, it could expire the very hold that it's changing.
+pub fn expire_lapsed_by(edit tx: Tx, scope: Scope, now: Now) {
   ended = tx.execute_all<Int>("""
     update {scope.rows()} set status = 'expired' where {has_lapsed(now)} returning id
     """)
   free_places(edit tx, ended)
 }
 
-// A write that could save a hold from expiring begins with this. Those that are still held
-// afterward are in time, and nobody is told otherwise before the write has ended.
-pub fn stop_the_clock(edit tx: Tx, scope: Scope) -> Now {
-  in_time = scope.rows().read_only().where("reservation.expires_at > clock_timestamp()")
-  deadlines.announce(edit tx, in_time)
-  now = deadlines.settle(edit tx)
-  expire_lapsed(edit tx, scope, now)
-  now
-}
-
 // Ends holds and confirmed places alike. A hold that has already lapsed stays expired.
 pub fn release(edit tx: Tx, scope: Scope) -> Now {
-  now = stop_the_clock(edit tx, scope)
+  now = announce_and_expire(edit tx, scope)
   ended = tx.execute_all<Int>("""
     update {scope.rows()} set status = 'released' where status in ('held', 'confirmed') returning id
     """)

@@ -80,7 +80,7 @@ fn change_exercise(
   after = Exercise { ..copy before, hold_seconds: wanted.hold_seconds }
   tx.save(access.exercises_for(manager), before, after)
 
-  _ = endings.stop_the_clock(edit tx, :of_exercise(id))
+  _ = endings.announce_and_expire(edit tx, :of_exercise(id))
   length = Duration.from_seconds(after.hold_seconds)
   tx.execute("""
     update {access.holds_to_extend(manager)} set expires_at = held_at + {length}

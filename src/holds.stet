@@ -38,12 +38,10 @@ fn hold(coordinator: Coordinator, edit tx: Tx, new: NewHold) -> (Int, Now) {
   household = households.find(edit tx, new.household_id)
   shelter = shelters.find(edit tx, new.shelter_id)
   exercise = exercises.find_running(edit tx, household.exercise_id)
-  now = deadlines.settle(edit tx)
+  now = endings.expire_lapsed(edit tx, :of_household(new.household_id))
   reservations.refuse_if_placed(edit tx, new.household_id, now)
 
-  endings.expire_lapsed(edit tx, :of_household(new.household_id), now)
-  endings.expire_lapsed(edit tx, :in_shelter(new.shelter_id), now)
-  vacancy = vacancies.of_shelter(edit tx, shelter, now)
+  vacancy = vacancies.ready_to_fill(edit tx, shelter, now)
   var spares = Spares()
   places = allot_or_refuse(edit tx, edit spares, household, vacancy)
 
@@ -127,7 +125,7 @@ fn confirm_at_once(greeter: Greeter, edit tx: Tx, id: Int) -> WithPlaces? {
 // A refusal is an Attempt so that the expiry is saved. Once a coordinator has been told that it's
 // too late, the hold then stays expired even if the database's clock is set back.
 fn confirm(coordinator: Coordinator, edit tx: Tx, id: Int) -> Attempt<WithPlaces> {
-  now = endings.stop_the_clock(edit tx, :only(id))
+  now = endings.announce_and_expire(edit tx, :only(id))
   match reservations.find(edit tx, id, now).status {
     // Another coordinator may be confirming it too.
     :held => tx.execute("""

@@ -13,7 +13,6 @@ import ./fields { Name, Paging }
 import ./placement { Need }
 import ./reservations
 import ./turns
-import ./deadlines
 
 pub fn add_routes(edit router: http.Router<Bearer>) {
   router.query("GET /exercises/:id/households", list_households)
@@ -102,10 +101,9 @@ data Correction is Json { members: NewMembers }
 fn replace_members(coordinator: Coordinator, edit tx: Tx, id: Int, new: Correction) -> Household {
   household = find(edit tx, id)
   _ = exercises.find_running(edit tx, household.exercise_id)
-  now = deadlines.settle(edit tx)
+  now = endings.expire_lapsed(edit tx, :of_household(id))
   reservations.refuse_if_placed(edit tx, id, now)
 
-  endings.expire_lapsed(edit tx, :of_household(id), now)
   tx.execute("delete from {access.members_for(coordinator)} where household_id = {id}")
   add_members(coordinator, edit tx, id, new.members)
   find(edit tx, id)

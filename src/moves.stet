@@ -48,7 +48,7 @@ fn change_reservation(
   id: Int,
   change: Change,
 ) -> (Outcome, Now) {
-  now = endings.stop_the_clock(edit tx, :only(id))
+  now = endings.announce_and_expire(edit tx, :only(id))
   reservation = reservations.find(edit tx, id, now)
   match reservation.status {
     :held | :confirmed => {}
@@ -63,8 +63,7 @@ fn change_reservation(
   household.members = households.members_of(edit tx, reservation.household_id)
 
   if change.shelter_id is some(shelter_id) and shelter_id != reservation.shelter_id {
-    vacancy = vacancies.of_shelter(edit tx, shelters.find(edit tx, shelter_id), now)
-    endings.expire_lapsed(edit tx, :in_shelter(shelter_id), now)
+    vacancy = vacancies.ready_to_fill(edit tx, shelters.find(edit tx, shelter_id), now)
     var spares = Spares()
     places = holds.allot_or_refuse(edit tx, edit spares, household, vacancy)
     move(coordinator, edit tx, reservation, shelter_id, places)
@@ -144,7 +143,7 @@ fn find_beds(
   own = household.members.filter_map(member => own_place(member, taken))
   if own.size == household.members.size { return }
 
-  endings.expire_lapsed(edit tx, :in_shelter(reservation.shelter_id), now)
+  endings.expire_lapsed_by(edit tx, :in_shelter(reservation.shelter_id), now)
   if household.members.size > placement.max_searched {
     waiting = household.members.filter(member => own_place(member, taken) is none)
     vacancy = vacancy_at_home(edit tx, reservation, now)

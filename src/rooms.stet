@@ -13,7 +13,6 @@ import ./fields { Name, Paging }
 import ./placement { Area }
 import ./shelters
 import ./turns
-import ./deadlines
 
 pub fn add_routes(edit router: http.Router<Bearer>) {
   router.query("GET /shelters/:id/rooms", list_rooms)
@@ -88,8 +87,7 @@ fn change_room(manager: Manager, edit tx: Tx, id: Int, patch: http.Patch<RoomFie
     """)
   if namesake is not none { fail name_taken() }
 
-  now = deadlines.settle(edit tx)
-  endings.expire_lapsed(edit tx, :in_shelter(room.shelter_id), now)
+  _ = endings.expire_lapsed(edit tx, :in_shelter(room.shelter_id))
   tx.must_change("""
     update {access.rooms_for(manager)} set name = {wanted.name}, floor_area = {wanted.floor_area}
     where id = {id}
@@ -134,8 +132,7 @@ fn remove_bed(manager: Manager, edit tx: Tx, id: Int) {
     """)
     else fail error.not_found("there's no such bed")
 
-  now = deadlines.settle(edit tx)
-  endings.expire_lapsed(edit tx, :in_shelter(shelter_id), now)
+  _ = endings.expire_lapsed(edit tx, :in_shelter(shelter_id))
   if tx.one<Int>("select reservation_id from {access.places()} where bed_id = {id}")
       is some(holder) {
     fail error.conflict("reservation {holder} has that bed", code: "bed_taken")

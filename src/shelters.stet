@@ -11,7 +11,6 @@ import ./endings
 import ./fields { Name, Paging }
 import ./placement { Limits }
 import ./turns
-import ./deadlines
 
 pub fn add_routes(edit router: http.Router<Bearer>) {
   router.read("GET /shelters", list_shelters)
@@ -64,8 +63,7 @@ fn change_shelter(
     tx.one<Int>("select id from {access.shelters()} where name = {wanted.name} and id <> {id}")
   if namesake is not none { fail name_taken() }
 
-  now = deadlines.settle(edit tx)
-  endings.expire_lapsed(edit tx, :in_shelter(id), now)
+  _ = endings.expire_lapsed(edit tx, :in_shelter(id))
   after = Shelter { id: before.id, name: wanted.name, limits: wanted.limits, closed: wanted.closed }
   tx.save(access.shelters_for(manager), before, after)
   after

@@ -65,6 +65,13 @@ pub fn of_shelter(edit tx: Tx, shelter: Shelter, now: Now) -> placement.Shelter 
   }
 }
 
+// For a write that goes on to give out beds. A lapsed hold's are counted as free anyway, but nobody
+// can have them until its expiry is recorded.
+pub fn ready_to_fill(edit tx: Tx, shelter: Shelter, now: Now) -> placement.Shelter {
+  endings.expire_lapsed_by(edit tx, :in_shelter(shelter.id.value), now)
+  of_shelter(edit tx, shelter, now)
+}
+
 // In order of id.
 pub fn of_every_shelter(edit tx: Tx, now: Now) -> List<(Shelter, placement.Shelter)> {
   var rooms = Map<Id<Shelters>, List<placement.Room>>()
