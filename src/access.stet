@@ -239,6 +239,10 @@ pub fn members_for(_: Coordinator) -> sql.Writable<Members, sql.Everyone> { Memb
 pub type Reservations {}
 Reservations is tables.Shared { name = "reservation" }
 
+// This includes a hold that has lapsed, until its expiry is recorded. The table's column of this
+// name says the same for the database's rules, but has no index.
+pub const is_live: sql.Sql = "reservation.status in ('held', 'confirmed')"
+
 pub fn reservations() -> sql.Rows<Reservations> { Reservations.rows().read_only() }
 
 pub fn reservations_for(_: Coordinator) -> sql.Writable<Reservations, sql.Everyone> {
@@ -246,7 +250,9 @@ pub fn reservations_for(_: Coordinator) -> sql.Writable<Reservations, sql.Everyo
 }
 
 pub fn reservations_to_confirm(_: Greeter) -> sql.Writable<Reservations, sql.Everyone> {
-  Reservations.rows().where("reservation.is_live")
+  // Without `is true`, misleading statistics could have Postgres look for one reservation by
+  // reading the index of all the live ones.
+  Reservations.rows().where("({is_live}) is true")
 }
 
 pub fn holds_to_extend(_: Manager) -> sql.Writable<Reservations, sql.Everyone> {

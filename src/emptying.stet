@@ -68,7 +68,7 @@ fn in_turn(edit tx: Tx, shelter_id: Int) -> List<Reservation> {
       lateral (
         select bool_or(member.needs_accessible_bed) as needs_access, count(*) as size
         from {access.members()} where member.household_id = reservation.household_id) household
-    where reservation.shelter_id = {shelter_id} and reservation.status in ('held', 'confirmed')
+    where reservation.shelter_id = {shelter_id} and {access.is_live}
     order by household.needs_access desc, household.size desc, reservation.id
     """)
 }

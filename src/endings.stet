@@ -66,7 +66,7 @@ pub fn expire_lapsed_by(edit tx: Tx, scope: Scope, now: Now) {
 pub fn release(edit tx: Tx, scope: Scope) -> Now {
   now = announce_and_expire(edit tx, scope)
   ended = tx.execute_all<Int>("""
-    update {scope.rows()} set status = 'released' where status in ('held', 'confirmed') returning id
+    update {scope.rows()} set status = 'released' where {access.is_live} returning id
     """)
   free_places(edit tx, ended)
   now

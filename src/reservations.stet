@@ -52,11 +52,11 @@ pub fn find(edit tx: Tx, id: Int, now: Now) -> Reservation {
   tx.find<Reservation>(as_of(now), id) else fail error.not_found("there's no such reservation")
 }
 
-// A household has at most one reservation that's held or confirmed.
+// A household has at most one.
 pub fn live_one_of(edit tx: Tx, household_id: Int, now: Now) -> Reservation? {
   tx.one<Reservation>("""
     select * from {access.reservations()}
-    where household_id = {household_id} and status in ('held', 'confirmed') and not ({has_lapsed(now)})
+    where household_id = {household_id} and {access.is_live} and not ({has_lapsed(now)})
     """)
 }
 
