@@ -8,7 +8,7 @@ limits src/main.stet
   // One file says which rows a statement can reach. Plain SQL can reach any (stet doc POSTGRES).
   only src/access may use server/tables
   only src/endings may use src/access.reservations_to_end, src/access.places_to_free
-  only src/turns may use src/access.admit_greeter
+  only src/turns may use src/access.admit_out_of_turn
   nobody may use db.unchecked
 
   // A handler can't get the time without recording the expiries that are due by then.

@@ -53,8 +53,7 @@ pub fn sign_in(request: http.SignInRequest, admin_token: keys.Key) -> auth.SignI
   )
 }
 
-// Admitting an Admin, a Manager or a Coordinator waits for its turn. Only they and a Greeter can
-// write.
+// Admitting an Admin, a Manager or a Coordinator waits for its turn. Only they can write.
 pub check Admin { staff: Staff<Bearer> }
 
 pub Admin is verbs.Caller<Bearer> {
@@ -100,16 +99,16 @@ pub Coordinator is verbs.Caller<Bearer> {
   }
 }
 
-// A coordinator who hasn't waited for the turn, and so can only confirm a hold.
-pub check Greeter {}
+// The same role as a Coordinator. They haven't waited for the turn, and so can only confirm a hold.
+pub check CoordinatorOutOfTurn {}
 
-pub fn admit_greeter(edit tx: Tx, by: SignedIn<Bearer>) -> Greeter {
+pub fn admit_out_of_turn(edit tx: Tx, by: SignedIn<Bearer>) -> CoordinatorOutOfTurn {
   claim (by.role == Int(Role.coordinator)) == (let_in_out_of_turn called)
   claim succeeds == (let_in_out_of_turn returned _)
 
   require_role(by.role, :coordinator)
   let_in_out_of_turn(edit tx, by)
-  Greeter {}
+  CoordinatorOutOfTurn {}
 }
 
 fn require_role(callers_role: Int, needed: Role) {
@@ -122,7 +121,8 @@ fn let_in(edit tx: Tx, by: SignedIn<Bearer>) {
   require_token(edit tx, by)
 }
 
-// The token stays good until the commit here too, since `wait_for_greeters` needs the same lock.
+// The token stays good until the commit here too, since `wait_for_confirmations` needs the same
+// lock.
 fn let_in_out_of_turn(edit tx: Tx, by: SignedIn<Bearer>) {
   account = by.id.account.to_int() else panic("an account is known by its id")
   _ = tx.one<Int>("select 1 from pg_advisory_xact_lock_shared({account})")
@@ -130,7 +130,7 @@ fn let_in_out_of_turn(edit tx: Tx, by: SignedIn<Bearer>) {
 }
 
 // Revoking a token waits for the confirmations that are using it, and later ones wait for that.
-pub fn wait_for_greeters(_: Admin, edit tx: Tx, account: Int) {
+pub fn wait_for_confirmations(_: Admin, edit tx: Tx, account: Int) {
   tx.execute("select pg_advisory_xact_lock({account})")
 }
 
@@ -249,7 +249,9 @@ pub fn reservations_for(_: Coordinator) -> sql.Writable<Reservations, sql.Everyo
   Reservations.rows()
 }
 
-pub fn reservations_to_confirm(_: Greeter) -> sql.Writable<Reservations, sql.Everyone> {
+pub fn reservations_to_confirm(
+  _: CoordinatorOutOfTurn,
+) -> sql.Writable<Reservations, sql.Everyone> {
   // Without `is true`, misleading statistics could have Postgres look for one reservation by
   // reading the index of all the live ones.
   Reservations.rows().where("({is_live}) is true")

@@ -39,7 +39,7 @@ fn add_account(admin: Admin, edit tx: Tx, new: NewAccount) -> http.Response {
 
 // The account's last token stops working.
 fn replace_token(admin: Admin, edit tx: Tx, id: Int) -> http.Response {
-  access.wait_for_greeters(admin, edit tx, id)
+  access.wait_for_confirmations(admin, edit tx, id)
   token = auth.new_token()
   tx.must_change(
     "update {access.accounts_for(admin)} set token_hash = {token.hash} where id = {id}"
@@ -48,6 +48,6 @@ fn replace_token(admin: Admin, edit tx: Tx, id: Int) -> http.Response {
 }
 
 fn revoke_token(admin: Admin, edit tx: Tx, id: Int) {
-  access.wait_for_greeters(admin, edit tx, id)
+  access.wait_for_confirmations(admin, edit tx, id)
   tx.must_change("update {access.accounts_for(admin)} set token_hash = null where id = {id}")
 }

@@ -1,14 +1,13 @@
-// Coordinators hold places for households, confirm them on arrival, and release them. Writes that
-// change places take turns (access.take_turn), so what one read to be free still is when it
-// commits.
+// Coordinators hold places for households, and release them. Writes that change places take turns
+// (access.take_turn), so what one read to be free still is when it commits.
 import error
 import json { Json }
 import sql { Row }
 import server/db { Tx }
-import server/http { Attempt, Created }
+import server/http { Created }
 import server/row
 import server/row_ids { Id }
-import ./access { Bearer, Coordinator, Greeter, Members }
+import ./access { Bearer, Coordinator, Members }
 import ./allotment { Place }
 import ./endings
 import ./exercises
@@ -24,8 +23,7 @@ pub fn add_routes(edit router: http.Router<Bearer>) {
   // A repeat shows the reservation as it is by then, so it never calls an expired hold live.
   turns.change_and_show(edit router, "POST /reservations", hold, show_hold)
 
-  // These are safe to repeat as they are, and a stored reply could be out of date.
-  turns.change_unless(edit router, "POST /reservations/:id/confirm", confirm_at_once, confirm)
+  // This is safe to repeat as it is, and a stored reply could be out of date.
   turns.change(edit router, "POST /reservations/:id/release", release, key: :ignored)
 }
 
@@ -105,48 +103,7 @@ fn row_of(place: Place, reservation: Reservation) -> PlaceRow {
   }
 }
 
-// ## Confirming and releasing
-
-// Confirming a live hold changes nobody's places, so it needn't wait for its turn. This returns
-// none if the reservation has ended or may have, or if another write is changing it.
-fn confirm_at_once(greeter: Greeter, edit tx: Tx, id: Int) -> WithPlaces? {
-  rows = access.reservations_to_confirm(greeter).where("reservation.id = {id}")
-  deadlines.announce(edit tx, rows.read_only())
-  found = try tx.one<Reservation>("""
-    select * from {rows} where status = 'confirmed' or expires_at > clock_timestamp()
-    for no key update skip locked
-    """)
-  confirmed = tx.execute_one<Reservation>("""
-    update {rows} set status = 'confirmed', confirmed_at = now() where status = 'held' returning *
-    """)
-  (confirmed else found).with_places(edit tx)
-}
-
-// A refusal is an Attempt so that the expiry is saved. Once a coordinator has been told that it's
-// too late, the hold then stays expired even if the database's clock is set back.
-fn confirm(coordinator: Coordinator, edit tx: Tx, id: Int) -> Attempt<WithPlaces> {
-  now = endings.announce_and_expire(edit tx, :only(id))
-  match reservations.find(edit tx, id, now).status {
-    // Another coordinator may be confirming it too.
-    :held => tx.execute("""
-      update {access.reservations_for(coordinator)} set status = 'confirmed', confirmed_at = now()
-      where id = {id} and status = 'held'
-      """)
-    :confirmed => {}
-    :expired => return :refused(hold_expired())
-    :released => fail already_released()
-  }
-
-  :passed(reservations.with_places(edit tx, id, now))
-}
-
-pub fn hold_expired() -> error.Error {
-  error.conflict("the hold has expired", code: "hold_expired")
-}
-
-pub fn already_released() -> error.Error {
-  error.conflict("the reservation was released", code: "already_released")
-}
+// ## Releasing
 
 // For a household that isn't coming, or has left. A reservation that has ended stays as it is.
 fn release(_: Coordinator, edit tx: Tx, id: Int) -> WithPlaces {

@@ -11,6 +11,7 @@ import server/http
 import server/kept_replies
 import ./access { Bearer }
 import ./accounts
+import ./confirmations
 import ./database
 import ./emptying
 import ./exercises
@@ -25,9 +26,9 @@ import ./vacancies
 import ./turns
 import ./deadlines
 
-// Nothing is written before its transaction has the turn, unless that's a Greeter's.
+// Nothing is written before its transaction has the turn, unless it's a confirmation's.
 claim before Db.write inside db.change {
-  access.take_turn returned _ or access.admit_greeter returned _
+  access.take_turn returned _ or access.admit_out_of_turn returned _
 }
 
 // Only a write that has the turn calls this. In a snapshot it would be too late.
@@ -40,6 +41,7 @@ fn add_routes(edit router: http.Router<Bearer>) {
   rooms.add_routes(edit router)
   households.add_routes(edit router)
   holds.add_routes(edit router)
+  confirmations.add_routes(edit router)
   moves.add_routes(edit router)
   emptying.add_routes(edit router)
   reservations.add_routes(edit router)

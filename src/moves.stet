@@ -53,7 +53,7 @@ fn change_reservation(
   match reservation.status {
     :held | :confirmed => {}
     :expired => return (:too_late, now)
-    :released => fail holds.already_released()
+    :released => fail reservations.already_released()
   }
 
   var household = households.find(edit tx, reservation.household_id)
@@ -77,7 +77,7 @@ fn change_reservation(
 fn show_change(edit tx: Tx, outcome: Outcome, now: Now) -> Attempt<WithPlaces> {
   match outcome {
     :changed(id) => :passed(reservations.with_places(edit tx, id, now))
-    :too_late => :refused(holds.hold_expired())
+    :too_late => :refused(reservations.hold_expired())
   }
 }
 

@@ -1,4 +1,4 @@
-// Shows reservations. holds.stet makes them.
+// Finds and shows reservations. holds.stet makes them.
 import error
 import format
 import json { Json }
@@ -64,6 +64,14 @@ pub fn refuse_if_placed(edit tx: Tx, household_id: Int, now: Now) {
   if live_one_of(edit tx, household_id, now) is some(live) {
     fail error.conflict("the household already has reservation {live.id}", code: "already_placed")
   }
+}
+
+pub fn hold_expired() -> error.Error {
+  error.conflict("the hold has expired", code: "hold_expired")
+}
+
+pub fn already_released() -> error.Error {
+  error.conflict("the reservation was released", code: "already_released")
 }
 
 pub fn with_places(edit tx: Tx, id: Int, now: Now) -> WithPlaces {

@@ -12,7 +12,7 @@ import server/marks
 import server/repeats
 import server/row_ids
 import server/verbs { Caller }
-import ./access { Bearer, Coordinator, Greeter }
+import ./access { Bearer, Coordinator, CoordinatorOutOfTurn }
 import ./deadlines { Now }
 
 pub type Router = http.Router<Bearer>
@@ -48,19 +48,19 @@ pub fn change<W: Caller<Bearer>, A: record of Input, R: row_ids.Searchable + ver
 
 // Tries `at_once` without the turn, and only waits in line for `handler` if that returns none. It
 // ignores idempotency keys.
-pub fn change_unless<A: record of Input, R: row_ids.Searchable + Reply + Owned>(
+pub fn confirmation<A: record of Input, R: row_ids.Searchable + Reply + Owned>(
   edit router: Router,
   route: Route<Coordinator, A>,
-  at_once: pure fn(Greeter, edit Tx, ..A) -> R? fails error.Error allowing marks.InTx,
+  at_once: pure fn(CoordinatorOutOfTurn, edit Tx, ..A) -> R? fails error.Error allowing marks.InTx,
   handler: pure fn(Coordinator, edit Tx, ..A) -> Attempt<R> fails error.Error allowing marks.InTx,
 ) {
   from at_once, handler
 
   add(edit router, route, call => {
     done = db.change(tx => {
-      greeter = access.admit_greeter(edit tx, call.by)
+      coordinator = access.admit_out_of_turn(edit tx, call.by)
       tx.record<db.NoNote>(())
-      reply = at_once(greeter, edit tx, ..call.inputs<A>())
+      reply = at_once(coordinator, edit tx, ..call.inputs<A>())
 
       // After a commit, even of nothing, a failure would tell the caller that it may have been
       // saved.
