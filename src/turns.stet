@@ -1,5 +1,8 @@
-// The routes that write. Each waits for its turn, unless it's a confirmation that needn't. It makes
-// its reply before it commits, so no later write can delay that or spoil it.
+// Adds the routes that write. Use `change`, unless a repeat has to show the rows as they are by
+// then.
+//
+// Each write runs by `in_turn`, and makes its reply before it commits, so no later write can delay
+// that or spoil it. Only a confirmation tries to go without the turn first.
 import error
 import json { Json }
 import semaphore
@@ -7,13 +10,13 @@ import tasks
 import type_parts
 import server/db { Tx }
 import server/http { Attempt, Input, Reply }
-import server/kept_replies
 import server/marks
 import server/repeats
 import server/row_ids
 import server/verbs { Caller }
 import ./access { Bearer, Coordinator, CoordinatorOutOfTurn }
 import ./deadlines { Now }
+import ./kept_results
 
 pub type Router = http.Router<Bearer>
 
@@ -23,8 +26,17 @@ pub locked port Line = semaphore.Semaphore
 
 pub fn new_line() -> semaphore.Semaphore { semaphore.Semaphore.new(4) }
 
-fn in_line(write: fn() -> http.Response fails error.Error | json.Error) -> http.Response {
-  semaphore.with_permit(Line, write) catch tasks.CancelReason(_) {
+// Waits in line, begins a transaction and admits the caller, which takes the turn. If the request
+// has a `key`, a repeat gets the first reply and skips `write`.
+fn in_turn<W: Caller<Bearer>, A: record of Input, R: row_ids.Searchable + verbs.Outcome of db.Recorded>(
+  call: http.Call<W.By>,
+  key: repeats.Use,
+  write: pure fn(W, edit Tx) -> R fails error.Error | json.Error allowing marks.InTx,
+) -> http.Response {
+  sent = repeats.key_sent(call, key)
+  semaphore.with_permit(Line, () => {
+    verbs.change_once<Router, W, A, R>(call, sent, key, write)
+  }) catch tasks.CancelReason(_) {
     fail error.unavailable("it waited too long behind other writes")
   }
 }
@@ -39,44 +51,7 @@ pub fn change<W: Caller<Bearer>, A: record of Input, R: row_ids.Searchable + ver
   from handler
 
   add(edit router, route, call => {
-    sent = repeats.key_sent(call, key)
-    in_line(() => verbs.change_once<Router, W, A, R>(call, sent, key, (caller, tx) => {
-      handler(caller, edit tx, ..call.inputs<A>())
-    }))
-  })
-}
-
-// Tries `at_once` without the turn, and only waits in line for `handler` if that returns none. It
-// ignores idempotency keys.
-pub fn confirmation<A: record of Input, R: row_ids.Searchable + Reply + Owned>(
-  edit router: Router,
-  route: Route<Coordinator, A>,
-  at_once: pure fn(CoordinatorOutOfTurn, edit Tx, ..A) -> R? fails error.Error allowing marks.InTx,
-  handler: pure fn(Coordinator, edit Tx, ..A) -> Attempt<R> fails error.Error allowing marks.InTx,
-) {
-  from at_once, handler
-
-  add(edit router, route, call => {
-    done = db.change(tx => {
-      coordinator = access.admit_out_of_turn(edit tx, call.by)
-      tx.record<db.NoNote>(())
-      reply = at_once(coordinator, edit tx, ..call.inputs<A>())
-
-      // After a commit, even of nothing, a failure would tell the caller that it may have been
-      // saved.
-      if reply is none { tx.rollback() }
-      reply
-    })
-
-    if take done is some(reply) { return reply.respond() }
-    in_line(
-      () => verbs.change_once<Router, Coordinator, A, Attempt<R>>(
-        call,
-        none,
-        :ignored,
-        (caller, tx) => { handler(caller, edit tx, ..call.inputs<A>()) },
-      )
-    )
+    in_turn<W, A, R>(call, key, (caller, tx) => handler(caller, edit tx, ..call.inputs<A>()))
   })
 }
 
@@ -95,42 +70,55 @@ pub fn change_and_show<A: record of Input, K: Json + Owned, R: Reply + Owned>(
   from handler, show
 
   add(edit router, route, call => {
-    sent = repeats.key_sent(call)
-    in_line(() => {
-      (reply, is_repeat) = db.change(tx => {
-        caller = Coordinator.admit(call.verified(), (), edit tx)
-        inputs = call.inputs<A>()
-        tx.record<db.NoNote>(())
-        match tx.claim_key(sent) {
-          :first | :lapsed => {}
-          :same(kept) => {
-            (saved, now) = (recall<K>(edit tx, kept), deadlines.settle(edit tx))
-            return (show(edit tx, saved, now), true)
-          }
-          :different(reused) => fail reused
-          :running => fail repeats.still_running()
-          :unsettled => fail repeats.unsettled()
-        }
+    // The key is kept with the handler's result, so `in_turn` mustn't keep the reply under it.
+    key = repeats.key_sent(call)
+    in_turn<Coordinator, A, http.Response>(call, :ignored, (coordinator, tx) => {
+      inputs = call.inputs<A>()
+      if kept_results.claim_key<K>(edit tx, key) is some(first) {
+        now = deadlines.settle(edit tx)
+        return show(edit tx, first, now).respond().as_repeat()
+      }
 
-        (saved, now) = handler(caller, edit tx, ..inputs)
-        remember(edit tx, json.encode(saved))
-        (show(edit tx, saved, now), false)
-      })
-
-      if is_repeat { reply.respond().as_repeat() } else { reply.respond() }
+      (saved, now) = handler(coordinator, edit tx, ..inputs)
+      kept_results.keep(edit tx, saved)
+      show(edit tx, saved, now).respond()
     })
   })
 }
 
-// This is how the library's `change_then` keeps a result, so a key that it stored still works.
-fn remember(edit tx: Tx, result: Str) {
-  kept = http.json(200, result).any_repeat()
-  kept_replies.keep(edit tx, :passed(kept), rank: 0, kept_replies.rows_shown(()))
+// Tries `at_once` without the turn, and only waits for that to run `handler` if it returns none. A
+// confirmation is safe to repeat, and a stored reply could be out of date, so this ignores keys.
+pub fn confirmation<A: record of Input, R: row_ids.Searchable + Reply + Owned>(
+  edit router: Router,
+  route: Route<Coordinator, A>,
+  at_once: pure fn(CoordinatorOutOfTurn, edit Tx, ..A) -> R? fails error.Error allowing marks.InTx,
+  handler: pure fn(Coordinator, edit Tx, ..A) -> Attempt<R> fails error.Error allowing marks.InTx,
+) {
+  from at_once, handler
+
+  add(edit router, route, call => {
+    done = try_out_of_turn<R>(call.by, (caller, tx) => at_once(caller, edit tx, ..call.inputs<A>()))
+    if take done is some(reply) { return reply.respond() }
+
+    in_turn<Coordinator, A, Attempt<R>>(call, :ignored, (caller, tx) => {
+      handler(caller, edit tx, ..call.inputs<A>())
+    })
+  })
 }
 
-fn recall<K: Json + Owned>(edit tx: Tx, kept: repeats.Kept) -> K {
-  response = kept_replies.again<()>(edit tx, kept, rank: 0).to_response()
-  json.decode<K>(response.bytes() else panic("what's kept has a body"))
+fn try_out_of_turn<R: Owned>(
+  by: http.SignedIn<Bearer>,
+  write: pure fn(CoordinatorOutOfTurn, edit Tx) -> R? fails error.Error allowing marks.InTx,
+) -> R? {
+  db.change(tx => {
+    coordinator = access.admit_out_of_turn(edit tx, by)
+    tx.record<db.NoNote>(())
+    reply = write(coordinator, edit tx)
+
+    // After a commit, even of nothing, a failure would tell the caller that it may have been saved.
+    if reply is none { tx.rollback() }
+    reply
+  })
 }
 
 // A caller in the wrong role is refused before their body is read, and without waiting in line.

@@ -1,5 +1,5 @@
 // What a request gets when its idempotency key has been sent before.
-import server/scenarios
+import server/scenarios { move_clock }
 import ./desk { Change, Desk, add_account, beds_in, outcome, with_desk }
 
 with scenarios
@@ -50,5 +50,20 @@ test "confirming and releasing ignore a key" {
       == [(a, "confirmed"), (b, "confirmed"), (a, "released"), (b, "released")]
     expect replies.all(reply => reply.status() == 200 and not reply.contains("x-already-done"))
     expect outcome(keyed.confirm(a)) == "already_released"
+  })
+}
+
+test "a change that's too late records the expiry, and its repeat is told the same" {
+  with_desk(desk => {
+    id = desk.hold_new("P", 0, 2, desk.add_hall("School", 0, 4))
+    move_clock(10m)
+    first = desk.with_key("k").change(id, Change { add: (0, 1) })
+    move_clock(-5m)
+    repeat = desk.with_key("k").change(id, Change { add: (0, 1) })
+
+    expect outcome(first) == "hold_expired" and repeat.body == first.body
+    expect first.contains("x-partly-done") and not repeat.contains("x-partly-done")
+    expect outcome(desk.with_key("k").change(id, Change {})) == "key_reused"
+    expect desk.status_of(id) == "expired"
   })
 }
