@@ -1,43 +1,43 @@
 // Gives each member of a household a particular bed, in the rooms that placement.stet has chosen.
 import server/db { Tx }
 import ./households { Household, Member }
-import ./placement { Area, Refusal, Room, Share, Shelter }
-import ./vacancies { FreeBed, Spares }
+import ./placement { Area, Refusal, RoomVacancy, Share, Vacancy }
+import ./vacancies { Bed, Spares }
 
-pub data Place { member: Member, bed: FreeBed }
+pub data Place { member: Member, bed: Bed }
 pub type Allotment = placed(List<Place>) | refused(Refusal)
 
-// Saves nothing. `shelter` has to have been read in the same transaction. `own` is the places that
+// Saves nothing. `vacancy` has to have been read in the same transaction. `own` is the places that
 // members have just given up there, and keep if their room still has a share for them.
 pub fn allot(
   edit tx: Tx,
   edit spares: Spares,
   household: Household,
-  shelter: Shelter,
+  vacancy: Vacancy,
   own: [Place],
 ) -> Allotment {
   claim if succeeds and result is :refused(reason) {
-    shelter.refusal(household.need()) == some(reason)
+    vacancy.refusal(household.need()) == some(reason)
   }
 
   // Each member has one bed, of the kind that they need, in this shelter, whose toilets are enough.
   claim if succeeds and result is :placed(places) {
     places.map(place => place.member) == household.members
       and places.all(place => place.bed.is_accessible == place.member.needs_accessible_bed)
-      and places.all(place => shelter.rooms.any(room => room.id == place.bed.room_id))
-      and shelter.rooms.sum(room => room.occupants) + places.size
-        <= shelter.limits.toilets * shelter.limits.people_per_toilet
+      and places.all(place => vacancy.rooms.any(room => room.id == place.bed.room_id))
+      and vacancy.rooms.sum(room => room.occupants) + places.size
+        <= vacancy.limits.toilets * vacancy.limits.people_per_toilet
   }
 
   // No bed is given twice, and no room is overfilled. Ids differ, since they're a primary key.
-  spec ids_differ = shelter.rooms.all_distinct(room => room.id)
-  spec area = shelter.limits.area_per_person
+  spec ids_differ = vacancy.rooms.all_distinct(room => room.id)
+  spec area = vacancy.limits.area_per_person
   claim if succeeds and ids_differ and result is :placed(places) {
     places.all_distinct(place => place.bed)
-      and every room in shelter.rooms { has_space_for(room, places, area) }
+      and every room in vacancy.rooms { has_space_for(room, places, area) }
   }
 
-  shares = match shelter.place(household.need()) {
+  shares = match vacancy.place(household.need()) {
     :placed(shares) => shares
     :refused(reason) => return :refused(reason)
   }
@@ -49,10 +49,10 @@ pub fn allot(
   give_back(edit places, own)
 
   // Sorting the rooms and pairing the beds only reorder them.
-  proof permutation_distinct(shares.map(share => share.room), shelter.rooms, room => room.id)
+  proof permutation_distinct(shares.map(share => share.room), vacancy.rooms, room => room.id)
   proof permutation_distinct(places.map(place => place.bed), accessible + standard, bed => bed)
   prove if ids_differ { (accessible + standard).all_distinct(bed => bed) }
-  proof permutation_has_same_items(shares.map(share => share.room), shelter.rooms)
+  proof permutation_has_same_items(shares.map(share => share.room), vacancy.rooms)
 
   // Each room gets exactly the beds that its share counted.
   prove every at, share in shares {
@@ -70,9 +70,9 @@ fn read_beds(
   edit tx: Tx,
   edit spares: Spares,
   shares: [Share],
-  own: [FreeBed],
+  own: [Bed],
   is_accessible: Bool,
-) -> List<FreeBed> {
+) -> List<Bed> {
   claim if succeeds {
     result.size == shares.sum(share => share.beds(is_accessible))
       and every bed in result { bed.is_accessible == is_accessible }
@@ -92,7 +92,7 @@ fn read_beds(
     result.all_distinct(bed => bed)
   }
 
-  var beds = List<FreeBed>()
+  var beds = List<Bed>()
   for at, share in shares {
     invariant beds.size == shares[..at].sum(share => share.beds(is_accessible))
     invariant every bed in beds { shares[..at].any(done => done.room.id == bed.room_id) }
@@ -116,7 +116,7 @@ fn read_beds(
 }
 
 // Each member takes the next bed of their kind.
-fn pair(members: [Member], accessible: [FreeBed], standard: [FreeBed]) -> List<Place> {
+fn pair(members: [Member], accessible: [Bed], standard: [Bed]) -> List<Place> {
   proved require accessible.size == members.count(member => member.needs_accessible_bed)
   proved require accessible.size + standard.size == members.size
   proved require accessible.all(bed => bed.is_accessible)
@@ -177,7 +177,7 @@ spec fn beds_in(places: [Place], room_id: Int, is_accessible: Bool) -> Int {
     .count(bed => bed.room_id == room_id and bed.is_accessible == is_accessible)
 }
 
-spec fn has_space_for(room: Room, places: [Place], area_per_person: Area) -> Bool {
+spec fn has_space_for(room: RoomVacancy, places: [Place], area_per_person: Area) -> Bool {
   accessible = beds_in(places, room.id, true)
   standard = beds_in(places, room.id, false)
   has_floor =
@@ -201,7 +201,7 @@ proof fn has_own_share(shares: [Share], at: Int) {
   }
 }
 
-proof fn counts_by_kind(places: [Place], accessible: [FreeBed], standard: [FreeBed], id: Int) {
+proof fn counts_by_kind(places: [Place], accessible: [Bed], standard: [Bed], id: Int) {
   require is_permutation(places.map(place => place.bed), accessible + standard)
   require accessible.all(bed => bed.is_accessible), standard.all(bed => not bed.is_accessible)
   claim beds_in(places, id, true) == accessible.count(bed => bed.room_id == id)

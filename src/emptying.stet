@@ -10,7 +10,7 @@ import ./endings
 import ./holds
 import ./households
 import ./moves
-import ./placement { Need }
+import ./placement { Need, Vacancy }
 import ./reservations { Reservation }
 import ./shelters { Shelter }
 import ./suitability { Preference }
@@ -77,11 +77,7 @@ fn in_turn(edit tx: Tx, shelter_id: Int) -> List<Reservation> {
 
 // A move only changes one shelter, so each remembers how it ranks for a need until one does. That's
 // none if it would refuse.
-type Candidate {
-  shelter: Shelter,
-  vacancy: placement.Shelter,
-  known: Map<Need, Preference?> = Map(),
-}
+type Candidate { shelter: Shelter, vacancy: Vacancy, known: Map<Need, Preference?> = Map() }
 
 // Finds the shelter that a ranking would put first.
 fn first_choice(edit candidates: List<Candidate>, need: Need) -> Int? {

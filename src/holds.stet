@@ -12,7 +12,7 @@ import ./allotment { Place }
 import ./endings
 import ./exercises
 import ./households { Household }
-import ./placement
+import ./placement { Vacancy }
 import ./reservations { Reservation, WithPlaces }
 import ./shelters
 import ./vacancies { Spares }
@@ -62,7 +62,7 @@ pub fn allot_or_refuse(
   edit tx: Tx,
   edit spares: Spares,
   household: Household,
-  vacancy: placement.Shelter,
+  vacancy: Vacancy,
   own: [Place] = [],
 ) -> List<Place> {
   match allotment.allot(edit tx, edit spares, household, vacancy, own) {

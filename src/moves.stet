@@ -13,10 +13,10 @@ import ./endings
 import ./fields { Name }
 import ./holds
 import ./households { Household, Member, NewMember, max_members }
-import ./placement { Need, Room }
+import ./placement { Need, RoomVacancy, Vacancy }
 import ./reservations { Reservation, WithPlaces }
 import ./shelters
-import ./vacancies { FreeBed, Spares }
+import ./vacancies { Bed, Spares }
 import ./turns
 
 pub fn add_routes(edit router: http.Router<Bearer>) {
@@ -172,7 +172,7 @@ fn find_beds(
 fn fit_in(
   edit tx: Tx,
   waiting: Household,
-  vacancy: placement.Shelter,
+  vacancy: Vacancy,
   own: [Place],
   taken: [Taken],
 ) -> Allotment {
@@ -182,17 +182,12 @@ fn fit_in(
       if room_ids.has(room.id) {
         room
       } else {
-        Room { ..room, free_accessible: 0, free_standard: 0 }
+        RoomVacancy { ..room, free_accessible: 0, free_standard: 0 }
       }
     })
 
-    allotted = allotment.allot(
-      edit tx,
-      edit spares,
-      waiting,
-      placement.Shelter { ..vacancy, rooms: nearby },
-      [],
-    )
+    allotted =
+      allotment.allot(edit tx, edit spares, waiting, Vacancy { ..vacancy, rooms: nearby }, [])
     if allotted is :placed(_) { return allotted }
   }
 
@@ -200,12 +195,12 @@ fn fit_in(
 }
 
 // A shelter is never closed to those who are already there.
-fn vacancy_at_home(edit tx: Tx, reservation: Reservation, now: Now) -> placement.Shelter {
+fn vacancy_at_home(edit tx: Tx, reservation: Reservation, now: Now) -> Vacancy {
   shelter = shelters.find(edit tx, reservation.shelter_id)
-  placement.Shelter { ..vacancies.of_shelter(edit tx, shelter, now), is_closed: false }
+  Vacancy { ..vacancies.of_shelter(edit tx, shelter, now), is_closed: false }
 }
 
-data Taken is Row { member_id: Id<Members>, bed: FreeBed }
+data Taken is Row { member_id: Id<Members>, bed: Bed }
 
 fn taken_by(edit tx: Tx, reservation: Reservation) -> List<Taken> {
   tx.all<Taken>("""

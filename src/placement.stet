@@ -20,8 +20,8 @@ pub data Limits is Json, Row {
   people_per_toilet: PeoplePerToilet,
 }
 
-// A room as it is now. `occupants` counts holds and confirmed places together.
-pub data Room {
+// What's taken and free in a room. `occupants` counts holds and confirmed places together.
+pub data RoomVacancy {
   id: Int,
   floor_area: Area,
   occupants: Count,
@@ -32,10 +32,11 @@ pub data Room {
   own: Need = Need { accessible: 0, standard: 0 },
 }
 
-pub Room is Json { skip own }
-pub Room is Row { skip own }
+pub RoomVacancy is Json { skip own }
+pub RoomVacancy is Row { skip own }
 
-pub data Shelter { limits: Limits, rooms: List<Room>, is_closed: Bool = false }
+// What's taken and free in a shelter.
+pub data Vacancy { limits: Limits, rooms: List<RoomVacancy>, is_closed: Bool = false }
 
 // How many of a household's members need each kind of bed.
 pub data Need { accessible: Count, standard: Count }
@@ -55,7 +56,7 @@ pub Refusal is Json
 // can be less than the sum of the others, since both kinds use the same floor.
 pub data Space { accessible: Size, standard: Size, people: Size }
 
-pub fn Room.space(self, area_per_person: Area) -> Space {
+pub fn RoomVacancy.space(self, area_per_person: Area) -> Space {
   floor = max(@floor_area.units / area_per_person.units - @occupants, 0)
   Space {
     accessible: min(@free_accessible, floor),
@@ -64,7 +65,7 @@ pub fn Room.space(self, area_per_person: Area) -> Space {
   }
 }
 
-fn space_in(rooms: [Room], area_per_person: Area) -> Space {
+fn space_in(rooms: [RoomVacancy], area_per_person: Area) -> Space {
   Space {
     accessible: rooms.sum(room => room.space(area_per_person).accessible),
     standard: rooms.sum(room => room.space(area_per_person).standard),
@@ -78,12 +79,12 @@ fn Space.can_take(self, need: Need) -> Bool {
     and need.accessible + need.standard <= @people
 }
 
-pub fn Shelter.occupants(self) -> Int { @rooms.sum(room => room.occupants) }
+pub fn Vacancy.occupants(self) -> Int { @rooms.sum(room => room.occupants) }
 
-fn Shelter.toilet_places(self) -> Int { @limits.toilets * @limits.people_per_toilet - @occupants() }
+fn Vacancy.toilet_places(self) -> Int { @limits.toilets * @limits.people_per_toilet - @occupants() }
 
 // How many more people the shelter can take, if they need the kinds of bed that it has.
-pub fn Shelter.free_places(self) -> Int {
+pub fn Vacancy.free_places(self) -> Int {
   claim if @is_closed { result == 0 }
 
   if @is_closed { return 0 }
@@ -91,7 +92,7 @@ pub fn Shelter.free_places(self) -> Int {
 }
 
 // Returns the first limit that keeps the household out, or none if the shelter can take it.
-pub fn Shelter.refusal(self, need: Need) -> Refusal? {
+pub fn Vacancy.refusal(self, need: Need) -> Refusal? {
   // A reason is true, and is the first that applies. For floor space,
   // `refuses_only_what_cannot_fit` and `blames_the_toilets_last` say that.
   spec has_accessible = need.accessible <= @rooms.sum(room => room.free_accessible)
@@ -113,7 +114,7 @@ pub fn Shelter.refusal(self, need: Need) -> Refusal? {
 // ## Sharing a household among the rooms
 
 // The members of a household who sleep in one room, who may be none.
-pub data Share { room: Room, accessible: Count, standard: Count }
+pub data Share { room: RoomVacancy, accessible: Count, standard: Count }
 
 pub fn Share.is_empty(self) -> Bool { @accessible == 0 and @standard == 0 }
 
@@ -127,7 +128,7 @@ fn Need.without(self, share: Share) -> Need {
 
 pub type Decision = placed(List<Share>) | refused(Refusal)
 
-pub fn Shelter.place(self, need: Need) -> Decision {
+pub fn Vacancy.place(self, need: Need) -> Decision {
   claim match result {
     :refused(reason) => @refusal(need) == some(reason)
     :placed(shares) => @refusal(need) is none
@@ -147,7 +148,7 @@ pub fn Shelter.place(self, need: Need) -> Decision {
 
 // Lower is better. The room that takes the most of those waiting comes first. Of those that take
 // them all, the smallest does, to keep large rooms for large households.
-fn Room.preference(self, waiting: Need, need: Need, area: Area) -> (Int, Bool, Int, Int) {
+fn RoomVacancy.preference(self, waiting: Need, need: Need, area: Area) -> (Int, Bool, Int, Int) {
   space = @space(area)
   beds = min(space.accessible, waiting.accessible) + min(space.standard, waiting.standard)
   size = if space.can_take(waiting) { space.people } else { 0 }
@@ -155,14 +156,14 @@ fn Room.preference(self, waiting: Need, need: Need, area: Area) -> (Int, Bool, I
 }
 
 // Whether a household that needs no accessible bed could use up the floor that one depends on.
-fn Room.may_block_access(self, need: Need, area_per_person: Area) -> Bool {
+fn RoomVacancy.may_block_access(self, need: Need, area_per_person: Area) -> Bool {
   space = @space(area_per_person)
   need.accessible == 0 and space.people < space.accessible + space.standard
 }
 
 // Fills the room that takes the most of those still waiting, until nobody is. That may use more
 // rooms than `search` would, but it's quick for a household of any size.
-fn fill(rooms: [Room], need: Need, area: Area) -> List<Share> {
+fn fill(rooms: [RoomVacancy], need: Need, area: Area) -> List<Share> {
   proved require have_space(rooms, need, area)
   claim gives_everyone_a_bed(result, need, area)
   claim is_permutation(result.map(share => share.room), rooms)
@@ -218,9 +219,9 @@ spec fn gives_everyone_a_bed(shares: [Share], need: Need, area_per_person: Area)
     and every share in shares { fits_its_room(share, area_per_person) }
 }
 
-spec fn has_toilets_for(shelter: Shelter, need: Need) -> Bool {
-  people = shelter.rooms.sum(room => room.occupants) + need.accessible + need.standard
-  people <= shelter.limits.toilets * shelter.limits.people_per_toilet
+spec fn has_toilets_for(vacancy: Vacancy, need: Need) -> Bool {
+  people = vacancy.rooms.sum(room => room.occupants) + need.accessible + need.standard
+  people <= vacancy.limits.toilets * vacancy.limits.people_per_toilet
 }
 
 // Fewer rooms come first, then fewer members who need an accessible bed and are alone, then more
@@ -254,7 +255,7 @@ spec fn tight_in(shares: [Share], area_per_person: Area) -> Int {
 }
 
 // The room has a free bed of each kind, and floor for someone, but not for all of its free beds.
-spec fn is_tight(room: Room, area_per_person: Area) -> Bool {
+spec fn is_tight(room: RoomVacancy, area_per_person: Area) -> Bool {
   floor = room.floor_area.units / area_per_person.units - room.occupants
   room.free_accessible > 0
     and room.free_standard > 0
@@ -263,15 +264,15 @@ spec fn is_tight(room: Room, area_per_person: Area) -> Bool {
 
 // If there's any way at all to share a household among an open shelter's rooms, only the toilets
 // can keep it out.
-pub proof fn refuses_only_what_cannot_fit(shelter: Shelter, need: Need, shares: [Share]) {
-  require not shelter.is_closed
-  require shares.map(share => share.room) == shelter.rooms
-  require gives_everyone_a_bed(shares, need, shelter.limits.area_per_person)
-  claim if shelter.refusal(need) returns refusal {
-    refusal == if has_toilets_for(shelter, need) { none } else { some(:too_few_toilets) }
+pub proof fn refuses_only_what_cannot_fit(vacancy: Vacancy, need: Need, shares: [Share]) {
+  require not vacancy.is_closed
+  require shares.map(share => share.room) == vacancy.rooms
+  require gives_everyone_a_bed(shares, need, vacancy.limits.area_per_person)
+  claim if vacancy.refusal(need) returns refusal {
+    refusal == if has_toilets_for(vacancy, need) { none } else { some(:too_few_toilets) }
   }
 
-  area = shelter.limits.area_per_person
+  area = vacancy.limits.area_per_person
   prove every share in shares { is_within(share, share.room.space(area)) } by {
     fits_its_space(share, area)
   }
@@ -281,24 +282,24 @@ pub proof fn refuses_only_what_cannot_fit(shelter: Shelter, need: Need, shares: 
   sum_le(shares, share => share.standard, share => share.room.free_standard)
   sum_le(shares, share => share.accessible, share => share.room.space(area).accessible)
   sum_le(shares, share => share.accessible + share.standard, share => share.room.space(area).people)
-  prove need.standard <= shelter.rooms.sum(room => room.free_standard)
-  prove need.accessible <= shelter.rooms.sum(room => room.space(area).accessible)
-  prove need.standard <= shelter.rooms.sum(room => room.space(area).standard)
-  prove need.accessible + need.standard <= shelter.rooms.sum(room => room.space(area).people)
+  prove need.standard <= vacancy.rooms.sum(room => room.free_standard)
+  prove need.accessible <= vacancy.rooms.sum(room => room.space(area).accessible)
+  prove need.standard <= vacancy.rooms.sum(room => room.space(area).standard)
+  prove need.accessible + need.standard <= vacancy.rooms.sum(room => room.space(area).people)
 }
 
 // There's no better way to share a household of up to 20 among the rooms than the one it gets.
-pub proof fn no_way_is_better(shelter: Shelter, need: Need, other: [Share]) {
+pub proof fn no_way_is_better(vacancy: Vacancy, need: Need, other: [Share]) {
   require need.accessible + need.standard <= 20
-  require other.map(share => share.room) == shelter.rooms
-  require gives_everyone_a_bed(other, need, shelter.limits.area_per_person)
-  claim if shelter.place(need) returns :placed(shares) {
-    not is_better(other, shares, need, shelter.limits.area_per_person)
+  require other.map(share => share.room) == vacancy.rooms
+  require gives_everyone_a_bed(other, need, vacancy.limits.area_per_person)
+  claim if vacancy.place(need) returns :placed(shares) {
+    not is_better(other, shares, need, vacancy.limits.area_per_person)
   }
 
-  area = shelter.limits.area_per_person
+  area = vacancy.limits.area_per_person
   cost_counts_drawbacks(other, need, area)
-  if shelter.place(need) returns :placed(shares) {
+  if vacancy.place(need) returns :placed(shares) {
     cost_counts_drawbacks(shares, need, area)
     prove total_cost(shares, need, area) <= total_cost(other, need, area)
   }
@@ -306,46 +307,46 @@ pub proof fn no_way_is_better(shelter: Shelter, need: Need, other: [Share]) {
 
 // The toilets are only blamed if the rooms could take the household. So when the floor is short
 // too, that's the reason. `fill` only supplies the example.
-pub proof fn blames_the_toilets_last(shelter: Shelter, need: Need) {
-  require shelter.refusal(need) is some(:too_few_toilets)
-  claim if fill(shelter.rooms, need, shelter.limits.area_per_person) returns shares {
-    is_permutation(shares.map(share => share.room), shelter.rooms)
-      and gives_everyone_a_bed(shares, need, shelter.limits.area_per_person)
+pub proof fn blames_the_toilets_last(vacancy: Vacancy, need: Need) {
+  require vacancy.refusal(need) is some(:too_few_toilets)
+  claim if fill(vacancy.rooms, need, vacancy.limits.area_per_person) returns shares {
+    is_permutation(shares.map(share => share.room), vacancy.rooms)
+      and gives_everyone_a_bed(shares, need, vacancy.limits.area_per_person)
   }
 }
 
 // No household that's larger than an open shelter's `free_places` fits, however it's shared among
 // the rooms.
-pub proof fn no_more_fit_than_free_places(shelter: Shelter, need: Need, shares: [Share]) {
-  require not shelter.is_closed
-  require shares.map(share => share.room) == shelter.rooms
-  require gives_everyone_a_bed(shares, need, shelter.limits.area_per_person)
-  require has_toilets_for(shelter, need)
-  claim if shelter.free_places() returns free { need.accessible + need.standard <= free }
+pub proof fn no_more_fit_than_free_places(vacancy: Vacancy, need: Need, shares: [Share]) {
+  require not vacancy.is_closed
+  require shares.map(share => share.room) == vacancy.rooms
+  require gives_everyone_a_bed(shares, need, vacancy.limits.area_per_person)
+  require has_toilets_for(vacancy, need)
+  claim if vacancy.free_places() returns free { need.accessible + need.standard <= free }
 
-  area = shelter.limits.area_per_person
-  prove need.accessible + need.standard <= shelter.rooms.sum(room => room.space(area).people)
+  area = vacancy.limits.area_per_person
+  prove need.accessible + need.standard <= vacancy.rooms.sum(room => room.space(area).people)
 }
 
 // A household of any size up to `free_places` is accepted, if it needs the right kinds of bed.
-pub proof fn free_places_can_be_filled(shelter: Shelter, people: Count) {
-  require 1 <= people <= shelter.free_places()
+pub proof fn free_places_can_be_filled(vacancy: Vacancy, people: Count) {
+  require 1 <= people <= vacancy.free_places()
   claim any need: Need {
-    need.accessible + need.standard == people and shelter.refusal(need) is none
+    need.accessible + need.standard == people and vacancy.refusal(need) is none
   }
 
-  area = shelter.limits.area_per_person
-  accessible = min(people, shelter.rooms.sum(room => room.space(area).accessible))
-  sum_le(shelter.rooms, room => room.space(area).accessible, room => room.free_accessible)
+  area = vacancy.limits.area_per_person
+  accessible = min(people, vacancy.rooms.sum(room => room.space(area).accessible))
+  sum_le(vacancy.rooms, room => room.space(area).accessible, room => room.free_accessible)
   sum_le(
-    shelter.rooms,
+    vacancy.rooms,
     room => room.space(area).people,
     room => room.space(area).accessible + room.space(area).standard,
   )
-  prove shelter.refusal(Need { accessible, standard: people - accessible }) is none
+  prove vacancy.refusal(Need { accessible, standard: people - accessible }) is none
 }
 
-spec fn have_space(rooms: [Room], need: Need, area: Area) -> Bool {
+spec fn have_space(rooms: [RoomVacancy], need: Need, area: Area) -> Bool {
   need.accessible <= rooms.sum(room => room.space(area).accessible)
     and need.standard <= rooms.sum(room => room.space(area).standard)
     and need.accessible + need.standard <= rooms.sum(room => room.space(area).people)
@@ -363,7 +364,7 @@ proof fn fits_its_space(share: Share, area_per_person: Area) {
 }
 
 // Some rooms take at least as many people as beds of either kind, and no more than of both.
-proof fn space_is_consistent(rooms: [Room], area: Area) {
+proof fn space_is_consistent(rooms: [RoomVacancy], area: Area) {
   spec accessible = rooms.sum(room => room.space(area).accessible)
   spec standard = rooms.sum(room => room.space(area).standard)
   claim max(accessible, standard)

@@ -6,54 +6,54 @@ fn room(
   accessible: Count,
   standard: Count,
   occupants: Count = 0,
-) -> Room {
-  Room { id, floor_area, occupants, free_accessible: accessible, free_standard: standard }
+) -> RoomVacancy {
+  RoomVacancy { id, floor_area, occupants, free_accessible: accessible, free_standard: standard }
 }
 
 fn needing(accessible: Count, standard: Count) -> Need { Need { accessible, standard } }
 
 test "a shelter with no rooms takes nobody" {
-  expect Shelter { limits: roomy, rooms: [] }.refusal(needing(0, 1)) == :too_few_standard_beds
+  expect Vacancy { limits: roomy, rooms: [] }.refusal(needing(0, 1)) == :too_few_standard_beds
 }
 
 test "neither kind of bed stands in for the other" {
-  shelter = Shelter { limits: roomy, rooms: [room(1, 100, accessible: 2, standard: 2)] }
-  expect shelter.refusal(needing(2, 2)) is none
-  expect shelter.refusal(needing(3, 0)) == :too_few_accessible_beds
-  expect shelter.refusal(needing(0, 3)) == :too_few_standard_beds
+  vacancy = Vacancy { limits: roomy, rooms: [room(1, 100, accessible: 2, standard: 2)] }
+  expect vacancy.refusal(needing(2, 2)) is none
+  expect vacancy.refusal(needing(3, 0)) == :too_few_accessible_beds
+  expect vacancy.refusal(needing(0, 3)) == :too_few_standard_beds
 }
 
 test "floor space is exact to a hundredth of a square meter" {
-  expect Shelter { limits: roomy, rooms: [room(1, 10.5, 0, 9)] }.refusal(needing(0, 3)) is none
-  expect Shelter { limits: roomy, rooms: [room(1, 10.49, 0, 9)] }.refusal(needing(0, 3))
+  expect Vacancy { limits: roomy, rooms: [room(1, 10.5, 0, 9)] }.refusal(needing(0, 3)) is none
+  expect Vacancy { limits: roomy, rooms: [room(1, 10.49, 0, 9)] }.refusal(needing(0, 3))
     == :too_little_floor_space
 }
 
 test "spare floor in one room is no use to another" {
-  shelter = Shelter { limits: roomy, rooms: [room(1, 6, 0, 5), room(2, 500, 0, 1)] }
-  expect shelter.refusal(needing(0, 2)) is none
-  expect shelter.refusal(needing(0, 3)) == :too_little_floor_space
+  vacancy = Vacancy { limits: roomy, rooms: [room(1, 6, 0, 5), room(2, 500, 0, 1)] }
+  expect vacancy.refusal(needing(0, 2)) is none
+  expect vacancy.refusal(needing(0, 3)) == :too_little_floor_space
 }
 
 test "toilets count the people in every room" {
-  shelter = Shelter {
+  vacancy = Vacancy {
     limits: Limits { ..roomy, toilets: 2, people_per_toilet: 3 },
     rooms: [room(1, 100, 0, 9, occupants: 2), room(2, 100, 0, 9, occupants: 2)],
   }
 
-  expect shelter.refusal(needing(0, 2)) is none
-  expect shelter.refusal(needing(0, 3)) == :too_few_toilets
+  expect vacancy.refusal(needing(0, 2)) is none
+  expect vacancy.refusal(needing(0, 3)) == :too_few_toilets
 }
 
 test "when the floor and the toilets are both short, the reason is the floor" {
-  shelter = Shelter { limits: Limits { ..roomy, toilets: 0 }, rooms: [room(1, 3.5, 0, 2)] }
-  expect shelter.refusal(needing(0, 2)) == :too_little_floor_space
-  expect shelter.refusal(needing(0, 1)) == :too_few_toilets
+  vacancy = Vacancy { limits: Limits { ..roomy, toilets: 0 }, rooms: [room(1, 3.5, 0, 2)] }
+  expect vacancy.refusal(needing(0, 2)) == :too_little_floor_space
+  expect vacancy.refusal(needing(0, 1)) == :too_few_toilets
 }
 
 // Returns the room, and the people of each kind, for each room that's used.
-fn rooms_used(rooms: List<Room>, need: Need) -> List<(Int, Int, Int)> {
-  :placed(shares) = Shelter { limits: roomy, rooms }.place(need) else panic("it was refused")
+fn rooms_used(rooms: List<RoomVacancy>, need: Need) -> List<(Int, Int, Int)> {
+  :placed(shares) = Vacancy { limits: roomy, rooms }.place(need) else panic("it was refused")
   shares
     .filter(share => not share.is_empty())
     .map(s => (s.room.id, Int(s.accessible), Int(s.standard)))
@@ -109,14 +109,14 @@ test "a household is placed if a search can place it, and in one room if one wil
   standard: Few,
   toilets: Few,
 ) {
-  var rooms = List<Room>()
+  var rooms = List<RoomVacancy>()
   for id, r in small {
     rooms.push(room(id, SquareMeters.units(r.floor * 50), r.accessible, r.standard, r.occupants))
   }
 
   limits = Limits { area_per_person: 2.5, toilets, people_per_toilet: 5 }
   has_toilets = small.sum(r => r.occupants) + accessible + standard <= toilets * 5
-  decision = Shelter { limits, rooms }.place(needing(accessible, standard))
+  decision = Vacancy { limits, rooms }.place(needing(accessible, standard))
   expect (decision is :placed(_)) == (has_toilets and can_sleep(small, accessible, standard))
   if decision is :placed(shares) and small.any(r => can_sleep([r], accessible, standard)) {
     expect shares.count(share => not share.is_empty()) <= 1
@@ -129,81 +129,81 @@ type Beds = Int where 0 <= it <= 4
 type People = Int where 0 <= it <= 10
 
 // The floor takes `floor` more people, beside the one who's there.
-data Vacancy { floor: People, accessible: Beds, standard: Beds }
+data DrawnRoom { floor: People, accessible: Beds, standard: Beds }
 
-fn rooms_with(vacancies: [Vacancy]) -> List<Room> {
-  List.filled_by(vacancies.size, id => {
-    Vacancy { floor, accessible, standard } = vacancies[id]
+fn rooms_with(drawn: [DrawnRoom]) -> List<RoomVacancy> {
+  List.filled_by(drawn.size, id => {
+    DrawnRoom { floor, accessible, standard } = drawn[id]
     room(id, SquareMeters.units((floor + 1) * 350), accessible, standard, occupants: 1)
   })
 }
 
 // Lists every way, as `rooms_used` would give it.
-fn ways(vacancies: [Vacancy], accessible: Int, standard: Int) -> List<List<(Int, Int, Int)>> {
-  last = vacancies.last() else return if accessible + standard == 0 { [[]] } else { [] }
-  id = vacancies.size - 1
-  var found = ways(vacancies[..id], accessible, standard)
+fn ways(drawn: [DrawnRoom], accessible: Int, standard: Int) -> List<List<(Int, Int, Int)>> {
+  last = drawn.last() else return if accessible + standard == 0 { [[]] } else { [] }
+  id = drawn.size - 1
+  var found = ways(drawn[..id], accessible, standard)
   for a in 0..=min(last.accessible, accessible) {
     for s in 0..=min(last.standard, standard) {
       if not 0 < a + s <= last.floor { continue }
-      found.append(ways(vacancies[..id], accessible - a, standard - s).map(w => w + [(id, a, s)]))
+      found.append(ways(drawn[..id], accessible - a, standard - s).map(w => w + [(id, a, s)]))
     }
   }
 
   found
 }
 
-fn Vacancy.is_tight(self) -> Bool {
+fn DrawnRoom.is_tight(self) -> Bool {
   @accessible > 0 and @standard > 0 and @floor < @accessible + @standard
 }
 
-fn drawbacks(way: [(Int, Int, Int)], vacancies: [Vacancy]) -> (Int, Int, Int) {
+fn drawbacks(way: [(Int, Int, Int)], drawn: [DrawnRoom]) -> (Int, Int, Int) {
   alone = way.count(((_, a, s)) => a == 1 and s == 0)
-  tight = way.count(((id, _, _)) => vacancies[id].is_tight())
+  tight = way.count(((id, _, _)) => drawn[id].is_tight())
   (way.size, alone, if way.any(((_, a, _)) => a > 0) { 0 } else { tight })
 }
 
 // The household's size is drawn, and each mix of needs is tried.
 test "a household gets the fewest rooms, then the fewest alone, and then the fewest tight rooms" (
-  vacancies: [Vacancy; 4],
+  drawn: [DrawnRoom; 4],
   people: People,
 ) {
   for accessible in 0..=people {
-    all = ways(vacancies, accessible, people - accessible)
-    fewest = all.map(way => drawbacks(way, vacancies)).min() else continue
-    given = rooms_used(rooms_with(vacancies), needing(accessible, people - accessible))
+    all = ways(drawn, accessible, people - accessible)
+    fewest = all.map(way => drawbacks(way, drawn)).min() else continue
+    given = rooms_used(rooms_with(drawn), needing(accessible, people - accessible))
     expect all.has(given.sorted())
-    expect drawbacks(given, vacancies) == fewest
+    expect drawbacks(given, drawn) == fewest
   }
 }
 
 // `own` has the beds of each kind that the household could keep in each room.
 test "a household that's placed again keeps the most beds, after rooms and those alone" (
-  vacancies: [Vacancy; 4],
+  drawn: [DrawnRoom; 4],
   own: [(Beds, Beds); 4],
   people: People,
 ) {
-  var rooms = rooms_with(vacancies)
+  var rooms = rooms_with(drawn)
   for id, (accessible, standard) in own {
     rooms[id].own =
-      needing(min(accessible, vacancies[id].accessible), min(standard, vacancies[id].standard))
+      needing(min(accessible, drawn[id].accessible), min(standard, drawn[id].standard))
   }
 
   for accessible in 0..=people {
-    all = ways(vacancies, accessible, people - accessible)
-    fewest = all.map(way => drawbacks_of_change(way, vacancies, rooms)).min() else continue
+    all = ways(drawn, accessible, people - accessible)
+    fewest = all.map(way => drawbacks_of_change(way, drawn, rooms)).min() else continue
     given = rooms_used(copy rooms, needing(accessible, people - accessible))
     expect all.has(given.sorted())
-    expect drawbacks_of_change(given, vacancies, rooms) == fewest
+    expect drawbacks_of_change(given, drawn, rooms) == fewest
   }
 }
 
 fn drawbacks_of_change(
   way: [(Int, Int, Int)],
-  vacancies: [Vacancy],
-  rooms: [Room],
+  drawn: [DrawnRoom],
+  rooms: [RoomVacancy],
 ) -> (Int, Int, Int, Int) {
-  (used, alone, tight) = drawbacks(way, vacancies)
+  (used, alone, tight) = drawbacks(way, drawn)
   displaced = rooms.sum(room => {
     (_, a, s) = way.first_where(((id, _, _)) => id == room.id) else (room.id, 0, 0)
     max(room.own.accessible - a, 0) + max(room.own.standard - s, 0)
@@ -213,61 +213,61 @@ fn drawbacks_of_change(
 }
 
 test "all 20 change bed to save a room, and two so that one isn't alone" {
-  halves = [1, 2].map(id => Room { ..room(id, 100, 0, 10), own: needing(0, 10) })
+  halves = [1, 2].map(id => RoomVacancy { ..room(id, 100, 0, 10), own: needing(0, 10) })
   expect rooms_used(halves + [room(3, 70, 1, 20)], needing(0, 20)) == [(3, 0, 20)]
 
-  hall = Room { ..room(1, 100, 0, 19), own: needing(0, 19) }
-  ward = Room { ..room(2, 100, 1, 0), own: needing(1, 0) }
+  hall = RoomVacancy { ..room(1, 100, 0, 19), own: needing(0, 19) }
+  ward = RoomVacancy { ..room(2, 100, 1, 0), own: needing(1, 0) }
   expect rooms_used([hall, ward, room(3, 100, 1, 1)], needing(1, 19)) == [(1, 0, 18), (3, 1, 1)]
 }
 
 test "a household that fits in one room gets the smallest, and avoids a tight one if it should" (
-  vacancies: [Vacancy; 6],
+  drawn: [DrawnRoom; 6],
   accessible: Few,
   standard: Few,
 ) {
-  whole = ways(vacancies, accessible, standard).filter(way => way.size == 1)
+  whole = ways(drawn, accessible, standard).filter(way => way.size == 1)
   best = whole.min_by(way => {
-    vacancy = vacancies[way[0].0]
-    size = min(vacancy.floor, vacancy.accessible + vacancy.standard)
-    (accessible == 0 and vacancy.is_tight(), size, way[0].0)
+    only = drawn[way[0].0]
+    size = min(only.floor, only.accessible + only.standard)
+    (accessible == 0 and only.is_tight(), size, way[0].0)
   }) else return
 
-  expect rooms_used(rooms_with(vacancies), needing(accessible, standard)) == best
+  expect rooms_used(rooms_with(drawn), needing(accessible, standard)) == best
 }
 
 // A ranking reads the rooms in any order, and a hold reads them by id.
 test "the order in which rooms are read makes no difference" (
-  vacancies: [Vacancy; 12],
+  drawn: [DrawnRoom; 12],
   accessible: People,
   standard: People,
 ) {
-  rooms = rooms_with(vacancies)
+  rooms = rooms_with(drawn)
   for need in [needing(accessible, standard), needing(accessible + 10, standard + 10)] {
-    expect Shelter { limits: roomy, rooms }.place(need)
-      == Shelter { limits: roomy, rooms: rooms.reversed() }.place(need)
+    expect Vacancy { limits: roomy, rooms }.place(need)
+      == Vacancy { limits: roomy, rooms: rooms.reversed() }.place(need)
   }
 }
 
 // This is README.md's advice to managers.
 test "an accessible bed stays usable if its floor and the toilets allow for every bed" (
-  others: [Vacancy; 3],
+  others: [DrawnRoom; 3],
   standard: Beds,
   households: [People; 6],
 ) {
   ward = room(9, SquareMeters.units((standard + 1) * 350), accessible: 1, standard: standard)
-  rooms = rooms_with(others.map(v => Vacancy { ..v, accessible: 0 })) + [ward]
+  rooms = rooms_with(others.map(v => DrawnRoom { ..v, accessible: 0 })) + [ward]
   toilets = rooms.sum(r => r.occupants + r.free_accessible + r.free_standard)
-  var shelter = Shelter { limits: Limits { ..roomy, toilets, people_per_toilet: 1 }, rooms }
+  var vacancy = Vacancy { limits: Limits { ..roomy, toilets, people_per_toilet: 1 }, rooms }
   for people in households {
-    :placed(shares) = shelter.place(needing(0, people)) else continue
-    shelter.rooms = shares.map(share => Room {
+    :placed(shares) = vacancy.place(needing(0, people)) else continue
+    vacancy.rooms = shares.map(share => RoomVacancy {
       ..share.room,
       occupants: share.room.occupants + share.standard,
       free_standard: share.room.free_standard - share.standard,
     })
 
-    expect shelter.refusal(needing(1, 0)) is none
+    expect vacancy.refusal(needing(1, 0)) is none
   }
 }
 
@@ -295,16 +295,16 @@ test "beds that a large household can't use don't change how many rooms it gets"
 }
 
 test "a large household that needs one kind of bed gets the fewest rooms" (
-  vacancies: [Vacancy; 30],
+  drawn: [DrawnRoom; 30],
   people: Crowd,
   is_accessible: Bool,
 ) {
-  sizes = vacancies.map(v => min(v.floor, if is_accessible { v.accessible } else { v.standard }))
+  sizes = drawn.map(v => min(v.floor, if is_accessible { v.accessible } else { v.standard }))
   largest_first = sizes.sorted().reversed()
   need = if is_accessible { needing(people, 0) } else { needing(0, people) }
   if sizes.sum() < people { return }
 
-  given = rooms_used(rooms_with(vacancies), need).size
+  given = rooms_used(rooms_with(drawn), need).size
   expect largest_first[..given - 1].sum() < people
 }
 

@@ -29,7 +29,7 @@ pub data Reservation is Json, Row {
   confirmed_at: Moment?,
 }
 
-pub data Place is Json, Row {
+pub data ShownPlace is Json, Row {
   member_id: Int,
   room_id: Int,
   bed_id: Int,
@@ -37,7 +37,7 @@ pub data Place is Json, Row {
   is_accessible: Bool,
 }
 
-pub data WithPlaces is Json { reservation: format.Flat<Reservation>, places: List<Place> }
+pub data WithPlaces is Json { reservation: format.Flat<Reservation>, places: List<ShownPlace> }
 
 // A hold that has lapsed is expired, whether or not that has been recorded yet.
 fn as_of(now: Now) -> sql.Rows<Reservation> {
@@ -84,7 +84,7 @@ pub fn Reservation.with_places(self, edit tx: Tx) -> WithPlaces {
     return WithPlaces { reservation: format.Flat(self), places: [] }
   }
 
-  places = tx.all<Place>("""
+  places = tx.all<ShownPlace>("""
     select place.member_id, place.room_id, place.bed_id, bed.number as bed_number,
       place.is_accessible
     from {access.places()} join {access.beds()} on bed.id = place.bed_id

@@ -101,11 +101,11 @@ fn name_taken() -> error.Error {
 
 // ## Beds
 
-data Bed is Json, Row { id: Int, number: Int, is_accessible: Bool }
+data ShownBed is Json, Row { id: Int, number: Int, is_accessible: Bool }
 
-fn list_beds(_: SignedIn<Bearer>, edit tx: Tx, id: Int, paging: Paging) -> Page<Bed> {
+fn list_beds(_: SignedIn<Bearer>, edit tx: Tx, id: Int, paging: Paging) -> Page<ShownBed> {
   room = find(edit tx, id)
-  tx.page<Bed>(access.beds().where("room_id = {room.id}"), "id", paging.page())
+  tx.page<ShownBed>(access.beds().where("room_id = {room.id}"), "id", paging.page())
 }
 
 data NewBeds is Json { accessible_beds: BedCount = 0, standard_beds: BedCount = 0 }

@@ -24,7 +24,7 @@ type PerBed = Int where it == 1 or it == major
 
 // No household has both drawbacks, since only one that needs no accessible bed may block one.
 // Keeping a bed matters less than leaving someone alone, and more than blocking.
-fn Room.offer(self, need: Need, area: Area) -> Offer {
+fn RoomVacancy.offer(self, need: Need, area: Area) -> Offer {
   Offer {
     space: @space(area),
     own: @own,
@@ -42,7 +42,7 @@ fn Offer.cost(self, here: Need) -> Int {
 }
 
 // Of the ways that cost least, this returns the one that puts the most in the earliest rooms.
-fn search(rooms: [Room], need: Need, area: Area) -> List<Share> {
+fn search(rooms: [RoomVacancy], need: Need, area: Area) -> List<Share> {
   proved require need.people() <= max_searched and have_space(rooms, need, area)
   claim gives_everyone_a_bed(result, need, area)
   claim result.map(share => share.room) == rooms
@@ -91,7 +91,7 @@ fn search(rooms: [Room], need: Need, area: Area) -> List<Share> {
 }
 
 // Each entry is for the rooms from that index on. The last is for no rooms, which take nobody.
-fn least_costs(rooms: [Room], need: Need, area: Area) -> List<Costs> {
+fn least_costs(rooms: [RoomVacancy], need: Need, area: Area) -> List<Costs> {
   proved require need.people() <= max_searched
   claim are_least_costs(result, rooms, need, area)
 

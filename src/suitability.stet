@@ -8,7 +8,7 @@ import server/verbs { Verbs }
 import ./access { Bearer, Shelters }
 import ./exercises
 import ./households
-import ./placement { Need, Refusal }
+import ./placement { Need, Refusal, Vacancy }
 import ./reservations
 import ./shelters { Shelter }
 import ./vacancies
@@ -45,7 +45,7 @@ fn rank_shelters(_: SignedIn<Bearer>, id: Int) -> Ranking {
   Ranking { suitable, unsuitable, reservation_id: live?.id }
 }
 
-fn rank(all: [(Shelter, placement.Shelter)], need: Need) -> (List<Suitable>, List<Unsuitable>) {
+fn rank(all: [(Shelter, Vacancy)], need: Need) -> (List<Suitable>, List<Unsuitable>) {
   // Each shelter is listed once, and is offered exactly if a hold there wouldn't be refused.
   claim if succeeds {
     is_permutation(
@@ -97,7 +97,7 @@ fn rank(all: [(Shelter, placement.Shelter)], need: Need) -> (List<Suitable>, Lis
 
 pub type Verdict = suitable(Suitable) | unsuitable(Unsuitable)
 
-pub fn judge(shelter: Shelter, vacancy: placement.Shelter, need: Need) -> Verdict {
+pub fn judge(shelter: Shelter, vacancy: Vacancy, need: Need) -> Verdict {
   match vacancy.place(need) {
     :placed(shares) => :suitable(Suitable {
       shelter_id: shelter.id,

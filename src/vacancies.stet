@@ -8,14 +8,14 @@ import server/verbs { Verbs }
 import ./access { Bearer, Beds, Places, Rooms, Shelters }
 import ./deadlines { Now }
 import ./endings
-import ./placement
+import ./placement { RoomVacancy, Vacancy }
 import ./shelters { Shelter }
 
 pub fn add_routes(edit router: http.Router<Bearer>) {
   router.read("GET /shelters/:id/occupancy", show_occupancy)
 }
 
-data Occupancy is Json { occupants: Int, free_places: Int, rooms: List<placement.Room> }
+data Occupancy is Json { occupants: Int, free_places: Int, rooms: List<RoomVacancy> }
 
 fn show_occupancy(_: SignedIn<Bearer>, id: Int) -> Occupancy {
   vacancy = deadlines.read((tx, now) => of_shelter(edit tx, shelters.find(edit tx, id), now))
@@ -26,7 +26,7 @@ fn show_occupancy(_: SignedIn<Bearer>, id: Int) -> Occupancy {
   }
 }
 
-data RoomInShelter is Row { shelter_id: Id<Shelters>, room: placement.Room }
+data RoomInShelter is Row { shelter_id: Id<Shelters>, room: RoomVacancy }
 
 // Each table is counted once, and the counts are added up with no join. Postgres plans by the
 // average room, so beside one crowded hall it could otherwise read a whole table for every room.
@@ -54,27 +54,27 @@ fn counted(
     """
 }
 
-pub fn of_shelter(edit tx: Tx, shelter: Shelter, now: Now) -> placement.Shelter {
+pub fn of_shelter(edit tx: Tx, shelter: Shelter, now: Now) -> Vacancy {
   rooms = access.rooms().where("room.shelter_id = {shelter.id}")
   beds = access.beds().where("bed.room_id in (select room.id from {rooms})")
   rows = counted(rooms, beds, endings.live_places(now, shelter.id.value))
-  placement.Shelter {
+  Vacancy {
     limits: shelter.limits,
-    rooms: tx.all<placement.Room>("select * from {rows} order by id"),
+    rooms: tx.all<RoomVacancy>("select * from {rows} order by id"),
     is_closed: shelter.closed,
   }
 }
 
 // For a write that goes on to give out beds. A lapsed hold's are counted as free anyway, but nobody
 // can have them until its expiry is recorded.
-pub fn ready_to_fill(edit tx: Tx, shelter: Shelter, now: Now) -> placement.Shelter {
+pub fn ready_to_fill(edit tx: Tx, shelter: Shelter, now: Now) -> Vacancy {
   endings.expire_lapsed_by(edit tx, :in_shelter(shelter.id.value), now)
   of_shelter(edit tx, shelter, now)
 }
 
 // In order of id.
-pub fn of_every_shelter(edit tx: Tx, now: Now) -> List<(Shelter, placement.Shelter)> {
-  var rooms = Map<Id<Shelters>, List<placement.Room>>()
+pub fn of_every_shelter(edit tx: Tx, now: Now) -> List<(Shelter, Vacancy)> {
+  var rooms = Map<Id<Shelters>, List<RoomVacancy>>()
   rows = counted(access.rooms(), access.beds(), endings.live_places(now))
   for found in tx.all<RoomInShelter>("select * from {rows}") {
     rooms.get_or_insert(found.shelter_id, []).push(found.room)
@@ -82,19 +82,16 @@ pub fn of_every_shelter(edit tx: Tx, now: Now) -> List<(Shelter, placement.Shelt
 
   tx.all<Shelter>("select * from {access.shelters()} order by id").map(shelter => {
     its_rooms = rooms.swap_remove(shelter.id) else []  // A new shelter has none.
-    (
-      copy shelter,
-      placement.Shelter { limits: shelter.limits, rooms: its_rooms, is_closed: shelter.closed },
-    )
+    (copy shelter, Vacancy { limits: shelter.limits, rooms: its_rooms, is_closed: shelter.closed })
   })
 }
 
-pub data FreeBed is Row { id: Int, room_id: Int, is_accessible: Bool }
+pub data Bed is Row { id: Int, room_id: Int, is_accessible: Bool }
 
 // The free beds that a write has read and not yet given out, by room and kind. It's only true while
 // no other bed in those rooms is taken or freed, and all that it has given out are saved.
 pub type Spares { rooms: Map<(Int, Bool), Spare> }
-type Spare { beds: Deque<FreeBed> = Deque(), given: Int = 0 }
+type Spare { beds: Deque<Bed> = Deque(), given: Int = 0 }
 
 pub fn Spares.new() -> Spares { Spares { rooms: Map() } }
 
@@ -106,8 +103,8 @@ pub fn free_beds(
   room_id: Int,
   is_accessible: Bool,
   wanted: Int,
-  own: [FreeBed],
-) -> List<FreeBed> {
+  own: [Bed],
+) -> List<Bed> {
   // A proof can't see what a statement returns, so this is checked on every call.
   claim if succeeds { are_as_asked(result, room_id, is_accessible, wanted) }
 
@@ -125,7 +122,7 @@ pub fn free_beds(
     // plain subquery, misleading statistics could have it go through every place for each bed.
     taken =
       access.places().where("place.room_id = {room_id} and place.is_accessible = {is_accessible}")
-    spare.beds = Deque.of(tx.all<FreeBed>("""
+    spare.beds = Deque.of(tx.all<Bed>("""
       select bed.id, bed.room_id, bed.is_accessible from {access.beds()}
       where bed.room_id = {room_id} and bed.is_accessible = {is_accessible} and bed.id <> all({kept})
         and bed.id not in (select unnest(array(select place.bed_id from {taken})))
@@ -142,7 +139,7 @@ pub fn free_beds(
   beds
 }
 
-fn are_as_asked(beds: [FreeBed], room_id: Int, is_accessible: Bool, wanted: Int) -> Bool {
+fn are_as_asked(beds: [Bed], room_id: Int, is_accessible: Bool, wanted: Int) -> Bool {
   beds.size == wanted
     and beds.all(bed => bed.room_id == room_id and bed.is_accessible == is_accessible)
     and every i in 0..beds.size {

@@ -11,7 +11,7 @@ spec fn total_cost(shares: [Share], need: Need, area: Area) -> Int {
   shares.sum(share => cost_of(share, need, area))
 }
 
-spec fn is_a_way(shares: [Share], rooms: [Room], need: Need, area: Area) -> Bool {
+spec fn is_a_way(shares: [Share], rooms: [RoomVacancy], need: Need, area: Area) -> Bool {
   is_permutation(shares.map(share => share.room), rooms)
     and gives_everyone_a_bed(shares, need, area)
 }
@@ -56,7 +56,7 @@ spec fn adds_room(costs: Costs, offer: Offer, need: Need, later: Costs) -> Bool 
   }
 }
 
-spec fn are_least_costs(costs: [Costs], rooms: [Room], need: Need, area: Area) -> Bool {
+spec fn are_least_costs(costs: [Costs], rooms: [RoomVacancy], need: Need, area: Area) -> Bool {
   costs.size == rooms.size + 1
     and costs[rooms.size][0][0] == 0
     and every a in 0..=max_searched {
@@ -72,7 +72,7 @@ spec fn are_least_costs(costs: [Costs], rooms: [Room], need: Need, area: Area) -
 // Whoever fits in the rooms from `at` on costs no more than a room each, with a drawback.
 proof fn what_fits_is_possible(
   costs: [Costs],
-  rooms: [Room],
+  rooms: [RoomVacancy],
   need: Need,
   area: Area,
   at: Int,
@@ -101,7 +101,7 @@ proof fn what_fits_is_possible(
 // No way to put part of the household in the rooms from `at` on costs less than was worked out.
 proof fn nothing_costs_less(
   costs: [Costs],
-  rooms: [Room],
+  rooms: [RoomVacancy],
   need: Need,
   area: Area,
   at: Int,
