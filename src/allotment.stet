@@ -1,20 +1,27 @@
 // Gives each member of a household a particular bed, in the rooms that placement.stet has chosen.
-import server/db { Tx }
+import error
+import ./free_beds { Bed, Wanted }
 import ./households { Household, Member }
 import ./placement { Area, Refusal, RoomVacancy, Share, Vacancy }
-import ./vacancies { Bed, Spares }
 
 pub data Place { member: Member, bed: Bed }
 pub type Allotment = placed(List<Place>) | refused(Refusal)
 
-// Saves nothing. `vacancy` has to have been read in the same transaction. `own` is the places that
-// members have just given up there, and keep if their room still has a share for them.
+pub fn Allotment.or_refuse(take self) -> List<Place> {
+  match take self {
+    :placed(places) => places
+    :refused(reason) =>
+      fail error.conflict("the shelter can't take the whole household", code: "{reason}")
+  }
+}
+
+// `find_beds` has to find those that `vacancy` counts as free. `own` is the places that members
+// have just given up there, and keep if their room still has a share for them.
 pub fn allot(
-  edit tx: Tx,
-  edit spares: Spares,
   household: Household,
   vacancy: Vacancy,
   own: [Place],
+  find_beds: fn(Wanted) -> List<Bed> fails error.Error,
 ) -> Allotment {
   claim if succeeds and result is :refused(reason) {
     vacancy.refusal(household.need()) == some(reason)
@@ -42,9 +49,8 @@ pub fn allot(
     :refused(reason) => return :refused(reason)
   }
 
-  own_beds = own.map(place => place.bed)
-  accessible = read_beds(edit tx, edit spares, shares, own_beds, is_accessible: true)
-  standard = read_beds(edit tx, edit spares, shares, own_beds, is_accessible: false)
+  accessible = beds_for(shares, is_accessible: true, find_beds)
+  standard = beds_for(shares, is_accessible: false, find_beds)
   var places = pair(household.members, accessible, standard)
   give_back(edit places, own)
 
@@ -65,13 +71,11 @@ pub fn allot(
   :placed(places)
 }
 
-// Reads as many free beds of one kind from each room as its share counts.
-fn read_beds(
-  edit tx: Tx,
-  edit spares: Spares,
+// Finds as many free beds of one kind in each room as its share counts.
+fn beds_for(
   shares: [Share],
-  own: [Bed],
   is_accessible: Bool,
+  find_beds: fn(Wanted) -> List<Bed> fails error.Error,
 ) -> List<Bed> {
   claim if succeeds {
     result.size == shares.sum(share => share.beds(is_accessible))
@@ -100,18 +104,20 @@ fn read_beds(
       beds.count(bed => bed.room_id == id) == counted_in(shares[..at], id, is_accessible)
     }
 
-    beds.append(
-      vacancies.free_beds(
-        edit tx,
-        edit spares,
-        share.room.id,
-        is_accessible,
-        share.beds(is_accessible),
-        own,
-      )
-    )
+    wanted = Wanted { room_id: share.room.id, is_accessible, count: share.beds(is_accessible) }
+    beds.append(find_exactly(wanted, find_beds))
   }
 
+  beds
+}
+
+fn find_exactly(wanted: Wanted, find_beds: fn(Wanted) -> List<Bed> fails error.Error) -> List<Bed> {
+  // A proof can't see what a statement returns, so this is checked on every call.
+  claim if succeeds { wanted.is_met_by(result) }
+
+  if wanted.count == 0 { return [] }
+  beds = find_beds(wanted)
+  if not wanted.is_met_by(beds) { panic("the room has the free beds that were counted") }
   beds
 }
 

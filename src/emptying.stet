@@ -7,14 +7,14 @@ import server/http
 import ./access { Bearer, Coordinator }
 import ./allotment { Place }
 import ./endings
-import ./holds
+import ./free_beds { Bed, Wanted }
 import ./households
 import ./moves
 import ./placement { Need, Vacancy }
 import ./reservations { Reservation }
 import ./shelters { Shelter }
 import ./suitability { Preference }
-import ./vacancies { Spares }
+import ./vacancies
 import ./turns
 
 pub fn add_routes(edit router: http.Router<Bearer>) {
@@ -38,7 +38,7 @@ fn empty_shelter(coordinator: Coordinator, edit tx: Tx, id: Int) -> Emptied {
   now = endings.expire_lapsed(edit tx, :in_shelter(id))
   var candidates = vacancies.of_every_shelter(edit tx, now)
     .map(((shelter, vacancy)) => Candidate { shelter, vacancy })
-  var emptied = Emptied {}, entered = Set<Int>(), spares = Spares()
+  var emptied = Emptied {}, entered = Set<Int>(), spares = Spares {}
   for reservation in in_turn(edit tx, id) {
     household = households.find(edit tx, reservation.household_id)
     best = first_choice(edit candidates, household.need()) else {
@@ -52,7 +52,9 @@ fn empty_shelter(coordinator: Coordinator, edit tx: Tx, id: Int) -> Emptied {
       endings.expire_lapsed_by(edit tx, :in_shelter(shelter_id), now)
     }
 
-    places = holds.allot_or_refuse(edit tx, edit spares, household, chosen.vacancy)
+    places = allotment
+      .allot(household, chosen.vacancy, [], wanted => spares.give(edit tx, wanted))
+      .or_refuse()
     moves.move(coordinator, edit tx, reservation, shelter_id, places)
     chosen.count_as_taken(places)
     emptied.moved.push(Moved { reservation_id: reservation.id, shelter_id })
@@ -109,4 +111,26 @@ fn Candidate.count_as_taken(edit self, places: [Place]) {
     room.occupants += 1
     if place.bed.is_accessible { room.free_accessible -= 1 } else { room.free_standard -= 1 }
   }
+}
+
+// ## Reading free beds ahead
+// A read passes over all of a room's taken beds. So each also takes as many as have been given out
+// so far, and a thousand households in one hall need about ten.
+
+// The free beds that have been read and not yet given out, by room and kind. It's only true while
+// no other bed in those rooms is taken or freed, and all that it has given out are saved.
+type Spares { rooms: Map<(Int, Bool), Spare> = Map() }
+type Spare { beds: Deque<Bed> = Deque(), given: Size = 0 }
+
+fn Spares.give(edit self, edit tx: Tx, wanted: Wanted) -> List<Bed> {
+  edit spare = @rooms.get_or_insert((wanted.room_id, wanted.is_accessible), Spare {})
+  if spare.beds.size < wanted.count {
+    with_extra = Wanted { ..wanted, count: wanted.count + spare.given }
+    spare.beds = Deque.of(free_beds.find(edit tx, with_extra))
+  }
+
+  var beds = List<Bed>()
+  while beds.size < wanted.count { beds.push(spare.beds.pop_front() else break) }
+  spare.given += beds.size
+  beds
 }

@@ -1,6 +1,5 @@
 // Coordinators hold places for households, and release them. Writes that change places take turns
 // (access.take_turn), so what one read to be free still is when it commits.
-import error
 import json { Json }
 import sql { Row }
 import server/db { Tx }
@@ -11,11 +10,12 @@ import ./access { Bearer, Coordinator, Members }
 import ./allotment { Place }
 import ./endings
 import ./exercises
+import ./free_beds
 import ./households { Household }
 import ./placement { Vacancy }
 import ./reservations { Reservation, WithPlaces }
 import ./shelters
-import ./vacancies { Spares }
+import ./vacancies
 import ./turns
 import ./deadlines { Now }
 
@@ -40,8 +40,7 @@ fn hold(coordinator: Coordinator, edit tx: Tx, new: NewHold) -> (Int, Now) {
   reservations.refuse_if_placed(edit tx, new.household_id, now)
 
   vacancy = vacancies.ready_to_fill(edit tx, shelter, now)
-  var spares = Spares()
-  places = allot_or_refuse(edit tx, edit spares, household, vacancy)
+  places = allot_or_refuse(edit tx, household, vacancy)
 
   reservation = row.required(tx.execute_one<Reservation>("""
     insert into {access.reservations_for(coordinator)}
@@ -60,16 +59,14 @@ fn show_hold(edit tx: Tx, id: Int, now: Now) -> Created<WithPlaces> {
 
 pub fn allot_or_refuse(
   edit tx: Tx,
-  edit spares: Spares,
   household: Household,
   vacancy: Vacancy,
   own: [Place] = [],
 ) -> List<Place> {
-  match allotment.allot(edit tx, edit spares, household, vacancy, own) {
-    :placed(places) => places
-    :refused(reason) =>
-      fail error.conflict("the shelter can't take the whole household", code: "{reason}")
-  }
+  own_beds = own.map(place => place.bed)
+  allotment
+    .allot(household, vacancy, own, wanted => free_beds.find(edit tx, wanted, own_beds))
+    .or_refuse()
 }
 
 pub fn save_places(

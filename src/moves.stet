@@ -11,12 +11,13 @@ import ./allotment { Allotment, Place }
 import ./deadlines { Now }
 import ./endings
 import ./fields { Name }
+import ./free_beds { Bed }
 import ./holds
 import ./households { Household, Member, NewMember, max_members }
 import ./placement { Need, RoomVacancy, Vacancy }
 import ./reservations { Reservation, WithPlaces }
 import ./shelters
-import ./vacancies { Bed, Spares }
+import ./vacancies
 import ./turns
 
 pub fn add_routes(edit router: http.Router<Bearer>) {
@@ -64,8 +65,7 @@ fn change_reservation(
 
   if change.shelter_id is some(shelter_id) and shelter_id != reservation.shelter_id {
     vacancy = vacancies.ready_to_fill(edit tx, shelters.find(edit tx, shelter_id), now)
-    var spares = Spares()
-    places = holds.allot_or_refuse(edit tx, edit spares, household, vacancy)
+    places = holds.allot_or_refuse(edit tx, household, vacancy)
     move(coordinator, edit tx, reservation, shelter_id, places)
   } else {
     find_beds(coordinator, edit tx, reservation, household, taken, now)
@@ -162,8 +162,7 @@ fn find_beds(
     }
   }
 
-  var spares = Spares()
-  places = holds.allot_or_refuse(edit tx, edit spares, household, vacancy, own)
+  places = holds.allot_or_refuse(edit tx, household, vacancy, own)
   holds.save_places(coordinator, edit tx, reservation, places)
 }
 
@@ -176,7 +175,6 @@ fn fit_in(
   own: [Place],
   taken: [Taken],
 ) -> Allotment {
-  var spares = Spares()
   for room_ids in [own.map(place => place.bed.room_id), taken.map(each => each.bed.room_id)] {
     nearby = vacancy.rooms.map(room => {
       if room_ids.has(room.id) {
@@ -186,12 +184,16 @@ fn fit_in(
       }
     })
 
-    allotted =
-      allotment.allot(edit tx, edit spares, waiting, Vacancy { ..vacancy, rooms: nearby }, [])
+    allotted = allotment.allot(
+      waiting,
+      Vacancy { ..vacancy, rooms: nearby },
+      [],
+      wanted => free_beds.find(edit tx, wanted),
+    )
     if allotted is :placed(_) { return allotted }
   }
 
-  allotment.allot(edit tx, edit spares, waiting, vacancy, [])
+  allotment.allot(waiting, vacancy, [], wanted => free_beds.find(edit tx, wanted))
 }
 
 // A shelter is never closed to those who are already there.

@@ -1,4 +1,4 @@
-// Reads what's free in the shelters, given the live reservations of every exercise.
+// Counts what's taken and free in the shelters, given the live reservations of every exercise.
 import json { Json }
 import sql { Row }
 import server/db { Tx }
@@ -84,65 +84,4 @@ pub fn of_every_shelter(edit tx: Tx, now: Now) -> List<(Shelter, Vacancy)> {
     its_rooms = rooms.swap_remove(shelter.id) else []  // A new shelter has none.
     (copy shelter, Vacancy { limits: shelter.limits, rooms: its_rooms, is_closed: shelter.closed })
   })
-}
-
-pub data Bed is Row { id: Int, room_id: Int, is_accessible: Bool }
-
-// The free beds that a write has read and not yet given out, by room and kind. It's only true while
-// no other bed in those rooms is taken or freed, and all that it has given out are saved.
-pub type Spares { rooms: Map<(Int, Bool), Spare> }
-type Spare { beds: Deque<Bed> = Deque(), given: Int = 0 }
-
-pub fn Spares.new() -> Spares { Spares { rooms: Map() } }
-
-// Returns some of a room's free beds of one kind: first any that are in `own`, and then the
-// lowest-numbered. A lapsed hold's beds are only among them once its expiry is recorded.
-pub fn free_beds(
-  edit tx: Tx,
-  edit spares: Spares,
-  room_id: Int,
-  is_accessible: Bool,
-  wanted: Int,
-  own: [Bed],
-) -> List<Bed> {
-  // A proof can't see what a statement returns, so this is checked on every call.
-  claim if succeeds { are_as_asked(result, room_id, is_accessible, wanted) }
-
-  if wanted == 0 { return [] }
-  var beds = own.filter(bed => bed.room_id == room_id and bed.is_accessible == is_accessible)
-  beds.truncate(wanted)
-  kept = beds.map(bed => bed.id)
-
-  // A read passes over all of the room's taken beds. So each also takes as many as have been given
-  // out so far, and a thousand households in one hall need about ten.
-  edit spare = spares.rooms.get_or_insert((room_id, is_accessible), Spare {})
-  missing = wanted - kept.size
-  if spare.beds.size < missing {
-    // Postgres can't tell how long an array is, so it always hashes this one. With a join or a
-    // plain subquery, misleading statistics could have it go through every place for each bed.
-    taken =
-      access.places().where("place.room_id = {room_id} and place.is_accessible = {is_accessible}")
-    spare.beds = Deque.of(tx.all<Bed>("""
-      select bed.id, bed.room_id, bed.is_accessible from {access.beds()}
-      where bed.room_id = {room_id} and bed.is_accessible = {is_accessible} and bed.id <> all({kept})
-        and bed.id not in (select unnest(array(select place.bed_id from {taken})))
-      order by bed.id limit {missing + spare.given}
-      """))
-  }
-
-  while beds.size < wanted { beds.push(spare.beds.pop_front() else break) }
-  spare.given += missing
-  if not are_as_asked(beds, room_id, is_accessible, wanted) {
-    panic("the room has the free beds that were counted")
-  }
-
-  beds
-}
-
-fn are_as_asked(beds: [Bed], room_id: Int, is_accessible: Bool, wanted: Int) -> Bool {
-  beds.size == wanted
-    and beds.all(bed => bed.room_id == room_id and bed.is_accessible == is_accessible)
-    and every i in 0..beds.size {
-      every j in 0..i { beds[j].id != beds[i].id }
-    }
 }
