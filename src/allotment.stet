@@ -44,7 +44,7 @@ pub fn allot(
       and every room in vacancy.rooms { has_space_for(room, places, area) }
   }
 
-  shares = match vacancy.place(household.need()) {
+  shares = match vacancy.place(household.need(), own.map(place => place.bed)) {
     :placed(shares) => shares
     :refused(reason) => return :refused(reason)
   }

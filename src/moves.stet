@@ -14,7 +14,7 @@ import ./fields { Name }
 import ./free_beds { Bed }
 import ./holds
 import ./households { Household, Member, NewMember, max_members }
-import ./placement { Need, RoomVacancy, Vacancy }
+import ./placement { RoomVacancy, Vacancy }
 import ./reservations { Reservation, WithPlaces }
 import ./shelters
 import ./vacancies
@@ -154,14 +154,7 @@ fn find_beds(
   }
 
   give_up_places(coordinator, edit tx, reservation)
-  var vacancy = vacancy_at_home(edit tx, reservation, now)
-  for edit room in vacancy.rooms {
-    room.own = Need {
-      accessible: own.count(place => place.bed.room_id == room.id and place.bed.is_accessible),
-      standard: own.count(place => place.bed.room_id == room.id and not place.bed.is_accessible),
-    }
-  }
-
+  vacancy = vacancy_at_home(edit tx, reservation, now)
   places = holds.allot_or_refuse(edit tx, household, vacancy, own)
   holds.save_places(coordinator, edit tx, reservation, places)
 }

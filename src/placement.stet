@@ -4,6 +4,7 @@ part splitting, proofs/splitting
 
 import json { Json }
 import sql { Row }
+import ./free_beds { Bed }
 
 pub type Count = Int where 0 <= it <= 1_000_000_000
 
@@ -21,19 +22,13 @@ pub data Limits is Json, Row {
 }
 
 // What's taken and free in a room. `occupants` counts holds and confirmed places together.
-pub data RoomVacancy {
+pub data RoomVacancy is Json, Row {
   id: Int,
   floor_area: Area,
   occupants: Count,
   free_accessible: Count,
   free_standard: Count,
-  // When a household is placed again, its beds count as free. These are the ones in this room that
-  // its members could keep.
-  own: Need = Need { accessible: 0, standard: 0 },
 }
-
-pub RoomVacancy is Json { skip own }
-pub RoomVacancy is Row { skip own }
 
 // What's taken and free in a shelter.
 pub data Vacancy { limits: Limits, rooms: List<RoomVacancy>, is_closed: Bool = false }
@@ -128,7 +123,9 @@ fn Need.without(self, share: Share) -> Need {
 
 pub type Decision = placed(List<Share>) | refused(Refusal)
 
-pub fn Vacancy.place(self, need: Need) -> Decision {
+// `own` is for a household that's placed again. It's the beds that its members could keep, which
+// the vacancy has to count as free.
+pub fn Vacancy.place(self, need: Need, own: [Bed] = []) -> Decision {
   claim match result {
     :refused(reason) => @refusal(need) == some(reason)
     :placed(shares) => @refusal(need) is none
@@ -138,11 +135,25 @@ pub fn Vacancy.place(self, need: Need) -> Decision {
       and is_permutation(shares.map(share => share.room), @rooms)
   }
 
+  // `no_way_is_better` says what this means for a household.
+  claim if need.people() <= max_searched and result is :placed(shares) {
+    every other: List<Share> {
+      if is_a_way(other, @rooms, need, @limits.area_per_person) {
+        total_cost(shares, need, own, @limits.area_per_person)
+          <= total_cost(other, need, own, @limits.area_per_person)
+      }
+    }
+  }
+
   if @refusal(need) is some(reason) { return :refused(reason) }
   area = @limits.area_per_person
   rooms = @rooms.sorted_by(room => room.preference(need, need, area))
   :placed(
-    if need.people() <= max_searched { search(rooms, need, area) } else { fill(rooms, need, area) }
+    if need.people() <= max_searched {
+      search(rooms, need, own, area)
+    } else {
+      fill(rooms, need, area)
+    }
   )
 }
 
@@ -226,10 +237,10 @@ spec fn has_toilets_for(vacancy: Vacancy, need: Need) -> Bool {
 
 // Fewer rooms come first, then fewer members who need an accessible bed and are alone, then more
 // who keep their beds, and then fewer rooms where an accessible bed could be blocked.
-spec fn is_better(a: [Share], b: [Share], need: Need, area_per_person: Area) -> Bool {
+spec fn is_better(a: [Share], b: [Share], need: Need, own: [Bed], area_per_person: Area) -> Bool {
   if rooms_in(a) != rooms_in(b) { return rooms_in(a) < rooms_in(b) }
   if alone_in(a) != alone_in(b) { return alone_in(a) < alone_in(b) }
-  if staying_in(a) != staying_in(b) { return staying_in(a) > staying_in(b) }
+  if staying_in(a, own) != staying_in(b, own) { return staying_in(a, own) > staying_in(b, own) }
   need.accessible == 0 and tight_in(a, area_per_person) < tight_in(b, area_per_person)
 }
 
@@ -241,11 +252,14 @@ spec fn alone_in(shares: [Share]) -> Int {
   shares.count(share => share.accessible == 1 and share.standard == 0)
 }
 
-spec fn staying_in(shares: [Share]) -> Int {
-  shares.sum(
-    share => min(share.accessible, share.room.own.accessible)
-      + min(share.standard, share.room.own.standard)
-  )
+spec fn staying_in(shares: [Share], own: [Bed]) -> Int {
+  shares.sum(share => {
+    min(share.accessible, own.count(bed => bed.room_id == share.room.id and bed.is_accessible))
+      + min(
+        share.standard,
+        own.count(bed => bed.room_id == share.room.id and not bed.is_accessible),
+      )
+  })
 }
 
 spec fn tight_in(shares: [Share], area_per_person: Area) -> Int {
@@ -289,19 +303,20 @@ pub proof fn refuses_only_what_cannot_fit(vacancy: Vacancy, need: Need, shares: 
 }
 
 // There's no better way to share a household of up to 20 among the rooms than the one it gets.
-pub proof fn no_way_is_better(vacancy: Vacancy, need: Need, other: [Share]) {
+pub proof fn no_way_is_better(vacancy: Vacancy, need: Need, own: [Bed], other: [Share]) {
   require need.accessible + need.standard <= 20
   require other.map(share => share.room) == vacancy.rooms
   require gives_everyone_a_bed(other, need, vacancy.limits.area_per_person)
-  claim if vacancy.place(need) returns :placed(shares) {
-    not is_better(other, shares, need, vacancy.limits.area_per_person)
+  claim if vacancy.place(need, own) returns :placed(shares) {
+    not is_better(other, shares, need, own, vacancy.limits.area_per_person)
   }
 
   area = vacancy.limits.area_per_person
-  cost_counts_drawbacks(other, need, area)
-  if vacancy.place(need) returns :placed(shares) {
-    cost_counts_drawbacks(shares, need, area)
-    prove total_cost(shares, need, area) <= total_cost(other, need, area)
+  cost_counts_drawbacks(other, need, own, area)
+  if vacancy.place(need, own) returns :placed(shares) {
+    cost_counts_drawbacks(shares, need, own, area)
+    prove is_a_way(other, vacancy.rooms, need, area)
+    prove total_cost(shares, need, own, area) <= total_cost(other, need, own, area)
   }
 }
 

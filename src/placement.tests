@@ -52,8 +52,8 @@ test "when the floor and the toilets are both short, the reason is the floor" {
 }
 
 // Returns the room, and the people of each kind, for each room that's used.
-fn rooms_used(rooms: List<RoomVacancy>, need: Need) -> List<(Int, Int, Int)> {
-  :placed(shares) = Vacancy { limits: roomy, rooms }.place(need) else panic("it was refused")
+fn rooms_used(rooms: List<RoomVacancy>, need: Need, own: [Bed] = []) -> List<(Int, Int, Int)> {
+  :placed(shares) = Vacancy { limits: roomy, rooms }.place(need, own) else panic("it was refused")
   shares
     .filter(share => not share.is_empty())
     .map(s => (s.room.id, Int(s.accessible), Int(s.standard)))
@@ -177,48 +177,57 @@ test "a household gets the fewest rooms, then the fewest alone, and then the few
   }
 }
 
-// `own` has the beds of each kind that the household could keep in each room.
+// Only a bed's room and kind matter here.
+fn beds_in(room_id: Int, accessible: Size, standard: Size) -> List<Bed> {
+  List.filled_by(accessible + standard, id => Bed { id, room_id, is_accessible: id < accessible })
+}
+
+// `keepable` has the beds of each kind that the household could keep in each room.
 test "a household that's placed again keeps the most beds, after rooms and those alone" (
   drawn: [DrawnRoom; 4],
-  own: [(Beds, Beds); 4],
+  keepable: [(Beds, Beds); 4],
   people: People,
 ) {
-  var rooms = rooms_with(drawn)
-  for id, (accessible, standard) in own {
-    rooms[id].own =
-      needing(min(accessible, drawn[id].accessible), min(standard, drawn[id].standard))
+  var own = List<Bed>()
+  for id, (accessible, standard) in keepable {
+    own.append(
+      beds_in(id, min(accessible, drawn[id].accessible), min(standard, drawn[id].standard))
+    )
   }
 
   for accessible in 0..=people {
     all = ways(drawn, accessible, people - accessible)
-    fewest = all.map(way => drawbacks_of_change(way, drawn, rooms)).min() else continue
-    given = rooms_used(copy rooms, needing(accessible, people - accessible))
+    fewest = all.map(way => drawbacks_of_change(way, drawn, own)).min() else continue
+    given = rooms_used(rooms_with(drawn), needing(accessible, people - accessible), own)
     expect all.has(given.sorted())
-    expect drawbacks_of_change(given, drawn, rooms) == fewest
+    expect drawbacks_of_change(given, drawn, own) == fewest
   }
 }
 
 fn drawbacks_of_change(
   way: [(Int, Int, Int)],
   drawn: [DrawnRoom],
-  rooms: [RoomVacancy],
+  own: [Bed],
 ) -> (Int, Int, Int, Int) {
   (used, alone, tight) = drawbacks(way, drawn)
-  displaced = rooms.sum(room => {
-    (_, a, s) = way.first_where(((id, _, _)) => id == room.id) else (room.id, 0, 0)
-    max(room.own.accessible - a, 0) + max(room.own.standard - s, 0)
-  })
+  var displaced = 0
+  for id in 0..drawn.size {
+    (_, a, s) = way.first_where(share => share.0 == id) else (id, 0, 0)
+    here = own.filter(bed => bed.room_id == id)
+    accessible = here.count(bed => bed.is_accessible)
+    displaced += max(accessible - a, 0) + max(here.size - accessible - s, 0)
+  }
 
   (used, alone, displaced, tight)
 }
 
 test "all 20 change bed to save a room, and two so that one isn't alone" {
-  halves = [1, 2].map(id => RoomVacancy { ..room(id, 100, 0, 10), own: needing(0, 10) })
-  expect rooms_used(halves + [room(3, 70, 1, 20)], needing(0, 20)) == [(3, 0, 20)]
+  halves = [room(1, 100, 0, 10), room(2, 100, 0, 10), room(3, 70, 1, 20)]
+  expect rooms_used(halves, needing(0, 20), beds_in(1, 0, 10) + beds_in(2, 0, 10)) == [(3, 0, 20)]
 
-  hall = RoomVacancy { ..room(1, 100, 0, 19), own: needing(0, 19) }
-  ward = RoomVacancy { ..room(2, 100, 1, 0), own: needing(1, 0) }
-  expect rooms_used([hall, ward, room(3, 100, 1, 1)], needing(1, 19)) == [(1, 0, 18), (3, 1, 1)]
+  wards = [room(1, 100, 0, 19), room(2, 100, 1, 0), room(3, 100, 1, 1)]
+  expect rooms_used(wards, needing(1, 19), beds_in(1, 0, 19) + beds_in(2, 1, 0))
+    == [(1, 0, 18), (3, 1, 1)]
 }
 
 test "a household that fits in one room gets the smallest, and avoids a tight one if it should" (

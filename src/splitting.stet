@@ -18,48 +18,51 @@ type Costs = [[u16; max_searched + 1]; max_searched + 1]
 
 // What one room offers a particular household: its space, the beds that members could keep there,
 // what using it costs, and what each of those beds takes from that.
-data Offer { space: Space, own: Need, base: Base, per_bed: PerBed }
+data Offer { space: Space, own_accessible: Size, own_standard: Size, base: Base, per_bed: PerBed }
 type Base = Int where room_cost <= it <= room_cost + 1
 type PerBed = Int where it == 1 or it == major
 
 // No household has both drawbacks, since only one that needs no accessible bed may block one.
 // Keeping a bed matters less than leaving someone alone, and more than blocking.
-fn RoomVacancy.offer(self, need: Need, area: Area) -> Offer {
+fn RoomVacancy.offer(self, need: Need, own: [Bed], area: Area) -> Offer {
   Offer {
     space: @space(area),
-    own: @own,
+    own_accessible: own.count(bed => bed.room_id == @id and bed.is_accessible),
+    own_standard: own.count(bed => bed.room_id == @id and not bed.is_accessible),
     base: if @may_block_access(need, area) { room_cost + 1 } else { room_cost },
     per_bed: if need.accessible == 0 { major } else { 1 },
   }
 }
 
+fn Offer.has_own_beds(self) -> Bool { @own_accessible + @own_standard > 0 }
+
 fn Offer.cost(self, here: Need) -> Int {
   if here.people() == 0 { return 0 }
   is_alone = here.accessible == 1 and here.standard == 0
   cost = if is_alone { room_cost + major } else { @base }
-  if @own.people() == 0 { return cost }
-  cost - @per_bed * (min(here.accessible, @own.accessible) + min(here.standard, @own.standard))
+  if not @has_own_beds() { return cost }
+  cost - @per_bed * (min(here.accessible, @own_accessible) + min(here.standard, @own_standard))
 }
 
 // Of the ways that cost least, this returns the one that puts the most in the earliest rooms.
-fn search(rooms: [RoomVacancy], need: Need, area: Area) -> List<Share> {
+fn search(rooms: [RoomVacancy], need: Need, own: [Bed], area: Area) -> List<Share> {
   proved require need.people() <= max_searched and have_space(rooms, need, area)
   claim gives_everyone_a_bed(result, need, area)
   claim result.map(share => share.room) == rooms
   claim every other: List<Share> {
     if is_a_way(other, rooms, need, area) {
-      total_cost(result, need, area) <= total_cost(other, need, area)
+      total_cost(result, need, own, area) <= total_cost(other, need, own, area)
     }
   }
 
-  costs = least_costs(rooms, need, area)
+  costs = least_costs(rooms, need, own, area)
   spec least = costs[0][need.accessible][need.standard]
-  proof what_fits_is_possible(costs, rooms, need, area, 0, need)
+  proof what_fits_is_possible(costs, rooms, need, own, area, 0, need)
   prove every other: List<Share> {
-    if is_a_way(other, rooms, need, area) { least <= total_cost(other, need, area) }
+    if is_a_way(other, rooms, need, area) { least <= total_cost(other, need, own, area) }
   } by {
     if is_a_way(other, rooms, need, area) {
-      nothing_costs_less(costs, rooms, need, area, 0, need, other)
+      nothing_costs_less(costs, rooms, need, own, area, 0, need, other)
     }
   }
 
@@ -68,14 +71,14 @@ fn search(rooms: [RoomVacancy], need: Need, area: Area) -> List<Share> {
     invariant shares.sum(share => share.accessible) + waiting.accessible == need.accessible
     invariant shares.sum(share => share.standard) + waiting.standard == need.standard
     invariant shares.map(share => share.room) == rooms[..at]
-    invariant total_cost(shares, need, area) >= 0
-    invariant total_cost(shares, need, area) + costs[at][waiting.accessible][waiting.standard]
+    invariant total_cost(shares, need, own, area) >= 0
+    invariant total_cost(shares, need, own, area) + costs[at][waiting.accessible][waiting.standard]
       <= least
 
-    (here, cost) = room.offer(need, area).cheapest(waiting, costs[at + 1])
+    (here, cost) = room.offer(need, own, area).cheapest(waiting, costs[at + 1])
     prove is_least(
       costs[at][waiting.accessible][waiting.standard],
-      room.offer(need, area),
+      room.offer(need, own, area),
       waiting,
       costs[at + 1],
     )
@@ -91,9 +94,9 @@ fn search(rooms: [RoomVacancy], need: Need, area: Area) -> List<Share> {
 }
 
 // Each entry is for the rooms from that index on. The last is for no rooms, which take nobody.
-fn least_costs(rooms: [RoomVacancy], need: Need, area: Area) -> List<Costs> {
+fn least_costs(rooms: [RoomVacancy], need: Need, own: [Bed], area: Area) -> List<Costs> {
   proved require need.people() <= max_searched
-  claim are_least_costs(result, rooms, need, area)
+  claim are_least_costs(result, rooms, need, own, area)
 
   var no_rooms: Costs = [[impossible; max_searched + 1]; max_searched + 1]
   no_rooms[0][0] = 0
@@ -104,10 +107,10 @@ fn least_costs(rooms: [RoomVacancy], need: Need, area: Area) -> List<Costs> {
 
     // Each entry that's done is the best use of its room, given the next entry.
     invariant every i in at..rooms.size {
-      adds_room(costs[i], rooms[i].offer(need, area), need, costs[i + 1])
+      adds_room(costs[i], rooms[i].offer(need, own, area), need, costs[i + 1])
     }
 
-    costs[at] = room.offer(need, area).added_to(costs[at + 1], need)
+    costs[at] = room.offer(need, own, area).added_to(costs[at + 1], need)
   }
 
   costs
@@ -129,7 +132,7 @@ fn Offer.added_to(self, later: Costs, need: Need) -> Costs {
       // Only keeping a bed beats one room with no drawback, so there may be no need to look.
       known = later[accessible][standard]
       part = Need { accessible, standard }
-      cost = if known <= room_cost and @own.people() == 0 {
+      cost = if known <= room_cost and not @has_own_beds() {
         Int(known)
       } else {
         @cheapest(part, later).1
