@@ -9,8 +9,8 @@ import ./allotment { Place }
 import ./endings
 import ./free_beds { Bed, Wanted }
 import ./households
-import ./moves
 import ./placement { Need, Vacancy }
+import ./places { Destination }
 import ./reservations { Reservation }
 import ./shelters { Shelter }
 import ./suitability { Preference }
@@ -37,7 +37,7 @@ fn empty_shelter(coordinator: Coordinator, edit tx: Tx, id: Int) -> Emptied {
 
   now = endings.expire_lapsed(edit tx, :in_shelter(id))
   var candidates = vacancies.of_every_shelter(edit tx, now)
-    .map(((shelter, vacancy)) => Candidate { shelter, vacancy })
+    .map(((shelter, vacancy)) => Candidate { to: Destination { shelter, vacancy } })
   var emptied = Emptied {}, entered = Set<Int>(), spares = Spares {}
   for reservation in in_turn(edit tx, id) {
     household = households.find(edit tx, reservation.household_id)
@@ -47,16 +47,16 @@ fn empty_shelter(coordinator: Coordinator, edit tx: Tx, id: Int) -> Emptied {
     }
 
     edit chosen = candidates[best]
-    shelter_id = chosen.shelter.id.value
+    shelter_id = chosen.to.shelter.id.value
     if entered.add(shelter_id) {
       endings.expire_lapsed_by(edit tx, :in_shelter(shelter_id), now)
     }
 
-    places = allotment
-      .allot(household, chosen.vacancy, [], wanted => spares.give(edit tx, wanted))
-      .or_refuse()
-    moves.move(coordinator, edit tx, reservation, shelter_id, places)
-    chosen.count_as_taken(places)
+    given = places.move(coordinator, edit tx, reservation, household, chosen.to, (same, wanted) => {
+      spares.give(edit same, wanted)
+    })
+
+    chosen.count_as_taken(given)
     emptied.moved.push(Moved { reservation_id: reservation.id, shelter_id })
   }
 
@@ -79,7 +79,7 @@ fn in_turn(edit tx: Tx, shelter_id: Int) -> List<Reservation> {
 
 // A move only changes one shelter, so each remembers how it ranks for a need until one does. That's
 // none if it would refuse.
-type Candidate { shelter: Shelter, vacancy: Vacancy, known: Map<Need, Preference?> = Map() }
+type Candidate { to: Destination, known: Map<Need, Preference?> = Map() }
 
 // Finds the shelter that a ranking would put first.
 fn first_choice(edit candidates: List<Candidate>, need: Need) -> Int? {
@@ -93,7 +93,7 @@ fn first_choice(edit candidates: List<Candidate>, need: Need) -> Int? {
 
 fn Candidate.preference(edit self, need: Need) -> Preference? {
   if @known.get(need) is some(preference) { return preference }
-  preference = match suitability.judge(@shelter, @vacancy, need) {
+  preference = match suitability.judge(@to.shelter, @to.vacancy, need) {
     :suitable(offer) => some(offer.preference())
     :unsuitable(_) => none
   }
@@ -103,10 +103,10 @@ fn Candidate.preference(edit self, need: Need) -> Preference? {
 }
 
 // This saves counting all of the shelter's beds again after each move.
-fn Candidate.count_as_taken(edit self, places: [Place]) {
+fn Candidate.count_as_taken(edit self, given: [Place]) {
   @known.clear()
-  for place in places {
-    edit room = @vacancy.rooms.first_where(room => room.id == place.bed.room_id)
+  for place in given {
+    edit room = @to.vacancy.rooms.first_where(room => room.id == place.bed.room_id)
       else panic("a household's beds are in its shelter")
     room.occupants += 1
     if place.bed.is_accessible { room.free_accessible -= 1 } else { room.free_standard -= 1 }
@@ -126,7 +126,7 @@ fn Spares.give(edit self, edit tx: Tx, wanted: Wanted) -> List<Bed> {
   edit spare = @rooms.get_or_insert((wanted.room_id, wanted.is_accessible), Spare {})
   if spare.beds.size < wanted.count {
     with_extra = Wanted { ..wanted, count: wanted.count + spare.given }
-    spare.beds = Deque.of(free_beds.find(edit tx, with_extra))
+    spare.beds = Deque.of(free_beds.lowest(edit tx, with_extra))
   }
 
   var beds = List<Bed>()

@@ -16,9 +16,11 @@ pub fn Wanted.is_met_by(self, beds: [Bed]) -> Bool {
     }
 }
 
-// Returns first any that are in `own`, and then the lowest-numbered. A lapsed hold's beds are only
-// among them once its expiry is recorded.
-pub fn find(edit tx: Tx, wanted: Wanted, own: [Bed] = []) -> List<Bed> {
+// Returns the lowest-numbered. A lapsed hold's are only among them once its expiry is recorded.
+pub fn lowest(edit tx: Tx, wanted: Wanted) -> List<Bed> { own_or_lowest(edit tx, wanted, []) }
+
+// Returns first any that are in `own`, and then the lowest-numbered.
+pub fn own_or_lowest(edit tx: Tx, wanted: Wanted, own: [Bed]) -> List<Bed> {
   Wanted { room_id, is_accessible, count } = wanted
   var kept = own.filter(bed => bed.room_id == room_id and bed.is_accessible == is_accessible)
   kept.truncate(count)

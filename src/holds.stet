@@ -1,18 +1,15 @@
 // Coordinators hold places for households, and release them. Writes that change places take turns
 // (access.take_turn), so what one read to be free still is when it commits.
 import json { Json }
-import sql { Row }
 import server/db { Tx }
 import server/http { Created }
 import server/row
-import server/row_ids { Id }
 import ./access { Bearer, Coordinator, Members }
 import ./allotment { Place }
 import ./endings
 import ./exercises
-import ./free_beds
 import ./households { Household }
-import ./placement { Vacancy }
+import ./places
 import ./reservations { Reservation, WithPlaces }
 import ./shelters
 import ./vacancies
@@ -27,8 +24,6 @@ pub fn add_routes(edit router: http.Router<Bearer>) {
   turns.change(edit router, "POST /reservations/:id/release", release, key: :ignored)
 }
 
-// ## Holding
-
 data NewHold is Json { household_id: Int, shelter_id: Int }
 
 // Returns the new reservation's id.
@@ -40,7 +35,7 @@ fn hold(coordinator: Coordinator, edit tx: Tx, new: NewHold) -> (Int, Now) {
   reservations.refuse_if_placed(edit tx, new.household_id, now)
 
   vacancy = vacancies.ready_to_fill(edit tx, shelter, now)
-  places = allot_or_refuse(edit tx, household, vacancy)
+  chosen = places.choose(edit tx, household, vacancy)
 
   reservation = row.required(tx.execute_one<Reservation>("""
     insert into {access.reservations_for(coordinator)}
@@ -49,58 +44,13 @@ fn hold(coordinator: Coordinator, edit tx: Tx, new: NewHold) -> (Int, Now) {
       now() + {Duration.from_seconds(exercise.hold_seconds)})
     returning *
     """))
-  save_places(coordinator, edit tx, reservation, places)
+  places.save(coordinator, edit tx, reservation, chosen)
   (reservation.id, now)
 }
 
 fn show_hold(edit tx: Tx, id: Int, now: Now) -> Created<WithPlaces> {
   Created(reservations.with_places(edit tx, id, now))
 }
-
-pub fn allot_or_refuse(
-  edit tx: Tx,
-  household: Household,
-  vacancy: Vacancy,
-  own: [Place] = [],
-) -> List<Place> {
-  own_beds = own.map(place => place.bed)
-  allotment
-    .allot(household, vacancy, own, wanted => free_beds.find(edit tx, wanted, own_beds))
-    .or_refuse()
-}
-
-pub fn save_places(
-  coordinator: Coordinator,
-  edit tx: Tx,
-  reservation: Reservation,
-  places: [Place],
-) {
-  _ = tx.insert_all(access.places_for(coordinator), places.map(place => row_of(place, reservation)))
-}
-
-data PlaceRow is Row {
-  bed_id: Int,
-  member_id: Id<Members>,
-  reservation_id: Int,
-  household_id: Int,
-  shelter_id: Int,
-  room_id: Int,
-  is_accessible: Bool,
-}
-
-fn row_of(place: Place, reservation: Reservation) -> PlaceRow {
-  PlaceRow {
-    bed_id: place.bed.id,
-    member_id: place.member.id,
-    reservation_id: reservation.id,
-    household_id: reservation.household_id,
-    shelter_id: reservation.shelter_id,
-    room_id: place.bed.room_id,
-    is_accessible: place.bed.is_accessible,
-  }
-}
-
-// ## Releasing
 
 // For a household that isn't coming, or has left. A reservation that has ended stays as it is.
 fn release(_: Coordinator, edit tx: Tx, id: Int) -> WithPlaces {

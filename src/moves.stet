@@ -12,9 +12,9 @@ import ./deadlines { Now }
 import ./endings
 import ./fields { Name }
 import ./free_beds { Bed }
-import ./holds
 import ./households { Household, Member, NewMember, max_members }
 import ./placement { RoomVacancy, Vacancy }
+import ./places { Destination }
 import ./reservations { Reservation, WithPlaces }
 import ./shelters
 import ./vacancies
@@ -64,9 +64,9 @@ fn change_reservation(
   household.members = households.members_of(edit tx, reservation.household_id)
 
   if change.shelter_id is some(shelter_id) and shelter_id != reservation.shelter_id {
-    vacancy = vacancies.ready_to_fill(edit tx, shelters.find(edit tx, shelter_id), now)
-    places = holds.allot_or_refuse(edit tx, household, vacancy)
-    move(coordinator, edit tx, reservation, shelter_id, places)
+    shelter = shelters.find(edit tx, shelter_id)
+    to = Destination { vacancy: vacancies.ready_to_fill(edit tx, shelter, now), shelter }
+    _ = places.move(coordinator, edit tx, reservation, household, to, free_beds.lowest)
   } else {
     find_beds(coordinator, edit tx, reservation, household, taken, now)
   }
@@ -116,21 +116,6 @@ fn change_members(coordinator: Coordinator, edit tx: Tx, household_id: Int, chan
 
 // ## Beds
 
-// Moves a whole household to these places in another shelter.
-pub fn move(
-  coordinator: Coordinator,
-  edit tx: Tx,
-  reservation: Reservation,
-  shelter_id: Int,
-  places: [Place],
-) {
-  give_up_places(coordinator, edit tx, reservation)
-  tx.must_change("""
-    update {access.reservations_for(coordinator)} set shelter_id = {shelter_id} where id = {reservation.id}
-    """)
-  holds.save_places(coordinator, edit tx, Reservation { ..reservation, shelter_id }, places)
-}
-
 // If anyone has no bed, this places the household again in the shelter that it's in.
 fn find_beds(
   coordinator: Coordinator,
@@ -148,15 +133,15 @@ fn find_beds(
     waiting = household.members.filter(member => own_place(member, taken) is none)
     vacancy = vacancy_at_home(edit tx, reservation, now)
     if fit_in(edit tx, Household { ..household, members: waiting }, vacancy, own, taken)
-        is :placed(places) {
-      return holds.save_places(coordinator, edit tx, reservation, places)
+        is :placed(chosen) {
+      return places.save(coordinator, edit tx, reservation, chosen)
     }
   }
 
-  give_up_places(coordinator, edit tx, reservation)
+  places.give_up(coordinator, edit tx, reservation)
   vacancy = vacancy_at_home(edit tx, reservation, now)
-  places = holds.allot_or_refuse(edit tx, household, vacancy, own)
-  holds.save_places(coordinator, edit tx, reservation, places)
+  chosen = places.choose(edit tx, household, vacancy, own)
+  places.save(coordinator, edit tx, reservation, chosen)
 }
 
 // A household that's too large to search keeps its beds, if those waiting fit around them. They try
@@ -181,12 +166,12 @@ fn fit_in(
       waiting,
       Vacancy { ..vacancy, rooms: nearby },
       [],
-      wanted => free_beds.find(edit tx, wanted),
+      wanted => free_beds.lowest(edit tx, wanted),
     )
     if allotted is :placed(_) { return allotted }
   }
 
-  allotment.allot(waiting, vacancy, [], wanted => free_beds.find(edit tx, wanted))
+  allotment.allot(waiting, vacancy, [], wanted => free_beds.lowest(edit tx, wanted))
 }
 
 // A shelter is never closed to those who are already there.
@@ -208,8 +193,4 @@ fn taken_by(edit tx: Tx, reservation: Reservation) -> List<Taken> {
 fn own_place(member: Member, taken: [Taken]) -> Place? {
   bed = try taken.first_where(each => each.member_id == member.id)?.bed
   if bed.is_accessible == member.needs_accessible_bed { Place { member, bed } } else { none }
-}
-
-fn give_up_places(coordinator: Coordinator, edit tx: Tx, reservation: Reservation) {
-  tx.execute("delete from {access.places_for(coordinator)} where reservation_id = {reservation.id}")
 }
