@@ -160,7 +160,7 @@ the database ensures. These are only tested:
 - That each route passes on what it read, and that a hold or a change saves the beds that were chosen.
 - Changing a household: who needs a new bed, that its own places count as free, and that those who
   can keep their own beds do. If only its newcomers are given beds, the proofs cover only them
-  (src/moves.stet).
+  (src/changes.stet).
 - That a closed shelter counts as open to a household that's already in it. The database checks that
   no other household gets in.
 - Emptying: its order, where each household goes, its running count and list of what's free, and

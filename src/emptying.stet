@@ -9,13 +9,13 @@ import ./allotment { Place }
 import ./endings
 import ./free_beds { Bed, Wanted }
 import ./households
-import ./placement { Need, Vacancy }
+import ./placement { Need }
 import ./places { Destination }
 import ./reservations { Reservation }
-import ./shelters { Shelter }
+import ./shelters
 import ./suitability { Preference }
-import ./vacancies
 import ./turns
+import ./vacancies
 
 pub fn add_routes(edit router: http.Router<Bearer>) {
   // Like the end of an exercise, this takes as long as there are places. Unlike a ranking, it can't
@@ -39,7 +39,7 @@ fn empty_shelter(coordinator: Coordinator, edit tx: Tx, id: Int) -> Emptied {
   var candidates = vacancies.of_every_shelter(edit tx, now)
     .map(((shelter, vacancy)) => Candidate { to: Destination { shelter, vacancy } })
   var emptied = Emptied {}, entered = Set<Int>(), spares = Spares {}
-  for reservation in in_turn(edit tx, id) {
+  for reservation in in_moving_order(edit tx, id) {
     household = households.find(edit tx, reservation.household_id)
     best = first_choice(edit candidates, household.need()) else {
       emptied.stayed.push(reservation.id)
@@ -64,7 +64,7 @@ fn empty_shelter(coordinator: Coordinator, edit tx: Tx, id: Int) -> Emptied {
 }
 
 // First the households where someone needs an accessible bed, then the larger, and then by id.
-fn in_turn(edit tx: Tx, shelter_id: Int) -> List<Reservation> {
+fn in_moving_order(edit tx: Tx, shelter_id: Int) -> List<Reservation> {
   tx.all<Reservation>("""
     select reservation.* from {access.reservations()},
       lateral (

@@ -4,17 +4,17 @@ import json { Json }
 import server/db { Tx }
 import server/http { Created }
 import server/row
-import ./access { Bearer, Coordinator, Members }
-import ./allotment { Place }
+import ./access { Bearer, Coordinator }
+import ./allotment
+import ./deadlines { Now }
 import ./endings
 import ./exercises
-import ./households { Household }
+import ./households
 import ./places
 import ./reservations { Reservation, WithPlaces }
 import ./shelters
-import ./vacancies
 import ./turns
-import ./deadlines { Now }
+import ./vacancies
 
 pub fn add_routes(edit router: http.Router<Bearer>) {
   // A repeat shows the reservation as it is by then, so it never calls an expired hold live.

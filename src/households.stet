@@ -47,6 +47,7 @@ pub fn find(edit tx: Tx, id: Int) -> Household {
   Household { id: found.id, exercise_id: found.exercise_id, reference: found.reference, members }
 }
 
+// `places.of` relies on this order.
 pub fn members_of(edit tx: Tx, id: Int) -> List<Member> {
   tx.all<Member>("select * from {access.members()} where household_id = {id} order by id")
 }
@@ -97,7 +98,7 @@ fn add_household(
 
 data Correction is Json { members: NewMembers }
 
-// A live reservation has a bed for each of the old members, so only moves.stet can change them.
+// A live reservation has a bed for each of the old members, so only changes.stet can change them.
 fn replace_members(coordinator: Coordinator, edit tx: Tx, id: Int, new: Correction) -> Household {
   household = find(edit tx, id)
   _ = exercises.find_running(edit tx, household.exercise_id)

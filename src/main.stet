@@ -6,25 +6,25 @@ import keys
 import settings
 import system
 import server/config
-import server/db { Db, Tx }
+import server/db { Db }
 import server/http
 import server/kept_replies
 import ./access { Bearer }
 import ./accounts
+import ./changes
 import ./confirmations
 import ./database
+import ./deadlines
 import ./emptying
 import ./exercises
 import ./holds
 import ./households
-import ./moves
 import ./reservations
 import ./rooms
 import ./shelters
 import ./suitability
-import ./vacancies
 import ./turns
-import ./deadlines
+import ./vacancies
 
 // Nothing is written before its transaction has the turn, unless it's a confirmation's.
 claim before Db.write inside db.change {
@@ -42,7 +42,7 @@ fn add_routes(edit router: http.Router<Bearer>) {
   households.add_routes(edit router)
   holds.add_routes(edit router)
   confirmations.add_routes(edit router)
-  moves.add_routes(edit router)
+  changes.add_routes(edit router)
   emptying.add_routes(edit router)
   reservations.add_routes(edit router)
   suitability.add_routes(edit router)

@@ -13,6 +13,18 @@ import ./placement { Vacancy }
 import ./reservations { Reservation }
 import ./shelters { Shelter }
 
+// The database ensures that a live reservation has one place for each of its household's members.
+pub fn of(edit tx: Tx, reservation: Reservation, household: Household) -> List<Place> {
+  beds = tx.all<Bed>("""
+    select bed_id as id, room_id, is_accessible from {access.places()}
+    where reservation_id = {reservation.id} order by member_id
+    """)
+  List.filled_by(household.members.size, at => Place {
+    member: household.members[at],
+    bed: beds[at],
+  })
+}
+
 // Saves nothing, and fails with the reason if the household doesn't fit. `own` is the places that
 // its members have just given up, and would like back.
 pub fn choose(

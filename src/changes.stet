@@ -2,23 +2,22 @@
 // one transaction, so the places that it frees are back as they were if it's then refused.
 import error
 import json { Json }
-import sql { Row }
 import server/db { Tx }
 import server/http { Attempt }
 import server/row_ids { Id }
 import ./access { Bearer, Coordinator, Members }
-import ./allotment { Allotment, Place }
+import ./allotment { Place }
 import ./deadlines { Now }
 import ./endings
 import ./fields { Name }
-import ./free_beds { Bed }
+import ./free_beds
 import ./households { Household, Member, NewMember, max_members }
 import ./placement { RoomVacancy, Vacancy }
 import ./places { Destination }
 import ./reservations { Reservation, WithPlaces }
 import ./shelters
-import ./vacancies
 import ./turns
+import ./vacancies
 
 pub fn add_routes(edit router: http.Router<Bearer>) {
   // A repeat shows the reservation as it is by then, as a hold's does.
@@ -59,7 +58,7 @@ fn change_reservation(
 
   var household = households.find(edit tx, reservation.household_id)
   change.check(household)
-  taken = taken_by(edit tx, reservation)
+  old_places = places.of(edit tx, reservation, household)
   change_members(coordinator, edit tx, reservation.household_id, change)
   household.members = households.members_of(edit tx, reservation.household_id)
 
@@ -68,7 +67,7 @@ fn change_reservation(
     to = Destination { vacancy: vacancies.ready_to_fill(edit tx, shelter, now), shelter }
     _ = places.move(coordinator, edit tx, reservation, household, to, free_beds.lowest)
   } else {
-    find_beds(coordinator, edit tx, reservation, household, taken, now)
+    give_missing_beds(coordinator, edit tx, Staying { reservation, household, old_places }, now)
   }
 
   (:changed(id), now)
@@ -114,83 +113,75 @@ fn change_members(coordinator: Coordinator, edit tx: Tx, household_id: Int, chan
   households.add_members(coordinator, edit tx, household_id, change.add)
 }
 
-// ## Beds
+// ## Beds in the same shelter
 
-// If anyone has no bed, this places the household again in the shelter that it's in.
-fn find_beds(
-  coordinator: Coordinator,
-  edit tx: Tx,
-  reservation: Reservation,
-  household: Household,
-  taken: [Taken],
-  now: Now,
-) {
-  own = household.members.filter_map(member => own_place(member, taken))
-  if own.size == household.members.size { return }
+// A household whose members have just changed, with the places that it had before that.
+type Staying { reservation: Reservation, household: Household, old_places: List<Place> }
 
-  endings.expire_lapsed_by(edit tx, :in_shelter(reservation.shelter_id), now)
-  if household.members.size > placement.max_searched {
-    waiting = household.members.filter(member => own_place(member, taken) is none)
-    vacancy = vacancy_at_home(edit tx, reservation, now)
-    if fit_in(edit tx, Household { ..household, members: waiting }, vacancy, own, taken)
-        is :placed(chosen) {
-      return places.save(coordinator, edit tx, reservation, chosen)
-    }
-  }
-
-  places.give_up(coordinator, edit tx, reservation)
-  vacancy = vacancy_at_home(edit tx, reservation, now)
-  chosen = places.choose(edit tx, household, vacancy, own)
-  places.save(coordinator, edit tx, reservation, chosen)
+fn can_keep(member: Member, place: Place) -> Bool {
+  place.member.id == member.id and place.bed.is_accessible == member.needs_accessible_bed
 }
 
-// A household that's too large to search keeps its beds, if those waiting fit around them. They try
-// the rooms where someone keeps a bed, then those that it had before, and then the whole shelter.
-fn fit_in(
-  edit tx: Tx,
-  waiting: Household,
-  vacancy: Vacancy,
-  own: [Place],
-  taken: [Taken],
-) -> Allotment {
-  for room_ids in [own.map(place => place.bed.room_id), taken.map(each => each.bed.room_id)] {
-    nearby = vacancy.rooms.map(room => {
-      if room_ids.has(room.id) {
-        room
-      } else {
-        RoomVacancy { ..room, free_accessible: 0, free_standard: 0 }
-      }
-    })
+fn Staying.kept_places(self) -> List<Place> {
+  @old_places.filter(place => @household.members.any(member => can_keep(member, place)))
+}
 
-    allotted = allotment.allot(
-      waiting,
-      Vacancy { ..vacancy, rooms: nearby },
-      [],
-      wanted => free_beds.lowest(edit tx, wanted),
-    )
-    if allotted is :placed(_) { return allotted }
+// The part of the household that needs new beds.
+fn Staying.waiting(self) -> Household {
+  members =
+    @household.members.filter(member => not @old_places.any(place => can_keep(member, place)))
+  Household { ..@household, members }
+}
+
+fn give_missing_beds(coordinator: Coordinator, edit tx: Tx, staying: Staying, now: Now) {
+  if staying.waiting().members.is_empty() { return }
+
+  endings.expire_lapsed_by(edit tx, :in_shelter(staying.reservation.shelter_id), now)
+  chosen =
+    fit_around_the_rest(edit tx, staying, now) else place_again(coordinator, edit tx, staying, now)
+  places.save(coordinator, edit tx, staying.reservation, chosen)
+}
+
+// A household that's too large to search keeps its beds, if those waiting fit around them.
+fn fit_around_the_rest(edit tx: Tx, staying: Staying, now: Now) -> List<Place>? {
+  if staying.household.members.size <= placement.max_searched { return none }
+
+  nearest = try staying.nearest_space(vacancy_at_home(edit tx, staying.reservation, now))
+  places.choose(edit tx, staying.waiting(), nearest)
+}
+
+// Those waiting try the rooms where someone keeps a bed, then those that the household had before,
+// and then the whole shelter.
+fn Staying.nearest_space(self, take vacancy: Vacancy) -> Vacancy? {
+  need = @waiting().need()
+  for near in [@kept_places(), @old_places] {
+    nearby = only_rooms_of(near, vacancy)
+    if nearby.refusal(need) is none { return nearby }
   }
 
-  allotment.allot(waiting, vacancy, [], wanted => free_beds.lowest(edit tx, wanted))
+  if vacancy.refusal(need) is none { vacancy } else { none }
+}
+
+// The other rooms stay in it with no free beds, since their occupants still use the toilets.
+fn only_rooms_of(near: [Place], vacancy: Vacancy) -> Vacancy {
+  room_ids = near.map(place => place.bed.room_id)
+  rooms = vacancy.rooms.map(room => {
+    if room_ids.has(room.id) { return room }
+    RoomVacancy { ..room, free_accessible: 0, free_standard: 0 }
+  })
+
+  Vacancy { ..vacancy, rooms }
+}
+
+// Everyone gives up their bed, so that it counts as free.
+fn place_again(coordinator: Coordinator, edit tx: Tx, staying: Staying, now: Now) -> List<Place> {
+  places.give_up(coordinator, edit tx, staying.reservation)
+  vacancy = vacancy_at_home(edit tx, staying.reservation, now)
+  places.choose(edit tx, staying.household, vacancy, own: staying.kept_places())
 }
 
 // A shelter is never closed to those who are already there.
 fn vacancy_at_home(edit tx: Tx, reservation: Reservation, now: Now) -> Vacancy {
   shelter = shelters.find(edit tx, reservation.shelter_id)
   Vacancy { ..vacancies.of_shelter(edit tx, shelter, now), is_closed: false }
-}
-
-data Taken is Row { member_id: Id<Members>, bed: Bed }
-
-fn taken_by(edit tx: Tx, reservation: Reservation) -> List<Taken> {
-  tx.all<Taken>("""
-    select member_id, bed_id as id, room_id, is_accessible from {access.places()}
-    where reservation_id = {reservation.id}
-    """)
-}
-
-// The place that a member had before a change, unless they now need a new one.
-fn own_place(member: Member, taken: [Taken]) -> Place? {
-  bed = try taken.first_where(each => each.member_id == member.id)?.bed
-  if bed.is_accessible == member.needs_accessible_bed { Place { member, bed } } else { none }
 }
