@@ -60,6 +60,33 @@ fn place(household: Int, member: Int, room: Int, bed: Int, is_accessible: Bool =
   "insert into place values ({bed}, {member}, 2, {household}, 1, {room}, {is_accessible})"
 }
 
+// The library makes a function for each of its rules.
+test "the rules that are in force are those in schema/rules.stet" {
+  with_server(() => {
+    in_force = test_db.rows("""
+      select substr(proname, 9) from pg_proc where starts_with(proname, 'st_rule_')
+      union select tgname from pg_trigger where not tgisinternal and not starts_with(tgname, 'st_rule_')
+      order by 1
+      """)
+    expect in_force.filter_map(row => copy row[0]) == [
+      "deadline_only_extends_with_exercise",
+      "exercise_stays_ended",
+      "hold_only_ends_by_the_clock",
+      "hold_starts_now",
+      "move_changes_nothing_else",
+      "no_hold_in_a_closed_shelter",
+      "no_live_reservation_once_exercise_ends",
+      "no_move_to_a_closed_shelter",
+      "placed_whole_while_live",
+      "reservation_is_never_deleted",
+      "reservation_keeps_its_true_dates",
+      "status_only_moves_on",
+      "within_floor_space",
+      "within_toilets",
+    ]
+  })
+}
+
 test "the database keeps a shelter within its beds, floor and toilets" {
   with_rows(() => {
     expect_refused("one_to_a_bed", [hold(3), place(3, member: 5, room: 1, bed: 2)])
