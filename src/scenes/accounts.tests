@@ -1,6 +1,6 @@
 import tasks
 import server/scenarios { anonymous, wait }
-import ./desk { add_account, admin, with_desk, with_server, with_token }
+import ./desk { Desk, add_account, admin, with_desk, with_server, with_token }
 import ./writes
 
 with scenarios
@@ -45,9 +45,10 @@ test "a token stops working once it's replaced or revoked" {
 
 test "a manager who is revoked while sending a request can't end an exercise with it" {
   with_desk(desk => {
-    id = desk.hold(desk.add_household("Abbott", 0, 2), desk.add_hall("School", 0, 2)).int_at("id")
+    id = desk.hold_new("Abbott", 0, 2, desk.add_hall("School", 0, 2))
+    slow = Desk { ..copy desk, manager: desk.manager.with_slow_body(2s) }
     (ending, _) = tasks.all(
-      () => desk.manager.with_slow_body(2s).post("/exercises/{desk.exercise}/end", `{}`),
+      () => slow.end_exercise(body: `{}`),
       () => {
         wait(500ms)
         expect admin().delete("/accounts/1/token").status() == 204

@@ -34,10 +34,7 @@ fn set_up(desk: Desk) -> Model {
   }
 
   // The desk has the first already.
-  for exercise in model.exercises[1..] {
-    body = json.object().put("name", "Drill").put("hold_seconds", exercise.hold_minutes * 60)
-    expect desk.manager.post("/exercises", body.finish()).status() == 201
-  }
+  for exercise in model.exercises[1..] { _ = desk.in_new_exercise(exercise.hold_minutes * 60) }
 
   for id in 1..=model.shelters.size { _ = desk.add_shelter("Shelter {id}", toilets: 1) }
   for at, (accessible, standard) in bed_counts {
@@ -48,7 +45,7 @@ fn set_up(desk: Desk) -> Model {
   }
 
   for at, household in model.households {
-    at_exercise = Desk { ..copy desk, exercise: household.exercise }
+    at_exercise = desk.in_exercise(household.exercise)
     accessible = household.needs.count(need => need)
     _ = at_exercise.add_household("Household {at}", accessible, household.needs.size - accessible)
   }
@@ -153,10 +150,10 @@ fn act(desk: Desk, edit model: Model, action: Action) -> Text {
       model.correct(id, size.accessible, size.standard),
     )
     :set_length(id, length) => (
-      Desk { ..copy desk, exercise: id }.set_hold_seconds(length.minutes * 60),
+      desk.in_exercise(id).set_hold_seconds(length.minutes * 60),
       model.set_hold_minutes(id, length.minutes),
     )
-    :end_exercise(id) => (desk.manager.post("/exercises/{id}/end", ""), model.end_exercise(id))
+    :end_exercise(id) => (desk.in_exercise(id).end_exercise(), model.end_exercise(id))
     :set_toilets(id, toilets, people) => (
       set_limits(desk, id, "\"toilets\":{toilets},\"people_per_toilet\":{people}"),
       model.change_limits(changed => {

@@ -27,7 +27,7 @@ test "a household that's confirmed in time keeps its beds until it's released" {
 
 test "a late confirmation can't revive a hold, even if its beds are free and the clock goes back" {
   with_desk(desk => {
-    id = desk.hold(desk.add_household("Abbott", 0, 2), desk.add_hall("School", 0, 2)).int_at("id")
+    id = desk.hold_new("Abbott", 0, 2, desk.add_hall("School", 0, 2))
 
     move_clock(600s)
     expect outcome(desk.confirm(id)) == "hold_expired"

@@ -27,7 +27,7 @@ test "a manager can't take away what a hold depends on, until it has expired" {
   with_desk(desk => {
     school = desk.add_shelter("School", toilets: 1)
     _ = desk.add_room(school, "Office", 7, accessible: 0, standard: 3)
-    _ = desk.hold(desk.add_household("Abbott", 0, 2), school)
+    _ = desk.hold_new("Abbott", 0, 2, school)
     expect desk.manager.delete("/beds/3").status() == 204
 
     refused = make_cut(desk, cut)
@@ -47,7 +47,7 @@ test "a change keeps the fields that it leaves out, and can make space" {
     changed = desk.manager.patch("/shelters/{school}", `{"limits":{"toilets":1}}`)
     expect changed.json_at("limits") == `{"area_per_person":3.50,"toilets":1,"people_per_toilet":5}`
     expect desk.manager.patch("/rooms/{office}", `{"floor_area":7}`).text_at("name") == "Office"
-    expect outcome(desk.hold(desk.add_household("Abbott", 0, 2), school)) == "held"
+    expect outcome(desk.try_hold_new("Abbott", 0, 2, school)) == "held"
   })
 }
 

@@ -2,7 +2,7 @@
 // and clock.
 import json { Json }
 import sql { Sql }
-import server/db { Schema }
+import server/db
 import server/scenarios { Reply, TestClient, as_user }
 import server/test_db
 import ../database
@@ -44,6 +44,10 @@ pub fn open_desk() -> Desk {
 
 pub fn with_desk(scene: fn(Desk)) { with_server(() => scene(open_desk())) }
 
+pub fn Desk.with_new_coordinator(self) -> Desk {
+  Desk { ..copy self, coordinator: add_account("cy", "coordinator") }
+}
+
 // Its coordinator sends this idempotency key with every request.
 pub fn Desk.with_key(self, key: Str) -> Desk {
   Desk { ..copy self, coordinator: @coordinator.with_header("idempotency-key", key) }
@@ -54,8 +58,14 @@ pub fn add_exercise(manager: TestClient, name: Str, hold_seconds: Int = 600) -> 
   manager.post("/exercises", body).int_at("id")
 }
 
-pub fn Desk.in_new_exercise(self, hold_seconds: Int) -> Desk {
-  Desk { ..copy self, exercise: add_exercise(@manager, "Drill", hold_seconds) }
+pub fn Desk.in_exercise(self, exercise: Int) -> Desk { Desk { ..copy self, exercise } }
+
+pub fn Desk.in_new_exercise(self, hold_seconds: Int = 600) -> Desk {
+  @in_exercise(add_exercise(@manager, "Drill", hold_seconds))
+}
+
+pub fn Desk.end_exercise(self, body: Str = "") -> Reply {
+  @manager.post("/exercises/{@exercise}/end", body)
 }
 
 pub fn Desk.set_hold_seconds(self, seconds: Int) -> Reply {
@@ -136,9 +146,14 @@ pub fn Desk.hold(self, household: Int, shelter: Int) -> Reply {
   hold(@coordinator, household, shelter)
 }
 
-// Records a household and holds places for it, and returns the reservation's id.
+// Records a household, and asks to hold places for it.
+pub fn Desk.try_hold_new(self, name: Str, accessible: Size, standard: Size, shelter: Int) -> Reply {
+  @hold(@add_household(name, accessible, standard), shelter)
+}
+
+// The same, for a hold that has to succeed. It returns the reservation's id.
 pub fn Desk.hold_new(self, name: Str, accessible: Size, standard: Size, shelter: Int) -> Int {
-  @hold(@add_household(name, accessible, standard), shelter).int_at("id")
+  @try_hold_new(name, accessible, standard, shelter).int_at("id")
 }
 
 data Outcome is Json { status: Text? = none, code: Text? = none }
@@ -223,5 +238,5 @@ pub fn beds_in(reply: Reply) -> List<(Int, Int, Int)> {
 }
 
 pub fn Desk.status_of(self, reservation: Int) -> Text {
-  @observer.get("/reservations/{reservation}").text_at("status")
+  @reservation(reservation).text_at("status")
 }

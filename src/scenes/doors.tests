@@ -1,7 +1,7 @@
 // A household that arrives in time is confirmed, whatever slow write is going on elsewhere.
 import tasks
-import server/scenarios { Reply, wait }
-import ./desk { Desk, add_exercise, admin, moves_in, outcome, with_desk }
+import server/scenarios { wait }
+import ./desk { admin, moves_in, outcome, with_desk }
 import ./stalls { keep, let_commits_be_stopped, timed, wait_for_deadline }
 
 with scenarios
@@ -23,7 +23,7 @@ test "a confirmation that's a second early succeeds at once, behind any slow wri
 
     // The emptying moves its household to this same hall, which is the emptiest.
     (drill, hall) = (desk.in_new_exercise(4), desk.add_hall("Hall", 0, 50))
-    holds = List.filled_by(3, at => drill.hold(drill.add_household("H{at}", 0, 1), hall))
+    holds = List.filled_by(3, at => drill.try_hold_new("H{at}", 0, 1, hall))
 
     ((_, slow_reply), _, arrivals) = tasks.all(
       () => tasks.all(
@@ -32,7 +32,7 @@ test "a confirmation that's a second early succeeds at once, behind any slow wri
           wait(200ms)
           match slow {
             :emptying => desk.empty(shed)
-            :ending => desk.manager.post("/exercises/{busy.exercise}/end", "")
+            :ending => busy.end_exercise()
             :extending => busy.set_hold_seconds(3600)
           }
         },
@@ -70,7 +70,7 @@ test "a confirmation at the deadline and an emptying never both get the beds" {
       q = desk.hold_new("Q {lead}", 0, 2, from)
       _ = (desk.confirm(q), desk.set_closed(from, true))
       drill = desk.in_new_exercise(2)
-      p = drill.hold(drill.add_household("P", 0, 2), to)
+      p = drill.try_hold_new("P", 0, 2, to)
 
       (confirmed, emptied) = tasks.all(
         () => {

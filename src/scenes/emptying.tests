@@ -1,7 +1,7 @@
 import tasks
 import server/scenarios { move_clock, wait }
 import server/test_db
-import ./desk { Desk, add_exercise, beds_in, moves_in, outcome, with_desk }
+import ./desk { Desk, beds_in, moves_in, outcome, with_desk }
 import ./stalls { keep, timed }
 
 with scenarios
@@ -49,7 +49,7 @@ test "each household of every exercise is ranked as things then are, and a lapse
     late = desk.hold_new("Late", 0, 3, a)
     _ = desk.hold_new("Also late", 0, 5, c)
     move_clock(5m)
-    fire = Desk { ..copy desk, exercise: add_exercise(desk.manager, "Fire") }
+    fire = desk.in_new_exercise()
     (p, q, r) =
       (desk.hold_new("P", 0, 2, a), fire.hold_new("Q", 0, 2, a), desk.hold_new("R", 0, 2, a))
     move_clock(5m)
@@ -93,7 +93,7 @@ test "households get the lowest-numbered free beds in turn, whatever gaps there 
     for at, fate in earlier {
       own = if fate == :has_lapsed { brief } else { desk }
       need = if at < 2 { (1, 0) } else { (0, 1) }
-      held = own.hold(own.add_household("Earlier {at}", need.0, need.1), to)
+      held = own.try_hold_new("Earlier {at}", need.0, need.1, to)
       if fate == :stays { taken.push(held.int_at("places.0.bed_number")) }
       if fate == :has_left { leaving.push(held.int_at("id")) }
     }

@@ -1,5 +1,5 @@
 import server/scenarios { anonymous, move_clock }
-import ./desk { Desk, add_exercise, admin, household_json, outcome, with_desk }
+import ./desk { admin, household_json, outcome, with_desk }
 
 with scenarios
 
@@ -10,7 +10,9 @@ test "only a manager starts an exercise, and anyone who is signed in can read it
       expect other.post("/exercises", body).status() == 403
     }
 
-    id = desk.manager.post("/exercises", body).int_at("id")
+    added = desk.manager.post("/exercises", body)
+    expect added.status() == 201
+    id = added.int_at("id")
     expect desk.observer.get("/exercises/{id}").int_at("hold_seconds") == 1800
     expect desk.observer.get("/exercises").text_at("items.1.name") == "Fire"
     expect desk.observer.get("/exercises/999").status() == 404
@@ -30,28 +32,26 @@ test "a hold lasts from a second to 30 days" {
 test "ending an exercise frees its places, and leaves other exercises alone" {
   with_desk(desk => {
     school = desk.add_hall("School", 0, 9)
-    fire = Desk { ..copy desk, exercise: add_exercise(desk.manager, "Fire") }
-    lapsed = desk.hold(desk.add_household("Abbott", 0, 1), desk.add_hall("Hut", 0, 1)).int_at("id")
+    fire = desk.in_new_exercise()
+    lapsed = desk.hold_new("Abbott", 0, 1, desk.add_hall("Hut", 0, 1))
     move_clock(10m)
-    held = desk.hold(desk.add_household("Baker", 0, 2), school).int_at("id")
-    confirmed =
-      desk.confirm(desk.hold(desk.add_household("Cruz", 0, 3), school).int_at("id")).int_at("id")
-    other = fire.hold(fire.add_household("Diaz", 0, 4), school).int_at("id")
+    held = desk.hold_new("Baker", 0, 2, school)
+    confirmed = desk.confirm(desk.hold_new("Cruz", 0, 3, school)).int_at("id")
+    other = fire.hold_new("Diaz", 0, 4, school)
 
-    ended = desk.manager.post("/exercises/{desk.exercise}/end", "")
+    ended = desk.end_exercise()
     expect [lapsed, held, confirmed, other].map(id => desk.status_of(id))
       == ["expired", "released", "released", "held"]
-    expect desk.observer.get("/shelters/{school}/occupancy").int_at("occupants") == 4
-    expect desk.manager.post("/exercises/{desk.exercise}/end", "").text_at("ended_at")
-      == ended.text_at("ended_at")
-    expect desk.manager.post("/exercises/999/end", "").status() == 404
+    expect desk.occupants(school) == 4
+    expect desk.end_exercise().text_at("ended_at") == ended.text_at("ended_at")
+    expect desk.in_exercise(999).end_exercise().status() == 404
   })
 }
 
 test "an exercise that has ended takes no more households or holds" {
   with_desk(desk => {
     (school, abbott) = (desk.add_hall("School", 0, 9), desk.add_household("Abbott", 0, 1))
-    _ = desk.manager.post("/exercises/{desk.exercise}/end", "")
+    _ = desk.end_exercise()
 
     for reply in [
       desk.hold(abbott, school),

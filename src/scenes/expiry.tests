@@ -7,17 +7,17 @@ test "a hold keeps all of its places until its deadline, and then frees them all
   with_desk(desk => {
     school = desk.add_hall("School", accessible: 1, standard: 2)
     (single, baker) = (desk.add_household("Single", 0, 1), desk.add_household("Baker", 1, 2))
-    id = desk.hold(desk.add_household("Abbott", 1, 2), school).int_at("id")
+    id = desk.hold_new("Abbott", 1, 2, school)
 
     move_clock(599s)
-    expect outcome(desk.observer.get("/reservations/{id}")) == "held"
+    expect outcome(desk.reservation(id)) == "held"
     expect outcome(desk.hold(single, school)) == "too_few_standard_beds"
 
     move_clock(1s)
-    shown = desk.observer.get("/reservations/{id}")
+    shown = desk.reservation(id)
     expect outcome(shown) == "expired" and shown.int_at("places.size") == 0
     expect desk.hold(baker, school).int_at("places.size") == 3
-    expect desk.observer.get("/reservations/{id}").body == shown.body
+    expect desk.reservation(id).body == shown.body
   })
 }
 

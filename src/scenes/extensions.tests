@@ -1,7 +1,7 @@
 // A manager changes how long an exercise's holds last.
 import server/scenarios { move_clock }
 import server/test_db
-import ./desk { Change, Desk, add_exercise, beds_in, outcome, with_desk }
+import ./desk { Change, Desk, beds_in, outcome, with_desk }
 
 with scenarios
 
@@ -16,7 +16,7 @@ fn Desk.hold_seconds(self) -> Int {
 test "a longer length goes to a hold that was already made, and to the next" {
   with_exercise(1800, desk => {
     school = desk.add_hall("School", 0, 9)
-    held = desk.hold(desk.add_household("P", 0, 2), school)
+    held = desk.try_hold_new("P", 0, 2, school)
     p = held.int_at("id")
     move_clock(1m)
 
@@ -83,7 +83,7 @@ test "confirmed and released reservations keep their dates, and so do another ex
 test "a hold gets the extra time after it has moved, and after its shelter has closed" {
   with_exercise(1800, desk => {
     (a, b) = (desk.add_hall("A", 0, 9), desk.add_hall("B", 0, 9))
-    held = desk.hold(desk.add_household("P", 0, 2), a)
+    held = desk.try_hold_new("P", 0, 2, a)
     id = held.int_at("id")
     move_clock(1m)
     moved = desk.change(id, Change { shelter_id: b })
@@ -121,9 +121,9 @@ test "only a manager sets the length, within its limits, while the exercise is r
     expect desk.set_hold_seconds(2_592_000).status() == 200 and desk.length_of(id) == 720h
     expect desk.set_hold_seconds(1).status() == 200 and desk.length_of(id) == 720h
 
-    _ = desk.manager.post("/exercises/{desk.exercise}/end", "")
+    _ = desk.end_exercise()
     expect outcome(desk.set_hold_seconds(3600)) == "exercise_ended" and desk.hold_seconds() == 1
-    expect Desk { ..copy desk, exercise: 999 }.set_hold_seconds(3600).status() == 404
+    expect desk.in_exercise(999).set_hold_seconds(3600).status() == 404
   })
 }
 

@@ -7,7 +7,7 @@ with scenarios
 test "a hold gives each member a bed of their kind, for as long as the exercise says" {
   with_desk(desk => {
     school = desk.add_hall("School", accessible: 2, standard: 2)
-    held = desk.hold(desk.add_household("Abbott", accessible: 1, standard: 1), school)
+    held = desk.try_hold_new("Abbott", accessible: 1, standard: 1, school)
     expect held.status() == 201 and outcome(held) == "held"
     expect held.json_at("places")
       == `[{"member_id":1,"room_id":1,"bed_id":3,"bed_number":3,"is_accessible":false},`
@@ -31,8 +31,8 @@ test "a household that doesn't fit is refused with the reason, and takes nothing
     expect desk.hold(abbott, 999).status() == 404 and desk.hold(999, floor).status() == 404
     expect test_db.rows("select id from reservation").is_empty()
 
-    expect outcome(desk.hold(desk.add_household("Baker", 1, 4), floor)) == "held"
-    expect outcome(desk.hold(desk.add_household("Cruz", 1, 4), toilets)) == "held"
+    expect outcome(desk.try_hold_new("Baker", 1, 4, floor)) == "held"
+    expect outcome(desk.try_hold_new("Cruz", 1, 4, toilets)) == "held"
   })
 }
 

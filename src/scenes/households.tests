@@ -1,6 +1,6 @@
 import json
 import server/scenarios { move_clock }
-import ./desk { add_exercise, household_json, outcome, with_desk }
+import ./desk { household_json, outcome, with_desk }
 
 with scenarios
 
@@ -24,7 +24,7 @@ test "a reference is used once in each exercise" {
     expect desk.coordinator.post("/exercises/{desk.exercise}/households", twin).text_at("code")
       == "reference_taken"
 
-    fire = add_exercise(desk.manager, "Fire")
+    fire = desk.in_new_exercise().exercise
     expect desk.coordinator.post("/exercises/{fire}/households", twin).status() == 201
     expect desk.observer.get("/exercises/{fire}/households").int_at("items.size") == 1
     expect desk.coordinator.post("/exercises/999/households", twin).status() == 404
@@ -81,7 +81,7 @@ test "a household's members can be corrected, but not while it has places" {
     held = desk.hold(abbott, school)
     expect held.int_at("places.size") == 1 and held.json_at("places.0.is_accessible") == "true"
 
-    _ = desk.manager.post("/exercises/{desk.exercise}/end", "")
+    _ = desk.end_exercise()
     expect outcome(desk.coordinator.put(path, correction)) == "exercise_ended"
   })
 }

@@ -1,6 +1,6 @@
 // What a request gets when its idempotency key has been sent before.
 import server/scenarios { move_clock }
-import ./desk { Change, Desk, add_account, beds_in, outcome, with_desk }
+import ./desk { Change, beds_in, outcome, with_desk }
 
 with scenarios
 
@@ -14,7 +14,7 @@ test "a key stands for one coordinator's one hold, which a repeat shows as it is
     expect outcome(desk.with_key("k").hold(q, school)) == "key_reused"
     expect desk.observer.get("/reservations?household_id={q}").int_at("items.size") == 0
 
-    other = Desk { ..copy desk, coordinator: add_account("cy", "coordinator") }
+    other = desk.with_new_coordinator()
     second = other.with_key("k").hold(q, school)
     expect second.status() == 201 and second.int_at("household_id") == q
     expect second.int_at("id") != first.int_at("id")

@@ -1,8 +1,8 @@
 // Changes to a household that has places. Ids count from 1, and `beds_in` gives each member's id,
 // room and bed number.
-import server/scenarios { Reply, move_clock }
+import server/scenarios { move_clock }
 import server/test_db
-import ./desk { Change, Desk, beds_in, outcome, with_desk }
+import ./desk { Change, beds_in, outcome, with_desk }
 
 with scenarios
 
@@ -170,11 +170,7 @@ test "a reservation that has ended is refused as a confirmation is, even if the 
 test "a retry doesn't add anyone twice, and never calls an expired hold live" {
   with_desk(desk => {
     id = desk.hold_new("Abbott", 0, 2, desk.add_hall("School", 0, 9))
-    retrying = Desk {
-      ..copy desk,
-      coordinator: desk.coordinator.with_header("idempotency-key", "k"),
-    }
-
+    retrying = desk.with_key("k")
     _ = simulate(only: [:lost_reply], () => retrying.change(id, Change { add: (0, 1) }))
     expect retrying.change(id, Change { add: (0, 1) }).int_at("places.size") == 3
 

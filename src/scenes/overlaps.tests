@@ -2,7 +2,7 @@
 // little later, so that it meets the first at each of its statements.
 import tasks
 import server/scenarios { Reply, move_clock, wait }
-import ./desk { Change, Desk, add_exercise, outcome, with_desk }
+import ./desk { Change, Desk, outcome, with_desk }
 
 with scenarios
 
@@ -101,7 +101,7 @@ test "a hold that races a cut in a room's floor never leaves the room overfull" 
 
 // How a reservation that was raced for has ended up.
 fn aftermath(desk: Desk, id: Int) -> Text {
-  shown = desk.observer.get("/reservations/{id}")
+  shown = desk.reservation(id)
   arrival = if shown.contains("confirmed_at") { "arrived" } else { "absent" }
   "{arrival} and {outcome(shown)}, leaving {desk.occupants(shown.int_at("shelter_id"))}"
 }
@@ -110,7 +110,7 @@ test "a confirmation that races a release doesn't outlast it" {
   set_time_limit(120s)
   with_desk(desk => {
     seen = endings((name, lead) => {
-      id = desk.hold(desk.add_household(name, 0, 2), desk.add_hall(name, 0, 2)).int_at("id")
+      id = desk.hold_new(name, 0, 2, desk.add_hall(name, 0, 2))
       (confirmed, released) = overlap(lead, () => desk.confirm(id), () => desk.release(id))
       expect outcome(released) == "released"
       "{outcome(confirmed)}: {aftermath(desk, id)}"
@@ -127,13 +127,9 @@ test "a confirmation that races the end of its exercise doesn't outlast it" {
   set_time_limit(120s)
   with_desk(desk => {
     seen = endings((name, lead) => {
-      drill = Desk { ..copy desk, exercise: add_exercise(desk.manager, name) }
-      id = drill.hold(drill.add_household(name, 0, 2), desk.add_hall(name, 0, 2)).int_at("id")
-      (confirmed, ended) = overlap(
-        lead,
-        () => desk.confirm(id),
-        () => desk.manager.post("/exercises/{drill.exercise}/end", ""),
-      )
+      drill = desk.in_new_exercise()
+      id = drill.hold_new(name, 0, 2, desk.add_hall(name, 0, 2))
+      (confirmed, ended) = overlap(lead, () => desk.confirm(id), () => drill.end_exercise())
       expect ended.status() == 200
       "{outcome(confirmed)}: {aftermath(desk, id)}"
     })
@@ -149,7 +145,7 @@ test "a confirmation at the deadline either keeps its beds, or loses to a manage
   set_time_limit(120s)
   with_desk(desk => {
     seen = endings((name, lead) => {
-      held = desk.hold(desk.add_household(name, 0, 2), desk.add_hall(name, 0, 2))
+      held = desk.try_hold_new(name, 0, 2, desk.add_hall(name, 0, 2))
       (id, bed) = (held.int_at("id"), held.int_at("places.0.bed_id"))
       move_clock(590s)
       (confirmed, removed) = overlap(
@@ -175,7 +171,7 @@ test "a hold never gets the beds of a household that's being changed" {
   with_desk(desk => {
     seen = endings((name, lead) => {
       (hall, rival) = (desk.add_hall(name, 0, 3), desk.add_household("{name} rival", 0, 2))
-      id = desk.hold(desk.add_household(name, 0, 2), hall).int_at("id")
+      id = desk.hold_new(name, 0, 2, hall)
       (changed, held) =
         overlap(lead, () => desk.change(id, Change { add: (0, 1) }), () => desk.hold(rival, hall))
       "{outcome(changed)}, {outcome(held)}"
@@ -190,7 +186,7 @@ test "a move that races a hold gets all of its new beds, or keeps its old ones" 
   with_desk(desk => {
     seen = endings((name, lead) => {
       (from, to) = (desk.add_hall("{name} from", 0, 2), desk.add_hall("{name} to", 0, 2))
-      id = desk.hold(desk.add_household(name, 0, 2), from).int_at("id")
+      id = desk.hold_new(name, 0, 2, from)
       rival = desk.add_household("{name} rival", 0, 1)
       (moved, held) =
         overlap(lead, () => desk.change(id, Change { shelter_id: to }), () => desk.hold(rival, to))
@@ -224,7 +220,7 @@ test "a hold that races a new length never has less time than its exercise then 
   seconds = each(300, 900)
   with_desk(desk => {
     seen = endings((name, lead) => {
-      drill = Desk { ..copy desk, exercise: add_exercise(desk.manager, name) }
+      drill = desk.in_new_exercise()
       (hall, household) = (desk.add_hall(name, 0, 2), drill.add_household(name, 0, 2))
       (held, set) =
         overlap(lead, () => desk.hold(household, hall), () => drill.set_hold_seconds(seconds))
@@ -240,7 +236,7 @@ test "a confirmation that races a longer length keeps the dates that it was told
   set_time_limit(120s)
   with_desk(desk => {
     seen = endings((name, lead) => {
-      drill = Desk { ..copy desk, exercise: add_exercise(desk.manager, name) }
+      drill = desk.in_new_exercise()
       id = drill.hold_new(name, 0, 2, desk.add_hall(name, 0, 2))
       (confirmed, set) = overlap(lead, () => desk.confirm(id), () => drill.set_hold_seconds(900))
       expect set.status() == 200 and desk.reservation(id).body == confirmed.body
@@ -255,7 +251,7 @@ test "more time at the deadline either keeps a hold's beds, or leaves it expired
   set_time_limit(120s)
   with_desk(desk => {
     seen = endings((name, lead) => {
-      drill = Desk { ..copy desk, exercise: add_exercise(desk.manager, name) }
+      drill = desk.in_new_exercise()
       (hall, rival) = (desk.add_hall(name, 0, 2), desk.add_household(name, 0, 1))
       id = drill.hold_new(name, 0, 2, hall)
       move_clock(590s)

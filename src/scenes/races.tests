@@ -59,7 +59,7 @@ test "a confirmation at the deadline and a new hold never both get the beds" {
     for round in 0..25 {
       hall = desk.add_hall("Hall {round}", accessible: 0, standard: 2)
       rival = desk.add_household("Rival {round}", 0, 2)
-      id = desk.hold(desk.add_household("First {round}", 0, 2), hall).int_at("id")
+      id = desk.hold_new("First {round}", 0, 2, hall)
       move_clock(590s)
 
       (confirmation, rivals_hold) = tasks.all(
@@ -103,10 +103,7 @@ test "a hold that's made as its exercise ends doesn't outlast it" {
     (school, abbott) = (desk.add_hall("School", 0, 5), desk.add_household("Abbott", 0, 2))
     (ending, held) = simulate(
       only: [],
-      () => tasks.all(
-        () => desk.manager.post("/exercises/{desk.exercise}/end", "").status(),
-        () => desk.hold(abbott, school),
-      ),
+      () => tasks.all(() => desk.end_exercise().status(), () => desk.hold(abbott, school)),
     )
     expect ending == 200 and (held.status() == 201 or outcome(held) == "exercise_ended")
     expect test_db.rows("select count(*) from place") == [["0"]]
@@ -116,7 +113,7 @@ test "a hold that's made as its exercise ends doesn't outlast it" {
 test "two households grow into the last bed, and the one that's refused keeps its own" {
   with_desk(desk => {
     school = desk.add_hall("School", 0, 5)
-    held = ["Abbott", "Baker"].map(name => desk.hold(desk.add_household(name, 0, 2), school))
+    held = ["Abbott", "Baker"].map(name => desk.try_hold_new(name, 0, 2, school))
     outcomes = simulate(only: [], () => {
       tasks.map_index(2, i => outcome(desk.change(held[i].int_at("id"), Change { add: (0, 1) })))
     })

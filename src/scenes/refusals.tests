@@ -169,7 +169,7 @@ test "no kind of refusal saves anything, or says that it may have, unless a hold
   (has_ended, has_key) = (each(false, true), each(false, true))
   with_desk(desk => {
     all = desk.every_write()
-    if has_ended { _ = desk.manager.post("/exercises/1/end", "") }
+    if has_ended { _ = desk.end_exercise() }
     unknown = all.map(write => Write { ..copy write, path: write.path.replace("/1", "/999") })
 
     // The exercise's end comes early in the list, and would decide all that follow.

@@ -1,7 +1,7 @@
 // A write that has been saved is answered, whatever the writes after it do.
 import tasks
 import server/scenarios
-import ./desk { Desk, add_account, admin, with_desk }
+import ./desk { admin, with_desk }
 import ./stalls { keep, timed }
 import ./writes
 
@@ -37,7 +37,7 @@ test "no kind of write is refused its reply because its token was revoked after 
   with_desk(desk => {
     writes.set_up(desk)
     account = if write.who == :manager { 1 } else { 2 }
-    crowd = stalls.crowd(Desk { ..copy desk, coordinator: add_account("cy", "coordinator") }, 20)
+    crowd = stalls.crowd(desk.with_new_coordinator(), 20)
     ((reply, _), _, _) = tasks.all(
       () => timed(after: 200ms, () => write.send(write.sender(desk))),
       () => keep(:turn, 1200ms),

@@ -1,5 +1,5 @@
 import server/scenarios { Reply, move_clock }
-import ./desk { Desk, add_exercise, outcome, with_desk }
+import ./desk { outcome, with_desk }
 
 with scenarios
 
@@ -10,13 +10,13 @@ fn ids(page: Reply) -> List<Int> {
 test "reservations are listed by exercise, shelter, household and status" {
   with_desk(desk => {
     (school, church) = (desk.add_hall("School", 0, 9), desk.add_hall("Church", 0, 9))
-    fire = Desk { ..copy desk, exercise: add_exercise(desk.manager, "Fire") }
+    fire = desk.in_new_exercise()
     abbott = desk.add_household("Abbott", 0, 1)
     released = desk.release(desk.hold(abbott, church).int_at("id")).int_at("id")
     confirmed = desk.confirm(desk.hold(abbott, school).int_at("id")).int_at("id")
-    expired = desk.hold(desk.add_household("Baker", 0, 1), school).int_at("id")
+    expired = desk.hold_new("Baker", 0, 1, school)
     move_clock(10m)
-    held = fire.hold(fire.add_household("Cruz", 0, 1), church).int_at("id")
+    held = fire.hold_new("Cruz", 0, 1, church)
 
     expect ids(desk.observer.get("/reservations")) == [released, confirmed, expired, held]
     expect ids(desk.observer.get("/reservations?exercise_id={fire.exercise}")) == [held]
@@ -32,14 +32,14 @@ test "a shelter's occupancy counts the households of every exercise" {
   with_desk(desk => {
     school = desk.add_shelter("School", toilets: 1)
     _ = desk.add_room(school, "Gym", 100, accessible: 2, standard: 9)
-    fire = Desk { ..copy desk, exercise: add_exercise(desk.manager, "Fire") }
-    _ = desk.hold(desk.add_household("Abbott", 1, 1), school)
-    _ = fire.hold(fire.add_household("Baker", 0, 2), school)
+    fire = desk.in_new_exercise()
+    _ = desk.hold_new("Abbott", 1, 1, school)
+    _ = fire.hold_new("Baker", 0, 2, school)
 
     expect desk.observer.get("/shelters/{school}/occupancy").body
       == `{"occupants":4,"free_places":1,"rooms":[`
         + `{"id":1,"floor_area":100.00,"occupants":4,"free_accessible":1,"free_standard":6}]}`
-    expect outcome(fire.hold(fire.add_household("Cruz", 0, 2), school)) == "too_few_toilets"
+    expect outcome(fire.try_hold_new("Cruz", 0, 2, school)) == "too_few_toilets"
   })
 }
 

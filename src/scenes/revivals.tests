@@ -1,7 +1,7 @@
 // Whatever a write is doing to a hold as its deadline passes, every reply tells the same story.
 import tasks
 import server/scenarios { Reply, wait }
-import ./desk { Change, Desk, add_exercise, outcome, with_desk }
+import ./desk { Change, Desk, outcome, with_desk }
 import ./stalls { keep, let_commits_be_stopped, timed, wait_for_deadline }
 
 with scenarios
@@ -12,7 +12,7 @@ data Hold { desk: Desk, held: Reply, id: Int, hall: Int, rival: Int }
 fn Hold.new(desk: Desk, name: Str) -> Hold {
   drill = desk.in_new_exercise(3)
   (hall, rival) = (desk.add_hall(name, 0, 1), desk.add_household(name, 0, 1))
-  held = drill.hold(drill.add_household(name, 0, 1), hall)
+  held = drill.try_hold_new(name, 0, 1, hall)
   Hold { desk: drill, id: held.int_at("id"), held, hall, rival }
 }
 
@@ -26,7 +26,7 @@ fn Hold.send(self, write: Write) -> Reply {
     :change =>
       @desk.change(@id, Change { add: (0, 1), remove: [@held.int_at("places.0.member_id")] })
     :extend => @desk.set_hold_seconds(3600)
-    :end_exercise => @desk.manager.post("/exercises/{@desk.exercise}/end", "")
+    :end_exercise => @desk.end_exercise()
   }
 }
 

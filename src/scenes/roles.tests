@@ -22,12 +22,12 @@ fn set_up_team(name: Str, names_members: Bool) -> Customer {
 
   hall = desk.add_shelter("{name} hall", toilets: 4)
   _ = desk.add_room(hall, "{name} room", 70, accessible: 9, standard: 9)
-  _ = desk.confirm(desk.hold(desk.add_household("{name} arrived", 1, 1), hall).int_at("id"))
-  coming = desk.hold(desk.add_household("{name} coming", 0, 1), hall).int_at("id")
+  _ = desk.confirm(desk.hold_new("{name} arrived", 1, 1, hall))
+  coming = desk.hold_new("{name} coming", 0, 1, hall)
   _ = desk.change(coming, Change { add: (0, 1), shelter_id: hall })
   _ = desk.set_hold_seconds(900)
   if names_members {
-    changing = desk.hold(desk.add_household("{name} changing", 0, 4), hall)
+    changing = desk.try_hold_new("{name} changing", 0, 4, hall)
     ids = [0, 1, 2, 3].map(at => changing.int_at("places.{at}.member_id"))
     change = Change { remove: [ids[0], ids[1]], update: [(ids[2], true), (ids[3], false)] }
     expect desk.change(changing.int_at("id"), change).status() == 200

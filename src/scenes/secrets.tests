@@ -19,7 +19,7 @@ test "no role can tell that the admin has added an account" {
     // `two_worlds` can't make up a correction, a hold or an emptying that works.
     school = desk.add_hall("School", 0, 1)
     _ = desk.correct(desk.add_household("Baker", 0, 1), 0, 2)
-    _ = desk.hold(desk.add_household("Abbott", 0, 1), school)
+    _ = desk.hold_new("Abbott", 0, 1, school)
     _ = desk.set_closed(school, true)
     _ = desk.empty(school)
   })

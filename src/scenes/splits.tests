@@ -80,7 +80,7 @@ test "a split leaves the floor around an accessible bed, if that takes no more r
     desk.add_rooms(school, [(0, 3), (0, 3)])
 
     expect desk.beds_given(desk.add_household("Abbott", 0, 6), school) == [(0, 0), (0, 3), (0, 3)]
-    expect outcome(desk.hold(desk.add_household("Baker", 1, 0), school)) == "held"
+    expect outcome(desk.try_hold_new("Baker", 1, 0, school)) == "held"
   })
 }
 
@@ -92,7 +92,7 @@ test "a household isn't given an extra room to keep an accessible bed usable" {
 
     expect desk.beds_given(desk.add_household("Abbott", 0, 6), school)
       == [(0, 4), (0, 2), (0, 0), (0, 0)]
-    expect outcome(desk.hold(desk.add_household("Baker", 1, 0), school)) == "too_little_floor_space"
+    expect outcome(desk.try_hold_new("Baker", 1, 0, school)) == "too_little_floor_space"
   })
 }
 

@@ -6,7 +6,7 @@ import server/db
 import server/scenarios { Reply, wait }
 import server/test_db
 import ../access
-import ./desk { Desk, add_exercise }
+import ./desk { Desk }
 
 // - `turn` stands in for a slow write that another copy of the server is making.
 // - `reservations` stands in for one that has changed them all, so that a confirmation waits too.
@@ -68,7 +68,7 @@ pub fn wait_for_deadline(held: Reply, offset: Duration) {
 pub data Crowd { desk: Desk, shelter: Int, households: List<Int> }
 
 pub fn crowd(desk: Desk, size: Size) -> Crowd {
-  own = desk.in_new_exercise(600)
+  own = desk.in_new_exercise()
   Crowd {
     shelter: own.add_hall("Crowd", 0, size + 5),  // An emptying may send others there too.
     households: List.filled_by(size, at => own.add_household("Crowd {at}", 0, 1)),

@@ -34,7 +34,7 @@ test "the answer counts holds and confirmed places, until a hold expires" {
     school = desk.add_hall("School", accessible: 0, standard: 6)
     abbott = desk.add_household("Abbott", 0, 2)
     held = desk.hold(abbott, school).int_at("id")
-    _ = desk.confirm(desk.hold(desk.add_household("Baker", 0, 2), school).int_at("id"))
+    _ = desk.confirm(desk.hold_new("Baker", 0, 2, school))
     path = "/households/{desk.add_household("Cruz", 0, 3)}/shelters"
 
     expect desk.coordinator.get(path).int_at("suitable.size") == 0

@@ -3,7 +3,7 @@
 // so these slow the database down instead.
 import tasks
 import server/scenarios { Reply, move_clock, set_peer, wait }
-import ./desk { Desk, add_exercise, household_json, outcome, with_desk }
+import ./desk { Desk, household_json, outcome, with_desk }
 import ./stalls { wait_for_deadline }
 import ./writes
 
@@ -12,7 +12,7 @@ with scenarios
 // Sends a request to a slow database, while households arrive at three doors in an exercise that
 // has nothing to do with it. Each of those has to be recorded too.
 fn amid_traffic(desk: Desk, request: concurrent fn() -> Reply) -> Reply {
-  path = "/exercises/{add_exercise(desk.manager, "Fire")}/households"
+  path = "/exercises/{desk.in_new_exercise().exercise}/households"
   set_peer("sql", :slow(400ms))
   (reply, _) = tasks.all(
     () => {
@@ -52,7 +52,7 @@ test "a confirmation that's a second early isn't made late by another write" {
     open_connections(desk)
     for round in 0..12 {
       hall = desk.add_hall("Hall {round}", accessible: 0, standard: 1)
-      held = desk.hold(desk.add_household("First {round}", 0, 1), hall)
+      held = desk.try_hold_new("First {round}", 0, 1, hall)
       move_clock(590s)
 
       set_peer("sql", :slow(80ms))

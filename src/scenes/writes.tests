@@ -40,9 +40,9 @@ pub const all: List<Write> = [
 // with reservation 3 in it.
 pub fn set_up(desk: Desk) {
   school = desk.add_hall("School", accessible: 0, standard: 4)
-  _ = desk.hold(desk.add_household("Abbott", 0, 2), school)
+  _ = desk.hold_new("Abbott", 0, 2, school)
   move_clock(5m)
-  _ = desk.hold(desk.add_household("Baker", 0, 2), school)
+  _ = desk.hold_new("Baker", 0, 2, school)
   hut = desk.add_hall("Hut", accessible: 0, standard: 1)
   _ = desk.hold_new("Diaz", 0, 1, hut)
   _ = desk.set_closed(hut, true)
