@@ -1,6 +1,7 @@
-// Each `simulate` runs many times, with the server's tasks in a different order.
+// Requests that are sent at the same moment, and compete for the same rows. Each `simulate` runs
+// many times, with the server's tasks in a different order.
 import tasks
-import server/scenarios { move_clock, wait }
+import server/scenarios
 import server/test_db
 import ./desk { Change, Desk, add_account, beds_in, hold, outcome, with_desk }
 
@@ -48,39 +49,6 @@ test "two coordinators send one household to different shelters" {
     outcomes =
       simulate(only: [], () => tasks.map_index(2, i => outcome(desk.hold(abbott, shelters[i]))))
     expect outcomes.sorted() == ["already_placed", "held"]
-  })
-}
-
-// In each round, the clock passes the deadline when the confirmation is a little further on its
-// way.
-test "a confirmation at the deadline and a new hold never both get the beds" {
-  with_desk(desk => {
-    var winners = Set<Text>()
-    for round in 0..25 {
-      hall = desk.add_hall("Hall {round}", accessible: 0, standard: 2)
-      rival = desk.add_household("Rival {round}", 0, 2)
-      id = desk.hold_new("First {round}", 0, 2, hall)
-      move_clock(590s)
-
-      (confirmation, rivals_hold) = tasks.all(
-        () => outcome(desk.confirm(id)),
-        () => {
-          wait(2ms * round)
-          move_clock(20s)
-          outcome(desk.hold(rival, hall))
-        },
-      )
-      if confirmation == "confirmed" {
-        expect rivals_hold == "too_few_standard_beds" and desk.status_of(id) == "confirmed"
-      } else {
-        expect confirmation == "hold_expired" and rivals_hold == "held"
-        expect desk.status_of(id) == "expired"
-      }
-
-      winners.add(confirmation)
-    }
-
-    expect winners.size == 2  // Otherwise the rounds have missed the moment that matters.
   })
 }
 

@@ -27,6 +27,25 @@ test "a confirmation that's refused isn't marked as partly done" {
   })
 }
 
+test "holds that give up behind a slow write aren't saved, and say so" {
+  set_time_limit(120s)
+  with_desk(desk => {
+    crowd = stalls.crowd(desk, 20)
+    (_, replies) = tasks.all(
+      () => keep(:turn, 40s),
+      () => tasks.map(
+        crowd.households,
+        id => timed(after: 1s, () => desk.hold(id, crowd.shelter)).0,
+      ),
+    )
+    for reply in replies {
+      expect reply.status() == 503 and reply.header("retry-after") != ""
+    }
+
+    expect desk.observer.get("/reservations").int_at("items.size") == 0
+  })
+}
+
 // ## Behind an emptying
 
 // Emptying `from` takes each of `moved` to `to`, and then `last`. The others are in a third

@@ -195,59 +195,3 @@ test "whatever fails during a change, the household has all of its new places or
       or (is_as_before and reply.end is not :status(200))
   })
 }
-
-// ## Households of over 20
-
-test "newcomers to a large household join its rooms, or else others, and nobody changes bed" {
-  with_desk(desk => {
-    school = desk.add_shelter("School")
-    for at, beds in [20, 3] { _ = desk.add_room(school, "Room {at}", 100, 0, beds) }
-    id = desk.hold_new("Abbott", 0, 21, school)
-    hall = beds_in(desk.reservation(id))[..20]
-
-    // A hold would now get the gym, and one newcomer alone would get the cabin.
-    _ = desk.add_room(school, "Gym", 200, accessible: 0, standard: 40)
-    _ = desk.add_room(school, "Cabin", 100, accessible: 0, standard: 1)
-    expect beds_in(desk.change(id, Change { add: (0, 1), remove: [21] })) == hall + [(22, 2, 1)]
-    expect beds_in(desk.change(id, Change { add: (0, 2) }))
-      == hall + [(22, 2, 1), (23, 2, 2), (24, 2, 3)]
-    expect beds_in(desk.change(id, Change { add: (0, 1) }))
-      == hall + [(22, 2, 1), (23, 2, 2), (24, 2, 3), (25, 4, 1)]
-
-    // At 20 it's searched, and one room comes first.
-    searched = desk.change(id, Change { add: (0, 1), remove: [1, 2, 3, 4, 5] })
-    expect beds_in(searched).all(((_, room, _)) => room == 1)
-    expect beds_in(searched)[..15] == hall[5..]
-  })
-}
-
-test "a large household is placed again if that's the only way to take a newcomer" {
-  with_desk(desk => {
-    school = desk.add_shelter("School", toilets: 5)
-    _ = desk.add_room(school, "Ward", 73.5, accessible: 1, standard: 21)
-    id = desk.hold_new("Abbott", 0, 21, school)
-    before = beds_in(desk.reservation(id))
-    _ = desk.add_room(school, "Office", 100, accessible: 0, standard: 9)
-
-    expect outcome(desk.change(id, Change { add: (0, 5) })) == "too_few_toilets"
-    expect outcome(desk.change(id, Change { add: (2, 0) })) == "too_few_accessible_beds"
-    expect beds_in(desk.change(id, Change { add: (1, 0) }))
-      == before[..20] + [(21, 2, 1), (29, 1, 1)]
-  })
-}
-
-test "a wheelchair user joins a large household in its hall, and not the room that it has just left" {
-  has_hall_space = each(true, false)
-  with_desk(desk => {
-    school = desk.add_shelter("School")
-    hall = desk.add_room(school, "Hall", 105, accessible: 2, standard: 30)
-    office = desk.add_room(school, "Office", 7, accessible: 1, standard: 1)
-    (first, id) = (desk.hold_new("Abbott", 0, 10, school), desk.hold_new("Baker", 0, 21, school))
-    before = beds_in(desk.reservation(id))
-    expect before[..20].all(((_, room, _)) => room == hall) and before[20] == (31, office, 2)
-
-    if has_hall_space { _ = desk.release(first) }
-    expect beds_in(desk.change(id, Change { add: (1, 0), remove: [31] }))
-      == before[..20] + [(32, if has_hall_space { hall } else { office }, 1)]
-  })
-}

@@ -1,3 +1,4 @@
+// A manager changes a shelter's limits, its rooms and its beds.
 import server/scenarios { Reply, move_clock }
 import ./desk { Desk, outcome, with_desk }
 

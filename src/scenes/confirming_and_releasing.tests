@@ -1,3 +1,4 @@
+// Confirming and releasing a reservation, while nothing else is going on.
 import server/scenarios { day, move_clock }
 import ./desk { outcome, with_desk }
 
