@@ -2,21 +2,13 @@
 """Ranks 500 shelters and an arena in under a second, however full the arena is."""
 import os
 import sys
-import time
 
 sys.path.insert(0, os.path.join(os.path.dirname(__file__), "..", "test"))
-from desk import account, add_arena, add_household, add_shelter, analyze, hold_new, server
-
-
-def rank(household):
-    start = time.monotonic()
-    ranking = coordinator.must("GET", f"/households/{household}/shelters")
-    return time.monotonic() - start, ranking
-
+from desk import account, add_arena, add_exercise, add_household, add_shelter, analyze, best_of, hold_new, rank, server
 
 with server():
     manager, coordinator = account("manager"), account("coordinator")
-    exercise = manager.must("POST", "/exercises", {"name": "Flood"})["id"]
+    exercise = add_exercise(manager)
     schools = [add_shelter(manager, f"School {at}", 100, 20, [(700, 2, 18)] * 20) for at in range(500)]
     arena = add_arena(manager, "Arena", 0, 50_000)
     unplaced = add_household(coordinator, exercise, "Unplaced", 0, 4)
@@ -33,8 +25,7 @@ with server():
             if when == "later":
                 analyze()
 
-            # Other scripts run beside this one, so the best of several is what counts.
-            seconds, ranking = min((rank(unplaced) for _ in range(3)), key=lambda timed: timed[0])
-            print(f"{seconds:6.2f} s  ranking {when}, with {50_000 - free} in the arena", flush=True)
+            what = f"ranking {when}, with {50_000 - free} in the arena"
+            seconds, ranking = best_of(3, what, lambda: rank(coordinator, unplaced))
             assert seconds < 1
             assert [(offer["shelter_id"], offer["places_left"]) for offer in ranking["suitable"]] == offers

@@ -2,11 +2,13 @@
 """Thirty households arrive just before their deadlines, during a slow write that has nothing to do with them."""
 import os
 import sys
-import time
 from concurrent.futures import ThreadPoolExecutor
 
 sys.path.insert(0, os.path.join(os.path.dirname(__file__), "..", "test"))
-from desk import account, add_arena, add_exercise, add_household, close_full_hall, hold_new, server, wait_for
+from desk import (
+    account, add_arena, add_exercise, add_household, close_full_hall, empty_shelter, end_exercise, hold, hold_new,
+    occupants, server, set_closed, timed, wait_for,
+)
 
 
 def arrive_during(name, slow_write, offset, waiting_for=None):
@@ -14,30 +16,30 @@ def arrive_during(name, slow_write, offset, waiting_for=None):
     hut, short = add_arena(manager, name, 0, 30), add_exercise(manager, 3)
     others = [add_household(coordinator, lasting, f"{name} {at}", 0, 1) for at in range(40 if waiting_for else 0)]
     households = [add_household(coordinator, short, f"H{at}", 0, 1) for at in range(30)]
-    holds = [coordinator.must("POST", "/reservations", {"household_id": id, "shelter_id": hut}) for id in households]
+    holds = [hold(coordinator, id, hut) for id in households]
 
-    def confirm(held):
+    def arrive(held):
         wait_for(held, offset)
         status, reply = coordinator.call("POST", f"/reservations/{held['id']}/confirm")
         return status, reply.get("status") or reply.get("code")
 
-    def hold(household):
+    def join_queue(household):
         wait_for(holds[0], offset - 0.1)
-        coordinator.must("POST", "/reservations", {"household_id": household, "shelter_id": waiting_for})
+        hold(coordinator, household, waiting_for)
 
     with ThreadPoolExecutor(71) as pool:
-        start, slow = time.monotonic(), pool.submit(slow_write)
-        waiting, answers = pool.map(hold, others), pool.map(confirm, holds)
-        slow.result()
-        print(f"{time.monotonic() - start:6.2f} s  {name}", flush=True)
+        with timed(name):
+            slow = pool.submit(slow_write)
+            waiting, answers = pool.map(join_queue, others), pool.map(arrive, holds)
+            slow.result()
         answers, _ = list(answers), list(waiting)
 
     assert answers == [(200, "confirmed") if offset < 0 else (409, "hold_expired")] * 30, answers
     shown = [each["status"] for each in manager.every(f"/reservations?exercise_id={short}")]
     assert shown == ["confirmed" if offset < 0 else "expired"] * 30, shown
-    assert manager.must("GET", f"/shelters/{hut}/occupancy")["occupants"] == (30 if offset < 0 else 0)
-    manager.must("POST", f"/exercises/{short}/end")
-    manager.must("PATCH", f"/shelters/{hut}", {"closed": True})
+    assert occupants(manager, hut) == (30 if offset < 0 else 0)
+    end_exercise(manager, short)
+    set_closed(manager, hut, True)
     return slow.result()
 
 
@@ -49,15 +51,15 @@ with server():
 
     # The same households go back and forth between the halls.
     for name, offset, has_queue in [("Emptying", -1.5, False), ("Too late", 0.5, False), ("With a queue", -1.5, True)]:
-        emptying = lambda: coordinator.must("POST", f"/shelters/{full}/empty")
+        emptying = lambda: empty_shelter(coordinator, full)
         emptied = arrive_during(name, emptying, offset, empty if has_queue else None)
         assert [each["shelter_id"] for each in emptied["moved"]] == [empty] * 250
         full, empty = empty, full
-        manager.must("PATCH", f"/shelters/{full}", {"closed": True})
-        manager.must("PATCH", f"/shelters/{empty}", {"closed": False})
+        set_closed(manager, full, True)
+        set_closed(manager, empty, False)
 
     # Most of an ending's time is its commit, where the database checks its rules.
     arena = add_arena(manager, "Arena", 0, 60_000)
     for _ in range(300):
         hold_new(coordinator, flood, arena, 0, 200)
-    arrive_during("Ending", lambda: manager.must("POST", f"/exercises/{flood}/end"), -1.5, empty)
+    arrive_during("Ending", lambda: end_exercise(manager, flood), -1.5, empty)

@@ -10,7 +10,10 @@ import sys
 import time
 
 sys.path.insert(0, os.path.join(os.path.dirname(__file__), "..", "test"))
-from desk import account, add_arena, add_exercise, add_shelter, empty_hall, fill_hall, hold_new, psql, server
+from desk import (
+    account, add_arena, add_exercise, add_shelter, empty_hall, end_exercise, fill_hall, hold_new, psql, server,
+    set_closed,
+)
 
 
 def rows_read():
@@ -35,9 +38,9 @@ def use_small_shelters():
     for at in range(270):
         exercise = add_exercise(manager)
         hold_new(coordinator, exercise, huts[at], 0, 2)
-        manager.must("POST", f"/exercises/{exercise}/end")
+        end_exercise(manager, exercise)
     for hut in huts:
-        manager.must("PATCH", f"/shelters/{hut}", {"closed": True})
+        set_closed(manager, hut, True)
 
 
 with server():
@@ -56,7 +59,7 @@ with server():
     empty_there_and_back("of one full hall")
 
     for command in ["analyze", "vacuum analyze"]:
-        manager.must("POST", f"/exercises/{exercise}/end")
+        end_exercise(manager, exercise)
         psql(command)
         exercise = add_exercise(manager, 3600)
         fill_hall(coordinator, exercise, a)
@@ -64,7 +67,7 @@ with server():
 
     # Postgres takes the table of places for all but empty, however many then come. It may keep them in
     # memory and go through them for each bed, which only the time shows.
-    manager.must("POST", f"/exercises/{exercise}/end")
+    end_exercise(manager, exercise)
     exercise, arena = add_exercise(manager, 3600), add_arena(manager, "Arena", 500, 15_000)
     hold_new(coordinator, exercise, arena, 0, 3)
     psql("vacuum (truncate false)")

@@ -5,7 +5,7 @@ import random
 import time
 from concurrent.futures import ThreadPoolExecutor
 
-from desk import PORT, Client, account, add_household, add_shelter, server
+from desk import PORT, Client, account, add_exercise, add_household, add_shelter, confirm, hold_new, server, try_hold
 
 CALLS = 1500
 
@@ -13,7 +13,7 @@ with server(PORT), server(PORT + 1):
     manager, coordinator = account("manager"), account("coordinator")
     shelters = [add_shelter(manager, f"Hall {at}", 2, 5, [(21, 2, 6), (21, 2, 6)]) for at in range(3)]
     rooms = [room["id"] for shelter in shelters for room in manager.every(f"/shelters/{shelter}/rooms")]
-    ending, lasting = (manager.must("POST", "/exercises", {"name": "Drill", "hold_seconds": 1})["id"] for _ in range(2))
+    ending, lasting = add_exercise(manager, 1), add_exercise(manager, 1)
     exercise_of = {
         add_household(coordinator, exercise, f"H{at}", at % 2, at % 3 + 1): exercise
         for exercise in [ending, lasting] for at in range(15)
@@ -21,12 +21,11 @@ with server(PORT), server(PORT + 1):
     holds, arrivals, released = [], {}, set()
 
     # A household in each shelter arrives first, and stays throughout.
-    earlier = manager.must("POST", "/exercises", {"name": "Flood"})["id"]
+    earlier = add_exercise(manager)
     settled = []
     for shelter in shelters:
-        body = {"household_id": add_household(coordinator, earlier, f"H{shelter}", 1, 1), "shelter_id": shelter}
-        id = coordinator.must("POST", "/reservations", body)["id"]
-        settled.append(coordinator.must("POST", f"/reservations/{id}/confirm"))
+        id = hold_new(coordinator, earlier, shelter, 1, 1)["id"]
+        settled.append(confirm(coordinator, id))
 
     def act(at):
         rng = random.Random(at)
@@ -61,8 +60,7 @@ with server(PORT), server(PORT + 1):
             id = rng.choice([id for id in list(arrivals) if id not in released] or [holds[-1]["id"]])
             released.add(id)
             return kind, as_coordinator.call("POST", f"/reservations/{id}/release")
-        body = {"household_id": household, "shelter_id": rng.choice(shelters)}
-        status, reply = as_coordinator.call("POST", "/reservations", body)
+        status, reply = try_hold(as_coordinator, household, rng.choice(shelters))
         if status == 201 and reply["status"] == "held":
             holds.append(reply)
         return "hold", (status, reply)

@@ -5,7 +5,7 @@ import random
 import time
 from concurrent.futures import ThreadPoolExecutor
 
-from desk import PORT, Client, account, add_household, add_shelter, server
+from desk import PORT, Client, account, add_exercise, add_household, add_shelter, confirm, hold, server, try_hold
 
 REFUSALS = {
     "already_placed", "too_few_accessible_beds", "too_few_standard_beds", "too_little_floor_space",
@@ -22,20 +22,20 @@ with server(PORT), server(PORT + 1):
         add_shelter(manager, "Floor", 10, 20, [(35, 5, 50), (38.49, 5, 50)]),
         add_shelter(manager, "Toilets", 2, 10, [(500, 5, 50), (500, 5, 50)]),
     ]
-    exercise = manager.must("POST", "/exercises", {"name": "Flood"})["id"]
+    exercise = add_exercise(manager)
 
     # There are enough people on their own to fill every last place.
     needs = [(1, 2), (0, 4), (0, 2)] * 10 + [(0, 1)] * 60 + [(1, 0)] * 60
     households = {add_household(coordinator, exercise, f"H{at}", *need): need for at, need in enumerate(needs)}
-    tries = [{"household_id": household, "shelter_id": shelter} for household in households for shelter in shelters]
+    tries = [(household, shelter) for household in households for shelter in shelters]
     random.Random(1).shuffle(tries)
 
     def hold_and_confirm(at):
-        status, reply = copies[at % 2].call("POST", "/reservations", tries[at])
+        status, reply = try_hold(copies[at % 2], *tries[at])
         if status != 201:
             assert status == 409 and reply["code"] in REFUSALS, (status, reply)
             return None
-        return copies[1 - at % 2].must("POST", f"/reservations/{reply['id']}/confirm") if at % 3 else reply
+        return confirm(copies[1 - at % 2], reply["id"]) if at % 3 else reply
 
     with ThreadPoolExecutor(32) as pool:
         granted = [reply for reply in pool.map(hold_and_confirm, range(len(tries))) if reply]
@@ -54,9 +54,9 @@ with server(PORT), server(PORT + 1):
 
     # A hold expires by the real clock, whichever copy is asked.
     hut = add_shelter(manager, "Hut", 1, 20, [(7, 0, 2)])
-    drill = manager.must("POST", "/exercises", {"name": "Drill", "hold_seconds": 1})["id"]
+    drill = add_exercise(manager, 1)
     late, rival = (add_household(coordinator, drill, name, 0, 2) for name in ["Late", "Rival"])
-    held = copies[0].must("POST", "/reservations", {"household_id": late, "shelter_id": hut})
+    held = hold(copies[0], late, hut)
     time.sleep(1.1)
-    copies[1].must("POST", "/reservations", {"household_id": rival, "shelter_id": hut})
+    hold(copies[1], rival, hut)
     assert copies[0].call("POST", f"/reservations/{held['id']}/confirm")[1]["code"] == "hold_expired"

@@ -7,40 +7,34 @@ times each request that counts beds or places, as the statistics are misled in o
 Pass a number for that many people in the arena.
 """
 import sys
-import time
 
-from desk import account, add_arena, add_household, add_shelter, analyze, hold_new, psql, server
+from desk import (
+    account, add_arena, add_exercise, add_household, add_shelter, analyze, best_of, end_exercise, hold_new,
+    occupants, psql, rank, release, server,
+)
 
 PEOPLE = int(sys.argv[1]) if len(sys.argv) > 1 else 16_000
-
-
-def seconds_for(request):
-    start = time.monotonic()
-    request()
-    return time.monotonic() - start
 
 
 def hold_and_release(shelter):
     held = hold_new(coordinator, lasting, shelter, 2, 8)
     coordinator.must("POST", f"/reservations/{held['id']}/change", {"add": [{"name": "Cy", "needs_accessible_bed": True}]})
     coordinator.must("GET", f"/reservations/{held['id']}")
-    coordinator.must("POST", f"/reservations/{held['id']}/release")
+    release(coordinator, held["id"])
 
 
 def time_requests(state):
     requests = {
-        "a ranking": lambda: coordinator.must("GET", f"/households/{unplaced}/shelters"),
-        "the campus's occupancy": lambda: coordinator.must("GET", f"/shelters/{campus}/occupancy"),
+        "a ranking": lambda: rank(coordinator, unplaced),
+        "the campus's occupancy": lambda: occupants(coordinator, campus),
         "the campus's rooms": lambda: coordinator.must("GET", f"/shelters/{campus}/rooms"),
-        "the arena's occupancy": lambda: coordinator.must("GET", f"/shelters/{arena}/occupancy"),
+        "the arena's occupancy": lambda: occupants(coordinator, arena),
         "a stay on the campus": lambda: hold_and_release(campus),
         "new limits for the campus": lambda: manager.must(
             "PATCH", f"/shelters/{campus}", {"limits": {"area_per_person": next(areas)}}),
     }
     for name, request in requests.items():
-        # Other scripts run beside this one, so the best of several is what counts.
-        seconds = min(seconds_for(request) for _ in range(3))
-        print(f"{seconds:6.2f} s  {name}, {state}", flush=True)
+        seconds, _ = best_of(3, f"{name}, {state}", request)
         if seconds >= 1:
             slow.append((name, state))
 
@@ -54,7 +48,7 @@ with server():
     for table in ["room", "bed", "reservation", "place"]:
         psql(f"alter table {table} set (autovacuum_enabled = false)")
     manager, coordinator = account("manager"), account("coordinator")
-    lasting, ending = (manager.must("POST", "/exercises", {"name": name})["id"] for name in ["Flood", "Fire"])
+    lasting, ending = add_exercise(manager), add_exercise(manager)
     unplaced = add_household(coordinator, lasting, "Unplaced", 0, 4)
     areas, slow = (1 + at / 100 for at in range(100)), []
 
@@ -66,9 +60,9 @@ with server():
     analyze()
     time_requests("with statistics of both")
 
-    manager.must("POST", f"/exercises/{ending}/end")
+    end_exercise(manager, ending)
     analyze()
-    fill_arena(manager.must("POST", "/exercises", {"name": "Storm"})["id"])
+    fill_arena(add_exercise(manager))
     time_requests("with statistics from between two exercises")
 
     assert not slow, slow

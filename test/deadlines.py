@@ -1,10 +1,9 @@
 #!/usr/bin/env python3
 """Holds are confirmed and given more time at their deadlines, and none that was read as expired comes back."""
 import random
-import time
 from concurrent.futures import ThreadPoolExecutor
 
-from desk import PORT, Client, account, add_arena, add_exercise, hold_new, server, wait_for
+from desk import PORT, Client, account, add_arena, add_exercise, end_exercise, hold_new, occupants, server, wait_for
 
 
 def stays_expired(statuses):
@@ -21,12 +20,12 @@ def extend_behind_an_ending():
 
     with ThreadPoolExecutor(2) as pool:
         wait_for(held, -0.4)
-        ending = pool.submit(manager.must, "POST", f"/exercises/{large}/end")
+        ending = pool.submit(end_exercise, manager, large)
         wait_for(held, -0.2)
         extending = pool.submit(manager.must, "PATCH", f"/exercises/{short}", {"hold_seconds": 3600})
         while not (ending.done() and extending.done()):
             statuses.append(reader.must("GET", path)["status"])
-            statuses.append("held" if reader.must("GET", f"/shelters/{hut}/occupancy")["occupants"] else "expired")
+            statuses.append("held" if occupants(reader, hut) else "expired")
         ending.result(), extending.result()
 
     last = reader.must("GET", path)
@@ -41,12 +40,12 @@ def confirm_at_the_deadline():
         held = hold_new(coordinator, exercise, hall, 0, 1)
         path, statuses = f"/reservations/{held['id']}", []
 
-        def confirm():
+        def try_confirming():
             wait_for(held, random.Random(at).uniform(-0.02, 0.005))
             return coordinator.call("POST", f"{path}/confirm")
 
         with ThreadPoolExecutor(1) as pool:
-            confirming = pool.submit(confirm)
+            confirming = pool.submit(try_confirming)
             wait_for(held, -0.005)
             while not confirming.done():
                 statuses.append(reader.must("GET", path)["status"])

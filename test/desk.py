@@ -6,6 +6,7 @@ import os
 import secrets
 import subprocess
 import time
+import types
 from datetime import datetime
 
 ADMIN_TOKEN = secrets.token_hex(16)
@@ -66,12 +67,42 @@ def wait_until_up(process, port):
         time.sleep(0.1)
 
 
+@contextlib.contextmanager
+def timed(what=None):
+    """Its `seconds` is how long the block took, which is printed too if `what` names it."""
+    timer, start = types.SimpleNamespace(), time.monotonic()
+    yield timer
+    timer.seconds = time.monotonic() - start
+    if what:
+        print_time(timer.seconds, what)
+
+
+def best_of(tries, what, request):
+    """Returns the seconds and the reply of the quickest try, since other scripts run beside this one."""
+    results = []
+    for _ in range(tries):
+        with timed() as timer:
+            reply = request()
+        results.append((timer.seconds, reply))
+    seconds, reply = min(results, key=lambda result: result[0])
+    print_time(seconds, what)
+    return seconds, reply
+
+
+def print_time(seconds, what):
+    print(f"{seconds:6.2f} s  {what}", flush=True)
+
+
 def account(role):
     return Client(Client(ADMIN_TOKEN).must("POST", "/accounts", {"name": role, "role": role})["token"])
 
 
-def add_exercise(manager, hold_seconds=1800):
-    return manager.must("POST", "/exercises", {"name": "Drill", "hold_seconds": hold_seconds})["id"]
+def add_exercise(manager, hold_seconds=1800, name="Drill"):
+    return manager.must("POST", "/exercises", {"name": name, "hold_seconds": hold_seconds})["id"]
+
+
+def end_exercise(manager, exercise):
+    return manager.must("POST", f"/exercises/{exercise}/end")
 
 
 def add_shelter(manager, name, toilets, people_per_toilet, rooms):
@@ -99,9 +130,44 @@ def add_arena(manager, name, accessible, standard):
     return shelter
 
 
+def set_closed(manager, shelter, closed):
+    manager.must("PATCH", f"/shelters/{shelter}", {"closed": closed})
+
+
+def empty_shelter(coordinator, shelter):
+    return coordinator.must("POST", f"/shelters/{shelter}/empty")
+
+
+def occupants(client, shelter):
+    return client.must("GET", f"/shelters/{shelter}/occupancy")["occupants"]
+
+
+def rank(client, household):
+    return client.must("GET", f"/households/{household}/shelters")
+
+
+def try_hold(coordinator, household, shelter):
+    """Returns the status, and the reservation or the refusal."""
+    return coordinator.call("POST", "/reservations", {"household_id": household, "shelter_id": shelter})
+
+
+def hold(coordinator, household, shelter):
+    status, reply = try_hold(coordinator, household, shelter)
+    assert status == 201, (household, shelter, status, reply)
+    return reply
+
+
 def hold_new(coordinator, exercise, shelter, accessible, standard):
     household = add_household(coordinator, exercise, secrets.token_hex(8), accessible, standard)
-    return coordinator.must("POST", "/reservations", {"household_id": household, "shelter_id": shelter})
+    return hold(coordinator, household, shelter)
+
+
+def confirm(coordinator, reservation_id):
+    return coordinator.must("POST", f"/reservations/{reservation_id}/confirm")
+
+
+def release(coordinator, reservation_id):
+    return coordinator.must("POST", f"/reservations/{reservation_id}/release")
 
 
 def wait_for(reservation, offset):
@@ -121,27 +187,21 @@ def close_full_hall(manager, coordinator, exercise):
     hall, _ = (add_arena(manager, name, 0, 50_100) for name in ["Hall A", "Hall B"])
     for _ in range(250):
         hold_new(coordinator, exercise, hall, 0, 200)
-    manager.must("PATCH", f"/shelters/{hall}", {"closed": True})
+    set_closed(manager, hall, True)
     return hall
 
 
 def empty_hall(manager, coordinator, hall, into):
     """Moves `fill_hall`'s households in under ten seconds, and returns their reservations in that order."""
-    manager.must("PATCH", f"/shelters/{hall}", {"closed": True})
-    manager.must("PATCH", f"/shelters/{into}", {"closed": False})
+    set_closed(manager, hall, True)
+    set_closed(manager, into, False)
     before = occupants(manager, into)
-    start = time.monotonic()
-    emptied = coordinator.must("POST", f"/shelters/{hall}/empty")
-    seconds = time.monotonic() - start
-    print(f"{seconds:6.2f} s  emptying shelter {hall} into {into}", flush=True)
-    assert seconds < 10
+    with timed(f"emptying shelter {hall} into {into}") as timer:
+        emptied = empty_shelter(coordinator, hall)
+    assert timer.seconds < 10
     assert [each["shelter_id"] for each in emptied["moved"]] == [into] * 1000
     assert (occupants(manager, hall), occupants(manager, into)) == (0, before + 3997)
     return [each["reservation_id"] for each in emptied["moved"]]
-
-
-def occupants(client, shelter):
-    return client.must("GET", f"/shelters/{shelter}/occupancy")["occupants"]
 
 
 def psql(statement):

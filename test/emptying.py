@@ -7,9 +7,10 @@ compare, or `largest` for households of 200, which have no time limit.
 import collections
 import random
 import sys
-import time
 
-from desk import account, add_household, add_shelter, server
+from desk import (
+    account, add_exercise, add_shelter, confirm, empty_shelter, hold_new, occupants, server, set_closed, timed,
+)
 
 KIND = sys.argv[1] if len(sys.argv) > 1 else "ordinary"
 rng = random.Random(1)
@@ -21,25 +22,22 @@ NEEDS, ROOM = {
 
 with server():
     manager, coordinator = account("manager"), account("coordinator")
-    exercise = manager.must("POST", "/exercises", {"name": "Flood"})["id"]
+    exercise = add_exercise(manager)
     arena = add_shelter(manager, "Arena", 10_000, 100, [ROOM] * 1000)
     schools = [add_shelter(manager, f"School {at}", 1000, 20, [ROOM] * 20) for at in range(50)]
 
     needs = {}
     for at, need in enumerate(NEEDS):
-        body = {"household_id": add_household(coordinator, exercise, f"H{at}", *need), "shelter_id": arena}
-        id = coordinator.must("POST", "/reservations", body)["id"]
+        id = hold_new(coordinator, exercise, arena, *need)["id"]
         needs[id] = need
         if at % 2:
-            coordinator.must("POST", f"/reservations/{id}/confirm")
+            confirm(coordinator, id)
     before = manager.every("/reservations")
-    manager.must("PATCH", f"/shelters/{arena}", {"closed": True})
+    set_closed(manager, arena, True)
 
-    start = time.monotonic()
-    emptied = coordinator.must("POST", f"/shelters/{arena}/empty")
-    seconds = time.monotonic() - start
-    print(f"{seconds:6.2f} s  emptying {sum(map(sum, NEEDS))} places", flush=True)
-    assert seconds < 10 or KIND == "largest"
+    with timed(f"emptying {sum(map(sum, NEEDS))} places") as timer:
+        emptied = empty_shelter(coordinator, arena)
+    assert timer.seconds < 10 or KIND == "largest"
 
     moved = {each["reservation_id"]: each["shelter_id"] for each in emptied["moved"]}
     assert list(moved) == sorted(needs, key=lambda id: (needs[id][0] == 0, -sum(needs[id]), id))
@@ -49,4 +47,4 @@ with server():
     for id, shelter in moved.items():
         people[shelter] += sum(needs[id])
     for shelter in [arena] + schools:
-        assert manager.must("GET", f"/shelters/{shelter}/occupancy")["occupants"] == people[shelter]
+        assert occupants(manager, shelter) == people[shelter]

@@ -3,21 +3,15 @@
 
 Pass a number to try that many times the holds.
 """
-import itertools
 import sys
 import time
 from concurrent.futures import ThreadPoolExecutor
 from datetime import datetime, timedelta
 
-from desk import account, add_household, add_shelter, server
+from desk import account, add_exercise, add_shelter, hold_new, release, server, timed
 
 SHELTERS = 10 * (int(sys.argv[1]) if len(sys.argv) > 1 else 1)  # Each takes 100 households of four.
 LONGEST = 30 * 24 * 3600
-
-
-def hold(exercise, reference, shelter):
-    body = {"household_id": add_household(coordinator, exercise, reference, 0, 4), "shelter_id": shelter}
-    return coordinator.must("POST", "/reservations", body)
 
 
 def length_of(reservation):
@@ -25,26 +19,25 @@ def length_of(reservation):
 
 
 def extend(exercise):
-    start = time.monotonic()
-    manager.must("PATCH", f"/exercises/{exercise}", {"hold_seconds": LONGEST})
-    print(f"{time.monotonic() - start:6.2f} s  extending {SHELTERS * 100} holds", flush=True)
+    with timed(f"extending {SHELTERS * 100} holds"):
+        manager.must("PATCH", f"/exercises/{exercise}", {"hold_seconds": LONGEST})
 
 
 with server():
     manager, coordinator = account("manager"), account("coordinator")
-    flood, fire = (manager.must("POST", "/exercises", {"name": name, "hold_seconds": 7200})["id"] for name in ["Flood", "Fire"])
+    flood, fire = add_exercise(manager, 7200), add_exercise(manager, 7200)
     hut = add_shelter(manager, "Hut", 1, 20, [(14, 0, 4)])
     for at in range(SHELTERS):
         school = add_shelter(manager, f"School {at}", 20, 20, [(140, 0, 40)] * 10)
-        for household in range(100):
-            hold(flood, f"H{at}.{household}", school)
+        for _ in range(100):
+            hold_new(coordinator, flood, school, 0, 4)
     before = manager.every(f"/reservations?exercise_id={flood}")
 
     with ThreadPoolExecutor(1) as pool:
         extending = pool.submit(extend, flood)
-        for at in itertools.takewhile(lambda _: not extending.done(), itertools.count()):
-            held = hold(fire, f"H{at}", hut)
-            assert length_of(coordinator.must("POST", f"/reservations/{held['id']}/release")) == timedelta(hours=2)
+        while not extending.done():
+            held = hold_new(coordinator, fire, hut, 0, 4)
+            assert length_of(release(coordinator, held["id"])) == timedelta(hours=2)
             time.sleep(0.1)
         extending.result()
 

@@ -3,25 +3,15 @@
 
 Pass a number to try that many times the shelters and the households.
 """
-import contextlib
 import sys
-import time
 
-from desk import account, add_household, add_shelter, server
+from desk import (
+    account, add_exercise, add_household, add_shelter, confirm, end_exercise, hold, hold_new, occupants, release,
+    server, timed,
+)
 
 SCALE = int(sys.argv[1]) if len(sys.argv) > 1 else 1
 LONGEST_NAME = "\U0001F3E0" * 100  # Each of these is sent as 12 bytes.
-
-
-@contextlib.contextmanager
-def timed(what):
-    start = time.monotonic()
-    yield
-    print(f"{time.monotonic() - start:6.2f} s  {what}", flush=True)
-
-
-def hold(household, shelter):
-    return coordinator.must("POST", "/reservations", {"household_id": household, "shelter_id": shelter})
 
 
 def change(reservation, **body):
@@ -34,7 +24,7 @@ def member_ids(reservation):
 
 with server():
     manager, coordinator = account("manager"), account("coordinator")
-    exercise = manager.must("POST", "/exercises", {"name": LONGEST_NAME, "hold_seconds": 30 * 24 * 3600})["id"]
+    exercise = add_exercise(manager, 30 * 24 * 3600, LONGEST_NAME)
 
     with timed("a shelter at every limit"):
         arena = add_shelter(manager, LONGEST_NAME, 10_000, 10_000, [(1_000_000, 5_000, 5_000)] * SCALE)
@@ -50,7 +40,7 @@ with server():
         coordinator.must("PUT", f"/households/{largest}/members", {"members": members})
     with timed(f"{50 * SCALE} holds of 200 people, which fill the largest shelter"):
         for at in range(50 * SCALE):
-            last = hold(add_household(coordinator, exercise, f"H{at}", 100, 100), arena)
+            last = hold_new(coordinator, exercise, arena, 100, 100)
 
     with timed("ranking every shelter"):
         ranking = coordinator.must("GET", f"/households/{largest}/shelters")
@@ -58,10 +48,10 @@ with server():
     assert [shelter["shelter_id"] for shelter in ranking["unsuitable"]] == [arena]
 
     with timed("a hold across 200 rooms"):
-        held = hold(largest, cabins)
+        held = hold(coordinator, largest, cabins)
     assert len({place["room_id"] for place in held["places"]}) == 200
     with timed("confirming it"):
-        coordinator.must("POST", f"/reservations/{held['id']}/confirm")
+        confirm(coordinator, held["id"])
     with timed("updating all 200 of them"):
         update = [
             {"id": id, "name": LONGEST_NAME, "needs_accessible_bed": at >= 100} for at, id in enumerate(member_ids(held))
@@ -76,7 +66,7 @@ with server():
         body = {"remove": member_ids(held)[-1:] * 50_000}
         assert coordinator.call("POST", f"/reservations/{held['id']}/change", body)[0] == 400
     with timed("releasing 200 places"):
-        coordinator.must("POST", f"/reservations/{last['id']}/release")
+        release(coordinator, last["id"])
     with timed("moving 200 people into those places, and back"):
         assert member_ids(change(held, shelter_id=arena)) == member_ids(held)
         assert len({place["room_id"] for place in change(held, shelter_id=cabins)["places"]}) == 200
@@ -85,9 +75,9 @@ with server():
     with timed("listing a room's 10,000 beds"):
         room = manager.every(f"/shelters/{arena}/rooms")[0]["id"]
         assert len(manager.every(f"/rooms/{room}/beds")) == 10_000
-    assert manager.must("GET", f"/shelters/{arena}/occupancy")["occupants"] == 10_000 * SCALE - 200
+    assert occupants(manager, arena) == 10_000 * SCALE - 200
 
     with timed(f"ending an exercise that has {10_000 * SCALE} places"):
-        manager.must("POST", f"/exercises/{exercise}/end")
-    assert manager.must("GET", f"/shelters/{arena}/occupancy")["occupants"] == 0
+        end_exercise(manager, exercise)
+    assert occupants(manager, arena) == 0
     assert len(manager.every(f"/reservations?exercise_id={exercise}&status=released")) == 50 * SCALE + 1

@@ -4,20 +4,19 @@ import collections
 import random
 from concurrent.futures import ThreadPoolExecutor
 
-from desk import PORT, Client, account, add_household, add_shelter, server
+from desk import PORT, Client, account, add_exercise, add_shelter, confirm, hold_new, occupants, server
 
 with server(PORT), server(PORT + 1):
     manager, coordinator = account("manager"), account("coordinator")
     copies = [coordinator, Client(coordinator.token, PORT + 1)]
-    exercise = manager.must("POST", "/exercises", {"name": "Flood"})["id"]
+    exercise = add_exercise(manager)
 
     # Each has toilets for ten, and begins with eight.
     shelters = [add_shelter(manager, f"Hall {at}", 2, 5, [(21, 2, 5), (21, 2, 5)]) for at in range(4)]
     placed = []
     for at in range(16):
-        body = {"household_id": add_household(coordinator, exercise, f"H{at}", 0, 2), "shelter_id": shelters[at % 4]}
-        held = coordinator.must("POST", "/reservations", body)
-        placed.append(coordinator.must("POST", f"/reservations/{held['id']}/confirm") if at % 3 else held)
+        held = hold_new(coordinator, exercise, shelters[at % 4], 0, 2)
+        placed.append(confirm(coordinator, held["id"]) if at % 3 else held)
     statuses = set()
 
     def keep_changing(known):
@@ -51,4 +50,4 @@ with server(PORT), server(PORT + 1):
     assert max(collections.Counter(place["room_id"] for place in places).values()) <= 6
     people = collections.Counter(reply["shelter_id"] for reply in ended for _ in reply["places"])
     for shelter in shelters:
-        assert manager.must("GET", f"/shelters/{shelter}/occupancy")["occupants"] == people[shelter] <= 10
+        assert occupants(manager, shelter) == people[shelter] <= 10

@@ -6,40 +6,30 @@ With 4, a ranking needs more CPU time than the server gives an ordinary request.
 """
 import concurrent.futures
 import sys
-import time
 
-from desk import account, add_household, add_shelter, server
+from desk import account, add_exercise, add_household, add_shelter, best_of, hold, rank, server
 
 SCALE = int(sys.argv[1]) if len(sys.argv) > 1 else 1
 
 # Floor for ten, in any mix of beds, gives the search of ten and ten the most to compare.
 ROOM = (35, 10, 10)
 
-
-def rank(household):
-    start = time.monotonic()
-    ranking = coordinator.must("GET", f"/households/{household}/shelters")
-    return time.monotonic() - start, ranking
-
-
 with server():
     manager, coordinator = account("manager"), account("coordinator")
-    exercise = manager.must("POST", "/exercises", {"name": "Flood"})["id"]
+    exercise = add_exercise(manager)
     for at in range(500 * SCALE):
         add_shelter(manager, f"School {at}", 100, 20, [ROOM] * 20)
     campus = add_shelter(manager, "Campus", 1000, 20, [ROOM] * 1000 * SCALE)
 
     for accessible, standard, rooms in [(1, 3, 1), (0, 20, 2), (10, 10, 2), (10, 11, 3), (80, 120, 20)]:
         household = add_household(coordinator, exercise, f"{accessible}+{standard}", accessible, standard)
-
-        # Other scripts run beside this one, so the best of several is what counts.
-        seconds, ranking = min((rank(household) for _ in range(5)), key=lambda timed: timed[0])
-        print(f"{seconds:6.2f} s  ranking for {accessible}+{standard}", flush=True)
+        seconds, ranking = best_of(5, f"ranking for {accessible}+{standard}", lambda: rank(coordinator, household))
         assert seconds < 1 or SCALE > 1
         assert [offer["rooms"] for offer in ranking["suitable"]] == [rooms] * (500 * SCALE + 1)
 
         with concurrent.futures.ThreadPoolExecutor(6 * SCALE) as callers:
-            assert all(same == ranking for _, same in callers.map(rank, [household] * 6 * SCALE))
+            at_once = callers.map(lambda _: rank(coordinator, household), range(6 * SCALE))
+            assert all(same == ranking for same in at_once)
 
-        held = coordinator.must("POST", "/reservations", {"household_id": household, "shelter_id": campus})
+        held = hold(coordinator, household, campus)
         assert len({place["room_id"] for place in held["places"]}) == rooms

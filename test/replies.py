@@ -3,12 +3,14 @@
 import time
 from concurrent.futures import ThreadPoolExecutor
 
-from desk import PORT, Client, account, add_arena, add_household, close_full_hall, server
+from desk import (
+    PORT, Client, account, add_arena, add_exercise, add_household, close_full_hall, empty_shelter, server, try_hold,
+)
 
 with server(PORT), server(PORT + 1):
     manager, coordinator = account("manager"), account("coordinator")
     second_copy = Client(coordinator.token, PORT + 1)
-    flood, fire = (manager.must("POST", "/exercises", {"name": name})["id"] for name in ["Flood", "Fire"])
+    flood, fire = add_exercise(manager), add_exercise(manager)
     hall = close_full_hall(manager, coordinator, flood)
     huts = [add_arena(manager, f"Hut {at}", 0, 50) for at in range(24)]
     lines = {hut: [add_household(coordinator, fire, f"{hut}.{at}", 0, 1) for at in range(20)] for hut in huts}
@@ -16,7 +18,7 @@ with server(PORT), server(PORT + 1):
 
     def keep_holding(hut):
         for household in lines[hut]:
-            status, reply = coordinator.call("POST", "/reservations", {"household_id": household, "shelter_id": hut})
+            status, reply = try_hold(coordinator, household, hut)
             assert status in (201, 503), (status, reply)
             if status == 201:
                 assert reply["status"] == "held" and len(reply["places"]) == 1, reply
@@ -30,7 +32,7 @@ with server(PORT), server(PORT + 1):
         callers = [pool.submit(keep_holding, hut) for hut in huts]
         while len(answered) < 24 and not callers[0].done():
             time.sleep(0.001)
-        emptying = pool.submit(coordinator.must, "POST", f"/shelters/{hall}/empty")
+        emptying = pool.submit(empty_shelter, coordinator, hall)
         while not emptying.done():
             look()
             time.sleep(0.1)
