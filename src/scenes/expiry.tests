@@ -1,5 +1,7 @@
+import tasks
 import server/scenarios { kill, move_clock, start }
 import ./desk { hold, outcome, with_desk }
+import ./stalls { keep, timed }
 
 with scenarios
 
@@ -43,5 +45,15 @@ test "a retry that comes after the deadline is told that its hold has expired" {
     move_clock(10m)
     repeat = hold(client, abbott, school)
     expect repeat.int_at("id") == id and outcome(repeat) == "expired"
+  })
+}
+
+test "a hold's time runs while it waits for its turn, so a short one comes back expired" {
+  with_desk(desk => {
+    school = desk.add_hall("School", 0, 2)
+    abbott = desk.in_new_exercise(1).add_household("Abbott", 0, 2)
+    (_, (held, _)) =
+      tasks.all(() => keep(:turn, 2s), () => timed(after: 200ms, () => desk.hold(abbott, school)))
+    expect held.status() == 201 and outcome(held) == "expired" and desk.occupants(school) == 0
   })
 }
