@@ -316,6 +316,8 @@ pub proof fn no_way_is_better(vacancy: Vacancy, need: Need, own: [Bed], other: [
   if vacancy.place(need, own) returns :placed(shares) {
     cost_counts_drawbacks(shares, need, own, area)
     prove is_a_way(other, vacancy.rooms, need, area)
+
+    // A better way would cost less, and `place` claims that none does.
     prove total_cost(shares, need, own, area) <= total_cost(other, need, own, area)
   }
 }

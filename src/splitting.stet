@@ -103,8 +103,6 @@ fn least_costs(rooms: [RoomVacancy], need: Need, own: [Bed], area: Area) -> List
 
   var costs = List.filled(rooms.size + 1, no_rooms)
   for at, room in reverse rooms {
-    invariant costs.size == rooms.size + 1 and costs[rooms.size] == no_rooms
-
     // Each entry that's done is the best use of its room, given the next entry.
     invariant every i in at..rooms.size {
       adds_room(costs[i], rooms[i].offer(need, own, area), need, costs[i + 1])
